@@ -1,0 +1,8 @@
+// The reasons for which the tool stops without a list of files.
+import io
+import ./evidence { Evidence }
+
+pub type Problem =
+  | unconfirmed(Evidence)  // The final set didn't reproduce the reference in its last run.
+  | file(io.Error)
+  | interrupted

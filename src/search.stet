@@ -1,0 +1,95 @@
+// Finds a small set of paths that still reproduces the reference, by trying to do without the rest.
+import ./evidence { Evidence }
+import ./problem { Problem }
+
+pub port Trials {
+  // Runs the analysis in a fresh folder that holds just these paths, and compares its outputs.
+  run(staged: [Text]) within forever -> reproduced | refuted(Evidence) | broke(Problem)
+}
+
+// A path that has to stay, and what happened when it alone was withheld from the final set.
+pub data Kept { path: Text, evidence: Evidence }
+
+// Withholds the groups in order, so where either of two paths would do, the earlier one goes.
+pub fn minimize(groups: [List<Text>]) -> List<Kept> {
+  // The last run had exactly the paths that are returned, and it reproduced the reference.
+  claim if succeeds {
+    last Trials.run(staged) returned :reproduced and staged == result.map(kept => kept.path)
+  }
+
+  // Each path's evidence comes from a run of the final set without that one path.
+  claim if succeeds {
+    every kept in result { is_justified(kept, result.map(each => each.path)) }
+  }
+
+  var paths = withhold_groups(groups)
+  loop {
+    kept = withhold_each(paths)
+    if kept.size == paths.size {
+      if attempt(paths) is some(evidence) { fail Problem.unconfirmed(evidence) }
+      return kept
+    }
+
+    // Dropping one path can free another, as when a manifest names it, so the evidence is stale.
+    paths = kept.map(each => each.path)
+  }
+}
+
+spec fn is_justified(kept: Kept, paths: [Text]) -> Bool {
+  any Trials.run(staged) returned :refuted(evidence) {
+    evidence == kept.evidence and staged == paths.filter(path => path != kept.path)
+  }
+}
+
+// Drops each group that can go as a whole, and tries the two halves of each that can't.
+fn withhold_groups(groups: [List<Text>]) -> List<Text> {
+  var paths = groups.flat_map(group => group), pending = groups.reversed()
+  while pending.pop() is some(group) {
+    withheld = Set.of(group)
+    rest = paths.filter(path => not withheld.has(path))
+    if attempt(rest) is none {
+      paths = rest
+    } else if group.size > 1 {
+      pending.push(group[group.size / 2..])
+      pending.push(group[..group.size / 2])
+    }
+  }
+
+  paths
+}
+
+// Withholds the paths one at a time, and returns those that were missed.
+fn withhold_each(paths: [Text]) -> List<Kept> {
+  claim if succeeds and result.size == paths.size {
+    result.map(each => each.path) == paths and every each in result { is_justified(each, paths) }
+  }
+
+  var remaining = copy paths, kept = List<Kept>()
+  for at, withheld in paths {
+    invariant kept.size <= at
+    invariant if kept.size == at {
+      remaining == paths
+        and kept.map(each => each.path) == paths[..at]
+        and every each in kept { is_justified(each, paths) }
+    }
+
+    rest = remaining.filter(path => path != withheld)
+    if attempt(rest) is some(evidence) {
+      kept.push(Kept { path: withheld, evidence })
+    } else {
+      remaining = rest
+    }
+  }
+
+  kept
+}
+
+// Returns none if these paths reproduce the reference.
+fn attempt(paths: [Text]) -> Evidence? {
+  match Trials.run(paths) {
+    :reproduced => none
+    :refuted(evidence) => evidence
+    :broke(problem) => fail problem
+    :timed_out | :canceled | :malformed => fail Problem.interrupted
+  }
+}

@@ -1,0 +1,73 @@
+import ./evidence { Failure }
+
+// An analysis that works whenever `works` says so of what's staged.
+type FakeTrials { works: fn([Text]) -> Bool }
+
+FakeTrials is Trials {
+  fn run(self, staged: [Text]) -> Trials.run {
+    if @works(staged) { :reproduced } else { :refuted(failure_with(staged)) }
+  }
+}
+
+// The evidence names what was staged, so that a test can tell which run it came from.
+fn failure_with(staged: [Text]) -> Evidence {
+  :failed(Failure { ending: :exited(1), last_errors: staged })
+}
+
+fn kept_paths(groups: [List<Text>]) -> List<Text> { minimize(groups).map(kept => kept.path) }
+fn needs_nothing(_staged: [Text]) -> Bool { true }
+fn needs_either(staged: [Text]) -> Bool { staged.has("private") or staged.has("public") }
+fn needs_two(staged: [Text]) -> Bool { staged.has("17") and staged.has("700") }
+fn follows_manifest(staged: [Text]) -> Bool { staged.has("listed") or not staged.has("manifest") }
+
+test "of two files that would do, the earlier goes"
+    with Trials = FakeTrials { works: needs_either } {
+  expect kept_paths([["private"], ["public"]]) == ["public"]
+  expect kept_paths([["public", "private"]]) == ["private"]
+}
+
+test "clutter is dropped by the group" with Trials = FakeTrials { works: needs_two } {
+  expect kept_paths([List.filled_by(1000, number => "{number}")]) == ["17", "700"]
+  expect Trials.run.calls.size <= 42
+}
+
+test "a file goes once nothing asks for it" with Trials = FakeTrials { works: follows_manifest } {
+  expect kept_paths([["listed"], ["manifest"]]) == []
+}
+
+test "even an empty set is tested" with Trials = FakeTrials { works: needs_nothing } {
+  expect kept_paths([]) == []
+  expect Trials.run.calls.size == 1
+}
+
+test "a set that fails its last run isn't returned" with Trials = FakeTrials { works: needs_two } {
+  Trials.run.answer_next(:reproduced)
+  expect minimize([["17", "700"]]) fails :unconfirmed(_)
+}
+
+test "an interrupted run isn't evidence" with Trials = FakeTrials { works: needs_nothing } {
+  Trials.run.answer_next(each(:canceled, :broke(:interrupted)))
+  expect minimize([["a"]]) fails :interrupted
+}
+
+const names: List<Text> = ["a", "b", "c", "d", "e"]
+
+// Each bit of `outcomes` says whether one subset of `names` works. The whole set always does.
+fn works_by_table(staged: [Text], outcomes: u32) -> Bool {
+  subset = staged.sum(name => 1 << (names.find(name) else panic("{name} isn't a candidate")))
+  staged.size == names.size or ((outcomes >> subset) & 1) == 1
+}
+
+test "whatever the analysis does, the set works and has nothing to spare" (outcomes: u32) {
+  split = each(1..5)
+  with Trials = FakeTrials { works: works_by_table(_, outcomes) } {
+    kept = minimize([names[..split], names[split..]])
+    paths = kept.map(one => one.path)
+    expect works_by_table(paths, outcomes)
+    for one in kept {
+      rest = paths.filter(path => path != one.path)
+      expect not works_by_table(rest, outcomes)
+      expect one.evidence == failure_with(rest)
+    }
+  }
+}
