@@ -1,0 +1,34 @@
+import file_details
+import system { FakeDisk }
+import ./fixtures { project_with, write_files, write_link }
+
+with Fs, Disk, FileInfo, FileControl = FakeDisk.new()
+
+test "everything is listed, and no link is followed" {
+  write_link("survey", "latest", "data")
+  file_details.make_pipe("survey/pipe", 0o600)
+  project = project_with([(".hidden", ""), ("data/waves.csv", "1,2")])
+  expect project.entries.map(entry => "{entry.path} {entry.kind.name} {entry.size}") == [
+    ".hidden file 0",
+    "data folder 0",
+    "data/waves.csv file 3",
+    "latest link 0",
+    "pipe unusable 0",
+  ]
+}
+
+test "additions, edits and removals are noticed, and reads aren't" {
+  project = project_with([("a/edited", "1"), ("a/read", "1"), ("removed", "1")])
+  _ = project.fingerprints(project.entries)
+  expect project.changes() == []
+
+  write_files("survey", [("a/edited", "12"), ("a/new", "")])
+  io.remove("survey/removed")
+  expect project.changes() == ["a/edited", "a/new", "removed"]
+}
+
+test "a copy has the same bytes, and isn't empty" {
+  project = project_with([("a", "mean 4"), ("b", ""), ("c", "mean 4"), ("d", "mean 5"), ("e", "")])
+  originals = project.fingerprints(project.entries[..2])
+  expect project.copies_of(originals, project.entries[2..]) == ["c"]
+}

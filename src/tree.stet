@@ -1,0 +1,91 @@
+// Lists what's below a folder. Paths are relative to that folder, as in data/waves.csv.
+import file_details
+import file_trees
+import io
+import system { FileTime }
+
+// What's `unusable` can't be copied: a pipe, a socket, a device or something that's unreadable.
+pub type Kind = file | link | folder | unusable
+
+// `changed` is the inode's ctime, which any edit moves and no program can put back.
+pub data Entry {
+  path: Text,
+  kind: Kind = :file,
+  size: Int = 0,
+  changed: FileTime = epoch,
+  accessed: FileTime = epoch,
+}
+
+pub const epoch = FileTime.from_seconds(0)
+
+// A folder comes before what it holds. Links aren't followed.
+pub fn list(top: io.Folder) -> List<Entry> {
+  var entries = Map<Text, Entry>()
+  file_trees.walk_in(top, found => {
+    path = system.decode_file_name(found.relative_path)
+    match found.event {
+      :found(_) => if describe(found, path) is some(entry) { entries[path] = entry }
+      :failed(:denied) => entries[path] = Entry { path, kind: :unusable }
+      :failed(reason) => fail top.error(path, reason)
+      :leaving(..) => {}
+    }
+
+    :enter
+  })
+
+  entries.values()
+}
+
+// Returns none if it has just been removed.
+fn describe(found: file_trees.WalkEntry, path: Str) -> Entry? {
+  details = try file_trees.metadata_of(found)
+  kind: Kind = match details.kind {
+    :file if is_readable(found) => :file
+    :link => :link
+    :folder => :folder
+    else => :unusable
+  }
+
+  size = if kind is :file { details.size } else { 0 }
+  Entry { path, kind, size, changed: details.changed, accessed: details.accessed }
+}
+
+fn is_readable(found: file_trees.WalkEntry) -> Bool {
+  _ = file_trees.open_entry(found) catch io.Error { reason: :denied, .. } { return false }
+  true
+}
+
+// Follows the links in `path`, and returns none unless they lead to something that's inside `top`.
+pub fn follow_inside(top: Path, path: Str) -> Text? {
+  file_details.resolve_inside_text(top, path, :follow) catch e {
+    if e.reason is :denied | :missing | :invalid | :not_folder { return none }
+    fail e
+  }
+}
+
+// For a/b/c, these are a and a/b.
+pub fn folders_above(path: Str) -> List<Text> {
+  var folders = List<Text>()
+  for at, byte in path.bytes {
+    if byte == '/' { folders.push(path[..at]) }
+  }
+
+  folders
+}
+
+// Returns these paths, and every folder that leads to one of them.
+pub fn with_folders(paths: [Text]) -> Set<Text> {
+  var all = Set.of(paths)
+  for path in paths { all.extend(folders_above(path)) }
+  all
+}
+
+// Whether `path` is `folder` or lies below it. This goes by spelling, so resolve links first.
+pub fn is_within(path: Str, folder: Str) -> Bool {
+  path == folder or path.starts_with("{folder.trim_suffix("/")}/")
+}
+
+expect folders_above("a/b/c") == ["a", "a/b"]
+expect folders_above("a") == []
+expect is_within("/a/b", "/a") and is_within("/a", "/a") and is_within("/a", "/")
+expect not is_within("/ab", "/a") and not is_within("/a", "/a/b")
