@@ -3,6 +3,7 @@ import io
 import ./evidence { Evidence }
 
 pub type Problem =
+  | bad_pattern(Text)
   | unconfirmed(Evidence)  // The final set didn't reproduce the reference in its last run.
   | file(io.Error)
   | interrupted

@@ -1,0 +1,40 @@
+// Decides which of a project's entries may be staged at all.
+import ./patterns { Patterns }
+import ./tree { Entry }
+
+// `copies` are the files that have an output's contents under another name.
+pub type Candidates {
+  pub readonly outputs: Patterns,
+  pub readonly copies: Set<Text>,
+  pub readonly entries: List<Entry>,
+}
+  claim every entry in @entries { not is_old_output(entry, @outputs, @copies) }
+
+// An output's folder isn't one, since many programs expect to find it there, empty or not.
+pub spec fn is_old_output(entry: Entry, outputs: Patterns, copies: Set<Text>) -> Bool {
+  (entry.kind is not :folder and outputs.cover(entry)) or copies.has(entry.path)
+}
+
+pub fn Candidates.among(entries: [Entry], outputs: Patterns) -> Candidates {
+  // Nothing else that can be copied is left out.
+  claim every entry in entries {
+    if entry.kind is not :unusable and not outputs.cover(entry) { result.entries.has(entry) }
+  }
+
+  usable = entries.filter(entry => match entry.kind {
+    :file | :link => not outputs.cover(entry)
+    :folder => true
+    :unusable => false
+  })
+
+  Candidates { outputs, copies: Set(), entries: usable }
+}
+
+pub fn Candidates.rule_out_copies(edit self, paths: [Text]) {
+  claim every path in paths { @copies.has(path) }
+  claim every path in old @copies { @copies.has(path) }
+
+  copies = @copies.union(Set.of(paths))
+  @entries.retain(entry => not copies.has(entry.path))
+  @copies = copies
+}

@@ -1,0 +1,24 @@
+fn sample() -> Candidates {
+  entries = [
+    Entry { path: "backup.csv" },
+    Entry { path: "pipe", kind: :unusable },
+    Entry { path: "results", kind: :folder },
+    Entry { path: "results/latest", kind: :link },
+    Entry { path: "results/table.csv" },
+    Entry { path: "run.R" },
+  ]
+
+  Candidates.among(entries, Patterns.parse(["results/"]))
+}
+
+fn Candidates.paths(self) -> List<Text> { @entries.map(entry => entry.path) }
+
+test "old outputs are left out, but not their folder" {
+  expect sample().paths() == ["backup.csv", "results", "run.R"]
+}
+
+test "a copy under another name can be ruled out" {
+  var candidates = sample()
+  candidates.rule_out_copies(["backup.csv"])
+  expect candidates.paths() == ["results", "run.R"]
+}
