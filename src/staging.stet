@@ -1,0 +1,91 @@
+// Copies a choice of the project's entries into an empty folder.
+import file_details
+import io
+import system
+import unix { FileControl }
+import ./candidates { Candidates, is_old_output }
+import ./problem { Problem }
+import ./project { Project }
+import ./tree { Entry }
+
+// Stages the candidates that `paths` names, and the folders that they're in.
+pub fn stage(project: Project, candidates: Candidates, paths: [Text], into: io.Folder) {
+  // Whatever is asked for, no old output is staged.
+  claim before copy_entry(_, entry, _) {
+    not is_old_output(entry, candidates.outputs, candidates.copies)
+  }
+
+  claim never uses files except [copy_entry]
+
+  wanted = tree.with_folders(paths)
+  for entry in candidates.entries {
+    if wanted.has(entry.path) { copy_entry(project.folder, entry, into) }
+  }
+}
+
+// Returns what has been read or made in a staged folder, and the folders that it's in. That's only
+// a hint, since a disk that's mounted with noatime doesn't record reads.
+pub fn used_paths(staged: [Entry]) -> Set<Text> {
+  used = staged.filter(entry => entry.kind is not :folder and entry.accessed != tree.epoch)
+  tree.with_folders(used.map(entry => entry.path))
+}
+
+fn copy_entry(from: io.Folder, entry: Entry, into: io.Folder) {
+  match entry.kind {
+    :file => copy_file(from, entry, into)
+    :link => copy_link(from, entry, into)
+    :folder => into.make_folders(entry.path, durable: false)
+    :unusable => panic("an unusable entry is never a candidate")
+  }
+}
+
+// A hard link would be quicker, but an analysis that edits its input would then edit the original.
+fn copy_file(from: io.Folder, entry: Entry, into: io.Folder) {
+  source = from.open(entry.path)
+  target = into.create_new(entry.path, replacing: none, mode: 0o600)
+  copy_bytes(source, target, entry.size)
+
+  details = file_details.metadata_of(source)
+  if details.changed != entry.changed or details.size != entry.size {
+    fail Problem.project_changed([entry.path])
+  }
+
+  // Tools such as make go by the modification time. The access time is cleared for `used_paths`.
+  file_details.set_metadata(
+    target,
+    mode: details.mode & 0o777,
+    modified: details.modified,
+    accessed: tree.epoch,
+  )
+  target.close()
+}
+
+// The kernel copies what it can, sharing blocks on a disk that allows that. The rest goes by reads
+// and writes, which also report whatever stopped the kernel.
+fn copy_bytes(source: io.File, target: io.File, size: Int) {
+  var at = 0
+  while at < size {
+    :ok(count) = Disk.copy_range(source.handle, at, target.handle, at, size - at) else break
+    if count == 0 { break }
+    at += count
+  }
+
+  if at == size { return }
+  source.read_with(at: at, chunk => {
+    target.write_at_yielding(at, chunk)
+    at += chunk.size
+  })
+}
+
+// A link keeps its exact target, as it will for whoever receives the files.
+fn copy_link(from: io.Folder, entry: Entry, into: io.Folder) {
+  target = file_details.link_target_in(from, entry.path)
+  if file_details.metadata_in(from, entry.path)?.changed != entry.changed {
+    fail Problem.project_changed([entry.path])
+  }
+
+  into.with_parent(entry.path, (parent, name) => {
+    made = FileControl.any_link_in(target, parent.handle, system.raw_name_bytes(name))
+    if made is :failed(reason) { fail reason }
+  })
+}

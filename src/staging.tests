@@ -1,0 +1,52 @@
+import system { FakeDisk, FileTime }
+import ./fixtures { project_with, write_files, write_link }
+import ./patterns { Patterns }
+
+with Fs, Disk, FileInfo, FileControl = FakeDisk.new()
+
+// Returns all that the new folder then holds.
+fn staged(project: Project, paths: [Text]) -> List<Text> {
+  into = io.Folder.open_or_create("stage")
+  stage(project, Candidates.among(project.entries, Patterns.parse(["results"])), paths, into)
+  tree.list(into).map(entry => entry.path)
+}
+
+test "just the paths and their folders are staged, and never an old output" {
+  project = project_with([("a/b/kept", "1"), ("a/other", "2"), ("c/d", "3"), ("results/old", "4")])
+  expect staged(project, ["a/b/kept", "results/old"]) == ["a", "a/b", "a/b/kept", "results"]
+  expect project.changes() == []
+}
+
+test "a copy has the original's bytes, mode and time, even on another disk" {
+  write_files("survey", [("run.sh", "echo 4")])
+  file_details.chmod("survey/run.sh", 0o555)
+  file_details.set_times("survey/run.sh", FileTime.from_seconds(77), FileTime.from_seconds(88))
+  if each(false, true) { Disk.copy_range.answer_next(:failed(:cross_device)) }
+  expect staged(Project.open("survey"), ["run.sh"]) == ["run.sh"]
+
+  details = file_details.metadata("stage/run.sh", false)
+  expect details?.mode == 0o555 and details?.modified == FileTime.from_seconds(77)
+  expect io.read_text("stage/run.sh") == "echo 4"
+  expect not io.is_same_file("stage/run.sh", "survey/run.sh")
+}
+
+test "a link doesn't bring its target along" {
+  write_link("survey", "latest", "wave2")
+  expect staged(project_with([("wave2", "1")]), ["latest"]) == ["latest"]
+  expect file_details.link_target("stage/latest") == "wave2".bytes
+}
+
+test "a file that has been edited since the listing stops the work" {
+  project = project_with([("waves", "1")])
+  write_files("survey", [("waves", "1,2")])
+  expect staged(project, ["waves"]) fails Problem.project_changed(_)
+}
+
+test "what has an access time was used, and so were its folders" {
+  entries = [
+    Entry { path: "a/read", accessed: FileTime.from_seconds(5) },
+    Entry { path: "b", kind: :folder, accessed: FileTime.from_seconds(5) },
+    Entry { path: "b/unread" },
+  ]
+  expect used_paths(entries) == Set.of(["a", "a/read"])
+}
