@@ -1,0 +1,35 @@
+import file_details
+import system { FakeDisk }
+import ./fixtures { write_files, write_link }
+
+with Fs, Disk, FileInfo, FileControl = FakeDisk.new()
+
+fn outputs_of(top: Path, files: [(Str, Str)]) -> Outputs {
+  write_files(top, files)
+  collect(top, tree.list(io.Folder.open_to_read(top)), Patterns.parse(["*.csv"]))
+}
+
+test "altered, missing and unexpected outputs are differences, and other files aren't" {
+  expected = outputs_of("one", [("a.csv", "1"), ("b.csv", ""), ("same.csv", "3"), ("log", "x")])
+  actual = outputs_of("two", [("a.csv", "2"), ("c.csv", ""), ("same.csv", "3"), ("log", "y")])
+  expect compare(expected, actual) == [
+    Difference { output: "a.csv", change: :altered(:at_line(1, "1", "2")) },
+    Difference { output: "b.csv", change: :missing },
+    Difference { output: "c.csv", change: :unexpected },
+  ]
+}
+
+test "kept outputs can be compared once their run is gone" {
+  expected = keep(outputs_of("one", [("a.csv", "1"), ("b.csv", "1")]), "reference")
+  io.remove_tree("one")
+  expect compare(expected, outputs_of("two", [("a.csv", "1"), ("b.csv", "2")]))
+    == [Difference { output: "b.csv", change: :altered(:at_line(1, "1", "2")) }]
+}
+
+test "a link is an output only if it leads to a file of the run" {
+  write_files("elsewhere", [("old", "1")])
+  write_link("one", "dangling.csv", "withheld")
+  write_link("one", "inside.csv", "table")
+  file_details.make_symlink("../elsewhere/old", "one/outside.csv")
+  expect outputs_of("one", [("table", "1")]).keys() == ["inside.csv"]
+}
