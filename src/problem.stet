@@ -4,6 +4,7 @@ import ./evidence { Evidence }
 
 pub type Problem =
   | bad_pattern(Text)
+  | nothing_sensitive(pattern: Text)
   | project_changed(paths: List<Text>)
   | unconfirmed(Evidence)  // The final set didn't reproduce the reference in its last run.
   | file(io.Error)

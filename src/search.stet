@@ -11,7 +11,7 @@ pub port Trials {
 pub data Kept { path: Text, evidence: Evidence }
 
 // Withholds the groups in order, so where either of two paths would do, the earlier one goes.
-pub fn minimize(groups: [List<Text>]) -> List<Kept> {
+pub fn minimize(candidates: [Text], groups: [List<Text>]) -> List<Kept> {
   // The last run had exactly the paths that are returned, and it reproduced the reference.
   claim if succeeds {
     last Trials.run(staged) returned :reproduced and staged == result.map(kept => kept.path)
@@ -22,7 +22,7 @@ pub fn minimize(groups: [List<Text>]) -> List<Kept> {
     every kept in result { is_justified(kept, result.map(each => each.path)) }
   }
 
-  var paths = withhold_groups(groups)
+  var paths = withhold_groups(candidates, groups)
   loop {
     kept = withhold_each(paths)
     if kept.size == paths.size {
@@ -42,11 +42,12 @@ spec fn is_justified(kept: Kept, paths: [Text]) -> Bool {
 }
 
 // Drops each group that can go as a whole, and tries the two halves of each that can't.
-fn withhold_groups(groups: [List<Text>]) -> List<Text> {
-  var paths = groups.flat_map(group => group), pending = groups.reversed()
+fn withhold_groups(candidates: [Text], groups: [List<Text>]) -> List<Text> {
+  var paths = copy candidates, pending = groups.reversed()
   while pending.pop() is some(group) {
     withheld = Set.of(group)
     rest = paths.filter(path => not withheld.has(path))
+    if rest.size == paths.size { continue }  // It all went with an earlier group.
     if attempt(rest) is none {
       paths = rest
     } else if group.size > 1 {

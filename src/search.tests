@@ -14,7 +14,10 @@ fn failure_with(staged: [Text]) -> Evidence {
   :failed(Failure { ending: :exited(1), last_errors: staged })
 }
 
-fn kept_paths(groups: [List<Text>]) -> List<Text> { minimize(groups).map(kept => kept.path) }
+fn kept_paths(groups: [List<Text>]) -> List<Text> {
+  minimize(groups.flat_map(group => group), groups).map(kept => kept.path)
+}
+
 fn needs_nothing(_staged: [Text]) -> Bool { true }
 fn needs_either(staged: [Text]) -> Bool { staged.has("private") or staged.has("public") }
 fn needs_two(staged: [Text]) -> Bool { staged.has("17") and staged.has("700") }
@@ -35,6 +38,12 @@ test "a file goes once nothing asks for it" with Trials = FakeTrials { works: fo
   expect kept_paths([["listed"], ["manifest"]]) == []
 }
 
+test "a group that has already gone costs no run"
+    with Trials = FakeTrials { works: needs_nothing } {
+  expect minimize(["a", "b"], [["a", "b"], ["a"], ["b"]]) == []
+  expect Trials.run.calls.size == 2
+}
+
 test "even an empty set is tested" with Trials = FakeTrials { works: needs_nothing } {
   expect kept_paths([]) == []
   expect Trials.run.calls.size == 1
@@ -42,12 +51,12 @@ test "even an empty set is tested" with Trials = FakeTrials { works: needs_nothi
 
 test "a set that fails its last run isn't returned" with Trials = FakeTrials { works: needs_two } {
   Trials.run.answer_next(:reproduced)
-  expect minimize([["17", "700"]]) fails :unconfirmed(_)
+  expect minimize(["17", "700"], [["17", "700"]]) fails :unconfirmed(_)
 }
 
 test "an interrupted run isn't evidence" with Trials = FakeTrials { works: needs_nothing } {
   Trials.run.answer_next(each(:canceled, :broke(:interrupted)))
-  expect minimize([["a"]]) fails :interrupted
+  expect minimize(["a"], [["a"]]) fails :interrupted
 }
 
 const names: List<Text> = ["a", "b", "c", "d", "e"]
@@ -61,7 +70,7 @@ fn works_by_table(staged: [Text], outcomes: u32) -> Bool {
 test "whatever the analysis does, the set works and has nothing to spare" (outcomes: u32) {
   split = each(1..5)
   with Trials = FakeTrials { works: works_by_table(_, outcomes) } {
-    kept = minimize([names[..split], names[split..]])
+    kept = minimize(names, [names[..split], names[split..]])
     paths = kept.map(one => one.path)
     expect works_by_table(paths, outcomes)
     for one in kept {

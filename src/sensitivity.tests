@@ -1,0 +1,25 @@
+import system { FakeDisk }
+import ./fixtures { project_with, write_link }
+
+with Fs, Disk, FileInfo, FileControl = FakeDisk.new()
+
+test "patterns ignore case, and credentials need none" {
+  project = project_with([("WAVE1.SAV", "1"), ("a/.Renviron", "2"), ("run.R", "3")])
+  expect find(project, ["*.sav"]) == Set.of(["WAVE1.SAV", "a/.Renviron"])
+}
+
+test "a copy of a sensitive file is sensitive" {
+  project = project_with([("private/names", "Ann"), ("input", "Ann"), ("other", "Bob")])
+  expect find(project, ["private/"]) == Set.of(["private", "private/names", "input"])
+}
+
+test "what a sensitive link leads to is sensitive" {
+  write_link("survey", "raw", "store/2026")
+  project = project_with([("store/2026/names", "Ann"), ("store/codes", "1")])
+  expect find(project, ["raw"]) == Set.of(["raw", "store/2026", "store/2026/names"])
+}
+
+test "a mistyped pattern is refused" {
+  project = project_with([("private/names", "Ann")])
+  expect find(project, ["private", "privat"]) fails Problem.nothing_sensitive("privat")
+}
