@@ -7,7 +7,12 @@ pub type Evidence =
 // `last_errors` is the end of what the analysis wrote to standard error, by lines.
 pub data Failure { ending: Ending, last_errors: List<Text> = [] }
 
-pub type Ending = exited(code: Int) | killed(signal: Int) | timed_out(Duration) | needed_terminal
+pub type Ending =
+  | exited(code: Int)
+  | killed(signal: Int)
+  | timed_out(Duration)
+  | needed_terminal
+  | not_started
 
 pub data Difference { output: Text, change: Change }
 

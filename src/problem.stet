@@ -7,5 +7,6 @@ pub type Problem =
   | nothing_sensitive(pattern: Text)
   | project_changed(paths: List<Text>)
   | unconfirmed(Evidence)  // The final set didn't reproduce the reference in its last run.
+  | cannot_launch(reason: Text)
   | file(io.Error)
   | interrupted

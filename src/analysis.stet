@@ -1,0 +1,68 @@
+// Runs the user's command, and says how it ended.
+import exec
+import io
+import ./evidence { Ending, Failure }
+import ./problem { Problem }
+
+// What a run leaves in the background gets this long to finish. Then it's killed, so that nothing
+// writes while the outputs are compared.
+const leftover_grace = 2s
+
+const kept_error_lines = 3
+
+pub type CommandLine = List<Text> where it.size > 0
+
+// The places that belong to one run, all inside `top`.
+pub data RunFolder { top: Path }
+
+pub fn RunFolder.stage(self) -> Path { "{@top}/project" }
+pub fn RunFolder.temporary(self) -> Path { "{@top}/tmp" }
+pub fn RunFolder.stdout(self) -> Path { "{@top}/stdout" }
+
+pub data Analysis { command: CommandLine, compares_stdout: Bool = false }
+
+// Returns none if the command exits with 0.
+pub fn Analysis.run(self, folder: RunFolder, timeout: Duration) -> Failure? {
+  stdout = io.create_new(folder.stdout(), replacing: none)
+  command = exec.any_program(@command[0], @command[1..])
+  ran = exec.run_streaming(command, start_in(folder), timeout: timeout, chunk => {
+    if @compares_stdout { stdout.add(chunk) }
+  }) catch exec.RunError(e) {
+    e.result
+  }
+
+  ending: Ending = match ran.status {
+    :exited(0) => return none
+    :exited(code) => :exited(code)
+    :killed(signal) => :killed(signal)
+    :timed_out => :timed_out(timeout)
+    :needs_terminal => :needed_terminal
+    :not_runnable | :failed(:missing) | :failed(:denied) => :not_started
+    :failed(reason) => fail Problem.cannot_launch("{reason}")
+    :canceled => fail Problem.interrupted
+    :too_large => panic("streamed output has no limit")
+  }
+
+  Failure { ending, last_errors: last_lines(ran.error, folder) }
+}
+
+// Each run has its own temporary folder and cache. With shared ones, what an earlier run left there
+// could stand in for a file that's withheld.
+fn start_in(folder: RunFolder) -> exec.Start {
+  temporary = io.real_path(folder.temporary())
+  exec.Start {
+    folder: folder.stage().any_links(),
+    group: :tree(leftover_grace),
+    env: [
+      exec.Variable { name: "TMPDIR", value: temporary },
+      exec.Variable { name: "XDG_CACHE_HOME", value: temporary },
+    ],
+  }
+}
+
+// The staged folder will be gone when anyone reads this, so paths in it are made relative.
+fn last_lines(errors: [u8], folder: RunFolder) -> List<Text> {
+  text = errors.utf8_lossy().replace("{folder.stage().display()}/", "")
+  lines = text.lines().filter(line => not line.is_blank())
+  lines.last_items(kept_error_lines).map(line => Text(line))
+}

@@ -1,0 +1,72 @@
+// Gives each run of the analysis a fresh folder, and gathers what it leaves there.
+import file_trees
+import io
+import unix { FileControl }
+import ./analysis { Analysis, RunFolder }
+import ./candidates { Candidates }
+import ./evidence { Failure }
+import ./outputs { Output, Outputs }
+import ./project { Project }
+import ./staging
+import ./tree { Entry }
+
+// Standard output's name among the outputs. It's absolute, so no file of a run can have it.
+const stdout_name = "/dev/stdout"
+
+pub type Workshop {
+  pub readonly project: read Project,
+  pub readonly scratch: Path,
+  pub readonly run_count: Int = 0,
+  analysis: Analysis,
+}
+
+// `entries` is all that the folder held afterward.
+pub data Finished { outputs: Outputs, entries: List<Entry>, duration: Duration }
+
+pub type Run = finished(Finished) | failed(Failure)
+
+pub fn Workshop.new(project: Project, analysis: Analysis, scratch: Path) -> Workshop {
+  Workshop { project, analysis, scratch }
+}
+
+// The outputs' files last until the next run. No two runs have the same path, so an analysis whose
+// results depend on where it's run isn't taken for one that reproduces anywhere.
+pub fn Workshop.run(edit self, candidates: Candidates, paths: [Text], timeout: Duration) -> Run {
+  io.remove_tree(@latest_folder().top, durable: false)
+  @run_count += 1
+  folder = @latest_folder()
+  io.make_folders(folder.stage(), durable: false)
+  io.make_folders(folder.temporary(), durable: false)
+  stage = io.Folder.open_to_edit(folder.stage())
+  staging.stage(@project, candidates, paths, stage)
+
+  started = Clock.monotonic()
+  failure = @analysis.run(folder, timeout) catch e {
+    unlock_folders(folder.top)
+    fail e
+  }
+
+  duration = Clock.monotonic() - started
+  unlock_folders(folder.top)
+  if failure is some(how) { return :failed(how) }
+
+  entries = tree.list(stage)
+  var written = outputs.collect(folder.stage(), entries, candidates.outputs)
+  if @analysis.compares_stdout { written[stdout_name] = Output.at(folder.stdout()) }
+  :finished(Finished { outputs: written, entries, duration })
+}
+
+fn Workshop.latest_folder(self) -> RunFolder { RunFolder { top: "{@scratch}/run-{@run_count}" } }
+
+// A folder that the analysis made read-only couldn't be emptied, and may hold sensitive files.
+fn unlock_folders(top: Path) {
+  file_trees.walk_to_edit(top, entry => {
+    if entry.event is :found(:folder) and file_trees.metadata_of(entry) is some(details) {
+      if (details.mode & 0o700) != 0o700 {
+        if FileControl.chmod_in(entry.folder, entry.name, 0o700) is :failed(reason) { fail reason }
+      }
+    }
+
+    :enter
+  })
+}
