@@ -30,6 +30,8 @@ pub fn Candidates.among(entries: [Entry], outputs: Patterns) -> Candidates {
   Candidates { outputs, copies: Set(), entries: usable }
 }
 
+pub fn Candidates.paths(self) -> List<Text> { @entries.map(entry => entry.path) }
+
 pub fn Candidates.rule_out_copies(edit self, paths: [Text]) {
   claim every path in paths { @copies.has(path) }
   claim every path in old @copies { @copies.has(path) }

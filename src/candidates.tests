@@ -11,8 +11,6 @@ fn sample() -> Candidates {
   Candidates.among(entries, Patterns.parse(["results/"]))
 }
 
-fn Candidates.paths(self) -> List<Text> { @entries.map(entry => entry.path) }
-
 test "old outputs are left out, but not their folder" {
   expect sample().paths() == ["backup.csv", "results", "run.R"]
 }

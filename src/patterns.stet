@@ -3,23 +3,29 @@ import ./problem { Problem }
 import ./tree { Entry }
 
 // Patterns in the syntax of a .gitignore file's lines.
-pub type Patterns { parsed: List<GitPattern> }
+pub type Patterns { parsed: List<Pattern> }
+
+data Pattern { text: Text, glob: GitPattern }
 
 pub fn Patterns.parse(texts: [Text]) -> Patterns {
-  Patterns { parsed: texts.map(text => parse_one(text) else fail Problem.bad_pattern(text)) }
+  Patterns { parsed: texts.map(text => Pattern.parse(text)) }
 }
 
 // Git would match nothing with ./a, but at a command line it plainly means a at the top.
-fn parse_one(text: Str) -> GitPattern? {
-  GitPattern.parse(if text.starts_with("./") { text[1..] } else { text })
+fn Pattern.parse(text: Str) -> Pattern {
+  spelling = if text.starts_with("./") { text[1..] } else { text }
+  Pattern { text, glob: GitPattern.parse(spelling) else fail Problem.bad_pattern(text) }
 }
 
-// Whether a pattern matches the entry, or a folder that it's in.
-pub fn Patterns.cover(self, entry: Entry) -> Bool {
-  @match_path(entry.path, entry.kind is :folder)
-    or tree.folders_above(entry.path).any(folder => @match_path(folder, true))
+pub fn Patterns.cover(self, entry: Entry) -> Bool { @parsed.any(pattern => pattern.covers(entry)) }
+
+// Returns a pattern that covers none of these files.
+pub fn Patterns.first_unused(self, files: [Text]) -> Text? {
+  @parsed.first_where(pattern => not files.any(path => pattern.covers(Entry { path })))?.text
 }
 
-fn Patterns.match_path(self, path: Str, is_folder: Bool) -> Bool {
-  @parsed.any(pattern => pattern.matches(path, is_folder))
+// Whether it matches the entry, or a folder that the entry is in.
+fn Pattern.covers(self, entry: Entry) -> Bool {
+  @glob.matches(entry.path, entry.kind is :folder)
+    or tree.folders_above(entry.path).any(folder => @glob.matches(folder, true))
 }

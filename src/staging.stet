@@ -5,11 +5,10 @@ import system
 import unix { FileControl }
 import ./candidates { Candidates, is_old_output }
 import ./problem { Problem }
-import ./project { Project }
 import ./tree { Entry }
 
 // Stages the candidates that `paths` names, and the folders that they're in.
-pub fn stage(project: Project, candidates: Candidates, paths: [Text], into: io.Folder) {
+pub fn stage(from: io.Folder, candidates: Candidates, paths: [Text], into: io.Folder) {
   // Whatever is asked for, no old output is staged.
   claim before copy_entry(_, entry, _) {
     not is_old_output(entry, candidates.outputs, candidates.copies)
@@ -19,7 +18,7 @@ pub fn stage(project: Project, candidates: Candidates, paths: [Text], into: io.F
 
   wanted = tree.with_folders(paths)
   for entry in candidates.entries {
-    if wanted.has(entry.path) { copy_entry(project.folder, entry, into) }
+    if wanted.has(entry.path) { copy_entry(from, entry, into) }
   }
 }
 

@@ -1,13 +1,14 @@
 import system { FakeDisk, FileTime }
 import ./fixtures { project_with, write_files, write_link }
 import ./patterns { Patterns }
+import ./project { Project }
 
 with Fs, Disk, FileInfo, FileControl = FakeDisk.new()
 
 // Returns all that the new folder then holds.
 fn staged(project: Project, paths: [Text]) -> List<Text> {
   into = io.Folder.open_or_create("stage")
-  stage(project, Candidates.among(project.entries, Patterns.parse(["results"])), paths, into)
+  stage(project.folder, Candidates.among(project.entries, Patterns.parse(["results"])), paths, into)
   tree.list(into).map(entry => entry.path)
 }
 

@@ -14,9 +14,9 @@ import ./tree { Entry }
 const stdout_name = "/dev/stdout"
 
 pub type Workshop {
-  pub readonly project: read Project,
   pub readonly scratch: Path,
   pub readonly run_count: Int = 0,
+  original: io.Folder,
   analysis: Analysis,
 }
 
@@ -26,7 +26,7 @@ pub data Finished { outputs: Outputs, entries: List<Entry>, duration: Duration }
 pub type Run = finished(Finished) | failed(Failure)
 
 pub fn Workshop.new(project: Project, analysis: Analysis, scratch: Path) -> Workshop {
-  Workshop { project, analysis, scratch }
+  Workshop { original: io.Folder.open_to_read(project.path), analysis, scratch }
 }
 
 // The outputs' files last until the next run. No two runs have the same path, so an analysis whose
@@ -38,7 +38,7 @@ pub fn Workshop.run(edit self, candidates: Candidates, paths: [Text], timeout: D
   io.make_folders(folder.stage(), durable: false)
   io.make_folders(folder.temporary(), durable: false)
   stage = io.Folder.open_to_edit(folder.stage())
-  staging.stage(@project, candidates, paths, stage)
+  staging.stage(@original, candidates, paths, stage)
 
   started = Clock.monotonic()
   failure = @analysis.run(folder, timeout) catch e {

@@ -1,0 +1,95 @@
+// One whole study of a project: the reference run, and then the search.
+import io
+import ./analysis { Analysis }
+import ./candidates { Candidates }
+import ./evidence { Evidence }
+import ./fingerprint { Fingerprint }
+import ./order
+import ./patterns { Patterns }
+import ./problem { Problem }
+import ./project { Project }
+import ./reference { Reference }
+import ./search { Kept, Trials }
+import ./tree { Entry }
+import ./workshop { Workshop }
+
+pub data Plan {
+  analysis: Analysis,
+  outputs: Patterns,
+  sensitive: Set<Text>,
+  timeout: Duration? = none,
+}
+
+// A member of the final set. A link that `leads_outside` has no target among the project's files.
+pub data Needed {
+  entry: Entry,
+  evidence: Evidence,
+  is_sensitive: Bool = false,
+  leads_outside: Bool = false,
+}
+
+pub data Findings {
+  needed: List<Needed>,
+  candidates: Candidates,
+  outputs: List<(Text, Fingerprint)>,
+  run_count: Int,
+}
+
+// `scratch` is an empty, private folder for the runs.
+pub fn conduct(project: Project, plan: Plan, scratch: Path) -> Findings {
+  var workshop = Workshop(project, plan.analysis, scratch)
+  expected = reference.establish(
+    edit workshop,
+    Candidates.among(project.entries, plan.outputs),
+    plan.timeout,
+  )
+  candidates = expected.candidates
+  groups = order.groups(candidates.entries, plan.sensitive, expected.used)
+
+  var trials = StagedTrials { workshop, expected }
+  kept = with Trials = edit trials { search.minimize(candidates.paths(), groups) }
+
+  Findings {
+    needed: describe(project, kept, plan.sensitive),
+    candidates,
+    outputs: expected.outputs.map((name, output) => (name, output.fingerprint)),
+    run_count: trials.workshop.run_count,
+  }
+}
+
+type StagedTrials { workshop: Workshop, expected: Reference }
+
+StagedTrials is Trials {
+  fn run(edit self, staged: [Text]) -> Trials.run {
+    evidence = @expected.test(edit @workshop, staged) catch e {
+      return match e {
+        Problem(problem) => :broke(problem)
+        io.Error(cause) => :broke(:file(cause))
+      }
+    }
+
+    if evidence is some(found) { :refuted(found) } else { :reproduced }
+  }
+}
+
+fn describe(project: Project, kept: [Kept], sensitive: Set<Text>) -> List<Needed> {
+  // Everything that was kept is listed with its own evidence, and is flagged if it's sensitive.
+  claim if succeeds {
+    result.size == kept.size and every at, needed in result {
+      needed.entry.path == kept[at].path
+        and needed.evidence == kept[at].evidence
+        and needed.is_sensitive == sensitive.has(needed.entry.path)
+    }
+  }
+
+  kept.map(one => {
+    entry = project.entries.first_where(listed => listed.path == one.path)
+      else panic("only the project's entries are tried")
+    Needed {
+      entry,
+      evidence: one.evidence,
+      is_sensitive: sensitive.has(one.path),
+      leads_outside: entry.kind is :link and tree.follow_inside(project.path, one.path) is none,
+    }
+  })
+}

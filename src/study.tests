@@ -1,0 +1,56 @@
+// A fake analysis can't read its folder, so these try the course of a study. The scripts in test/
+// try real ones.
+import exec { FakeExec, FakeStreams, Script, Scripts }
+import system { FakeDisk }
+import ./fixtures { project_with }
+
+with Fs, Disk, FileInfo, FileControl = FakeDisk.new()
+with Exec, Scripts = FakeExec.new(), Net = FakeStreams.new()
+
+fn prints(text: Str) -> Script { Script { steps: [:stdout(text)] } }
+
+// Studies a project whose one file is sensitive, while the runs play these scripts in turn.
+fn study_with(runs: [Script], outputs: [Text] = []) -> Findings {
+  for script in runs { Exec.register_once("make", script) }
+  io.make_folders("scratch")
+  plan = Plan {
+    analysis: Analysis { command: ["make"], compares_stdout: true },
+    outputs: Patterns.parse(outputs),
+    sensitive: Set.of(["names"]),
+  }
+
+  conduct(project_with([("names", "Ann")]), plan, "scratch")
+}
+
+test "a sensitive file is kept and flagged if a run without it quietly differs" {
+  findings = study_with(["4", "4", "0", "0", "4"].map(prints))
+  expect findings.run_count == 5
+  expect findings.needed.map(needed => (needed.entry.path, needed.is_sensitive))
+    == [("names", true)]
+  expect findings.needed[0].evidence is :differed(_)
+}
+
+test "there's no search without a sound reference" {
+  expect study_with([Script { code: 1 }]) fails Problem.reference_failed(_)
+}
+
+test "an analysis that doesn't repeat is refused" {
+  expect study_with([prints("4"), prints("5")]) fails Problem.unrepeatable(_)
+}
+
+test "an output pattern that matches nothing is refused" {
+  expect study_with([prints("4")], ["reslts/"]) fails Problem.no_output("reslts/")
+}
+
+test "a full disk isn't blamed on the analysis" {
+  project = project_with([("names", "Ann")])
+  io.make_folders("scratch")
+  Fs.free_bytes = 0
+  plan = Plan {
+    analysis: Analysis { command: ["make"] },
+    outputs: Patterns.parse([]),
+    sensitive: Set(),
+  }
+
+  expect conduct(project, plan, "scratch") fails io.Error { reason: :full, .. }
+}
