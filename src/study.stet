@@ -31,6 +31,7 @@ pub data Needed {
 pub data Findings {
   needed: List<Needed>,
   candidates: Candidates,
+  sensitive: Set<Text>,
   outputs: List<(Text, Fingerprint)>,
   run_count: Int,
 }
@@ -52,6 +53,7 @@ pub fn conduct(project: Project, plan: Plan, scratch: Path) -> Findings {
   Findings {
     needed: describe(project, kept, plan.sensitive),
     candidates,
+    sensitive: plan.sensitive,
     outputs: expected.outputs.map((name, output) => (name, output.fingerprint)),
     run_count: trials.workshop.run_count,
   }

@@ -1,0 +1,63 @@
+// Words a study's findings.
+import printf
+import ./lines { abridged, indented, section }
+import ./study { Findings, Needed }
+import ./tree { Entry }
+
+// `entries` is the whole project. A list of what's needed is never abridged.
+pub fn write(findings: Findings, entries: [Entry]) -> Text {
+  needed = findings.needed
+  outside = needed.filter(one => one.leads_outside).map(one => one.entry)
+  compared = findings.outputs.map(((name, contents)) => "{contents.sha256}  {name}")
+  report = [summary(findings, entries)]
+    + section("SENSITIVE AND NEEDED. Don't share these without a review:", flagged_names(needed))
+    + section("Needed, with what happened when each was withheld:", needed.flat_map(justify))
+    + section("Links that are needed but lead to nothing in the project:", outside.map(name_of))
+    + left_out(findings, entries)
+    + section("The outputs, by SHA-256:", abridged(compared))
+  "{lines.printable(report)}\n"
+}
+
+fn summary(findings: Findings, entries: [Entry]) -> Text {
+  all = entries.filter(is_file)
+  kept = findings.needed.map(needed => needed.entry).filter(is_file)
+  "Reproduced {findings.outputs.size.with_noun("output", "outputs")} in a fresh folder "
+    + "with {kept.size.with_commas()} of {all.size.with_noun("file", "files")} "
+    + "({total_size(kept)} of {total_size(all)}), after {findings.run_count} runs."
+}
+
+fn flagged_names(needed: [Needed]) -> List<Text> {
+  needed.filter(one => one.is_sensitive).map(one => name_of(one.entry))
+}
+
+fn justify(needed: Needed) -> List<Text> {
+  entry = needed.entry
+  what: Text = if entry.kind is :file { total_size([entry]) } else { entry.kind.name }
+  flag = if needed.is_sensitive { ", SENSITIVE" } else { "" }
+  ["{name_of(entry)} ({what}{flag})"] + indented(needed.evidence.explain())
+}
+
+fn left_out(findings: Findings, entries: [Entry]) -> List<Text> {
+  tried = Set.of(findings.candidates.paths())
+  kept = Set.of(findings.needed.map(needed => needed.entry.path))
+  spared = findings.candidates.entries.filter(entry => {
+    is_file(entry) and findings.sensitive.has(entry.path) and not kept.has(entry.path)
+  })
+
+  old_outputs = entries.filter(entry => entry.kind is not :unusable and not tried.has(entry.path))
+  unusable = entries.filter(entry => entry.kind is :unusable)
+
+  section("Sensitive, and not needed:", abridged(spared.map(name_of)))
+    + section("Left out as old outputs:", abridged(old_outputs.map(name_of)))
+    + section("Left out as unreadable, or not a file:", abridged(unusable.map(name_of)))
+}
+
+fn is_file(entry: Entry) -> Bool { entry.kind is not :folder }
+
+fn name_of(entry: Entry) -> Text {
+  if is_file(entry) { entry.path } else { "{entry.path}/" }
+}
+
+fn total_size(entries: [Entry]) -> Text {
+  printf.format_size(entries.sum(entry => entry.size), :decimal)
+}
