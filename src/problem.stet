@@ -1,10 +1,12 @@
 // The reasons for which the tool stops without a list of files.
 import io
 import ./evidence { Evidence, Failure }
+import ./lines { abridged, indented }
 
 pub type Problem =
   | bad_pattern(Text)
   | nothing_sensitive(pattern: Text)
+  | inside_project(setting: Text)
   | project_changed(paths: List<Text>)
   | reference_failed(Failure)
   | no_output(pattern: Text)
@@ -13,3 +15,31 @@ pub type Problem =
   | cannot_launch(reason: Text)
   | file(io.Error)
   | interrupted
+
+pub fn Problem.explain(self) -> List<Text> {
+  match self {
+    :bad_pattern(pattern) => ["'{pattern}' isn't a valid pattern."]
+    :nothing_sensitive(pattern) => ["--sensitive '{pattern}' matches nothing in the project."]
+    :inside_project(setting) => ["{setting} has to be outside the project, which is never changed."]
+    :project_changed(paths) =>
+      headed("the project changed while it was being tested.", abridged(paths))
+    :reference_failed(failure) => headed("the reference run failed.", failure.explain())
+    :no_output(pattern) => ["the reference run wrote no file that matches --output '{pattern}'."]
+    :unrepeatable(evidence) => headed(
+      "a second run didn't reproduce the reference.",
+      evidence.explain(),
+    ) + ["Outputs can't depend on the time, on chance or on the folder's path."]
+    :unconfirmed(evidence) =>
+      headed("the final set passed once, but not again.", evidence.explain())
+    :cannot_launch(reason) => ["the analysis couldn't be launched: {reason}"]
+    :file(cause) => [cause.unquoted()]
+    :interrupted => ["interrupted."]
+  }
+}
+
+fn headed(heading: Str, details: [Text]) -> List<Text> { [Text(heading)] + indented(details) }
+
+// It's 2 if the command line is at fault.
+pub fn Problem.exit_code(self) -> u8 {
+  if self is :bad_pattern(_) | :nothing_sensitive(_) | :inside_project(_) { 2 } else { 1 }
+}

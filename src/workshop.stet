@@ -34,6 +34,7 @@ pub fn Workshop.new(project: Project, analysis: Analysis, scratch: Path) -> Work
 pub fn Workshop.run(edit self, candidates: Candidates, paths: [Text], timeout: Duration) -> Run {
   io.remove_tree(@latest_folder().top, durable: false)
   @run_count += 1
+  Log.line("run {@run_count}: {paths.size} of {candidates.entries.size} files and folders")
   folder = @latest_folder()
   io.make_folders(folder.stage(), durable: false)
   io.make_folders(folder.temporary(), durable: false)

@@ -1,0 +1,53 @@
+# Shared by the scripts here, which try the built $PROGRAM on real analyses.
+set -eu
+top=$PWD
+
+# Starts a case in a folder of its own, with an empty project in ./survey.
+begin() {
+  case_name=$1
+  cd "$(mktemp -d "$top/case.XXXXXX")"
+  mkdir survey scratch
+  export TMPDIR="$PWD/scratch"
+}
+
+fail() {
+  echo "$case_name: $1"
+  cat out err
+  exit 1
+}
+
+# put PATH TEXT writes a line to a file of the project.
+put() {
+  mkdir -p "$(dirname "survey/$1")"
+  printf '%s\n' "$2" > "survey/$1"
+}
+
+project_state() {
+  find survey -printf '%p %y %m %s %T@ %C@ %l\n' | LC_ALL=C sort
+}
+
+# run_tool CODE ARGUMENTS runs the tool on the project, and checks its exit code and its cleanup.
+run_tool() {
+  expected_code=$1
+  shift
+  code=0
+  "$PROGRAM" survey "$@" > out 2> err || code=$?
+  [ "$code" = "$expected_code" ] || fail "expected exit code $expected_code, but got $code"
+  [ -z "$(ls -A scratch)" ] || fail "staged files were left behind"
+}
+
+# The same, and the project has to be left as it was.
+study() {
+  project_state > before
+  run_tool "$@"
+  project_state | cmp -s before - || fail "the project was changed"
+}
+
+expect_text() {
+  grep -qF -- "$2" "$1" || fail "expected '$2' in $1"
+}
+
+expect_needed() {
+  needed=$(sed -n '/^Needed, /,/^$/s/^  \([^ ].*\) (.*)$/\1/p' out | paste -sd ' ')
+  [ "$needed" = "$*" ] || fail "expected to need '$*', but got '$needed'"
+}

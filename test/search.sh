@@ -1,0 +1,92 @@
+#!/bin/sh
+# Which files are kept, and why.
+set -e
+. "$(dirname "$0")/helpers.sh"
+
+begin "a quiet fallback is caught, and a needed sensitive file is flagged"
+put run.sh '#!/bin/sh
+set -e
+weight=$(cat weight.txt || echo 1)
+count=$(wc -l < private/answers.csv)
+echo "total $((weight * count))" > results/total.txt'
+chmod +x survey/run.sh
+put weight.txt 7
+put private/answers.csv Ann,4
+put private/phones.csv 555
+put notes/todo.txt lunch
+put results/total.txt 'total 6'
+study 3 -o results/ -s private/ -- ./run.sh
+expect_needed private/answers.csv results/ run.sh weight.txt
+expect_text out 'results/total.txt, line 1: "total 7\n" became "total 1\n"'
+expect_text out 'private/answers.csv (6 B, SENSITIVE)'
+
+begin "a public stand-in is preferred to a sensitive file, even if it's larger"
+put private/rows 'Ann'
+put public/rows 'respondent 1'
+study 0 --stdout -s private -- sh -c 'if [ -d private ]; then wc -l < private/rows; else wc -l < public/rows; fi'
+expect_needed public/rows
+
+begin "a sensitive file isn't kept just because its folder has to exist"
+put data/names.sav Ann
+study 0 --stdout -s '*.sav' -- sh -c 'cd data'
+expect_needed data/
+
+begin "a small stand-in is preferred to a large file"
+put full '4 and much else'
+put extract 4
+study 0 --stdout -- sh -c 'cut -c1 full || cut -c1 extract'
+expect_needed extract
+
+begin "an old output is never staged"
+put answers 4
+put total.txt 'total 4'
+study 0 -o total.txt -- sh -ec '[ ! -e total.txt ]; sed "s/^/total /" answers > total.txt'
+expect_needed answers
+
+begin "an analysis may edit and remove its inputs"
+put answers 4
+study 0 --stdout -- sh -c 'echo 5 >> answers; cat answers; rm answers'
+expect_needed answers
+
+begin "a link is kept with its target, and one that leads outside is pointed out"
+put waves/2026 4
+ln -s waves/2026 survey/latest
+echo 5 > census
+ln -s "$PWD/census" survey/census
+ln -s loop survey/loop
+mkfifo survey/pipe
+study 0 --stdout -- cat latest census
+expect_needed census latest waves/2026
+[ "$(grep -A2 '^Links that' out | tail -n +2)" = '  census' ] || fail "the wrong links are flagged"
+
+begin "a run that hangs is stopped, with all that it started"
+put ready ''
+study 0 --stdout --timeout 4s -- sh -c '[ -e ready ] || { setsid sleep 60 & echo "sleeper $!" >&2; wait; }'
+expect_text out 'still running after 4s'
+! kill -0 "$(sed -n 's/.*sleeper //p' out)" 2> /dev/null || fail "a process was left running"
+
+begin "results that depend on the folder's path don't count as reproduced"
+study 1 --stdout -- pwd
+expect_text err "a second run didn't reproduce the reference"
+
+begin "an analysis that fails gives no list"
+study 1 --stdout -- sh -c 'echo no package named survey >&2; exit 4'
+expect_text err 'no package named survey'
+study 1 --stdout -- no-such-program
+expect_text err "couldn't be started"
+
+begin "nothing is staged inside the project"
+TMPDIR=$PWD/survey
+study 2 --stdout -- true
+
+begin "a signal stops the analysis, and the staged files are removed"
+put names Ann
+"$PROGRAM" survey --stdout -- sh -c 'touch started; sleep 60' > out 2> err &
+until [ -n "$(find scratch -name started)" ]; do
+  kill -0 $! || fail "the tool ended early"
+  sleep 0.05
+done
+kill $!
+code=0
+wait $! 2> /dev/null || code=$?
+[ "$code" = 143 ] && [ -z "$(ls -A scratch)" ] || fail "it ended with $code, or left files behind"
