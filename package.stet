@@ -2,7 +2,12 @@ stet 55 sha384:26ddffcae810c9e652173bd82c143449b901fbec22662ef3d37be99e9c436ea6b
 
 // All that this program may access. If its code needs more, stet check says what to add.
 limits src/main.stet
-  may read $1
+  // The fence lists the folders above the project.
+  may read anything
   may edit $TMPDIR, /tmp
   may run anything
-  only src/analysis may use exec.any_program
+  only src/analysis, src/fence may use exec.any_program
+  only src/fence may use src/landlock.Landlock, system.any_path
+
+// It restricts the process that calls it, so it can't run in one of its own.
+foreign src/landlock trusted

@@ -2,6 +2,7 @@
 import exec
 import io
 import ./evidence { Ending, Failure }
+import ./fence { Fence }
 import ./problem { Problem }
 
 // What a run leaves in the background gets this long to finish. Then it's killed, so that nothing
@@ -19,18 +20,20 @@ pub fn RunFolder.stage(self) -> Path { "{@top}/project" }
 pub fn RunFolder.temporary(self) -> Path { "{@top}/tmp" }
 pub fn RunFolder.stdout(self) -> Path { "{@top}/stdout" }
 
-pub data Analysis { command: CommandLine, compares_stdout: Bool = false }
+pub data Analysis { command: CommandLine, compares_stdout: Bool = false, fence: Fence? = none }
 
 // Returns none if the command exits with 0.
 pub fn Analysis.run(self, folder: RunFolder, timeout: Duration) -> Failure? {
   stdout = io.create_new(folder.stdout(), replacing: none)
-  command = exec.any_program(@command[0], @command[1..])
+  words = @command_in(folder)
+  command = exec.any_program(words[0], words[1..])
   ran = exec.run_streaming(command, start_in(folder), timeout: timeout, chunk => {
     if @compares_stdout { stdout.add(chunk) }
   }) catch exec.RunError(e) {
     e.result
   }
 
+  if fence.failure_in(ran) is some(reason) { fail Problem.cannot_launch(reason) }
   ending: Ending = match ran.status {
     :exited(0) => return none
     :exited(code) => :exited(code)
@@ -44,6 +47,13 @@ pub fn Analysis.run(self, folder: RunFolder, timeout: Duration) -> Failure? {
   }
 
   Failure { ending, last_errors: last_lines(ran.error, folder) }
+}
+
+// Programs need /dev for /dev/null, and for the shared memory of their worker processes.
+fn Analysis.command_in(self, folder: RunFolder) -> List<Text> {
+  shared_fence = @fence else return @command
+  writable = shared_fence.writable + ["/dev", io.real_path(folder.top)]
+  Fence { ..shared_fence, writable }.around(@command)
 }
 
 // Each run has its own temporary folder and cache. With shared ones, what an earlier run left there

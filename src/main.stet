@@ -4,6 +4,7 @@ import io
 import sockets
 import tasks
 import ./analysis { Analysis, CommandLine }
+import ./fence { Fence }
 import ./lines
 import ./patterns { Patterns }
 import ./problem { Problem }
@@ -11,6 +12,7 @@ import ./project { Project }
 import ./report
 import ./sensitivity
 import ./study { Plan }
+import ./tree
 
 const sensitive_exit_code: u8 = 3
 
@@ -22,10 +24,12 @@ const cleanup_grace = 5m
 data Options {
   project: cli.File,
   command: CommandLine,
-  output: List<Text>,     // files that the analysis writes, which have to come out the same
-  stdout: Bool,           // what it prints has to come out the same
+  output: List<Text>,  // files that the analysis writes, which have to come out the same
+  stdout: Bool,  // what it prints has to come out the same
   sensitive: List<Text>,  // files to withhold first, and to flag if they're needed
-  timeout: Timeout?,      // the limit for one run (default: 10 times the reference run, plus 30s)
+  timeout: Timeout?,  // the limit for one run (default: 10 times the reference run, plus 30s)
+  writable: List<cli.File>,  // a place outside the project that the analysis may write to
+  unfenced: Bool,  // don't have the kernel keep the analysis away from the project
 } where stdout or not output.is_empty(), "name the results to compare, with --output or --stdout"
 
 type Timeout = Duration where it > 0s, "has to be more than 0s"
@@ -35,23 +39,43 @@ Options is cli.Cli {
   command as "ANALYSIS"
   output as "-o --output PATTERN"
   sensitive as "-s --sensitive PATTERN"
+  writable as "--writable PATH"
 }
 
 fn run(options: Options) -> u8 {
   outputs = Patterns.parse(options.output)
   original = Project.open(options.project.path())
-  if io.is_within(io.temp_folder(), original.path) { fail Problem.inside_project("TMPDIR") }
+  if io.is_within(io.temp_folder(), original.path) { fail Problem.overlaps_project("TMPDIR") }
 
-  plan = Plan {
-    analysis: Analysis { command: options.command, compares_stdout: options.stdout },
-    outputs,
-    sensitive: sensitivity.find(original, options.sensitive),
-    timeout: options.timeout,
-  }
+  sensitive = sensitivity.find(original, options.sensitive)
+  findings = io.with_temp_folder(scratch => {
+    command = Analysis {
+      command: options.command,
+      compares_stdout: options.stdout,
+      fence: fence_for(options, original, scratch),
+    }
 
-  findings = io.with_temp_folder(scratch => study.conduct(original, plan, scratch))
+    study.conduct(
+      original,
+      Plan { analysis: command, outputs, sensitive, timeout: options.timeout },
+      scratch,
+    )
+  })
+
   io.write_stdout(report.write(findings, original.entries))
   if findings.needed.any(needed => needed.is_sensitive) { sensitive_exit_code } else { 0 }
+}
+
+fn fence_for(options: Options, original: Project, scratch: Path) -> Fence? {
+  if options.unfenced { return none }
+  if not fence.is_available() { fail Problem.no_fence }
+
+  writable = options.writable.map(place => io.real_path(place.path()))
+  if writable.any(path => tree.overlap(path, original.root)) {
+    fail Problem.overlaps_project("--writable")
+  }
+
+  Fence { project: original.root, scratch: io.real_path(scratch), writable }
 }
 
 fn run_and_explain(options: Options) -> u8 {
@@ -68,6 +92,9 @@ fn run_and_explain(options: Options) -> u8 {
 }
 
 fn main() -> u8 {
+  arguments = Env.args().map(argument => "{argument}")
+  if arguments.first() == fence.entry_flag { return fence.enter_and_run(arguments[1..]) }
+
   options = cli.read<Options>("only-needed") catch e { return cli.report(e) }
   (exit_code, received) =
     sockets.until_signal([:int, :term, :hup], cleanup_grace, () => { run_and_explain(options) })

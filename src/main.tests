@@ -9,7 +9,7 @@ fn with_tool(scene: fn()) {
 test "a file that the analysis can do without is dropped" with scenarios {
   with_tool(() => {
     Exec.register("make", Script { steps: [:stdout("4\n")] })
-    ran = run_command("survey --stdout -s names -- make")
+    ran = run_command("survey --stdout -s names --unfenced -- make")
     expect ran.exit_code == 0
     expect ran.stdout.contains("with 0 of 1 file")
     expect ran.stdout.contains("Sensitive, and not needed:\n  names\n")

@@ -6,7 +6,8 @@ import ./lines { abridged, indented }
 pub type Problem =
   | bad_pattern(Text)
   | nothing_sensitive(pattern: Text)
-  | inside_project(setting: Text)
+  | overlaps_project(setting: Text)
+  | no_fence
   | project_changed(paths: List<Text>)
   | reference_failed(Failure)
   | no_output(pattern: Text)
@@ -20,7 +21,13 @@ pub fn Problem.explain(self) -> List<Text> {
   match self {
     :bad_pattern(pattern) => ["'{pattern}' isn't a valid pattern."]
     :nothing_sensitive(pattern) => ["--sensitive '{pattern}' matches nothing in the project."]
-    :inside_project(setting) => ["{setting} has to be outside the project, which is never changed."]
+    :overlaps_project(setting) => [
+      "{setting} has to be apart from the project, which is never changed.",
+    ]
+    :no_fence => [
+      "keeping the analysis away from the project takes Landlock, from Linux 6.2 or later.",
+      "If the analysis only uses relative paths, you can pass --unfenced.",
+    ]
     :project_changed(paths) =>
       headed("the project changed while it was being tested.", abridged(paths))
     :reference_failed(failure) => headed("the reference run failed.", failure.explain())
@@ -41,5 +48,5 @@ fn headed(heading: Str, details: [Text]) -> List<Text> { [Text(heading)] + inden
 
 // It's 2 if the command line is at fault.
 pub fn Problem.exit_code(self) -> u8 {
-  if self is :bad_pattern(_) | :nothing_sensitive(_) | :inside_project(_) { 2 } else { 1 }
+  if self is :bad_pattern(_) | :nothing_sensitive(_) | :overlaps_project(_) { 2 } else { 1 }
 }

@@ -85,6 +85,10 @@ pub fn is_within(path: Str, folder: Str) -> Bool {
   path == folder or path.starts_with("{folder.trim_suffix("/")}/")
 }
 
+pub fn overlap(first: Str, second: Str) -> Bool {
+  is_within(first, second) or is_within(second, first)
+}
+
 expect folders_above("a/b/c") == ["a", "a/b"]
 expect folders_above("a") == []
 expect is_within("/a/b", "/a") and is_within("/a", "/a") and is_within("/a", "/")

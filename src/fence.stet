@@ -1,0 +1,94 @@
+// Has the kernel keep an analysis away from the original project. Without that, a script with an
+// absolute path in it would read the files that were withheld, and write over the real results.
+//
+// A process can only restrict itself. So this program starts another copy of itself, which enters
+// the fence and then becomes the analysis.
+import exec
+import io
+import json { Json }
+import system
+import ./landlock { Landlock }
+import ./tree
+
+// Earlier versions can't stop a file from being truncated.
+const needed_landlock_version = 3
+
+pub const entry_flag = "--enter-fence"
+const failure_prefix = "only-needed couldn't enter its fence: "
+const failure_exit_code: u8 = 125
+const not_started_exit_code: u8 = 127
+
+// These are absolute paths with no links in them. Nothing in `project` can be read or written, nor
+// anything in `scratch` unless it's `writable`. All the rest can be read.
+pub data Fence is Json { project: Text, scratch: Text, writable: List<Text> }
+
+pub fn is_available() -> Bool { Landlock.version() >= needed_landlock_version }
+
+// Returns a command line that runs `command` inside this fence.
+pub fn Fence.around(self, command: [Text]) -> List<Text> {
+  launcher: List<Text> = ["/proc/self/exe", entry_flag, json.encode(self)]
+  launcher + command
+}
+
+// Takes the arguments that follow `entry_flag`. It only returns, with an exit code, if it fails.
+pub fn enter_and_run(arguments: [Text]) -> u8 {
+  // The analysis never starts outside the fence.
+  claim before exec.replace(_, _) { Landlock.restrict returned _ }
+
+  [encoded, program, ..] = arguments else return report_failure("it needs a fence and a command")
+  json.decode<Fence>(encoded).enter() catch e { return report_failure("{e}") }
+  reason = exec.replace(exec.any_program(program, arguments[2..]))
+  io.print_error("{program} couldn't be started: {reason}")
+  not_started_exit_code
+}
+
+fn report_failure(reason: Str) -> u8 {
+  io.print_error("{failure_prefix}{reason}")
+  failure_exit_code
+}
+
+// Returns the reason if it was the fence that failed, which mustn't be blamed on a withheld file.
+pub fn failure_in(ran: exec.RunResult) -> Text? {
+  if ran.code() != failure_exit_code { return none }
+  Text((try ran.error.utf8_lossy().strip_prefix(failure_prefix)).trim())
+}
+
+fn Fence.enter(self) {
+  readable = all_except("/", [@project, @scratch])
+  writable = @writable.flat_map(path => all_except(path, [@project]))
+  Landlock.restrict(readable.map(system.raw_name_bytes), writable.map(system.raw_name_bytes))
+}
+
+// Landlock can only allow whole trees. So this returns the trees that branch off on the way from
+// `top` down to the hidden folders.
+fn all_except(top: Str, hidden: [Text]) -> List<Text> {
+  claim if succeeds {
+    every path in result {
+      every folder in hidden {
+        not tree.is_within(path, folder) and not tree.is_within(folder, path)
+      }
+    }
+  }
+
+  var allowed = List<Text>(), pending: List<Text> = [top]
+  while pending.pop() is some(path) {
+    if hidden.any(folder => tree.is_within(path, folder)) { continue }
+    if hidden.any(folder => tree.is_within(folder, path)) {
+      pending.append(children_of(path, hidden))
+    } else {
+      allowed.push(path)
+    }
+  }
+
+  allowed
+}
+
+// A folder such as /home may be one that can't be listed. The way to what's hidden is still known.
+fn children_of(folder: Str, hidden: [Text]) -> List<Text> {
+  prefix = "{folder.trim_suffix("/")}/"
+  names = io.list_names(system.any_path(folder)) catch io.Error { reason: :denied, .. } {
+    hidden.filter_map(path => Text((try path.strip_prefix(prefix)).cut('/').0))
+  }
+
+  names.map(name => "{prefix}{name}")
+}

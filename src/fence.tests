@@ -1,0 +1,23 @@
+import system { FakeDisk }
+import ./fixtures { write_files }
+
+with Fs, Disk, FileInfo, FileControl = FakeDisk.new()
+
+test "all that's beside the way to a hidden folder is allowed" {
+  write_files("/top", [
+    ("ann/R/lib", ""),
+    ("ann/survey/names", ""),
+    ("ann/survey2", ""),
+    ("bin/sh", ""),
+  ])
+  expect all_except("/top", ["/top/ann/survey"]).sorted()
+    == ["/top/ann/R", "/top/ann/survey2", "/top/bin"]
+  expect all_except("/top/bin", ["/top/ann/survey"]) == ["/top/bin"]
+  expect all_except("/top/ann/survey/names", ["/top/ann/survey"]) == []
+}
+
+test "the fence's own failure is told from the analysis's" {
+  ran = exec.RunResult { status: :exited(125), error: "{failure_prefix}no memory\n".into_bytes() }
+  expect failure_in(ran) == "no memory"
+  expect failure_in(exec.RunResult { ..ran, error: copy "no data".bytes }) is none
+}

@@ -1,0 +1,52 @@
+#!/bin/sh
+# What an analysis can reach beyond its staged folder.
+set -e
+. "$(dirname "$0")/helpers.sh"
+
+begin "an absolute path can't change the original"
+put answers 4
+put results/total 3
+study 0 --stdout -- sh -c "
+  ln '$PWD/survey/answers' alias && echo 5 > alias
+  cd '$PWD/survey'
+  echo 5 > results/total; echo 5 >> answers; echo 5 > new; truncate -s 0 answers
+  mkdir folder; ln -s answers link; mv answers moved; rm -r results; mv ../survey ../gone
+  echo done > /dev/null"
+
+begin "a withheld file can't be read from the original, even through a link"
+put answers 4
+ln -s survey shortcut
+for folder in survey shortcut; do
+  study 1 --stdout -- cat "$PWD/$folder/answers"
+  expect_text err 'Permission denied'
+done
+
+begin "the reference's outputs can't be read"
+study 0 --stdout -- sh -c 'echo 4; cat ../../reference/* 2> /dev/null || true'
+
+begin "a cache can't stand in for a withheld file"
+put answers 4
+mkdir home
+study 0 --stdout -- sh -c "
+  for cache in '$PWD/home' \"\$TMPDIR\" \"\$XDG_CACHE_HOME\"; do
+    cat \"\$cache/answers\" && exit
+  done
+  cp answers '$PWD/home'; cp answers \"\$TMPDIR\" && cp answers \"\$XDG_CACHE_HOME\" && cat answers"
+expect_needed answers
+
+begin "another place can be made writable, but not the project"
+mkdir logs
+study 0 --stdout --writable logs -- sh -c "echo ran > '$PWD/logs/run'"
+expect_text logs/run ran
+study 2 --stdout --writable . -- true
+study 2 --stdout --writable survey -- true
+
+begin "two studies of one project don't disturb each other"
+put a 1
+put b 2
+"$PROGRAM" survey --stdout -- sh -c 'sleep 0.1; cat a' > out.a 2> err &
+"$PROGRAM" survey --stdout -- sh -c 'sleep 0.1; cat b' > out 2>> err || fail "the second failed"
+wait $! || fail "the first failed"
+expect_needed b
+mv out.a out
+expect_needed a
