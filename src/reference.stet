@@ -3,6 +3,7 @@ import ./candidates { Candidates }
 import ./evidence { Evidence }
 import ./outputs { Outputs }
 import ./problem { Problem }
+import ./project { Project }
 import ./staging
 import ./workshop { Run, Workshop }
 
@@ -13,10 +14,17 @@ pub data Reference { candidates: Candidates, outputs: Outputs, used: Set<Text>, 
 // nothing about the files that were withheld.
 pub fn establish(
   edit workshop: Workshop,
+  project: Project,
   take candidates: Candidates,
   timeout: Duration?,
 ) -> Reference {
-  first = match workshop.run(candidates, candidates.paths(), timeout else forever) {
+  run = workshop.run(candidates, candidates.paths(), timeout else forever)
+
+  // An analysis that has reached the original mustn't be run again and again.
+  changes = project.changes()
+  if not changes.is_empty() { fail Problem.project_changed(changes) }
+
+  first = match run {
     :finished(finished) => finished
     :failed(failure) => fail Problem.reference_failed(failure)
   }

@@ -13,6 +13,7 @@ pub fn write(findings: Findings, entries: [Entry]) -> Text {
     + section("SENSITIVE AND NEEDED. Don't share these without a review:", flagged_names(needed))
     + section("Needed, with what happened when each was withheld:", needed.flat_map(justify))
     + section("Links that are needed but lead to nothing in the project:", outside.map(name_of))
+    + section("Changed in the project during the search:", abridged(findings.changed_meanwhile))
     + left_out(findings, entries)
     + section("The outputs, by SHA-256:", abridged(compared))
   "{lines.printable(report)}\n"

@@ -34,6 +34,7 @@ pub data Findings {
   sensitive: Set<Text>,
   outputs: List<(Text, Fingerprint)>,
   run_count: Int,
+  changed_meanwhile: List<Text> = [],
 }
 
 // `scratch` is an empty, private folder for the runs.
@@ -41,6 +42,7 @@ pub fn conduct(project: Project, plan: Plan, scratch: Path) -> Findings {
   var workshop = Workshop(project, plan.analysis, scratch)
   expected = reference.establish(
     edit workshop,
+    project,
     Candidates.among(project.entries, plan.outputs),
     plan.timeout,
   )
@@ -56,6 +58,7 @@ pub fn conduct(project: Project, plan: Plan, scratch: Path) -> Findings {
     sensitive: plan.sensitive,
     outputs: expected.outputs.map((name, output) => (name, output.fingerprint)),
     run_count: trials.workshop.run_count,
+    changed_meanwhile: project.changes(),
   }
 }
 

@@ -50,3 +50,17 @@ wait $! || fail "the first failed"
 expect_needed b
 mv out.a out
 expect_needed a
+
+begin "a change that the fence can't prevent stops the study"
+put answers 4
+run_tool 1 --stdout -- chmod 600 "$PWD/survey/answers"
+expect_text err 'the project changed'
+run_tool 1 --stdout --unfenced -- touch "$PWD/survey/new"
+expect_text err 'the project changed'
+
+begin "a later change is reported, and stops the study if the file is still being tried"
+put answers 4
+run_tool 0 --stdout --unfenced -- sh -c "cat answers || touch '$PWD/survey/new'"
+expect_text out 'Changed in the project during the search'
+run_tool 1 --stdout --unfenced -- sh -c "cat answers || echo 5 > '$PWD/survey/answers'"
+expect_text err 'the project changed'
