@@ -7,11 +7,12 @@ import ./analysis { Analysis, CommandLine }
 import ./fence { Fence }
 import ./lines
 import ./patterns { Patterns }
+import ./plan { Plan }
 import ./problem { Problem }
 import ./project { Project }
 import ./report
 import ./sensitivity
-import ./study { Plan }
+import ./study
 import ./tree
 
 const sensitive_exit_code: u8 = 3
@@ -27,6 +28,7 @@ data Options {
   output: List<Text>,  // files that the analysis writes, which have to come out the same
   stdout: Bool,  // what it prints has to come out the same
   sensitive: List<Text>,  // files to withhold first, and to flag if they're needed
+  input: List<Text>,  // real inputs that have the same bytes as an output
   timeout: Timeout?,  // the limit for one run (default: 10 times the reference run, plus 30s)
   writable: List<cli.File>,  // a place outside the project that the analysis may write to
   unfenced: Bool,  // don't have the kernel keep the analysis away from the project
@@ -39,11 +41,13 @@ Options is cli.Cli {
   command as "ANALYSIS"
   output as "-o --output PATTERN"
   sensitive as "-s --sensitive PATTERN"
+  input as "--input PATTERN"
   writable as "--writable PATH"
 }
 
 fn run(options: Options) -> u8 {
   outputs = Patterns.parse(options.output)
+  inputs = Patterns.parse(options.input)
   original = Project.open(options.project.path())
   if io.is_within(io.temp_folder(), original.path) { fail Problem.overlaps_project("TMPDIR") }
 
@@ -57,7 +61,7 @@ fn run(options: Options) -> u8 {
 
     study.conduct(
       original,
-      Plan { analysis: command, outputs, sensitive, timeout: options.timeout },
+      Plan { analysis: command, outputs, inputs, sensitive, timeout: options.timeout },
       scratch,
     )
   })

@@ -1,7 +1,10 @@
 // The reasons for which the tool stops without a list of files.
 import io
 import ./evidence { Evidence, Failure }
-import ./lines { abridged, indented }
+import ./lines { abridged, indented, section }
+
+pub const copies_heading =
+  "Left out as copies of outputs. If one is an input, name it with --input:"
 
 pub type Problem =
   | bad_pattern(Text)
@@ -9,8 +12,9 @@ pub type Problem =
   | overlaps_project(setting: Text)
   | no_fence
   | project_changed(paths: List<Text>)
-  | reference_failed(Failure)
-  | no_output(pattern: Text)
+  | reference_failed(failure: Failure, copies: List<Text>)
+  | no_output(pattern: Text, copies: List<Text>)
+  | needs_copies(copies: List<Text>, evidence: Evidence)
   | unrepeatable(Evidence)  // A second run with every candidate disagreed with the first.
   | unconfirmed(Evidence)   // The final set didn't reproduce the reference in its last run.
   | cannot_launch(reason: Text)
@@ -30,8 +34,16 @@ pub fn Problem.explain(self) -> List<Text> {
     ]
     :project_changed(paths) =>
       headed("the project changed while it was being tested.", abridged(paths))
-    :reference_failed(failure) => headed("the reference run failed.", failure.explain())
-    :no_output(pattern) => ["the reference run wrote no file that matches --output '{pattern}'."]
+    :reference_failed(failure, copies) =>
+      headed("the reference run failed.", failure.explain()) + about_copies(copies)
+    :no_output(pattern, copies) => headed(
+      "the reference run wrote no file that matches --output '{pattern}'.",
+      [],
+    ) + about_copies(copies)
+    :needs_copies(copies, evidence) => headed(
+      "a second run didn't reproduce the reference.",
+      evidence.explain(),
+    ) + about_copies(copies)
     :unrepeatable(evidence) => headed(
       "a second run didn't reproduce the reference.",
       evidence.explain(),
@@ -45,6 +57,8 @@ pub fn Problem.explain(self) -> List<Text> {
 }
 
 fn headed(heading: Str, details: [Text]) -> List<Text> { [Text(heading)] + indented(details) }
+
+fn about_copies(copies: [Text]) -> List<Text> { section(copies_heading, abridged(copies)) }
 
 // It's 2 if the command line is at fault.
 pub fn Problem.exit_code(self) -> u8 {

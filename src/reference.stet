@@ -1,51 +1,85 @@
 // Establishes the results that every later run has to match.
 import ./candidates { Candidates }
 import ./evidence { Evidence }
+import ./fingerprint { Fingerprint }
 import ./outputs { Outputs }
+import ./plan { Plan }
 import ./problem { Problem }
 import ./project { Project }
 import ./staging
-import ./workshop { Run, Workshop }
+import ./tree { Entry }
+import ./workshop { Finished, Run, Workshop }
 
 // `used` is what the reference run seemed to read or make, and `timeout` limits each later run.
 pub data Reference { candidates: Candidates, outputs: Outputs, used: Set<Text>, timeout: Duration }
 
 // Runs the analysis twice with every candidate. If even those two disagree, a difference would say
 // nothing about the files that were withheld.
-pub fn establish(
-  edit workshop: Workshop,
-  project: Project,
-  take candidates: Candidates,
-  timeout: Duration?,
-) -> Reference {
-  run = workshop.run(candidates, candidates.paths(), timeout else forever)
+pub fn establish(edit workshop: Workshop, project: Project, plan: Plan) -> Reference {
+  var candidates = Candidates.among(project.entries, plan.outputs)
+  old_contents = project.fingerprints(old_outputs(project, candidates))
+  candidates.rule_out_copies(copies_among(candidates, old_contents, project, plan))
 
-  // An analysis that has reached the original mustn't be run again and again.
-  changes = project.changes()
-  if not changes.is_empty() { fail Problem.project_changed(changes) }
-
-  first = match run {
-    :finished(finished) => finished
-    :failed(failure) => fail Problem.reference_failed(failure)
-  }
-
-  // With a mistyped pattern, the real outputs would be staged and never compared.
-  if candidates.outputs.first_unused(first.outputs.keys()) is some(pattern) {
-    fail Problem.no_output(pattern)
-  }
+  first = first_run(edit workshop, project, candidates, plan.timeout else forever)
+  new_contents = first.outputs.map((_, output) => output.fingerprint)
+  late_copies = copies_among(candidates, new_contents, project, plan)
+  candidates.rule_out_copies(late_copies)
 
   reference = Reference {
     candidates,
     outputs: outputs.keep(first.outputs, "{workshop.scratch}/reference"),
     used: staging.used_paths(first.entries),
-    timeout: timeout else default_timeout(first.duration),
+    timeout: plan.timeout else default_timeout(first.duration),
   }
 
-  if reference.test(edit workshop, candidates.paths()) is some(evidence) {
-    fail Problem.unrepeatable(evidence)
+  evidence = reference.test(edit workshop, candidates.paths()) else return reference
+  if late_copies.is_empty() { fail Problem.unrepeatable(evidence) }
+  fail Problem.needs_copies(late_copies, evidence)
+}
+
+fn first_run(
+  edit workshop: Workshop,
+  project: Project,
+  candidates: Candidates,
+  timeout: Duration,
+) -> Finished {
+  run = workshop.run(candidates, candidates.paths(), timeout)
+
+  // An analysis that has reached the original mustn't be run again and again.
+  changes = project.changes()
+  if not changes.is_empty() { fail Problem.project_changed(changes) }
+
+  finished = match run {
+    :finished(succeeded) => succeeded
+    :failed(failure) => fail Problem.reference_failed(failure, candidates.copies.keys())
   }
 
-  reference
+  // With a mistyped pattern, the real outputs would be staged and never compared.
+  if candidates.outputs.first_unused(finished.outputs.keys()) is some(pattern) {
+    fail Problem.no_output(pattern, candidates.copies.keys())
+  }
+
+  finished
+}
+
+fn old_outputs(project: Project, candidates: Candidates) -> List<Entry> {
+  project.entries.filter(entry => entry.kind is :file and candidates.outputs.cover(entry))
+}
+
+fn copies_among(
+  candidates: Candidates,
+  contents: [Fingerprint],
+  project: Project,
+  plan: Plan,
+) -> List<Text> {
+  project.copies_of(contents, candidates.entries.filter(entry => not plan.inputs.cover(entry)))
+}
+
+// Returns the project's old outputs that the reference run didn't reproduce. They may just be out
+// of date, but they're also the only sign that the reference run itself fell back on a default.
+pub fn Reference.unlike_old_outputs(self, project: Project) -> List<Text> {
+  paths = old_outputs(project, @candidates).map(entry => entry.path)
+  paths.filter(path => @outputs.get(path)?.fingerprint != Fingerprint.of(project.folder.open(path)))
 }
 
 // An analysis may wait forever for a file that's withheld.

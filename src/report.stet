@@ -1,6 +1,7 @@
 // Words a study's findings.
 import printf
 import ./lines { abridged, indented, section }
+import ./problem { copies_heading }
 import ./study { Findings, Needed }
 import ./tree { Entry }
 
@@ -13,6 +14,10 @@ pub fn write(findings: Findings, entries: [Entry]) -> Text {
     + section("SENSITIVE AND NEEDED. Don't share these without a review:", flagged_names(needed))
     + section("Needed, with what happened when each was withheld:", needed.flat_map(justify))
     + section("Links that are needed but lead to nothing in the project:", outside.map(name_of))
+    + section(
+      "Old outputs that the reference run didn't match. Check why:",
+      abridged(findings.unlike_old_outputs),
+    )
     + section("Changed in the project during the search:", abridged(findings.changed_meanwhile))
     + left_out(findings, entries)
     + section("The outputs, by SHA-256:", abridged(compared))
@@ -39,17 +44,20 @@ fn justify(needed: Needed) -> List<Text> {
 }
 
 fn left_out(findings: Findings, entries: [Entry]) -> List<Text> {
-  tried = Set.of(findings.candidates.paths())
+  copies = findings.candidates.copies
+  accounted_for = Set.of(findings.candidates.paths()).union(copies)
   kept = Set.of(findings.needed.map(needed => needed.entry.path))
   spared = findings.candidates.entries.filter(entry => {
     is_file(entry) and findings.sensitive.has(entry.path) and not kept.has(entry.path)
   })
 
-  old_outputs = entries.filter(entry => entry.kind is not :unusable and not tried.has(entry.path))
+  old_outputs =
+    entries.filter(entry => entry.kind is not :unusable and not accounted_for.has(entry.path))
   unusable = entries.filter(entry => entry.kind is :unusable)
 
   section("Sensitive, and not needed:", abridged(spared.map(name_of)))
     + section("Left out as old outputs:", abridged(old_outputs.map(name_of)))
+    + section(copies_heading, abridged(copies.keys()))
     + section("Left out as unreadable, or not a file:", abridged(unusable.map(name_of)))
 }
 

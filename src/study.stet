@@ -1,24 +1,16 @@
 // One whole study of a project: the reference run, and then the search.
 import io
-import ./analysis { Analysis }
 import ./candidates { Candidates }
 import ./evidence { Evidence }
 import ./fingerprint { Fingerprint }
 import ./order
-import ./patterns { Patterns }
+import ./plan { Plan }
 import ./problem { Problem }
 import ./project { Project }
 import ./reference { Reference }
 import ./search { Kept, Trials }
 import ./tree { Entry }
 import ./workshop { Workshop }
-
-pub data Plan {
-  analysis: Analysis,
-  outputs: Patterns,
-  sensitive: Set<Text>,
-  timeout: Duration? = none,
-}
 
 // A member of the final set. A link that `leads_outside` has no target among the project's files.
 pub data Needed {
@@ -34,18 +26,14 @@ pub data Findings {
   sensitive: Set<Text>,
   outputs: List<(Text, Fingerprint)>,
   run_count: Int,
+  unlike_old_outputs: List<Text> = [],
   changed_meanwhile: List<Text> = [],
 }
 
 // `scratch` is an empty, private folder for the runs.
 pub fn conduct(project: Project, plan: Plan, scratch: Path) -> Findings {
   var workshop = Workshop(project, plan.analysis, scratch)
-  expected = reference.establish(
-    edit workshop,
-    project,
-    Candidates.among(project.entries, plan.outputs),
-    plan.timeout,
-  )
+  expected = reference.establish(edit workshop, project, plan)
   candidates = expected.candidates
   groups = order.groups(candidates.entries, plan.sensitive, expected.used)
 
@@ -58,6 +46,7 @@ pub fn conduct(project: Project, plan: Plan, scratch: Path) -> Findings {
     sensitive: plan.sensitive,
     outputs: expected.outputs.map((name, output) => (name, output.fingerprint)),
     run_count: trials.workshop.run_count,
+    unlike_old_outputs: expected.unlike_old_outputs(project),
     changed_meanwhile: project.changes(),
   }
 }

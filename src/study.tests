@@ -3,6 +3,8 @@
 import exec { FakeExec, FakeStreams, Script, Scripts }
 import system { FakeDisk }
 import ./fixtures { project_with }
+import ./analysis { Analysis }
+import ./patterns { Patterns }
 
 with Fs, Disk, FileInfo, FileControl = FakeDisk.new()
 with Exec, Scripts = FakeExec.new(), Net = FakeStreams.new()
@@ -16,6 +18,7 @@ fn study_with(runs: [Script], outputs: [Text] = []) -> Findings {
   plan = Plan {
     analysis: Analysis { command: ["make"], compares_stdout: true },
     outputs: Patterns.parse(outputs),
+    inputs: Patterns.parse([]),
     sensitive: Set.of(["names"]),
   }
 
@@ -31,7 +34,7 @@ test "a sensitive file is kept and flagged if a run without it quietly differs" 
 }
 
 test "there's no search without a sound reference" {
-  expect study_with([Script { code: 1 }]) fails Problem.reference_failed(_)
+  expect study_with([Script { code: 1 }]) fails Problem.reference_failed(_, _)
 }
 
 test "an analysis that doesn't repeat is refused" {
@@ -39,7 +42,7 @@ test "an analysis that doesn't repeat is refused" {
 }
 
 test "an output pattern that matches nothing is refused" {
-  expect study_with([prints("4")], ["reslts/"]) fails Problem.no_output("reslts/")
+  expect study_with([prints("4")], ["reslts/"]) fails Problem.no_output("reslts/", _)
 }
 
 test "a full disk isn't blamed on the analysis" {
@@ -49,6 +52,7 @@ test "a full disk isn't blamed on the analysis" {
   plan = Plan {
     analysis: Analysis { command: ["make"] },
     outputs: Patterns.parse([]),
+    inputs: Patterns.parse([]),
     sensitive: Set(),
   }
 

@@ -27,7 +27,7 @@ study 0 --stdout -- sh -c 'echo 4; cat ../../reference/* 2> /dev/null || true'
 begin "a cache can't stand in for a withheld file"
 put answers 4
 mkdir home
-study 0 --stdout -- sh -c "
+study 0 --stdout --input answers -- sh -c "
   for cache in '$PWD/home' \"\$TMPDIR\" \"\$XDG_CACHE_HOME\"; do
     cat \"\$cache/answers\" && exit
   done
@@ -44,8 +44,8 @@ study 2 --stdout --writable survey -- true
 begin "two studies of one project don't disturb each other"
 put a 1
 put b 2
-"$PROGRAM" survey --stdout -- sh -c 'sleep 0.1; cat a' > out.a 2> err &
-"$PROGRAM" survey --stdout -- sh -c 'sleep 0.1; cat b' > out 2>> err || fail "the second failed"
+"$PROGRAM" survey --stdout -- sh -c 'sleep 0.1; wc a' > out.a 2> err &
+"$PROGRAM" survey --stdout -- sh -c 'sleep 0.1; wc b' > out 2>> err || fail "the second failed"
 wait $! || fail "the first failed"
 expect_needed b
 mv out.a out
@@ -60,7 +60,7 @@ expect_text err 'the project changed'
 
 begin "a later change is reported, and stops the study if the file is still being tried"
 put answers 4
-run_tool 0 --stdout --unfenced -- sh -c "cat answers || touch '$PWD/survey/new'"
+run_tool 0 --stdout --unfenced -- sh -c "wc answers || touch '$PWD/survey/new'"
 expect_text out 'Changed in the project during the search'
-run_tool 1 --stdout --unfenced -- sh -c "cat answers || echo 5 > '$PWD/survey/answers'"
+run_tool 1 --stdout --unfenced -- sh -c "wc answers || echo 5 > '$PWD/survey/answers'"
 expect_text err 'the project changed'

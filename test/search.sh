@@ -34,7 +34,7 @@ expect_needed data/
 begin "a small stand-in is preferred to a large file"
 put full '4 and much else'
 put extract 4
-study 0 --stdout -- sh -c 'cut -c1 full || cut -c1 extract'
+study 0 --stdout --input extract -- sh -c 'cut -c1 full || cut -c1 extract'
 expect_needed extract
 
 begin "an old output is never staged"
@@ -42,6 +42,27 @@ put answers 4
 put total.txt 'total 4'
 study 0 -o total.txt -- sh -ec '[ ! -e total.txt ]; sed "s/^/total /" answers > total.txt'
 expect_needed answers
+
+begin "nor is an old output under another name"
+put answers 4
+put total.txt 'total 3'
+put backup/final.txt 'total 3'
+study 0 -o total.txt -- sh -ec '[ ! -e backup/final.txt ]; sed "s/^/total /" answers > total.txt'
+expect_needed answers
+expect_text out "Old outputs that the reference run didn't match"
+
+begin "a saved result can't stand in for the data"
+put answers '4 and a long tail'
+put backup/final.txt 4
+study 0 -o total.txt -- sh -c 'cut -c1 answers > total.txt || cp backup/final.txt total.txt'
+expect_needed answers
+
+begin "an input that's copied to an output has to be named"
+put logo.svg '<svg/>'
+study 1 -o site.svg -- cp logo.svg site.svg
+expect_text err 'name it with --input'
+study 0 -o site.svg --input logo.svg -- cp logo.svg site.svg
+expect_needed logo.svg
 
 begin "an analysis may edit and remove its inputs"
 put answers 4
