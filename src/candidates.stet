@@ -40,3 +40,11 @@ pub fn Candidates.rule_out_copies(edit self, paths: [Text]) {
   @entries.retain(entry => not copies.has(entry.path))
   @copies = copies
 }
+
+// Returns false if there were none.
+pub fn Candidates.rule_out_output_folders(edit self) -> Bool {
+  others = @entries.filter(entry => not @outputs.cover(entry))
+  had_any = others.size < @entries.size
+  @entries = others
+  had_any
+}

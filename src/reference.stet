@@ -20,7 +20,7 @@ pub fn establish(edit workshop: Workshop, project: Project, plan: Plan) -> Refer
   old_contents = project.fingerprints(old_outputs(project, candidates))
   candidates.rule_out_copies(copies_among(candidates, old_contents, project, plan))
 
-  first = first_run(edit workshop, project, candidates, plan.timeout else forever)
+  first = first_run(edit workshop, project, edit candidates, plan.timeout else forever)
   new_contents = first.outputs.map((_, output) => output.fingerprint)
   late_copies = copies_among(candidates, new_contents, project, plan)
   candidates.rule_out_copies(late_copies)
@@ -37,7 +37,23 @@ pub fn establish(edit workshop: Workshop, project: Project, plan: Plan) -> Refer
   fail Problem.needs_copies(late_copies, evidence)
 }
 
+// Most analyses expect their output folders to exist, but some insist on making them.
 fn first_run(
+  edit workshop: Workshop,
+  project: Project,
+  edit candidates: Candidates,
+  timeout: Duration,
+) -> Finished {
+  run_with_all(edit workshop, project, candidates, timeout) catch Problem(stopped_by) {
+    if stopped_by is not :reference_failed(_, _) | :no_output(_, _) { fail stopped_by }
+    if not candidates.rule_out_output_folders() { fail stopped_by }
+    run_with_all(edit workshop, project, candidates, timeout) catch Problem(again) {
+      fail if again is :reference_failed(_, _) | :no_output(_, _) { stopped_by } else { again }
+    }
+  }
+}
+
+fn run_with_all(
   edit workshop: Workshop,
   project: Project,
   candidates: Candidates,

@@ -64,6 +64,12 @@ expect_text err 'name it with --input'
 study 0 -o site.svg --input logo.svg -- cp logo.svg site.svg
 expect_needed logo.svg
 
+begin "an analysis may insist on making its output folder"
+put answers 4
+put results/count 2
+study 0 -o results -- sh -c 'mkdir results && wc -l answers > results/count'
+expect_needed answers
+
 begin "an analysis may edit and remove its inputs"
 put answers 4
 study 0 --stdout -- sh -c 'echo 5 >> answers; cat answers; rm answers'
