@@ -4,7 +4,7 @@ stet 55 sha384:26ddffcae810c9e652173bd82c143449b901fbec22662ef3d37be99e9c436ea6b
 limits src/main.stet
   // The fence lists the folders above the project.
   may read anything
-  may edit $TMPDIR, /tmp
+  may edit $TMPDIR, /tmp, $--save
   may run anything
   only src/analysis, src/fence may use exec.any_program
   only src/fence may use src/landlock.Landlock, system.any_path

@@ -4,6 +4,7 @@ import io
 import sockets
 import tasks
 import ./analysis { Analysis, CommandLine }
+import ./delivery
 import ./fence { Fence }
 import ./lines
 import ./patterns { Patterns }
@@ -12,7 +13,7 @@ import ./problem { Problem }
 import ./project { Project }
 import ./report
 import ./sensitivity
-import ./study
+import ./study { Findings }
 import ./tree
 
 const sensitive_exit_code: u8 = 3
@@ -28,6 +29,7 @@ data Options {
   output: List<Text>,  // files that the analysis writes, which have to come out the same
   stdout: Bool,  // what it prints has to come out the same
   sensitive: List<Text>,  // files to withhold first, and to flag if they're needed
+  save: cli.File?,  // a new folder for the list, the report and a copy of the files
   input: List<Text>,  // real inputs that have the same bytes as an output
   timeout: Timeout?,  // the limit for one run (default: 10 times the reference run, plus 30s)
   writable: List<cli.File>,  // a place outside the project that the analysis may write to
@@ -41,6 +43,7 @@ Options is cli.Cli {
   command as "ANALYSIS"
   output as "-o --output PATTERN"
   sensitive as "-s --sensitive PATTERN"
+  save as "--save FOLDER"
   input as "--input PATTERN"
   writable as "--writable PATH"
 }
@@ -50,6 +53,8 @@ fn run(options: Options) -> u8 {
   inputs = Patterns.parse(options.input)
   original = Project.open(options.project.path())
   if io.is_within(io.temp_folder(), original.path) { fail Problem.overlaps_project("TMPDIR") }
+  destination = options.save?.path()
+  if destination is some(folder) { delivery.check_destination(folder, original) }
 
   sensitive = sensitivity.find(original, options.sensitive)
   findings = io.with_temp_folder(scratch => {
@@ -66,8 +71,21 @@ fn run(options: Options) -> u8 {
     )
   })
 
-  io.write_stdout(report.write(findings, original.entries))
+  deliver(original, findings, destination)
   if findings.needed.any(needed => needed.is_sensitive) { sensitive_exit_code } else { 0 }
+}
+
+// A search can take hours, so the report is printed even if it can't be saved.
+fn deliver(original: Project, findings: Findings, destination: Path?) {
+  text = report.write(findings, original.entries)
+  if destination is some(folder) {
+    delivery.save(folder, original, findings, text) catch e {
+      io.write_stdout(text)
+      fail e
+    }
+  }
+
+  io.write_stdout(text)
 }
 
 fn fence_for(options: Options, original: Project, scratch: Path) -> Fence? {

@@ -16,12 +16,14 @@ test "a file that the analysis can do without is dropped" with scenarios {
   })
 }
 
-table Mistake | arguments: Str                         | message: Str {
-  no_outputs  | "survey -- make"                       | "with --output or --stdout"
-  no_command  | "survey --stdout"                      | "ANALYSIS"
-  no_time     | "survey --stdout --timeout 0s -- make" | "more than 0s"
-  bad_pattern | "survey -o [a -- make"                 | "'[a' isn't a valid pattern"
-  typo        | "survey --stdout -s nmaes -- make"     | "'nmaes' matches nothing"
+table Mistake | arguments: Str                                | message: Str {
+  no_outputs  | "survey -- make"                              | "with --output or --stdout"
+  no_command  | "survey --stdout"                             | "ANALYSIS"
+  no_time     | "survey --stdout --timeout 0s -- make"        | "more than 0s"
+  bad_pattern | "survey -o [a -- make"                        | "'[a' isn't a valid pattern"
+  save_inside | "survey --stdout --save survey/share -- make" | "apart from the project"
+  save_over   | "survey --stdout --save . -- make"            | "doesn't exist yet"
+  typo        | "survey --stdout -s nmaes -- make"            | "'nmaes' matches nothing"
 }
 
 test "a mistake on the command line runs nothing" with scenarios {

@@ -10,6 +10,7 @@ pub type Problem =
   | bad_pattern(Text)
   | nothing_sensitive(pattern: Text)
   | overlaps_project(setting: Text)
+  | destination_taken
   | no_fence
   | project_changed(paths: List<Text>)
   | reference_failed(failure: Failure, copies: List<Text>)
@@ -28,6 +29,7 @@ pub fn Problem.explain(self) -> List<Text> {
     :overlaps_project(setting) => [
       "{setting} has to be apart from the project, which is never changed.",
     ]
+    :destination_taken => ["--save has to name a folder that doesn't exist yet."]
     :no_fence => [
       "keeping the analysis away from the project takes Landlock, from Linux 6.2 or later.",
       "If the analysis only uses relative paths, you can pass --unfenced.",
@@ -62,5 +64,9 @@ fn about_copies(copies: [Text]) -> List<Text> { section(copies_heading, abridged
 
 // It's 2 if the command line is at fault.
 pub fn Problem.exit_code(self) -> u8 {
-  if self is :bad_pattern(_) | :nothing_sensitive(_) | :overlaps_project(_) { 2 } else { 1 }
+  if self is :bad_pattern(_) | :nothing_sensitive(_) | :overlaps_project(_) | :destination_taken {
+    2
+  } else {
+    1
+  }
 }

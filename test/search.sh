@@ -15,10 +15,14 @@ put private/answers.csv Ann,4
 put private/phones.csv 555
 put notes/todo.txt lunch
 put results/total.txt 'total 6'
-study 3 -o results/ -s private/ -- ./run.sh
+study 3 -o results/ -s private/ --save share -- ./run.sh
 expect_needed private/answers.csv results/ run.sh weight.txt
 expect_text out 'results/total.txt, line 1: "total 7\n" became "total 1\n"'
 expect_text out 'private/answers.csv (6 B, SENSITIVE)'
+[ "$(paste -sd ' ' share/files.txt)" = 'private/answers.csv run.sh weight.txt' ] || fail "wrong list"
+[ "$(find share/files -type f | wc -l)" = 3 ] || fail "other files were saved"
+(cd share/files && ./run.sh)
+expect_text share/files/results/total.txt 'total 7'
 
 begin "a public stand-in is preferred to a sensitive file, even if it's larger"
 put private/rows 'Ann'

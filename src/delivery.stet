@@ -1,0 +1,46 @@
+// Saves the final set where it can be reviewed and shared.
+import file_details
+import io
+import system
+import ./problem { Problem }
+import ./project { Project }
+import ./staging
+import ./study { Findings }
+import ./tree { Entry }
+
+// Tries the destination before the search has spent any time.
+pub fn check_destination(destination: Path, project: Project) {
+  if io.is_within(destination, project.path) { fail Problem.overlaps_project("--save") }
+  if io.exists(destination) { fail Problem.destination_taken }
+  file_details.make_folder(destination, 0o700, durable: false)
+  io.remove(destination, durable: false)
+}
+
+// Makes the new folder `destination`, which only this user can open. The list is written last, so a
+// folder that has one is complete.
+pub fn save(destination: Path, project: Project, findings: Findings, report: Str) {
+  file_details.make_folder(destination, 0o700)
+  fill(io.Folder.open_to_edit(destination), project, findings, report) catch e {
+    as_cleanup(() => io.remove_tree(destination))
+    fail e
+  }
+}
+
+fn fill(folder: io.Folder, project: Project, findings: Findings, report: Str) {
+  entries = findings.needed.map(needed => needed.entry)
+  paths = entries.map(entry => entry.path)
+  folder.make_folders("files")
+  staging.stage(project.folder, findings.candidates, paths, folder.subfolder("files"))
+  folder.sync_tree()
+  folder.save("report.txt", report)
+  folder.save("files.txt", file_list(entries))
+}
+
+// Folders are left out, since tar or rsync would take all that the original has in them.
+fn file_list(entries: [Entry]) -> List<u8> {
+  files = entries.filter(entry => entry.kind is not :folder)
+  files.flat_map(file => system.raw_name_bytes("{escaped(file.path)}\n"))
+}
+
+// Otherwise a line break in one name could list another file.
+fn escaped(path: Str) -> Text { path.replace(`\`, `\\`).replace("\n", `\n`) }

@@ -1,0 +1,48 @@
+import system { FakeDisk }
+import ./candidates { Candidates }
+import ./fixtures { project_with, write_files }
+import ./patterns { Patterns }
+import ./study { Needed }
+
+with Fs, Disk, FileInfo, FileControl = FakeDisk.new()
+
+fn save_all(project: Project) {
+  findings = Findings {
+    needed: project.entries.map(entry => Needed { entry, evidence: :differed([]) }),
+    candidates: Candidates.among(project.entries, Patterns.parse([])),
+    sensitive: Set(),
+    outputs: [],
+    run_count: 3,
+  }
+
+  save("share", project, findings, "report")
+}
+
+test "the list has one line for each file, and none for a folder" {
+  save_all(project_with([("data/a\nb", "1"), (`c\n`, "2")]))
+  expect io.read_text("share/files.txt").lines() == [`c\\n`, `data/a\nb`]
+}
+
+test "a folder that's already there is left alone" {
+  write_files("share", [("mine", "1")])
+  expect save_all(project_with([("a", "1")])) fails io.Error { reason: :exists, .. }
+  expect io.list_names("share") == ["mine"]
+}
+
+test "whenever the power fails, a folder that has its list is complete" {
+  project = project_with([("data/a", "1")])
+  Disk.power_loss_after = each(0..30)
+  save_all(project) catch _ {}
+  Disk.restart(each(0..4))
+  if io.exists("share/files.txt") {
+    expect io.read_text("share/files/data/a") == "1"
+      and io.read_text("share/report.txt") == "report"
+  }
+}
+
+test "a full disk leaves no part behind" {
+  project = project_with([("a", "1".repeat(100))])
+  Fs.free_bytes = 10
+  expect save_all(project) fails io.Error { reason: :full, .. }
+  expect not io.exists("share")
+}
