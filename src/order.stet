@@ -5,7 +5,7 @@ import ./tree { Entry }
 // there. After that, neighbors share a group if the reference run `used` both or neither, so
 // clutter usually goes in a few runs however much there is.
 pub fn groups(entries: [Entry], sensitive: Set<Text>, used: Set<Text>) -> List<List<Text>> {
-  paths = by_priority(entries, sensitive).map(entry => entry.path)
+  paths = by_priority(entries, sensitive, used).map(entry => entry.path)
   var planned: List<List<Text>> = [paths.filter(path => sensitive.has(path))]
   for group in paths.chunks_by(path => (sensitive.has(path), used.has(path))) {
     planned.push(group)
@@ -15,12 +15,12 @@ pub fn groups(entries: [Entry], sensitive: Set<Text>, used: Set<Text>) -> List<L
   planned
 }
 
-// Folders come after files, or a file could be kept just because its folder has to exist.
-fn by_priority(entries: [Entry], sensitive: Set<Text>) -> List<Entry> {
+// Folders have no size, so they come last. Ties are broken so as to make few groups.
+fn by_priority(entries: [Entry], sensitive: Set<Text>, used: Set<Text>) -> List<Entry> {
   claim is_permutation(result, entries)
   claim every at in 1..result.size { may_come_before(result[at - 1], result[at], sensitive) }
 
-  entries.sorted_by(entry => (not sensitive.has(entry.path), -entry.size, entry.kind is :folder))
+  entries.sorted_by(entry => (not sensitive.has(entry.path), -entry.size, used.has(entry.path)))
 }
 
 spec fn may_come_before(first: Entry, second: Entry, sensitive: Set<Text>) -> Bool {
@@ -47,6 +47,6 @@ test "sensitive files come first, then large ones, grouped by whether they were 
     ["phones"],
     ["video", "slides"],
     ["script"],
-    ["data/empty", "data"],
+    ["data", "data/empty"],
   ]
 }

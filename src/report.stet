@@ -7,7 +7,7 @@ import ./tree { Entry }
 
 // `entries` is the whole project. A list of what's needed is never abridged.
 pub fn write(findings: Findings, entries: [Entry]) -> Text {
-  needed = findings.needed
+  needed = without_implied_folders(findings.needed)
   outside = needed.filter(one => one.leads_outside).map(one => one.entry)
   compared = findings.outputs.map(((name, contents)) => "{contents.sha256}  {name}")
   report = [summary(findings, entries)]
@@ -22,6 +22,12 @@ pub fn write(findings: Findings, entries: [Entry]) -> Text {
     + left_out(findings, entries)
     + section("The outputs, by SHA-256:", abridged(compared))
   "{lines.printable(report)}\n"
+}
+
+// It goes without saying that a file needs the folder that it's in.
+fn without_implied_folders(needed: [Needed]) -> List<Needed> {
+  implied = Set.of(needed.flat_map(one => tree.folders_above(one.entry.path)))
+  needed.filter(one => not implied.has(one.entry.path))
 }
 
 fn summary(findings: Findings, entries: [Entry]) -> Text {

@@ -1,6 +1,8 @@
 // Finds a small set of paths that still reproduces the reference, by trying to do without the rest.
+// A folder is withheld with all that it holds, but it stays when only its files are withheld.
 import ./evidence { Evidence }
 import ./problem { Problem }
+import ./tree
 
 pub port Trials {
   // Runs the analysis in a fresh folder that holds just these paths, and compares its outputs.
@@ -37,7 +39,8 @@ pub fn minimize(candidates: [Text], groups: [List<Text>]) -> List<Kept> {
 
 spec fn is_justified(kept: Kept, paths: [Text]) -> Bool {
   any Trials.run(staged) returned :refuted(evidence) {
-    evidence == kept.evidence and staged == paths.filter(path => path != kept.path)
+    evidence == kept.evidence
+      and staged == paths.filter(path => not tree.is_within(path, kept.path))
   }
 }
 
@@ -46,7 +49,7 @@ fn withhold_groups(candidates: [Text], groups: [List<Text>]) -> List<Text> {
   var paths = copy candidates, pending = groups.reversed()
   while pending.pop() is some(group) {
     withheld = Set.of(group)
-    rest = paths.filter(path => not withheld.has(path))
+    rest = paths.filter(path => not tree.is_within_any(path, withheld))
     if rest.size == paths.size { continue }  // It all went with an earlier group.
     if attempt(rest) is none {
       paths = rest
@@ -74,7 +77,8 @@ fn withhold_each(paths: [Text]) -> List<Kept> {
         and every each in kept { is_justified(each, paths) }
     }
 
-    rest = remaining.filter(path => path != withheld)
+    if not remaining.has(withheld) { continue }  // It went with its folder.
+    rest = remaining.filter(path => not tree.is_within(path, withheld))
     if attempt(rest) is some(evidence) {
       kept.push(Kept { path: withheld, evidence })
     } else {

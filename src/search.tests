@@ -44,6 +44,16 @@ test "a group that has already gone costs no run"
   expect Trials.run.calls.size == 2
 }
 
+fn needs_data(staged: [Text]) -> Bool { staged.has("data/a") }
+
+test "a file's evidence is from a run that still had its folder"
+    with Trials = FakeTrials { works: needs_data } {
+  expect minimize(["data", "data/a", "old", "old/b"], []) == [
+    Kept { path: "data", evidence: failure_with([]) },
+    Kept { path: "data/a", evidence: failure_with(["data"]) },
+  ]
+}
+
 test "even an empty set is tested" with Trials = FakeTrials { works: needs_nothing } {
   expect kept_paths([]) == []
   expect Trials.run.calls.size == 1

@@ -36,8 +36,5 @@ fn matching(entries: [Entry], texts: [Text]) -> List<Entry> {
 fn behind_links(project: Project, marked: [Entry]) -> List<Entry> {
   links = marked.filter(entry => entry.kind is :link)
   destinations = Set.of(links.filter_map(link => tree.follow_inside(project.path, link.path)))
-  project.entries.filter(entry => {
-    destinations.has(entry.path)
-      or tree.folders_above(entry.path).any(folder => destinations.has(folder))
-  })
+  project.entries.filter(entry => tree.is_within_any(entry.path, destinations))
 }

@@ -85,6 +85,10 @@ pub fn is_within(path: Str, folder: Str) -> Bool {
   path == folder or path.starts_with("{folder.trim_suffix("/")}/")
 }
 
+pub fn is_within_any(path: Str, others: Set<Text>) -> Bool {
+  others.has(path) or folders_above(path).any(folder => others.has(folder))
+}
+
 pub fn overlap(first: Str, second: Str) -> Bool {
   is_within(first, second) or is_within(second, first)
 }

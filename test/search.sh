@@ -35,6 +35,12 @@ put data/names.sav Ann
 study 0 --stdout -s '*.sav' -- sh -c 'cd data'
 expect_needed data/
 
+begin "a file's reason is its own absence, and not its folder's"
+put data/weight 7
+study 0 -o total -- sh -ec 'cd data; echo "total $(cat weight || echo 1)" > total'
+expect_needed data/weight
+expect_text out 'became "total 1\n"'
+
 begin "a small stand-in is preferred to a large file"
 put full '4 and much else'
 put extract 4
