@@ -42,5 +42,8 @@ fn file_list(entries: [Entry]) -> List<u8> {
   files.flat_map(file => system.raw_name_bytes("{escaped(file.path)}\n"))
 }
 
-// Otherwise a line break in one name could list another file.
-fn escaped(path: Str) -> Text { path.replace(`\`, `\\`).replace("\n", `\n`) }
+// Otherwise a line break in one name could list another file, and tar could take one for an option.
+fn escaped(path: Str) -> Text {
+  lead = if path.get(0) is '-' | ' ' | '\t' { "./" } else { "" }
+  lead + path.replace(`\`, `\\`).replace("\n", `\n`)
+}

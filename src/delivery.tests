@@ -19,8 +19,8 @@ fn save_all(project: Project) {
 }
 
 test "the list has one line for each file, and none for a folder" {
-  save_all(project_with([("data/a\nb", "1"), (`c\n`, "2")]))
-  expect io.read_text("share/files.txt").lines() == [`c\\n`, `data/a\nb`]
+  save_all(project_with([("-C", ""), ("data/a\nb", "1"), (`c\n`, "2")]))
+  expect io.read_text("share/files.txt").lines() == ["./-C", `c\\n`, `data/a\nb`]
 }
 
 test "a folder that's already there is left alone" {
