@@ -25,6 +25,7 @@ pub data Analysis { command: CommandLine, compares_stdout: Bool = false, fence: 
 // Returns none if the command exits with 0.
 pub fn Analysis.run(self, folder: RunFolder, timeout: Duration) -> Failure? {
   stdout = io.create_new(folder.stdout(), replacing: none)
+  stage = io.real_path(folder.stage())
   words = @command_in(folder)
   command = exec.any_program(words[0], words[1..])
   ran = exec.run_streaming(command, start_in(folder), timeout: timeout, chunk => {
@@ -46,7 +47,7 @@ pub fn Analysis.run(self, folder: RunFolder, timeout: Duration) -> Failure? {
     :too_large => panic("streamed output has no limit")
   }
 
-  Failure { ending, last_errors: last_lines(ran.error, folder) }
+  Failure { ending, last_errors: last_lines(ran.error, stage) }
 }
 
 // Programs need /dev for /dev/null, and for the shared memory of their worker processes.
@@ -71,8 +72,8 @@ fn start_in(folder: RunFolder) -> exec.Start {
 }
 
 // The staged folder will be gone when anyone reads this, so paths in it are made relative.
-fn last_lines(errors: [u8], folder: RunFolder) -> List<Text> {
-  text = errors.utf8_lossy().replace("{folder.stage().display()}/", "")
+fn last_lines(errors: [u8], stage: Str) -> List<Text> {
+  text = errors.utf8_lossy().replace("{stage}/", "").replace("\t", " ")
   lines = text.lines().filter(line => not line.is_blank())
   lines.last_items(kept_error_lines).map(line => Text(line))
 }

@@ -18,7 +18,11 @@ test "what a successful run prints is saved" {
 }
 
 test "a failure has its exit code and its last words" {
-  script = Script { code: 3, steps: [:stderr("1\n2\n\n3\nno run/project/data.csv\n")] }
+  script = Script {
+    code: 3,
+    steps: [:stderr("1\n2\n\n3\nno\t{io.real_path(".")}/run/project/data.csv\n")],
+  }
+
   expect run_script(script)
     == Failure { ending: :exited(3), last_errors: ["2", "3", "no data.csv"] }
 }

@@ -52,19 +52,22 @@ fn justify(needed: Needed) -> List<Text> {
 fn left_out(findings: Findings, entries: [Entry]) -> List<Text> {
   copies = findings.candidates.copies
   accounted_for = Set.of(findings.candidates.paths()).union(copies)
-  kept = Set.of(findings.needed.map(needed => needed.entry.path))
-  spared = findings.candidates.entries.filter(entry => {
-    is_file(entry) and findings.sensitive.has(entry.path) and not kept.has(entry.path)
-  })
-
   old_outputs =
     entries.filter(entry => entry.kind is not :unusable and not accounted_for.has(entry.path))
   unusable = entries.filter(entry => entry.kind is :unusable)
 
-  section("Sensitive, and not needed:", abridged(spared.map(name_of)))
+  section("Sensitive, and not needed:", abridged(spared(findings).map(name_of)))
     + section("Left out as old outputs:", abridged(old_outputs.map(name_of)))
     + section(copies_heading, abridged(copies.keys()))
     + section("Left out as unreadable, or not a file:", abridged(unusable.map(name_of)))
+}
+
+// A folder that went whole stands for all that's in it.
+fn spared(findings: Findings) -> List<Entry> {
+  dropped = findings.sensitive.difference(Set.of(findings.needed.map(one => one.entry.path)))
+  findings.candidates.entries.filter(entry => {
+    dropped.has(entry.path) and not tree.folders_above(entry.path).any(above => dropped.has(above))
+  })
 }
 
 fn is_file(entry: Entry) -> Bool { entry.kind is not :folder }

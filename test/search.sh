@@ -29,6 +29,7 @@ put private/rows 'Ann'
 put public/rows 'respondent 1'
 study 0 --stdout -s private -- sh -c 'if [ -d private ]; then wc -l < private/rows; else wc -l < public/rows; fi'
 expect_needed public/rows
+[ "$(grep -A2 '^Sensitive, and not' out | tail -n +2)" = '  private/' ] || fail "it's not listed whole"
 
 begin "a sensitive file isn't kept just because its folder has to exist"
 put data/names.sav Ann
