@@ -22,43 +22,39 @@ pub type Problem =
   | file(io.Error)
   | interrupted
 
-pub fn Problem.explain(self) -> List<Text> {
+pub fn Problem.explain(self) -> List<Text> { [@headline()] + @details() }
+
+fn Problem.headline(self) -> Text {
   match self {
-    :bad_pattern(pattern) => ["'{pattern}' isn't a valid pattern."]
-    :nothing_sensitive(pattern) => ["--sensitive '{pattern}' matches nothing in the project."]
-    :overlaps_project(setting) => [
-      "{setting} has to be apart from the project, which is never changed.",
-    ]
-    :destination_taken => ["--save has to name a folder that doesn't exist yet."]
-    :no_fence => [
-      "keeping the analysis away from the project takes Landlock, from Linux 6.2 or later.",
-      "If the analysis only uses relative paths, you can pass --unfenced.",
-    ]
-    :project_changed(paths) =>
-      headed("the project changed while it was being tested.", abridged(paths))
-    :reference_failed(failure, copies) =>
-      headed("the reference run failed.", failure.explain()) + about_copies(copies)
-    :no_output(pattern, copies) => headed(
-      "the reference run wrote no file that matches --output '{pattern}'.",
-      [],
-    ) + about_copies(copies)
-    :needs_copies(copies, evidence) => headed(
-      "a second run didn't reproduce the reference.",
-      evidence.explain(),
-    ) + about_copies(copies)
-    :unrepeatable(evidence) => headed(
-      "a second run didn't reproduce the reference.",
-      evidence.explain(),
-    ) + ["Outputs can't depend on the time, on chance or on the folder's path."]
-    :unconfirmed(evidence) =>
-      headed("the final set passed once, but not again.", evidence.explain())
-    :cannot_launch(reason) => ["the analysis couldn't be launched: {reason}"]
-    :file(cause) => [cause.unquoted()]
-    :interrupted => ["interrupted."]
+    :bad_pattern(pattern) => "'{pattern}' isn't a valid pattern."
+    :nothing_sensitive(pattern) => "--sensitive '{pattern}' matches nothing in the project."
+    :overlaps_project(setting) => "{setting} has to be apart from the project."
+    :destination_taken => "--save has to name a folder that doesn't exist yet."
+    :no_fence => "keeping the analysis away from the project takes Linux 6.2, with Landlock."
+    :project_changed(_) => "the project changed while it was being tested."
+    :reference_failed(_, _) => "the reference run failed."
+    :no_output(pattern, _) => "the reference run wrote no file that matches --output '{pattern}'."
+    :needs_copies(_, _) | :unrepeatable(_) => "a second run didn't reproduce the reference."
+    :unconfirmed(_) => "the final set passed once, but not again."
+    :cannot_launch(reason) => "the analysis couldn't be launched: {reason}"
+    :file(cause) => cause.unquoted()
+    :interrupted => "interrupted."
   }
 }
 
-fn headed(heading: Str, details: [Text]) -> List<Text> { [Text(heading)] + indented(details) }
+fn Problem.details(self) -> List<Text> {
+  match self {
+    :no_fence => ["If the analysis only uses relative paths, you can pass --unfenced."]
+    :project_changed(paths) => indented(abridged(paths))
+    :reference_failed(failure, copies) => indented(failure.explain()) + about_copies(copies)
+    :no_output(_, copies) => about_copies(copies)
+    :needs_copies(copies, evidence) => indented(evidence.explain()) + about_copies(copies)
+    :unrepeatable(evidence) => indented(evidence.explain())
+      + ["Outputs can't depend on the time, on chance or on the folder's path."]
+    :unconfirmed(evidence) => indented(evidence.explain())
+    else => []
+  }
+}
 
 fn about_copies(copies: [Text]) -> List<Text> { section(copies_heading, abridged(copies)) }
 
