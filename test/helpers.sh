@@ -2,6 +2,12 @@
 set -eu
 top=$PWD
 
+mkdir empty
+if "$PROGRAM" empty --stdout -- true 2>&1 | grep -q 'takes Linux 6.2'; then
+  echo 'this kernel has no Landlock' > "$SKIP_FILE"
+  exit 0
+fi
+
 # Starts a case in a folder of its own, with an empty project in ./survey.
 begin() {
   case_name=$1
