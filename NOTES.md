@@ -18,3 +18,28 @@
 4. Every file that's kept comes with what really went wrong when just that file was withheld.
 5. Sensitive files are the first to be withheld, and one that proves necessary is flagged by name.
 6. My project folder is never changed.
+
+## Other rules
+
+- The analysis has to exit with 0, and give the same outputs twice, in folders with different paths.
+- An output that the reference run didn't write is a difference, as a missing one is.
+- An `--output` pattern that the reference run doesn't match, or a `--sensitive` pattern that matches
+  nothing, stops the study, since it's probably a typo.
+- A file that only turns out to equal an output once the reference run has ended is left out from
+  then on, and the reference has to repeat without it. An empty file is never a copy.
+- Old output folders are staged empty. If the reference run fails, it's tried once more without them.
+- The report names the old outputs that the reference run didn't match.
+- Sensitive patterns ignore case. They also cover exact copies, and what a sensitive link leads to.
+- `.git` and common credential files, such as `.env` and `*.pem`, are always sensitive.
+- A needed folder is reported only if it's needed empty. It's in the saved `files/`, but never in
+  `files.txt`, which is written for `tar -T`: with `\n` for a line break and `\\` for a backslash.
+- Files keep their permissions and modification times, and links their exact targets. Pipes, sockets,
+  devices and unreadable files are never staged, and the report names them.
+- An output that's a link counts as the file that it leads to, if that's in the staged folder.
+- Each run has no standard input, and a fresh `TMPDIR` and `XDG_CACHE_HOME`. It can write only in its
+  own folders, /dev and the `--writable` places. What it leaves running is killed after 2 seconds.
+- The reference run has no time limit unless `--timeout` is given.
+- A change to the project stops the study if it comes during the reference run, or to a file that's
+  staged afterward. Any other change is named in the report.
+- The report's lists of what was left out stop at ten names. Lists of what's needed are whole.
+- Staged copies are private, and are removed even after Ctrl-C.

@@ -1,0 +1,2 @@
+north,2
+south,2

@@ -1,0 +1,1 @@
+Ask the board about next year.

@@ -1,0 +1,3 @@
+Ann,north,5
+Bo,north,4
+Cy,south,2

@@ -1,0 +1,1 @@
+mean,3.00
