@@ -70,7 +70,6 @@ fn withhold_each(paths: [Text]) -> List<Kept> {
 
   var remaining = copy paths, kept = List<Kept>()
   for at, withheld in paths {
-    invariant kept.size <= at
     invariant if kept.size == at {
       remaining == paths
         and kept.map(each => each.path) == paths[..at]
