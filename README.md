@@ -65,7 +65,7 @@ Proved:
 - The fence starts the analysis only after Landlock has restricted it, and the trees that it picks
   around a hidden folder neither hold that folder nor lie in it.
 
-Only tested: that a run's folder holds the files that the search asked for; matching patterns;
+Only tested: that a run's folder holds the files that the search asked for; matching patterns and paths;
 gathering and hashing outputs; finding copies and sensitive files; withholding in the ranked order;
 the report and the saved folder; and the Landlock calls in src/landlock.c.
 
