@@ -21,3 +21,9 @@ test "the fence's own failure is told from the analysis's" {
   expect failure_in(ran) == "no memory"
   expect failure_in(exec.RunResult { ..ran, error: copy "no data".bytes }) is none
 }
+
+test "the fence takes the version of Landlock that can stop truncation, or a later one" {
+  (version, is_enough) = each((0, false), (2, false), (3, true), (7, true))
+  Landlock.version.answer_next(version)
+  expect is_available() == is_enough
+}

@@ -2,12 +2,6 @@
 set -eu
 top=$PWD
 
-mkdir empty
-if "$PROGRAM" empty --stdout -- true 2>&1 | grep -q 'takes Linux 6.2'; then
-  echo 'this kernel has no Landlock' > "$SKIP_FILE"
-  exit 0
-fi
-
 # Starts a case in a folder of its own, with an empty project in ./survey.
 begin() {
   case_name=$1
@@ -57,3 +51,19 @@ expect_needed() {
   needed=$(sed -n '/^Needed, /,/^$/s/^  \([^ ].*\) (.*)$/\1/p' out | paste -sd ' ')
   [ "$needed" = "$*" ] || fail "expected to need '$*', but got '$needed'"
 }
+
+# The kernel is asked directly. If the tool were, a slip in its own check would skip every script.
+"${CC:-cc}" -x c -o landlock-version - <<'EOF'
+#include <stdio.h>
+#include <sys/syscall.h>
+#include <unistd.h>
+int main(void) { printf("%ld\n", syscall(SYS_landlock_create_ruleset, NULL, 0, 1)); }
+EOF
+landlock_version=$(./landlock-version)
+if [ "$landlock_version" -lt 3 ]; then
+  begin "without Landlock, the tool refuses"
+  study 1 --stdout -- true
+  expect_text err 'takes Linux 6.2'
+  echo 'this kernel has no Landlock' > "$SKIP_FILE"
+  exit 0
+fi
