@@ -32,3 +32,12 @@ test "a copy has the same bytes, and isn't empty" {
   originals = project.fingerprints(project.entries[..2])
   expect project.copies_of(originals, project.entries[2..]) == ["c"]
 }
+
+test "what can't be read is listed as unusable" {
+  write_files("survey", [("locked", "1"), ("shelf/names", "Ann"), ("vault/names", "Ann")])
+  file_details.chmod("survey/locked", 0)
+  file_details.chmod("survey/shelf", 0o444)
+  file_details.chmod("survey/vault", 0)
+  expect Project.open("survey").entries.map(entry => "{entry.path} {entry.kind.name}")
+    == ["locked unusable", "shelf folder", "shelf/names unusable", "vault unusable"]
+}

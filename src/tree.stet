@@ -38,7 +38,12 @@ pub fn list(top: io.Folder) -> List<Entry> {
 
 // Returns none if it has just been removed.
 fn describe(found: file_trees.WalkEntry, path: Str) -> Entry? {
-  details = try file_trees.metadata_of(found)
+  // A folder may let its names be listed, and nothing more.
+  metadata = file_trees.metadata_of(found) catch io.Error { reason: :denied, .. } {
+    return Entry { path, kind: :unusable }
+  }
+
+  details = try metadata
   kind: Kind = match details.kind {
     :file if is_readable(found) => :file
     :link => :link

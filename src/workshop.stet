@@ -43,12 +43,12 @@ pub fn Workshop.run(edit self, candidates: Candidates, paths: [Text], timeout: D
 
   started = Clock.monotonic()
   failure = @analysis.run(folder, timeout) catch e {
-    unlock_folders(folder.top)
+    unlock_folders(@scratch)
     fail e
   }
 
   duration = Clock.monotonic() - started
-  unlock_folders(folder.top)
+  unlock_folders(@scratch)
   if failure is some(how) { return :failed(how) }
 
   entries = tree.list(stage)
@@ -60,8 +60,8 @@ pub fn Workshop.run(edit self, candidates: Candidates, paths: [Text], timeout: D
 fn Workshop.latest_folder(self) -> RunFolder { RunFolder { top: "{@scratch}/run-{@run_count}" } }
 
 // A folder that the analysis made read-only couldn't be emptied, and may hold sensitive files.
-fn unlock_folders(top: Path) {
-  file_trees.walk_to_edit(top, entry => {
+fn unlock_folders(scratch: Path) {
+  file_trees.walk_to_edit(scratch, entry => {
     if entry.event is :found(:folder) and file_trees.metadata_of(entry) is some(details) {
       if (details.mode & 0o700) != 0o700 {
         if FileControl.chmod_in(entry.folder, entry.name, 0o700) is :failed(reason) { fail reason }

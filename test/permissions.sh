@@ -1,0 +1,83 @@
+#!/bin/sh
+# Files that can't be read, and folders that can't be written to.
+set -e
+. "$(dirname "$0")/helpers.sh"
+
+# Modes don't bind root, so there the tool runs without the capabilities that override them.
+if [ "$(id -u)" = 0 ]; then
+  drop='setpriv --inh-caps=-all --bounding-set=-dac_override,-dac_read_search,-fowner'
+  if ! $drop true; then
+    echo "setpriv can't make modes bind root here" > "$SKIP_FILE"
+    exit 0
+  fi
+
+  printf '#!/bin/sh\nexec %s "%s" "$@"\n' "$drop" "$PROGRAM" > bound-by-modes
+  chmod +x bound-by-modes
+  PROGRAM=$PWD/bound-by-modes
+fi
+
+# For anyone else, the folders have to be opened again before they can be removed.
+trap 'chmod -R u+rwx "$top"' EXIT
+
+expect_unreadable() {
+  named=$(sed -n '/^Left out as unreadable/,/^$/s/^  //p' out | paste -sd ' ')
+  [ "$named" = "$*" ] || fail "expected '$*' to be unreadable, but got '$named'"
+}
+
+begin "what can't be read is named, and isn't staged"
+put answers 4
+put locked 1
+put vault/names Ann
+chmod 000 survey/locked survey/vault
+study 0 --stdout -- sh -ec '[ ! -e locked ]; [ ! -e vault ]; wc answers'
+expect_needed answers
+expect_unreadable locked vault
+study 1 --stdout -- cat locked
+expect_text err 'the reference run failed'
+
+begin "a folder that can be listed but not entered doesn't stop the study"
+put answers 4
+put shelf/names Ann
+put shelf/box/phones 555
+chmod 444 survey/shelf
+study 0 --stdout -- wc answers
+expect_needed answers
+expect_unreadable shelf/box shelf/names
+
+begin "a link into a folder that can't be read doesn't stop the study"
+put answers 4
+put vault/names Ann
+ln -s vault/names survey/names
+chmod 000 survey/vault
+study 0 --stdout -s names -- wc answers
+expect_needed answers
+
+begin "a read-only project can be studied and saved"
+put data/answers 4
+put results/count 9
+chmod -R a-w survey
+study 0 -o results --save share -- sh -c 'wc data/answers > results/count'
+expect_needed data/answers results/
+[ "$(stat -c %a share/files/data/answers)" = "$(stat -c %a survey/data/answers)" ] || fail "wrong mode"
+
+begin "folders that the analysis locks are still compared, and removed"
+put answers 4
+for mode in 555 000; do
+  study 0 -o results -- sh -ec "
+    mkdir -p results/deep \"\$TMPDIR/cache\"
+    cp answers \"\$TMPDIR/cache\"
+    wc answers > results/deep/count || true
+    chmod $mode results/deep results \"\$TMPDIR/cache\" \"\$PWD\" \"\${PWD%/*}\""
+  expect_needed answers
+done
+
+begin "an output that can't be read doesn't count as reproduced"
+put answers 4
+study 1 --stdout -o total -- sh -c 'wc answers > total; chmod 000 total'
+expect_text err 'total'
+
+begin "nothing is run if the result couldn't be saved"
+mkdir shelf
+chmod 555 shelf
+study 1 --stdout --save shelf/share -- true
+! grep -q '^run ' err || fail "the analysis was run"
