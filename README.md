@@ -71,5 +71,5 @@ the report and the saved folder; and the Landlock calls in src/landlock.c.
 
 Checked at run time: the kernel stops the analysis from reading the original project, and from
 writing, adding, moving or removing anything there. It can't stop a change to modes, owners, times
-or attributes, so the project's files are compared with their first listing after the reference run
-and at the end. A change to a folder's own mode or times isn't noticed.
+or attributes, so the project's files and folders are compared with their first listing after the
+reference run and at the end. Such a change is reported, and isn't undone.

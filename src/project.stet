@@ -1,5 +1,6 @@
 // The user's original folder. It's only ever opened to read.
 import io
+import ./changes
 import ./fingerprint { Fingerprint }
 import ./tree { Entry }
 
@@ -10,30 +11,19 @@ pub type Project {
   pub readonly root: Text,
   pub readonly folder: io.Folder,
   pub readonly entries: List<Entry>,
+  top: Entry,
 }
 
 pub fn Project.open(path: Path) -> Project {
   folder = io.Folder.open_to_read(path)
+  top = tree.describe_top(folder)
   entries = tree.list(folder)
-  Project { path, root: io.real_path(path), folder, entries }
+  Project { path, root: io.real_path(path), folder, entries, top }
 }
 
 // Returns the paths that have been added, edited or removed since it was opened.
 pub fn Project.changes(self) -> List<Text> {
-  var before = Map.of(@entries, entry => (entry.path, entry)), changed = List<Text>()
-  for entry in tree.list(@folder) {
-    is_same = before.swap_remove(entry.path) is some(earlier) and is_unchanged(earlier, entry)
-    if not is_same { changed.push(entry.path) }
-  }
-
-  (changed + before.keys()).sorted()
-}
-
-// A folder's time moves with what it holds, and that's reported by its own name.
-fn is_unchanged(earlier: Entry, now: Entry) -> Bool {
-  earlier.kind == now.kind
-    and earlier.size == now.size
-    and (now.kind is :folder or earlier.changed == now.changed)
+  changes.between([@top] + @entries, [tree.describe_top(@folder)] + tree.list(@folder))
 }
 
 // Returns the fingerprints of the regular files among these entries.

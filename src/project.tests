@@ -41,3 +41,13 @@ test "what can't be read is listed as unusable" {
   expect Project.open("survey").entries.map(entry => "{entry.path} {entry.kind.name}")
     == ["locked unusable", "shelf folder", "shelf/names unusable", "vault unusable"]
 }
+
+test "a change to a folder's mode is noticed, even to the top's or to one that can't be read" {
+  write_files("survey", [("private/names", "Ann"), ("vault/names", "Ann")])
+  file_details.chmod("survey/vault", 0)
+  project = Project.open("survey")
+  file_details.chmod("survey", 0o777)
+  file_details.chmod("survey/private", 0o777)
+  file_details.chmod("survey/vault", 0o007)
+  expect project.changes() == [".", "private", "vault"]
+}

@@ -3,6 +3,7 @@ import file_details
 import file_trees
 import io
 import system { FileTime }
+import unix { Metadata }
 
 // What's `unusable` can't be copied: a pipe, a socket, a device or something that's unreadable.
 pub type Kind = file | link | folder | unusable
@@ -12,9 +13,12 @@ pub data Entry {
   path: Text,
   kind: Kind = :file,
   size: Int = 0,
+  rights: Rights = Rights {},
   changed: FileTime = epoch,
   accessed: FileTime = epoch,
 }
+
+pub data Rights { mode: Int = 0, user: Int = 0, group: Int = 0 }
 
 pub const epoch = FileTime.from_seconds(0)
 
@@ -25,7 +29,7 @@ pub fn list(top: io.Folder) -> List<Entry> {
     path = system.decode_file_name(found.relative_path)
     match found.event {
       :found(_) => if describe(found, path) is some(entry) { entries[path] = entry }
-      :failed(:denied) => entries[path] = Entry { path, kind: :unusable }
+      :failed(:denied) => entries.get_or_insert(path, Entry { path }).kind = :unusable
       :failed(reason) => fail top.error(path, reason)
       :leaving(..) => {}
     }
@@ -51,8 +55,23 @@ fn describe(found: file_trees.WalkEntry, path: Str) -> Entry? {
     else => :unusable
   }
 
-  size = if kind is :file { details.size } else { 0 }
-  Entry { path, kind, size, changed: details.changed, accessed: details.accessed }
+  entry_from(path, kind, details)
+}
+
+// The folder's own entry, which `list` leaves out. Its path is a dot.
+pub fn describe_top(top: io.Folder) -> Entry {
+  entry_from(".", :folder, file_details.metadata_of(top))
+}
+
+fn entry_from(path: Str, kind: Kind, details: Metadata) -> Entry {
+  Entry {
+    path,
+    kind,
+    size: if kind is :file { details.size } else { 0 },
+    rights: Rights { mode: details.mode, user: details.user, group: details.group },
+    changed: details.changed,
+    accessed: details.accessed,
+  }
 }
 
 fn is_readable(found: file_trees.WalkEntry) -> Bool {

@@ -58,6 +58,19 @@ expect_text err 'the project changed'
 run_tool 1 --stdout --unfenced -- touch "$PWD/survey/new"
 expect_text err 'the project changed'
 
+begin "so does a change to a folder's own mode or time"
+put private/names Ann
+chmod 700 survey/private
+run_tool 1 --stdout -- chmod 777 "$PWD/survey/private"
+expect_text err 'the project changed'
+grep -qx '  private' err || fail "the folder isn't named"
+run_tool 1 --stdout -- chmod 777 "$PWD/survey"
+grep -qx '  [.]' err || fail "the project's own folder isn't named"
+run_tool 1 --stdout -- touch -d 2020-01-01 "$PWD/survey/private"
+grep -qx '  private' err || fail "the folder isn't named"
+run_tool 0 --stdout -- sh -c "wc private/names || chmod 755 '$PWD/survey/private'"
+[ "$(grep -A1 '^Changed in' out | tail -n 1)" = '  private' ] || fail "a later change isn't named"
+
 begin "a later change is reported, and stops the study if the file is still being tried"
 put answers 4
 run_tool 0 --stdout --unfenced -- sh -c "wc answers || touch '$PWD/survey/new'"
