@@ -27,6 +27,7 @@
   nothing, stops the study, since it's probably a typo.
 - A file that only turns out to equal an output once the reference run has ended is left out from
   then on, and the reference has to repeat without it. An empty file is never a copy.
+- What an old output's link leads to, even a whole folder, counts as a copy of that output.
 - Old output folders are staged empty. If the reference run fails, it's tried once more without them.
 - The report names the old outputs that the reference run didn't match.
 - Sensitive patterns ignore case. They also cover exact copies, and what a sensitive link leads to.

@@ -2,7 +2,7 @@
 import ./patterns { Patterns }
 import ./tree { Entry }
 
-// `copies` are the files that have an output's contents under another name.
+// `copies` are the files that hold an output under another name.
 pub type Candidates {
   pub readonly outputs: Patterns,
   pub readonly copies: Set<Text>,

@@ -30,7 +30,7 @@ data Options {
   stdout: Bool,  // what it prints has to come out the same
   sensitive: List<Text>,  // files to withhold first, and to flag if they're needed
   save: cli.File?,  // a new folder for the list, the report and a copy of the files
-  input: List<Text>,  // real inputs that have the same bytes as an output
+  input: List<Text>,  // real inputs that would be taken for old copies of an output
   timeout: Timeout?,  // the limit for one run (default: 10 times the reference run, plus 30s)
   writable: List<cli.File>,  // a place outside the project that the analysis may write to
   unfenced: Bool,  // don't have the kernel keep the analysis away from the project

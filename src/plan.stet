@@ -1,7 +1,7 @@
 import ./analysis { Analysis }
 import ./patterns { Patterns }
 
-// What the user has asked for. `inputs` are files to stage even if they equal an output.
+// What the user has asked for. `inputs` are files to stage even if they look like old outputs.
 pub data Plan {
   analysis: Analysis,
   outputs: Patterns,

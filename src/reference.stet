@@ -17,7 +17,9 @@ pub data Reference { candidates: Candidates, outputs: Outputs, used: Set<Text>, 
 // nothing about the files that were withheld.
 pub fn establish(edit workshop: Workshop, project: Project, plan: Plan) -> Reference {
   var candidates = Candidates.among(project.entries, plan.outputs)
-  old_contents = project.fingerprints(old_outputs(project, candidates))
+  linked = behind_output_links(project, plan)
+  candidates.rule_out_copies(linked.map(entry => entry.path))
+  old_contents = project.fingerprints(old_outputs(project, candidates) + linked)
   candidates.rule_out_copies(copies_among(candidates, old_contents, project, plan))
 
   first = first_run(edit workshop, project, edit candidates, plan.timeout else forever)
@@ -79,7 +81,14 @@ fn run_with_all(
 }
 
 fn old_outputs(project: Project, candidates: Candidates) -> List<Entry> {
-  project.entries.filter(entry => entry.kind is :file and candidates.outputs.cover(entry))
+  project.entries.filter(entry => entry.kind is not :folder and candidates.outputs.cover(entry))
+}
+
+// If an old output is a link, the old result is in what it leads to, however out of date it is.
+fn behind_output_links(project: Project, plan: Plan) -> List<Entry> {
+  project.behind_links(entry => plan.outputs.cover(entry)).filter(entry => {
+    entry.kind is :file | :link and not plan.outputs.cover(entry) and not plan.inputs.cover(entry)
+  })
 }
 
 fn copies_among(
@@ -94,8 +103,16 @@ fn copies_among(
 // Returns the project's old outputs that the reference run didn't reproduce. They may just be out
 // of date, but they're also the only sign that the reference run itself fell back on a default.
 pub fn Reference.unlike_old_outputs(self, project: Project) -> List<Text> {
-  paths = old_outputs(project, @candidates).map(entry => entry.path)
-  paths.filter(path => @outputs.get(path)?.fingerprint != Fingerprint.of(project.folder.open(path)))
+  files = Set.of(project.entries.filter(entry => entry.kind is :file).map(entry => entry.path))
+  old_outputs(project, @candidates).filter_map(entry => {
+    file = if entry.kind is :link { try project.destination_of(entry.path) } else { entry.path }
+    if not files.has(file) { return none }
+    if @outputs.get(entry.path)?.fingerprint == Fingerprint.of(project.folder.open(file)) {
+      return none
+    }
+
+    entry.path
+  })
 }
 
 // An analysis may wait forever for a file that's withheld.

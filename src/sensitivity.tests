@@ -1,5 +1,6 @@
+import file_details
 import system { FakeDisk }
-import ./fixtures { project_with, write_link }
+import ./fixtures { project_with, write_files, write_link }
 
 with Fs, Disk, FileInfo, FileControl = FakeDisk.new()
 
@@ -17,6 +18,14 @@ test "what a sensitive link leads to is sensitive" {
   write_link("survey", "raw", "store/2026")
   project = project_with([("store/2026/names", "Ann"), ("store/codes", "1")])
   expect find(project, ["raw"]) == Set.of(["raw", "store/2026", "store/2026/names"])
+}
+
+test "so is what an absolute link leads to, and what a link in a linked folder does" {
+  write_files("survey", [("disk/names", "Ann"), ("store/codes", "1"), ("other", "2")])
+  file_details.make_symlink("/here/survey/store", "survey/raw")
+  write_link("survey", "store/names", "../disk/names")
+  expect find(Project.open("survey"), ["raw"])
+    == Set.of(["raw", "store", "store/codes", "store/names", "disk/names"])
 }
 
 test "a mistyped pattern is refused" {

@@ -62,6 +62,27 @@ study 0 -o total.txt -- sh -ec '[ ! -e backup/final.txt ]; sed "s/^/total /" ans
 expect_needed answers
 expect_text out "Old outputs that the reference run didn't match"
 
+begin "nor is what an old output's link leads to, or a copy of that"
+put answers 4
+put store/t 'total 3'
+put backup 'total 3'
+for target in store/t "$PWD/survey/store/t" ../survey/store/t; do
+  ln -sfn "$target" survey/total
+  study 0 -o total -- sh -ec '[ ! -e store/t ]; [ ! -e backup ]; sed "s/^/total /" answers > total'
+  expect_needed answers
+  [ "$(grep -A1 '^Old outputs that' out | tail -n 1)" = '  total' ] || fail "it's not called stale"
+done
+
+begin "nor is what's in a linked output folder, unless it's named as an input"
+put store/count 'stale'
+put store/answers 4
+ln -s store survey/results
+for pattern in results results/ results/count; do
+  study 0 -o $pattern --input answers -- sh -ec '
+    [ ! -e store/count ]; rm -f results; mkdir results; wc store/answers > results/count'
+  expect_needed store/answers
+done
+
 begin "a saved result can't stand in for the data"
 put answers '4 and a long tail'
 put backup/final.txt 4
