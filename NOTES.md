@@ -27,10 +27,12 @@
   nothing, stops the study, since it's probably a typo.
 - A file that only turns out to equal an output once the reference run has ended is left out from
   then on, and the reference has to repeat without it. An empty file is never a copy.
+- A gzip file that holds an output counts as a copy of it. So does a file that has an output's path
+  with an ending such as `.gz`, `.xz` or `.zip`, whatever is in it.
 - What an old output's link leads to, even a whole folder, counts as a copy of that output.
 - Old output folders are staged empty. If the reference run fails, it's tried once more without them.
 - The report names the old outputs that the reference run didn't match.
-- Sensitive patterns ignore case. They also cover exact copies, and what a sensitive link leads to.
+- Sensitive patterns ignore case. They also cover exact copies, plain or gzipped, and what a sensitive link leads to.
 - `.git` and common credential files, such as `.env` and `*.pem`, are always sensitive.
 - A needed folder is reported only if it's needed empty. It's in the saved `files/`, but never in
   `files.txt`, which is written for `tar -T`: with `\n` for a line break and `\\` for a backslash.

@@ -1,6 +1,7 @@
 // The user's original folder. It's only ever opened to read.
 import io
 import ./changes
+import ./compressed { GzipTrailer }
 import ./fingerprint { Fingerprint }
 import ./tree { Entry }
 
@@ -77,12 +78,19 @@ pub fn Project.fingerprints(self, entries: [Entry]) -> List<Fingerprint> {
   files.map(entry => Fingerprint.of(@folder.open(entry.path)))
 }
 
-// Returns the files among `entries` that have one of these contents. An empty file is no copy of
-// anything.
+// Returns the files among `entries` that have one of these contents, plain or gzipped. An empty
+// file is no copy of anything.
 pub fn Project.copies_of(self, originals: [Fingerprint], entries: [Entry]) -> List<Text> {
-  wanted = Set.of(originals)
-  sizes = Set.of(originals.map(original => original.size))
-  suspects = entries.filter(entry => entry.size > 0 and sizes.has(entry.size))
-  paths = suspects.map(entry => entry.path)
-  paths.filter(path => wanted.has(Fingerprint.of(@folder.open(path))))
+  wanted = Set.of(originals.filter(original => original.size > 0))
+  if wanted.is_empty() { return [] }
+
+  sizes = Set.of(wanted.map(original => original.size))
+  trailers = Set.of(wanted.map(original => GzipTrailer.for_contents(original)))
+  entries.filter_map(entry => {
+    if entry.kind is not :file { return none }
+    file = @folder.open(entry.path)
+    is_copy = (sizes.has(entry.size) and wanted.has(Fingerprint.of(file)))
+      or (GzipTrailer.in_file(file) is some(trailer) and trailers.has(trailer))
+    if is_copy { entry.path } else { none }
+  })
 }

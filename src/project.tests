@@ -1,3 +1,4 @@
+import codec
 import file_details
 import system { FakeDisk }
 import ./fixtures { project_with, write_files, write_link }
@@ -50,4 +51,19 @@ test "a change to a folder's mode is noticed, even to the top's or to one that c
   file_details.chmod("survey/private", 0o777)
   file_details.chmod("survey/vault", 0o007)
   expect project.changes() == [".", "private", "vault"]
+}
+
+// What `printf 'mean 4' | gzip` writes, and the same for nothing at all.
+const gzipped_mean = "1f8b0800000000000003cb4d4dcc5330010041e3992106000000"
+const gzipped_nothing = "1f8b080000000000000303000000000000000000"
+
+test "a gzipped copy is a copy too" {
+  write_files("survey", [("a", "mean 4"), ("b", ""), ("c", "mean 5")])
+  io.save("survey/d", codec.from_hex(gzipped_mean) else panic("it's hex"))
+  io.save("survey/e", codec.from_hex(gzipped_nothing) else panic("it's hex"))
+  io.save("survey/f", [0x1f, 0x8b, 0x08])
+  project = Project.open("survey")
+  expect project.copies_of(project.fingerprints(project.entries[..2]), project.entries[3..])
+    == ["d"]
+  expect project.copies_of(project.fingerprints(project.entries[2..3]), project.entries[3..]) == []
 }

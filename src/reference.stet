@@ -1,5 +1,6 @@
 // Establishes the results that every later run has to match.
 import ./candidates { Candidates }
+import ./compressed
 import ./evidence { Evidence }
 import ./fingerprint { Fingerprint }
 import ./outputs { Outputs }
@@ -19,12 +20,14 @@ pub fn establish(edit workshop: Workshop, project: Project, plan: Plan) -> Refer
   var candidates = Candidates.among(project.entries, plan.outputs)
   linked = behind_output_links(project, plan)
   candidates.rule_out_copies(linked.map(entry => entry.path))
-  old_contents = project.fingerprints(old_outputs(project, candidates) + linked)
-  candidates.rule_out_copies(copies_among(candidates, old_contents, project, plan))
+  old_files = old_outputs(project, candidates) + linked
+  old_names = old_files.map(entry => entry.path)
+  old_contents = project.fingerprints(old_files)
+  candidates.rule_out_copies(copies_among(candidates, old_names, old_contents, project, plan))
 
   first = first_run(edit workshop, project, edit candidates, plan.timeout else forever)
   new_contents = first.outputs.map((_, output) => output.fingerprint)
-  late_copies = copies_among(candidates, new_contents, project, plan)
+  late_copies = copies_among(candidates, first.outputs.keys(), new_contents, project, plan)
   candidates.rule_out_copies(late_copies)
 
   reference = Reference {
@@ -91,13 +94,20 @@ fn behind_output_links(project: Project, plan: Plan) -> List<Entry> {
   })
 }
 
+// Returns the candidates that have one of these contents, or that go by one of these names with an
+// ending such as .xz. The name gives away even a copy that's out of date.
 fn copies_among(
   candidates: Candidates,
+  names: [Text],
   contents: [Fingerprint],
   project: Project,
   plan: Plan,
 ) -> List<Text> {
-  project.copies_of(contents, candidates.entries.filter(entry => not plan.inputs.cover(entry)))
+  suspects =
+    candidates.entries.filter(entry => entry.kind is not :folder and not plan.inputs.cover(entry))
+  compressed_names = compressed.names_for(names)
+  suspects.filter(entry => compressed_names.has(entry.path)).map(entry => entry.path)
+    + project.copies_of(contents, suspects.filter(entry => not compressed_names.has(entry.path)))
 }
 
 // Returns the project's old outputs that the reference run didn't reproduce. They may just be out

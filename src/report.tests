@@ -9,7 +9,7 @@ fn report_of(needed: [Needed], others: [Entry]) -> Text {
     needed,
     candidates: Candidates.among(entries, Patterns.parse(["table.csv"])),
     sensitive: Set.of(["names", "phones"]),
-    outputs: [("table.csv", Fingerprint { size: 2, sha256: "5eed" })],
+    outputs: [("table.csv", Fingerprint { size: 2, sha256: "5eed", crc32: 0 })],
     run_count: 9,
   }
 

@@ -89,6 +89,39 @@ put backup/final.txt 4
 study 0 -o total.txt -- sh -c 'cut -c1 answers > total.txt || cp backup/final.txt total.txt'
 expect_needed answers
 
+begin "nor can a gzipped one, under any name"
+put answers '4 and a long tail'
+echo 4 | gzip > survey/saved
+study 0 -o total -- sh -c 'cut -c1 answers > total || gzip -d < saved > total'
+expect_needed answers
+
+begin "a compressed old output is never staged, even if it's out of date"
+put answers 4
+put total 3
+echo 3 | gzip > survey/saved
+echo 2 | gzip > survey/total.gz
+put total.xz 'whatever xz makes'
+study 0 -o total -- sh -ec '[ "$(ls)" = answers ]; wc answers > total'
+expect_needed answers
+
+begin "a gzipped input is staged, unless it holds an output and isn't named"
+seq 9 | gzip > survey/rows.gz
+study 0 -o total -- sh -ec 'gzip -d < rows.gz > rows; wc rows > total'
+expect_needed rows.gz
+study 1 -o rows -- gzip -d rows.gz
+expect_text err 'name it with --input'
+study 0 -o rows --input rows.gz -- gzip -d rows.gz
+expect_needed rows.gz
+
+begin "a copy that only matches the fresh outputs is staged in the first run alone"
+put answers 4
+put backup '1 answers'
+mkdir logs
+study 0 --stdout --writable logs -- sh -c "ls >> '$PWD/logs/staged'; wc -l answers"
+[ "$(grep -c backup logs/staged)" = 1 ] || fail "it was staged again"
+study 1 --stdout -- cat backup
+expect_text err "a second run didn't reproduce the reference"
+
 begin "an input that's copied to an output has to be named"
 put logo.svg '<svg/>'
 study 1 -o site.svg -- cp logo.svg site.svg
