@@ -40,7 +40,11 @@
   devices and unreadable files are never staged, and the report names them.
 - An output that's a link counts as the file that it leads to, if that's in the staged folder.
 - Each run has no standard input, and a fresh `TMPDIR` and `XDG_CACHE_HOME`. It can write only in its
-  own folders, /dev and the `--writable` places. What it leaves running is killed after 2 seconds.
+  own folders, to devices, in /dev/shm and in the `--writable` places. What it leaves running is
+  killed after 2 seconds.
+- If a file that was in /dev/shm or a `--writable` place before a run is read during it, by any
+  program, that run doesn't count. Later runs can write in that place, but not read there. The study
+  stops, and names the file, if the whole project then no longer reproduces. Empty files are ignored.
 - The reference run has no time limit unless `--timeout` is given.
 - A change to the project stops the study if it comes during the reference run, or to a file that's
   staged afterward. Any other change is named in the report.

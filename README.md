@@ -35,7 +35,7 @@ The command after `--` runs at the top of each staged copy. Patterns are as in .
 | `--save FOLDER` | A new folder for `files.txt`, `report.txt` and a copy of the final set in `files/` |
 | `--input PATTERN` | Real inputs that would be taken for old copies of an output |
 | `--timeout TIME` | The limit for one run, such as `10m`. By default, 10 times the reference run plus 30s |
-| `--writable PATH` | A place outside the project that the analysis may write to |
+| `--writable PATH` | A place outside the project that the analysis may write to, as for a log. It mustn't need to read what was there before the run |
 | `--unfenced` | Do without Landlock. Nothing then stops an absolute path from reaching the project |
 
 It exits with 0 if it found a set, 3 if that set has something sensitive in it, 1 if it has no

@@ -50,11 +50,8 @@ pub fn Analysis.run(self, folder: RunFolder, timeout: Duration) -> Failure? {
   Failure { ending, last_errors: last_lines(ran.error, stage) }
 }
 
-// Programs need /dev for /dev/null, and for the shared memory of their worker processes.
 fn Analysis.command_in(self, folder: RunFolder) -> List<Text> {
-  shared_fence = @fence else return @command
-  writable = shared_fence.writable + ["/dev", io.real_path(folder.top)]
-  Fence { ..shared_fence, writable }.around(@command)
+  (@fence else return @command).around(io.real_path(folder.top), @command)
 }
 
 // Each run has its own temporary folder and cache. With shared ones, what an earlier run left there

@@ -18,15 +18,28 @@ const failure_prefix = "only-needed couldn't enter its fence: "
 const failure_exit_code: u8 = 125
 const not_started_exit_code: u8 = 127
 
-// These are absolute paths with no links in them. Nothing in `project` can be read or written, nor
-// anything in `scratch` unless it's `writable`. All the rest can be read.
-pub data Fence is Json { project: Text, scratch: Text, writable: List<Text> }
+// These are absolute paths with no links in them. Nothing in `project` can be read or written. A
+// run can write in its own folder in `scratch`, and in the `shared` places, where it could leave
+// something for the next. It can read all but the rest of `scratch`, unless a shared place holds
+// that, and the shared places that have been `sealed`.
+pub data Fence is Json { project: Text, scratch: Text, shared: List<Text>, sealed: List<Text> = [] }
+
+// Programs need this for their worker processes.
+pub const shared_memory = "/dev/shm"
 
 pub fn is_available() -> Bool { Landlock.version() >= needed_landlock_version }
 
-// Returns a command line that runs `command` inside this fence.
-pub fn Fence.around(self, command: [Text]) -> List<Text> {
-  launcher: List<Text> = ["/proc/self/exe", entry_flag, json.encode(self)]
+// The shared places that can still be read.
+pub fn Fence.unsealed(self) -> List<Text> { @shared.filter(place => not @sealed.has(place)) }
+
+// Stops later runs from reading in the shared places that hold these files.
+pub fn Fence.seal(edit self, files: [Text]) {
+  @sealed.append(@unsealed().filter(place => files.any(file => tree.is_within(file, place))))
+}
+
+// Returns a command line that runs `command` inside this fence, with `own` as its folder.
+pub fn Fence.around(self, own: Str, command: [Text]) -> List<Text> {
+  launcher: List<Text> = ["/proc/self/exe", entry_flag, json.encode(self), own]
   launcher + command
 }
 
@@ -35,9 +48,9 @@ pub fn enter_and_run(arguments: [Text]) -> u8 {
   // The analysis never starts outside the fence.
   claim before exec.replace(_, _) { Landlock.restrict returned _ }
 
-  [encoded, program, ..] = arguments else return report_failure("it needs a fence and a command")
-  json.decode<Fence>(encoded).enter() catch e { return report_failure("{e}") }
-  reason = exec.replace(exec.any_program(program, arguments[2..]))
+  [encoded, own, program, ..] = arguments else return report_failure("it needs more arguments")
+  json.decode<Fence>(encoded).enter(own) catch e { return report_failure("{e}") }
+  reason = exec.replace(exec.any_program(program, arguments[3..]))
   io.print_error("{program} couldn't be started: {reason}")
   not_started_exit_code
 }
@@ -53,9 +66,14 @@ pub fn failure_in(ran: exec.RunResult) -> Text? {
   Text((try ran.error.utf8_lossy().strip_prefix(failure_prefix)).trim())
 }
 
-fn Fence.enter(self) {
-  readable = all_except("/", [@project, @scratch])
-  writable = @writable.flat_map(path => all_except(path, [@project]))
+fn Fence.enter(self, own: Text) {
+  // Programs need /dev/null and its like. Shared memory is granted as any other shared place is.
+  devices = all_except("/dev", [@project, @scratch, shared_memory])
+  writable = [own] + devices + @shared.flat_map(place => all_except(place, [@project]))
+  hidden = [@project] + @sealed
+  readable = [own]
+    + all_except("/", hidden + [@scratch])
+    + @shared.flat_map(place => all_except(place, hidden))
   Landlock.restrict(readable.map(system.raw_name_bytes), writable.map(system.raw_name_bytes))
 }
 

@@ -7,6 +7,6 @@ pub port Landlock {
   version() readonly -> Int
 
   // From now on this thread, and every program that it starts, can only read what's at or below
-  // these paths, and only change what's at or below `writable`.
+  // `readable`, and only change what's at or below `writable`.
   restrict(readable: [List<u8>], writable: [List<u8>]) fails glue.LibraryError
 }

@@ -97,7 +97,11 @@ fn fence_for(options: Options, original: Project, scratch: Path) -> Fence? {
     fail Problem.overlaps_project("--writable")
   }
 
-  Fence { project: original.root, scratch: io.real_path(scratch), writable }
+  Fence {
+    project: original.root,
+    scratch: io.real_path(scratch),
+    shared: writable + [fence.shared_memory],
+  }
 }
 
 fn run_and_explain(options: Options) -> u8 {

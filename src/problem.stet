@@ -6,6 +6,9 @@ import ./lines { abridged, indented, section }
 pub const copies_heading =
   "Left out as copies of outputs. If one is an input, name it with --input:"
 
+const leftovers_advice =
+  "Have it write such files in its own folder or in $TMPDIR, and keep its inputs out of --writable."
+
 pub type Problem =
   | bad_pattern(Text)
   | nothing_sensitive(pattern: Text)
@@ -18,6 +21,8 @@ pub type Problem =
   | needs_copies(copies: List<Text>, evidence: Evidence)
   | unrepeatable(Evidence)  // A second run with every candidate disagreed with the first.
   | unconfirmed(Evidence)   // The final set didn't reproduce the reference in its last run.
+  | needs_leftovers(paths: List<Text>, evidence: Evidence)
+  | cannot_watch(reason: Text)
   | cannot_launch(reason: Text)
   | file(io.Error)
   | interrupted
@@ -36,6 +41,8 @@ fn Problem.headline(self) -> Text {
     :no_output(pattern, _) => "the reference run wrote no file that matches --output '{pattern}'."
     :needs_copies(_, _) | :unrepeatable(_) => "a second run didn't reproduce the reference."
     :unconfirmed(_) => "the final set passed once, but not again."
+    :needs_leftovers(_, _) => "the analysis reads files that an earlier run may have left for it."
+    :cannot_watch(reason) => "the places that the runs share couldn't be watched: {reason}"
     :cannot_launch(reason) => "the analysis couldn't be launched: {reason}"
     :file(cause) => cause.unquoted()
     :interrupted => "interrupted."
@@ -52,6 +59,9 @@ fn Problem.details(self) -> List<Text> {
     :unrepeatable(evidence) => indented(evidence.explain())
       + ["Outputs can't depend on the time, on chance or on the folder's path."]
     :unconfirmed(evidence) => indented(evidence.explain())
+    :needs_leftovers(paths, evidence) => indented(abridged(paths))
+      + section("They could stand in for a withheld file. Without them:", evidence.explain())
+      + ["", leftovers_advice]
     else => []
   }
 }

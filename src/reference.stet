@@ -9,7 +9,7 @@ import ./problem { Problem }
 import ./project { Project }
 import ./staging
 import ./tree { Entry }
-import ./workshop { Finished, Run, Workshop }
+import ./workshop { Finished, Outcome, Workshop }
 
 // `used` is what the reference run seemed to read or make, and `timeout` limits each later run.
 pub data Reference { candidates: Candidates, outputs: Outputs, used: Set<Text>, timeout: Duration }
@@ -70,7 +70,8 @@ fn run_with_all(
   changes = project.changes()
   if not changes.is_empty() { fail Problem.project_changed(changes) }
 
-  finished = match run {
+  // This run may have read leftovers. If they mattered, the next run will read them too.
+  finished = match run.outcome {
     :finished(succeeded) => succeeded
     :failed(failure) => fail Problem.reference_failed(failure, candidates.copies.keys())
   }
@@ -132,17 +133,30 @@ fn default_timeout(reference_duration: Duration) -> Duration {
 
 // Returns none if a fresh folder with just these paths reproduces the reference.
 pub fn Reference.test(self, edit workshop: Workshop, paths: [Text]) -> Evidence? {
-  @judge(workshop.run(@candidates, paths, @timeout))
+  loop {
+    run = workshop.run(@candidates, paths, @timeout)
+    if run.leftovers_read.is_empty() { return @judge(run.outcome) }
+    @shut_out(edit workshop, run.leftovers_read)
+  }
 }
 
-fn Reference.judge(self, run: Run) -> Evidence? {
+// The analysis may be able to do without the leftovers, or another program may have been the one
+// that read them. So their places are sealed. The whole project has to reproduce the reference
+// after that, or a withheld file would be blamed for what the seal has broken.
+fn Reference.shut_out(self, edit workshop: Workshop, leftovers: [Text]) {
+  workshop.seal(leftovers)
+  control = workshop.run(@candidates, @candidates.paths(), @timeout)
+  if @judge(control.outcome) is some(evidence) { fail Problem.needs_leftovers(leftovers, evidence) }
+}
+
+fn Reference.judge(self, outcome: Outcome) -> Evidence? {
   // Exiting with 0 isn't enough, so a quiet fallback that changes any output is caught.
   claim if succeeds {
     (result is none)
-      == (run is :finished(finished) and outputs.are_same(@outputs, finished.outputs))
+      == (outcome is :finished(finished) and outputs.are_same(@outputs, finished.outputs))
   }
 
-  match run {
+  match outcome {
     :failed(failure) => :failed(failure)
     :finished(finished) => {
       differences = outputs.compare(@outputs, finished.outputs)

@@ -1,11 +1,14 @@
 // Gives each run of the analysis a fresh folder, and gathers what it leaves there.
+import file_details
 import file_trees
 import io
 import unix { FileControl }
 import ./analysis { Analysis, RunFolder }
 import ./candidates { Candidates }
 import ./evidence { Failure }
+import ./leftovers { Watch }
 import ./outputs { Output, Outputs }
+import ./patterns { Patterns }
 import ./project { Project }
 import ./staging
 import ./tree { Entry }
@@ -23,7 +26,10 @@ pub type Workshop {
 // `entries` is all that the folder held afterward.
 pub data Finished { outputs: Outputs, entries: List<Entry>, duration: Duration }
 
-pub type Run = finished(Finished) | failed(Failure)
+pub type Outcome = finished(Finished) | failed(Failure)
+
+// `leftovers_read` are the files in shared places that were there before the run, and were read.
+pub data Run { outcome: Outcome, leftovers_read: List<Text> }
 
 pub fn Workshop.new(project: Project, analysis: Analysis, scratch: Path) -> Workshop {
   Workshop { original: io.Folder.open_to_read(project.path), analysis, scratch }
@@ -36,11 +42,27 @@ pub fn Workshop.run(edit self, candidates: Candidates, paths: [Text], timeout: D
   @run_count += 1
   Log.line("run {@run_count}: {paths.size} of {candidates.entries.size} files and folders")
   folder = @latest_folder()
+
+  // This fails if an earlier run has made the folder, as it could if a shared place holds it.
+  file_details.make_folder(folder.top, 0o700, durable: false)
   io.make_folders(folder.stage(), durable: false)
   io.make_folders(folder.temporary(), durable: false)
   stage = io.Folder.open_to_edit(folder.stage())
   staging.stage(@original, candidates, paths, stage)
 
+  // Gathering the outputs is watched too, since a leftover can be moved or linked without a read.
+  watch = Watch.start(@analysis.fence, io.real_path(folder.top))
+  outcome = @run_staged(folder, stage, candidates.outputs, timeout)
+  Run { outcome, leftovers_read: watch.finish() }
+}
+
+fn Workshop.run_staged(
+  self,
+  folder: RunFolder,
+  stage: io.Folder,
+  patterns: Patterns,
+  timeout: Duration,
+) -> Outcome {
   started = Clock.monotonic()
   failure = @analysis.run(folder, timeout) catch e {
     unlock_folders(@scratch)
@@ -52,9 +74,14 @@ pub fn Workshop.run(edit self, candidates: Candidates, paths: [Text], timeout: D
   if failure is some(how) { return :failed(how) }
 
   entries = tree.list(stage)
-  var written = outputs.collect(folder.stage(), entries, candidates.outputs)
+  var written = outputs.collect(folder.stage(), entries, patterns)
   if @analysis.compares_stdout { written[stdout_name] = Output.at(folder.stdout()) }
   :finished(Finished { outputs: written, entries, duration })
+}
+
+// From now on a run can write in the places that hold these files, but can't read there.
+pub fn Workshop.seal(edit self, files: [Text]) {
+  if edit @analysis.fence is some(fence) { fence.seal(files) }
 }
 
 fn Workshop.latest_folder(self) -> RunFolder { RunFolder { top: "{@scratch}/run-{@run_count}" } }

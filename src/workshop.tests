@@ -13,7 +13,7 @@ test "each run gets a new folder, and the last one's is removed" {
   io.make_folders("scratch")
   var workshop = Workshop(project, Analysis { command: ["make"], compares_stdout: true }, "scratch")
   _ = workshop.run(candidates, ["a", "b"], 1m)
-  :finished(second) = workshop.run(candidates, ["b"], 1m) else panic("the script succeeds")
+  :finished(second) = workshop.run(candidates, ["b"], 1m).outcome else panic("the script succeeds")
 
   expect second.entries.map(entry => entry.path) == ["b"]
   expect second.outputs.keys() == ["/dev/stdout"]

@@ -2,6 +2,10 @@
 set -eu
 top=$PWD
 
+# The scripts run side by side. One that has to be alone can make this lock exclusive.
+exec 9< "$(dirname "$0")"
+flock --shared 9
+
 # Starts a case in a folder of its own, with an empty project in ./survey.
 begin() {
   case_name=$1
