@@ -10,7 +10,7 @@ import system
 import ./fence { Fence, shared_memory }
 import ./inotify { Event, Inotify, Watcher }
 import ./problem { Problem }
-import ./tree
+import ./tree { Entry }
 
 // `paths` has the file behind each of the watcher's numbers.
 pub type Watch { watcher: Watcher? = none, paths: Map<Int, Text> = Map() }
@@ -18,7 +18,9 @@ pub type Watch { watcher: Watcher? = none, paths: Map<Int, Text> = Map() }
 // Starts watching the shared places that can be read, apart from the run's `own` folder.
 pub fn Watch.start(fence: Fence?, own: Str) -> Watch {
   places = fence else return Watch {}
-  files = places.unsealed().flat_map(place => files_in(place, [places.project, own]))
+  files = entries_in(places.unsealed(), [places.project, own])
+    .filter(entry => entry.size > 0)
+    .map(entry => entry.path)
   if files.is_empty() { return Watch {} }
   watch_files(files) catch glue.LibraryError(e) { fail Problem.cannot_watch(e.message) }
 }
@@ -48,27 +50,36 @@ pub fn Watch.finish(take self) -> List<Text> {
     .sorted()
 }
 
-// Returns the files that have anything in them. None is opened, which another study would notice.
-fn files_in(place: Text, skipped: [Text]) -> List<Text> {
-  top = file_details.metadata(system.any_path(place), false) else return []
-  if top.kind is :file and top.size > 0 { return [place] }
-  if top.kind is not :folder { return [] }
-
-  var files = List<Text>()
-  file_trees.walk(system.any_path(place), found => {
-    path = "{place}/{system.decode_file_name(found.relative_path)}"
-    if skipped.has(path) { return :skip }
-    if found.event is :found(:file) and has_contents(found) { files.push(path) }
-
-    // Other programs change these places too, and other users' folders are closed.
-    if found.event is :failed(reason) and reason is not :denied | :missing | :busy { fail reason }
-    :enter
-  }) catch io.Error { reason: :denied, .. } {}
-
-  files
+// Returns all that the shared places hold, by absolute paths.
+pub fn list(fence: Fence?) -> List<Entry> {
+  places = fence else return []
+  entries_in(places.shared, [places.project, places.scratch])
 }
 
-fn has_contents(found: file_trees.WalkEntry) -> Bool {
-  details = file_trees.metadata_of(found) catch io.Error { reason: :denied, .. } { return false }
-  details is some(file) and file.size > 0
+// No file is opened, since another study's watch would notice that.
+fn entries_in(places: [Text], skipped: [Text]) -> List<Entry> {
+  var entries = Map<Text, Entry>()
+  for place in places {
+    top = file_details.metadata(system.any_path(place), false) else continue
+    if top.kind is :file { entries[place] = Entry.from(place, :file, top) }
+    if top.kind is not :folder { continue }
+
+    file_trees.walk(system.any_path(place), found => {
+      path = "{place}/{system.decode_file_name(found.relative_path)}"
+      if skipped.has(path) { return :skip }
+      if found.event is :found(_) and found.relative_path.is_empty() { return :enter }
+      if found.event is :found(_) and describe(found, path) is some(entry) { entries[path] = entry }
+
+      // Other programs change these places too, and other users' folders are closed.
+      if found.event is :failed(reason) and reason is not :denied | :missing | :busy { fail reason }
+      :enter
+    }) catch io.Error { reason: :denied, .. } {}
+  }
+
+  entries.values()
+}
+
+fn describe(found: file_trees.WalkEntry, path: Str) -> Entry? {
+  details = try (file_trees.metadata_of(found) catch io.Error { reason: :denied, .. } { none })
+  Entry.from(path, tree.kind_of(details), details)
 }

@@ -19,6 +19,10 @@ pub fn write(findings: Findings, entries: [Entry]) -> Text {
       abridged(findings.unlike_old_outputs),
     )
     + section("Changed in the project during the search:", abridged(findings.changed_meanwhile))
+    + section(
+      "Changed outside the project. Check that the analysis doesn't go by whether these exist:",
+      abridged(findings.changed_outside),
+    )
     + left_out(findings, entries)
     + section("The outputs, by SHA-256:", abridged(compared))
   "{lines.printable(report)}\n"

@@ -1,8 +1,10 @@
 // One whole study of a project: the reference run, and then the search.
 import io
 import ./candidates { Candidates }
+import ./changes
 import ./evidence { Evidence }
 import ./fingerprint { Fingerprint }
+import ./leftovers
 import ./order
 import ./plan { Plan }
 import ./problem { Problem }
@@ -28,10 +30,12 @@ pub data Findings {
   run_count: Int,
   unlike_old_outputs: List<Text> = [],
   changed_meanwhile: List<Text> = [],
+  changed_outside: List<Text> = [],
 }
 
 // `scratch` is an empty, private folder for the runs.
 pub fn conduct(project: Project, plan: Plan, scratch: Path) -> Findings {
+  outside = leftovers.list(plan.analysis.fence)
   var workshop = Workshop(project, plan.analysis, scratch)
   expected = reference.establish(edit workshop, project, plan)
   candidates = expected.candidates
@@ -48,6 +52,7 @@ pub fn conduct(project: Project, plan: Plan, scratch: Path) -> Findings {
     run_count: trials.workshop.run_count,
     unlike_old_outputs: expected.unlike_old_outputs(project),
     changed_meanwhile: project.changes(),
+    changed_outside: changes.between(outside, leftovers.list(plan.analysis.fence)),
   }
 }
 

@@ -48,22 +48,25 @@ fn describe(found: file_trees.WalkEntry, path: Str) -> Entry? {
   }
 
   details = try metadata
-  kind: Kind = match details.kind {
-    :file if is_readable(found) => :file
+  kind = kind_of(details)
+  Entry.from(path, if kind is :file and not is_readable(found) { :unusable } else { kind }, details)
+}
+
+pub fn kind_of(details: Metadata) -> Kind {
+  match details.kind {
+    :file => :file
     :link => :link
     :folder => :folder
     else => :unusable
   }
-
-  entry_from(path, kind, details)
 }
 
 // The folder's own entry, which `list` leaves out. Its path is a dot.
 pub fn describe_top(top: io.Folder) -> Entry {
-  entry_from(".", :folder, file_details.metadata_of(top))
+  Entry.from(".", :folder, file_details.metadata_of(top))
 }
 
-fn entry_from(path: Str, kind: Kind, details: Metadata) -> Entry {
+pub fn Entry.from(path: Str, kind: Kind, details: Metadata) -> Entry {
   Entry {
     path,
     kind,

@@ -54,6 +54,14 @@ study 0 --stdout --writable work -- sh -ec "
 expect_needed answers
 [ "$(wc -l < work/log)" = "$(grep -c '^run ' err)" ] || fail "a run is missing from the log"
 
+begin "a marker that's never read is named in the report"
+mkdir work
+echo other > work/other
+put raw 4
+study 0 --stdout --writable work -- sh -c "grep -q 4 raw && touch '$PWD/work/ok'; ls '$PWD/work/ok'"
+named=$(sed -n '/^Changed outside/,/^$/s/^  //p' out | grep -v ^/dev/shm/)
+[ "$named" = "$PWD/work/ok" ] || fail "expected just the marker to be named"
+
 begin "a run can read back what it has made itself, beside other programs' files"
 mkdir work
 echo other > work/other
