@@ -32,6 +32,8 @@ pub fn collect(top: Path, entries: [Entry], patterns: Patterns) -> Outputs {
 
 // Copies the outputs into `folder`, so that they outlive their run.
 pub fn keep(take outputs: Outputs, folder: Path) -> Outputs {
+  claim if succeeds { are_same(old outputs, result) }
+
   io.make_folders(folder, durable: false)
   for _, edit output in outputs {
     kept: Path = "{folder}/{output.fingerprint.sha256}"

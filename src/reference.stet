@@ -17,6 +17,18 @@ pub data Reference { candidates: Candidates, outputs: Outputs, used: Set<Text>, 
 // Runs the analysis twice with every candidate. If even those two disagree, a difference would say
 // nothing about the files that were withheld.
 pub fn establish(edit workshop: Workshop, project: Project, plan: Plan) -> Reference {
+  // The results to match are those of a real run.
+  claim if succeeds {
+    any Workshop.run returned run {
+      run.outcome is :finished(finished) and outputs.are_same(finished.outputs, result.outputs)
+    }
+  }
+
+  // They've been reproduced by the candidates that are left, and so without any late copy.
+  claim if succeeds {
+    is_verdict_on_last_run(none, result.candidates.paths(), result.outputs)
+  }
+
   var candidates = Candidates.among(project.entries, plan.outputs)
   linked = behind_output_links(project, plan)
   candidates.rule_out_copies(linked.map(entry => entry.path))
@@ -133,10 +145,40 @@ fn default_timeout(reference_duration: Duration) -> Duration {
 
 // Returns none if a fresh folder with just these paths reproduces the reference.
 pub fn Reference.test(self, edit workshop: Workshop, paths: [Text]) -> Evidence? {
+  claim if succeeds { is_verdict_on_last_run(result, paths, @outputs) }
+
   loop {
     run = workshop.run(@candidates, paths, @timeout)
     if run.leftovers_read.is_empty() { return @judge(run.outcome) }
     @shut_out(edit workshop, run.leftovers_read)
+  }
+}
+
+// The latest run was of these paths, it read no leftover, and `verdict` is what happened in it.
+pub spec fn is_verdict_on_last_run(verdict: Evidence?, paths: [Text], expected: Outputs) -> Bool {
+  last Workshop.run(paths: staged) returned run
+    and staged == paths
+    and run.leftovers_read.is_empty()
+    and is_verdict_on(verdict, run.outcome, expected)
+}
+
+pub spec fn is_verdict_on_a_run(verdict: Evidence?, paths: [Text], expected: Outputs) -> Bool {
+  any Workshop.run(paths: staged) returned run {
+    staged == paths
+      and run.leftovers_read.is_empty()
+      and is_verdict_on(verdict, run.outcome, expected)
+  }
+}
+
+// Exiting with 0 isn't enough, so a quiet fallback that changes any output is caught.
+spec fn is_verdict_on(verdict: Evidence?, outcome: Outcome, expected: Outputs) -> Bool {
+  match outcome {
+    :failed(failure) => verdict is some(:failed(quoted)) and quoted == failure
+    :finished(finished) => if outputs.are_same(expected, finished.outputs) {
+      verdict is none
+    } else {
+      verdict is some(:differed(differences)) and not differences.is_empty()
+    }
   }
 }
 
@@ -150,11 +192,7 @@ fn Reference.shut_out(self, edit workshop: Workshop, leftovers: [Text]) {
 }
 
 fn Reference.judge(self, outcome: Outcome) -> Evidence? {
-  // Exiting with 0 isn't enough, so a quiet fallback that changes any output is caught.
-  claim if succeeds {
-    (result is none)
-      == (outcome is :finished(finished) and outputs.are_same(@outputs, finished.outputs))
-  }
+  claim if succeeds { is_verdict_on(result, outcome, @outputs) }
 
   match outcome {
     :failed(failure) => :failed(failure)

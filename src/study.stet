@@ -9,8 +9,9 @@ import ./order
 import ./plan { Plan }
 import ./problem { Problem }
 import ./project { Project }
-import ./reference { Reference }
+import ./reference { Reference, is_verdict_on_a_run, is_verdict_on_last_run }
 import ./search { Kept, Trials }
+import ./staging
 import ./tree { Entry }
 import ./workshop { Workshop }
 
@@ -35,6 +36,38 @@ pub data Findings {
 
 // `scratch` is an empty, private folder for the runs.
 pub fn conduct(project: Project, plan: Plan, scratch: Path) -> Findings {
+  // The last run was of just the files that are needed, and it reproduced the reference.
+  claim if succeeds {
+    any reference.establish returned established {
+      is_verdict_on_last_run(none, result.needed.map(one => one.entry.path), established.outputs)
+    }
+  }
+
+  // Each one's evidence is what went wrong in a run of those files without it.
+  claim if succeeds {
+    any reference.establish returned established {
+      every one in result.needed {
+        is_verdict_on_a_run(
+          one.evidence,
+          result.needed
+            .map(each => each.entry.path)
+            .filter(path => not tree.is_within(path, one.entry.path)),
+          established.outputs,
+        )
+      }
+    }
+  }
+
+  // Each one that's sensitive is flagged.
+  claim if succeeds {
+    every one in result.needed { one.is_sensitive == plan.sensitive.has(one.entry.path) }
+  }
+
+  // No run is given a file or a link that an output pattern matches.
+  claim before staging.copy_entry(_, entry, _) {
+    entry.kind is :folder or not plan.outputs.cover(entry)
+  }
+
   outside = leftovers.list(plan.analysis.fence)
   var workshop = Workshop(project, plan.analysis, scratch)
   expected = reference.establish(edit workshop, project, plan)
@@ -60,6 +93,12 @@ type StagedTrials { workshop: Workshop, expected: Reference }
 
 StagedTrials is Trials {
   fn run(edit self, staged: [Text]) -> Trials.run {
+    // The search's claims are about these answers, so this joins them to the runs.
+    claim if result is :reproduced { is_verdict_on_last_run(none, staged, @expected.outputs) }
+    claim if result is :refuted(evidence) {
+      is_verdict_on_last_run(evidence, staged, @expected.outputs)
+    }
+
     evidence = @expected.test(edit @workshop, staged) catch e {
       return match e {
         Problem(problem) => :broke(problem)
