@@ -14,12 +14,34 @@ pub fn stage(from: io.Folder, candidates: Candidates, paths: [Text], into: io.Fo
     not is_old_output(entry, candidates.outputs, candidates.copies)
   }
 
+  // Nothing is staged that wasn't asked for, and nothing that was is left out.
+  claim before copy_entry(source, entry, target) {
+    candidates.entries.has(entry)
+      and is_asked_for(entry.path, paths)
+      and source == from
+      and target == into
+  }
+
+  claim if succeeds {
+    every entry in candidates.entries {
+      if is_asked_for(entry.path, paths) { copy_entry(entry: entry) returned _ }
+    }
+  }
+
   claim never uses files except [copy_entry]
 
   wanted = tree.with_folders(paths)
-  for entry in candidates.entries {
+  for at, entry in candidates.entries {
+    invariant every done in candidates.entries[..at] {
+      if wanted.has(done.path) { copy_entry(entry: done) returned _ }
+    }
+
     if wanted.has(entry.path) { copy_entry(from, entry, into) }
   }
+}
+
+spec fn is_asked_for(path: Text, paths: [Text]) -> Bool {
+  paths.has(path) or tree.leads_to_any(path, paths)
 }
 
 // Returns what has been read or made in a staged folder, and the folders that it's in. That's only

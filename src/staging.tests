@@ -18,6 +18,27 @@ test "just the paths and their folders are staged, and never an old output" {
   expect project.changes() == []
 }
 
+// Some of these begin alike, but only a slash puts one inside another.
+const files: List<Str> = ["a/b/c", "a/b/cd", "a/bc", "ab", "results/old", "results.R"]
+const folders: List<Str> = ["a", "a/b", "results"]
+
+test "whatever is asked for, the folder holds that and no more" {
+  project = project_with(files.map(path => (path, path)))
+  everything = (files + folders).sorted()
+  choice = each(0..1 << everything.size)
+  asked = everything.filter(path => ((choice >> (everything.find(path) else 0)) & 1) == 1)
+  expected = everything.filter(path => {
+    path != "results/old" and asked.any(one => "{one}/".starts_with("{path}/"))
+  })
+
+  expect staged(project, asked.map(path => Text(path))).sorted() == expected.map(path => Text(path))
+  for path in expected {
+    if files.has(path) {
+      expect io.Folder.open_to_read("stage").read_text(path) == path
+    }
+  }
+}
+
 test "a copy has the original's bytes, mode and time, even on another disk" {
   write_files("survey", [("run.sh", "echo 4")])
   file_details.chmod("survey/run.sh", 0o555)

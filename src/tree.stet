@@ -102,9 +102,24 @@ pub fn folders_above(path: Str) -> List<Text> {
 
 // Returns these paths, and every folder that leads to one of them.
 pub fn with_folders(paths: [Text]) -> Set<Text> {
+  claim every path: Text {
+    result.has(path) == (paths.has(path) or leads_to_any(path, paths))
+  }
+
   var all = Set.of(paths)
-  for path in paths { all.extend(folders_above(path)) }
+  for at, path in paths {
+    invariant every other: Text {
+      all.has(other) == (paths.has(other) or leads_to_any(other, paths[..at]))
+    }
+
+    all.extend(folders_above(path))
+  }
+
   all
+}
+
+pub spec fn leads_to_any(folder: Text, paths: [Text]) -> Bool {
+  any path in paths { folders_above(path).has(folder) }
 }
 
 // Whether `path` is `folder` or lies below it. This goes by spelling, so resolve links first.

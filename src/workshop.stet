@@ -38,6 +38,30 @@ pub fn Workshop.new(project: Project, analysis: Analysis, scratch: Path) -> Work
 // The outputs' files last until the next run. No two runs have the same path, so an analysis whose
 // results depend on where it's run isn't taken for one that reproduces anywhere.
 pub fn Workshop.run(edit self, candidates: Candidates, paths: [Text], timeout: Duration) -> Run {
+  // The analysis runs once, in a folder that has just been made, and given these paths.
+  claim before Analysis.run(_, folder, _) {
+    not Analysis.run called and was_made_and_staged(folder, candidates, paths)
+  }
+
+  // Outputs are only gathered if it succeeded, and from that same folder.
+  claim before outputs.collect(top, _, patterns) {
+    identical(patterns, candidates.outputs)
+      and any Analysis.run(_, folder, _) returned none { identical(top, folder.stage()) }
+  }
+
+  claim if succeeds {
+    match result.outcome {
+      :failed(failure) => Analysis.run returned some(failure)
+      :finished(finished) => were_gathered(finished.outputs, @analysis.compares_stdout)
+    }
+  }
+
+  // The whole run is watched for leftovers.
+  claim before Analysis.run(_, _, _) { Watch.start returned _ and not Watch.finish called }
+  claim if succeeds {
+    last Watch.finish returned read and read == result.leftovers_read
+  }
+
   io.remove_tree(@latest_folder().top, durable: false)
   @run_count += 1
   Log.line("run {@run_count}: {paths.size} of {candidates.entries.size} files and folders")
@@ -54,6 +78,28 @@ pub fn Workshop.run(edit self, candidates: Candidates, paths: [Text], timeout: D
   watch = Watch.start(@analysis.fence, io.real_path(folder.top))
   outcome = @run_staged(folder, stage, candidates.outputs, timeout)
   Run { outcome, leftovers_read: watch.finish() }
+}
+
+spec fn was_made_and_staged(folder: RunFolder, candidates: Candidates, paths: [Text]) -> Bool {
+  is_new = any file_details.make_folder(made) returned _ { identical(made, folder.top) }
+  is_staged = any staging.stage(_, offered, staged, into) returned _ {
+    identical(offered, candidates)
+      and staged == paths
+      and any io.Folder.open_to_edit(opened) returned stage {
+        identical(opened, folder.stage()) and identical(stage, into)
+      }
+  }
+
+  is_new and is_staged and staging.stage.calls.size == 1
+}
+
+// These are the files that were found, and what was printed if that's compared.
+spec fn were_gathered(written: Outputs, compares_stdout: Bool) -> Bool {
+  (written.has(stdout_name) or not compares_stdout) and any outputs.collect returned found {
+    every name: Text {
+      name == stdout_name or written.get(name)?.fingerprint == found.get(name)?.fingerprint
+    }
+  }
 }
 
 fn Workshop.run_staged(
