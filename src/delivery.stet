@@ -19,6 +19,14 @@ pub fn check_destination(destination: Path, project: Project) {
 // Makes the new folder `destination`, which only this user can open. The list is written last, so a
 // folder that has one is complete.
 pub fn save(destination: Path, project: Project, findings: Findings, report: Str) {
+  // What's copied is the set that was tested.
+  claim before staging.stage(_, candidates, paths, _) {
+    identical(candidates, findings.candidates)
+      and paths == findings.needed.map(needed => needed.entry.path)
+  }
+
+  claim if succeeds { staging.stage returned _ }
+
   file_details.make_folder(destination, 0o700)
   fill(io.Folder.open_to_edit(destination), project, findings, report) catch e {
     as_cleanup(() => io.remove_tree(destination))

@@ -67,14 +67,45 @@ pub fn failure_in(ran: exec.RunResult) -> Text? {
 }
 
 fn Fence.enter(self, own: Text) {
+  claim before Landlock.restrict(readable, writable) {
+    any Fence.grants returned grants {
+      readable == raw_names([own] + grants.readable)
+        and writable == raw_names([own] + grants.writable)
+    }
+  }
+
+  grants = @grants()
+  Landlock.restrict(raw_names([own] + grants.readable), raw_names([own] + grants.writable))
+}
+
+fn raw_names(paths: [Text]) -> List<List<u8>> { paths.map(system.raw_name_bytes) }
+
+// The trees that a run may use, besides its own folder.
+data Grants { readable: List<Text>, writable: List<Text> }
+
+fn Fence.grants(self) -> Grants {
+  // No part of the project can be read or written.
+  claim if succeeds {
+    every path in result.readable + result.writable { not tree.overlap(path, @project) }
+  }
+
+  // No part of a sealed place can be read.
+  claim if succeeds {
+    every path in result.readable {
+      every place in @sealed { not tree.overlap(path, place) }
+    }
+  }
+
   // Programs need /dev/null and its like. Shared memory is granted as any other shared place is.
-  devices = all_except("/dev", [@project, @scratch, shared_memory])
-  writable = [own] + devices + @shared.flat_map(place => all_except(place, [@project]))
+  var writable = all_except("/dev", [@project, @scratch, shared_memory])
   hidden = [@project] + @sealed
-  readable = [own]
-    + all_except("/", hidden + [@scratch])
-    + @shared.flat_map(place => all_except(place, hidden))
-  Landlock.restrict(readable.map(system.raw_name_bytes), writable.map(system.raw_name_bytes))
+  var readable = all_except("/", hidden + [@scratch])
+  for place in @shared {
+    writable.append(all_except(place, [@project]))
+    readable.append(all_except(place, hidden))
+  }
+
+  Grants { readable, writable }
 }
 
 // Landlock can only allow whole trees. So this returns the trees that branch off on the way from

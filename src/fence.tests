@@ -16,6 +16,23 @@ test "all that's beside the way to a hidden folder is allowed" {
   expect all_except("/top/ann/survey/names", ["/top/ann/survey"]) == []
 }
 
+test "a shared place can be read until it's sealed, and written to even then" {
+  write_files("/top", [("survey/names", ""), ("tmp/scratch/reference", ""), ("work/log", "")])
+  write_files("/dev/shm", [("cache", "")])
+  var fence = Fence {
+    project: "/top/survey",
+    scratch: "/top/tmp/scratch",
+    shared: ["/top/work", shared_memory],
+  }
+
+  fence.seal(["/top/work/log"])
+  grants = fence.grants()
+  expect fence.unsealed() == [shared_memory]
+  expect grants.writable.filter(path => not tree.is_within(path, "/dev")) == ["/top/work"]
+  expect grants.writable.has(shared_memory) and grants.readable.has(shared_memory)
+  expect not grants.readable.any(path => tree.overlap(path, "/top"))
+}
+
 test "the fence's own failure is told from the analysis's" {
   ran = exec.RunResult { status: :exited(125), error: "{failure_prefix}no memory\n".into_bytes() }
   expect failure_in(ran) == "no memory"

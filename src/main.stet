@@ -49,6 +49,18 @@ Options is cli.Cli {
 }
 
 fn run(options: Options) -> u8 {
+  // The project is fenced off unless the user said otherwise.
+  claim before study.conduct(studied, plan, _) {
+    options.unfenced or plan.analysis.fence?.project == studied.root
+  }
+
+  // The exit code is 3 exactly when something that's needed is sensitive.
+  claim if succeeds {
+    any study.conduct returned findings {
+      result == if findings.needed.any(needed => needed.is_sensitive) { 3 } else { 0 }
+    }
+  }
+
   outputs = Patterns.parse(options.output)
   inputs = Patterns.parse(options.input)
   original = Project.open(options.project.path())

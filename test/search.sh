@@ -31,6 +31,19 @@ study 0 --stdout -s private -- sh -c 'if [ -d private ]; then wc -l < private/ro
 expect_needed public/rows
 [ "$(grep -A2 '^Sensitive, and not' out | tail -n +2)" = '  private/' ] || fail "it's not listed whole"
 
+begin "sensitive files are withheld first and together, and then the largest"
+mkdir logs
+put large '4 and a long, long tail'
+put names Ann
+put phones 5
+put small 45678
+study 3 --stdout -s names -s phones --writable logs -- sh -c "echo * >> '$PWD/logs/staged'; wc large names phones small"
+withheld=$(while read -r staged; do
+  for name in large names phones small; do echo "$staged" | grep -q $name || printf %.1s $name; done
+  echo
+done < logs/staged | grep . | head -n 6 | paste -sd ' ')
+[ "$withheld" = 'np n p ls l s' ] || fail "they were withheld in the order $withheld"
+
 begin "a sensitive file isn't kept just because its folder has to exist"
 put data/names.sav Ann
 study 0 --stdout -s '*.sav' -- sh -c 'cd data'
