@@ -31,11 +31,7 @@ pub fn stage(from: io.Folder, candidates: Candidates, paths: [Text], into: io.Fo
   claim never uses files except [copy_entry]
 
   wanted = tree.with_folders(paths)
-  for at, entry in candidates.entries {
-    invariant every done in candidates.entries[..at] {
-      if wanted.has(done.path) { copy_entry(entry: done) returned _ }
-    }
-
+  for entry in candidates.entries {
     if wanted.has(entry.path) { copy_entry(from, entry, into) }
   }
 }
