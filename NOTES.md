@@ -4,7 +4,13 @@
 
 - **What counts as an old copy of an output?** The spec doesn't say. Here it's a file that an
   output pattern matches, and also any other file with the same bytes as an output, since an
-  analysis could fall back on `backup/final.csv`.
+  analysis could fall back on `backup/final.csv`. Rule 2 can only be kept for copies that are
+  recognized, and README.md gives the limits.
+- **May an analysis read what's already in a `--writable` place?** Not here, even if it's a real
+  input, since that can't be told from a cache that an earlier study left. So a fixed scratch file
+  has to be removed by the run that makes it.
+- **Should anything that a run leaves outside stop the study?** A log mustn't, and an empty marker
+  looks the same. So one that's never read is only named in the report, though it could break rule 1.
 - **Who decides what's sensitive?** The user does, by patterns. Contents aren't searched for
   personal data.
 - **How close is "the same results"?** Byte for byte, so an output with a timestamp in it can't be
@@ -32,22 +38,26 @@
 - What an old output's link leads to, even a whole folder, counts as a copy of that output.
 - Old output folders are staged empty. If the reference run fails, it's tried once more without them.
 - The report names the old outputs that the reference run didn't match.
-- Sensitive patterns ignore case. They also cover exact copies, plain or gzipped, and what a sensitive link leads to.
+- Sensitive patterns ignore case. They also cover exact copies, plain or gzipped, and what a
+  sensitive link leads to.
 - `.git` and common credential files, such as `.env` and `*.pem`, are always sensitive.
 - A needed folder is reported only if it's needed empty. It's in the saved `files/`, but never in
   `files.txt`, which is written for `tar -T`: with `\n` for a line break and `\\` for a backslash.
 - Files keep their permissions and modification times, and links their exact targets. Pipes, sockets,
-  devices and unreadable files are never staged, and the report names them.
+  devices, unreadable files and whatever is in a folder that can't be entered are never staged,
+  and the report names them.
 - An output that's a link counts as the file that it leads to, if that's in the staged folder.
 - Each run has no standard input, and a fresh `TMPDIR` and `XDG_CACHE_HOME`. It can write only in its
   own folders, to devices, in /dev/shm and in the `--writable` places. What it leaves running is
   killed after 2 seconds.
 - If a file that was in /dev/shm or a `--writable` place before a run is read during it, by any
-  program, that run doesn't count. Later runs can write in that place, but not read there. The study
-  stops, and names the file, if the whole project then no longer reproduces. Empty files are ignored.
+  program, that run doesn't count, unless it's the first reference run. Later runs can write in that
+  place, but not read there. The study stops, and names the file, if the whole project then no longer
+  reproduces. Empty files are ignored.
 - The report names whatever has changed in those places during the study, even by another program.
 - The reference run has no time limit unless `--timeout` is given.
 - A change to the project stops the study if it comes during the reference run, or to a file that's
-  staged afterward. Any other change is named in the report.
+  staged afterward. Any other change is named in the report. A folder's own mode, owner and times
+  count, so even a file that's made and removed again does. The project's top is named `.`.
 - The report's lists of what was left out stop at ten names. Lists of what's needed are whole.
 - Staged copies are private, and are removed even after Ctrl-C.

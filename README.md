@@ -35,7 +35,7 @@ The command after `--` runs at the top of each staged copy. Patterns are as in .
 | `--save FOLDER` | A new folder for `files.txt`, `report.txt` and a copy of the final set in `files/` |
 | `--input PATTERN` | Real inputs that would be taken for old copies of an output |
 | `--timeout TIME` | The limit for one run, such as `10m`. By default, 10 times the reference run plus 30s |
-| `--writable PATH` | A place outside the project that the analysis may write to, as for a log. It mustn't need to read what was there before the run |
+| `--writable PATH` | A place outside the project that the analysis may write to, as for a log |
 | `--unfenced` | Do without Landlock. Nothing then stops an absolute path from reaching the project |
 
 It exits with 0 if it found a set, 3 if that set has something sensitive in it, 1 if it has no
@@ -52,24 +52,57 @@ five files were needed, a search took about a minute beyond the analysis's own t
 - A saved intermediate file can stand in for the data that it came from. Name it with `--output` to
   have it rebuilt, or with `--sensitive` if it holds personal data.
 
+**An old output is only left out if it's recognized.** That's a file that an output pattern matches,
+what such a link leads to, a file with an output's bytes, plain or gzipped, and one with an output's
+path and an ending such as `.xz` or `.zip`.
+- A result that's inside a larger archive or in `.git`, or was saved in another format, is staged.
+  So is an out-of-date one under another name. If one is kept, the report lists it as needed. Look
+  for that, and move it out of the project.
+- A copy that only matches the fresh outputs can't be known until they exist, so it's staged in the
+  first reference run. No later run has it, and the reference has to repeat without it.
+
+**One run can leave things for the next,** in /dev/shm and the `--writable` places. A run doesn't
+count as reproducing if it reads a file that was there before it began. If the analysis can't do
+without that file, the study stops and names it. Logs are fine, and so are files that each run makes
+and removes.
+- An analysis can still go by a leftover's name, size or time, as with an empty `done` marker. That
+  can't be told from keeping a log, so the report lists what changed in those places. Check it.
+- Nothing notices a file in a `--writable` place that's opened to write and only read through a memory
+  map, or what's kept by a server, a database or System V shared memory.
+- With `--unfenced`, nothing outside is watched.
+
 ## What's proved, and what's tested
 
-Proved:
-- The search only returns the set whose last run was judged to reproduce the reference.
-- Each kept file's evidence is from a run of the final set without just that file.
-- A successful run is judged to reproduce the reference exactly when the outputs that were gathered
-  have the same names, sizes and SHA-256 hashes. A failed run never is.
+Proved, for a study that gives a set:
+- Its last run was of exactly that set, and its outputs had the same names, sizes and hashes as the
+  reference's, which are those of a real run. Nothing was seen to read a leftover in it.
+- Each kept file's evidence is from a run of that set without just that file, or without that folder
+  and what it holds. Either that run failed in the way that's quoted, or its outputs differed.
+- Each run has a newly made folder. Before the analysis starts, the paths that were asked for are
+  copied there, with the folders that they're in, and nothing else is. Its outputs are gathered from
+  that folder, and only if it succeeded.
 - No file or link is staged that an output pattern matches, or that has been ruled out as a copy.
+  The reference is repeated after the last copy has been ruled out.
 - Files are ranked with the sensitive ones first, and then by size. Each kept file that was found to
-  be sensitive is marked so in the findings.
-- The fence starts the analysis only after Landlock has restricted it, and the trees that it picks
-  around a hidden folder neither hold that folder nor lie in it.
+  be sensitive is marked so in the findings, and the exit code is 3 exactly when there is one.
+- `--save` asks for the same paths to be copied as the findings list.
+- The study is given a fence around the project, unless you pass `--unfenced`. The fence starts the
+  analysis only after Landlock has restricted it. Apart from the run's own folder, no tree that it
+  grants holds the project or lies in it, and none that can be read overlaps a sealed place, which is
+  one where a leftover has been read.
 
-Only tested: that a run's folder holds the files that the search asked for; matching patterns and paths;
-gathering and hashing outputs; finding copies and sensitive files; withholding in the ranked order;
-the report and the saved folder; and the Landlock calls in src/landlock.c.
+The proofs stop at the calls that copy one file, start the analysis, list a folder and ask the kernel
+for something. They share the code's functions for matching patterns and comparing paths. They don't
+say that a study ever succeeds.
+
+Only tested: all of those; starting the analysis in its folder and through the fence; finding and
+hashing outputs, and wording their differences; finding copies, sensitive files and leftovers;
+withholding in the ranked order; unreadable files and read-only folders; the report and the saved
+list; and the C in src/landlock.c and src/inotify.c. The scripts in test/ skip if the kernel itself
+says that it has no Landlock.
 
 Checked at run time: the kernel stops the analysis from reading the original project, and from
 writing, adding, moving or removing anything there. It can't stop a change to modes, owners, times
 or attributes, so the project's files and folders are compared with their first listing after the
-reference run and at the end. Such a change is reported, and isn't undone.
+reference run and at the end. Such a change is reported, and isn't undone. The kernel also reports
+which leftovers are read in each run.

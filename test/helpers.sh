@@ -57,7 +57,7 @@ expect_needed() {
 }
 
 # The kernel is asked directly. If the tool were, a slip in its own check would skip every script.
-"${CC:-cc}" -x c -o landlock-version - <<'EOF'
+${CC:-cc} -x c -o landlock-version - <<'EOF'
 #include <stdio.h>
 #include <sys/syscall.h>
 #include <unistd.h>
