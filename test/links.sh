@@ -20,3 +20,25 @@ ln -s ../census survey/weight
 study 0 --stdout -- sh -c "$weigh"
 expect_needed weight
 ! grep -v '^run ' err || fail "more than progress was printed"
+
+begin "however a link is spelled, its copy leads where it does, but never into the original"
+put data/deep/weight 7
+echo 5 > census
+ln -s survey shortcut
+ln -s .. survey/up
+ln -s data/deep survey/down
+names='. .. survey shortcut census up down data weight missing'
+number=0
+for start in '' ../ "$PWD/" "$PWD/survey/" up/; do
+  for first in $names; do
+    for second in $names; do
+      number=$((number + 1))
+      ln -s "$start$first/$second" "survey/link-$number"
+    done
+  done
+done
+cp -P survey/link-* survey/data
+destinations='realpath -m --relative-base=. link-* data/link-*'
+mkdir logs
+study 1 --stdout --writable logs -- sh -c "$destinations > '$PWD/logs/staged'; false"
+(cd survey && sh -c "$destinations") | diff - logs/staged > out || fail "some lead elsewhere"
