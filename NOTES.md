@@ -43,9 +43,11 @@
 - `.git` and common credential files, such as `.env` and `*.pem`, are always sensitive.
 - A needed folder is reported only if it's needed empty. It's in the saved `files/`, but never in
   `files.txt`, which is written for `tar -T`: with `\n` for a line break and `\\` for a backslash.
-- Files keep their permissions and modification times, and links their exact targets. Pipes, sockets,
-  devices, unreadable files and whatever is in a folder that can't be entered are never staged,
-  and the report names them.
+- Files keep their permissions and modification times. Pipes, sockets, devices, unreadable files and
+  whatever is in a folder that can't be entered are never staged, and the report names them.
+- A staged or saved link leads to the copy of what the original leads to, or to the same place
+  outside the project. If its own target might not, as with `/home/ann/survey/data` or `../census`,
+  it's given a new one. The report names those that are needed.
 - An output that's a link counts as the file that it leads to, if that's in the staged folder.
 - Each run has no standard input, and a fresh `TMPDIR` and `XDG_CACHE_HOME`. It can write only in its
   own folders, to devices, in /dev/shm and in the `--writable` places. What it leaves running is

@@ -38,7 +38,7 @@ fn fill(folder: io.Folder, project: Project, findings: Findings, report: Str) {
   entries = findings.needed.map(needed => needed.entry)
   paths = entries.map(entry => entry.path)
   folder.make_folders("files")
-  staging.stage(project.folder, findings.candidates, paths, folder.subfolder("files"))
+  staging.stage(staging.Source(project), findings.candidates, paths, folder.subfolder("files"))
   folder.sync_tree()
   folder.save("report.txt", report)
   folder.save("files.txt", file_list(entries))

@@ -3,6 +3,7 @@ import io
 import ./changes
 import ./compressed { GzipTrailer }
 import ./fingerprint { Fingerprint }
+import ./links { Links }
 import ./tree { Entry }
 
 // `root` is its absolute path with links resolved, and `entries` is what it held when it was
@@ -12,6 +13,7 @@ pub type Project {
   pub readonly root: Text,
   pub readonly folder: io.Folder,
   pub readonly entries: List<Entry>,
+  pub readonly links: Links,
   top: Entry,
 }
 
@@ -19,7 +21,14 @@ pub fn Project.open(path: Path) -> Project {
   folder = io.Folder.open_to_read(path)
   top = tree.describe_top(folder)
   entries = tree.list(folder)
-  Project { path, root: io.real_path(path), folder, entries, top }
+  Project {
+    path,
+    root: io.real_path(path),
+    folder,
+    entries,
+    links: Links.among(entries, path),
+    top,
+  }
 }
 
 // Returns the paths that have been added, edited or removed since it was opened.
@@ -27,23 +36,12 @@ pub fn Project.changes(self) -> List<Text> {
   changes.between([@top] + @entries, [tree.describe_top(@folder)] + tree.list(@folder))
 }
 
-// Returns where a link ends up, if that's below the project's top. It may get there by an absolute
-// path, or by way of other folders.
-pub fn Project.destination_of(self, link: Str) -> Text? {
-  real = io.real_path((try @path.inside(link)).any_links()) catch e {
-    if e.reason is :denied | :missing | :invalid | :not_folder { return none }
-    fail e
-  }
-
-  Text(try real.strip_prefix("{@root}/"))
-}
-
 // Returns the entries that a link gives another name, one that `is_marked`. That includes all
 // that's in a linked folder, and whatever the links in there lead to.
 pub fn Project.behind_links(self, is_marked: fn(Entry) -> Bool) -> List<Entry> {
   var links_to = Map<Text, List<Text>>()
   for entry in @entries {
-    if entry.kind is :link and @destination_of(entry.path) is some(destination) {
+    if entry.kind is :link and @links.destination_inside(entry.path) is some(destination) {
       links_to.get_or_insert(destination, []).push(entry.path)
     }
   }
@@ -65,8 +63,8 @@ pub fn Project.behind_links(self, is_marked: fn(Entry) -> Bool) -> List<Entry> {
 fn other_names(path: Text, links_to: Map<Text, List<Text>>) -> List<(Text, Text)> {
   var names = List<(Text, Text)>()
   for destination in tree.folders_above(path) + [path] {
-    links = links_to.get(destination) else continue
-    for link in links { names.push((link, link + path[destination.size..])) }
+    leading_here = links_to.get(destination) else continue
+    for link in leading_here { names.push((link, link + path[destination.size..])) }
   }
 
   names

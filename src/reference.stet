@@ -128,7 +128,12 @@ fn copies_among(
 pub fn Reference.unlike_old_outputs(self, project: Project) -> List<Text> {
   files = Set.of(project.entries.filter(entry => entry.kind is :file).map(entry => entry.path))
   old_outputs(project, @candidates).filter_map(entry => {
-    file = if entry.kind is :link { try project.destination_of(entry.path) } else { entry.path }
+    file = if entry.kind is :link {
+      try project.links.destination_inside(entry.path)
+    } else {
+      entry.path
+    }
+
     if not files.has(file) { return none }
     if @outputs.get(entry.path)?.fingerprint == Fingerprint.of(project.folder.open(file)) {
       return none

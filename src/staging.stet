@@ -4,11 +4,20 @@ import io
 import system
 import unix { FileControl }
 import ./candidates { Candidates, is_old_output }
+import ./links { Links }
 import ./problem { Problem }
+import ./project { Project }
 import ./tree { Entry }
 
+// What it takes to copy from a project.
+pub type Source { folder: io.Folder, links: Links }
+
+pub fn Source.new(project: Project) -> Source {
+  Source { folder: io.Folder.open_to_read(project.path), links: project.links }
+}
+
 // Stages the candidates that `paths` names, and the folders that they're in.
-pub fn stage(from: io.Folder, candidates: Candidates, paths: [Text], into: io.Folder) {
+pub fn stage(from: Source, candidates: Candidates, paths: [Text], into: io.Folder) {
   // Whatever is asked for, no old output is staged.
   claim before copy_entry(_, entry, _) {
     not is_old_output(entry, candidates.outputs, candidates.copies)
@@ -18,7 +27,7 @@ pub fn stage(from: io.Folder, candidates: Candidates, paths: [Text], into: io.Fo
   claim before copy_entry(source, entry, target) {
     candidates.entries.has(entry)
       and is_asked_for(entry.path, paths)
-      and source == from
+      and identical(source, from)
       and target == into
   }
 
@@ -47,7 +56,7 @@ pub fn used_paths(staged: [Entry]) -> Set<Text> {
   tree.with_folders(used.map(entry => entry.path))
 }
 
-fn copy_entry(from: io.Folder, entry: Entry, into: io.Folder) {
+fn copy_entry(from: Source, entry: Entry, into: io.Folder) {
   match entry.kind {
     :file => copy_file(from, entry, into)
     :link => copy_link(from, entry, into)
@@ -57,8 +66,8 @@ fn copy_entry(from: io.Folder, entry: Entry, into: io.Folder) {
 }
 
 // A hard link would be quicker, but an analysis that edits its input would then edit the original.
-fn copy_file(from: io.Folder, entry: Entry, into: io.Folder) {
-  source = from.open(entry.path)
+fn copy_file(from: Source, entry: Entry, into: io.Folder) {
+  source = from.folder.open(entry.path)
   target = into.create_new(entry.path, replacing: none, mode: 0o600)
   copy_bytes(source, target, entry.size)
 
@@ -94,10 +103,9 @@ fn copy_bytes(source: io.File, target: io.File, size: Int) {
   })
 }
 
-// A link keeps its exact target, as it will for whoever receives the files.
-fn copy_link(from: io.Folder, entry: Entry, into: io.Folder) {
-  target = file_details.link_target_in(from, entry.path)
-  if file_details.metadata_in(from, entry.path)?.changed != entry.changed {
+fn copy_link(from: Source, entry: Entry, into: io.Folder) {
+  target = system.raw_name_bytes(from.links.target_in_copy(entry.path))
+  if file_details.metadata_in(from.folder, entry.path)?.changed != entry.changed {
     fail Problem.project_changed([entry.path])
   }
 

@@ -8,7 +8,12 @@ with Fs, Disk, FileInfo, FileControl = FakeDisk.new()
 // Returns all that the new folder then holds.
 fn staged(project: Project, paths: [Text]) -> List<Text> {
   into = io.Folder.open_or_create("stage")
-  stage(project.folder, Candidates.among(project.entries, Patterns.parse(["results"])), paths, into)
+  stage(
+    Source(project),
+    Candidates.among(project.entries, Patterns.parse(["results"])),
+    paths,
+    into,
+  )
   tree.list(into).map(entry => entry.path)
 }
 

@@ -15,12 +15,14 @@ import ./staging
 import ./tree { Entry }
 import ./workshop { Workshop }
 
-// A member of the final set. A link that `leads_outside` has no target among the project's files.
+// A member of the final set. A link that `leads_outside` has no target among the project's files,
+// and one that `is_redirected` was tested with another target than the original has.
 pub data Needed {
   entry: Entry,
   evidence: Evidence,
   is_sensitive: Bool = false,
   leads_outside: Bool = false,
+  is_redirected: Bool = false,
 }
 
 pub data Findings {
@@ -127,7 +129,9 @@ fn describe(project: Project, kept: [Kept], sensitive: Set<Text>) -> List<Needed
       entry,
       evidence: one.evidence,
       is_sensitive: sensitive.has(one.path),
-      leads_outside: entry.kind is :link and tree.follow_inside(project.path, one.path) is none,
+      leads_outside: entry.kind is :link
+        and project.links.destination_outside(one.path) is not none,
+      is_redirected: entry.kind is :link and project.links.is_redirected(one.path),
     }
   })
 }

@@ -19,7 +19,7 @@ const stdout_name = "/dev/stdout"
 pub type Workshop {
   pub readonly scratch: Path,
   pub readonly run_count: Int = 0,
-  original: io.Folder,
+  original: staging.Source,
   analysis: Analysis,
 }
 
@@ -32,7 +32,7 @@ pub type Outcome = finished(Finished) | failed(Failure)
 pub data Run { outcome: Outcome, leftovers_read: List<Text> }
 
 pub fn Workshop.new(project: Project, analysis: Analysis, scratch: Path) -> Workshop {
-  Workshop { original: io.Folder.open_to_read(project.path), analysis, scratch }
+  Workshop { original: staging.Source(project), analysis, scratch }
 }
 
 // The outputs' files last until the next run. No two runs have the same path, so an analysis whose

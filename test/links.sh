@@ -10,6 +10,7 @@ weigh='echo "weight $(cat weight || echo 1)"'
 for option in --unfenced --save=share; do
   study 3 --stdout -s private $option -- sh -c "chmod 600 weight; $weigh"
   expect_needed private/weight weight
+  [ "$(grep -A1 '^Links that were given' out | tail -n 1)" = '  weight' ] || fail "it isn't named"
 done
 rm -r survey
 [ "$(cd share/files && sh -c "$weigh")" = 'weight 7' ] || fail "the saved files don't reproduce"

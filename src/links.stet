@@ -1,0 +1,113 @@
+// Works out where the links in a folder lead.
+import file_details
+import io
+import system
+import ./tree { Entry }
+
+// Linux gives up after this many links.
+const max_hops = 40
+
+// `root` is the folder's absolute path, with links resolved.
+pub type Links { root: Text, by_path: Map<Text, Link> }
+
+// It has no `route` if it ends in a loop.
+data Link { target: Text, route: Route? }
+
+// `destination` is absolute, and needn't exist. A route `stays_inside` if it never goes above the
+// folder, so it would work the same in a copy.
+data Route { destination: Text, stays_inside: Bool }
+
+pub fn Links.among(entries: [Entry], top: Path) -> Links {
+  root = io.real_path(top)
+  folder = io.Folder.open_to_read(top)
+  var by_path = Map<Text, Link>()
+  for entry in entries {
+    if entry.kind is not :link { continue }
+    target = system.decode_file_name(file_details.link_target_in(folder, entry.path))
+    by_path[entry.path] = Link { target, route: follow(root, entry.path, target) }
+  }
+
+  Links { root, by_path }
+}
+
+fn follow(root: Str, link: Str, target: Str) -> Route? {
+  var here = names_in("{root}/{link}"), pending = List<Text>(), next: Text? = target
+  var hops = 0, stays_inside = true
+  loop {
+    if next.take() is some(text) {
+      hops += 1
+      if hops > max_hops { return none }
+      if text.starts_with("/") { here.clear() } else { _ = here.pop() }
+      pending.append(names_in(text).reversed())
+    }
+
+    if not tree.is_within(absolute(here), root) { stays_inside = false }
+    name = pending.pop() else return Route { destination: absolute(here), stays_inside }
+    if name == ".." {
+      _ = here.pop()
+    } else {
+      here.push(name)
+      next = target_at(absolute(here))
+    }
+  }
+}
+
+// Returns none unless there's a link there that this user can follow.
+fn target_at(path: Str) -> Text? {
+  target = file_details.link_target(system.any_path(path)) catch e {
+    if e.reason is :denied | :missing | :invalid | :not_folder { return none }
+    fail e
+  }
+
+  system.decode_file_name(target)
+}
+
+fn names_in(path: Str) -> List<Text> {
+  path.split('/').filter(name => name != "" and name != ".").map(name => Text(name))
+}
+
+fn absolute(names: [Text]) -> Text { "/{names.join("/")}" }
+
+fn Links.at(self, link: Str) -> read Link {
+  from self
+
+  @by_path.get(link) else panic("every link has been followed")
+}
+
+// Returns where a link ends up, if that's below the folder's top. It may get there by an absolute
+// path, or by way of other folders.
+pub fn Links.destination_inside(self, link: Str) -> Text? {
+  Text(try (try @at(link).route).destination.strip_prefix("{@root}/"))
+}
+
+// Returns the absolute path where a link ends up, if that's no part of the folder.
+pub fn Links.destination_outside(self, link: Str) -> Text? {
+  destination = (try @at(link).route).destination
+  if tree.is_within(destination, @root) { none } else { destination }
+}
+
+// The target that a link needs in a copy of the folder, to lead to the same place in that copy or
+// to the same place outside. Its own could lead back to the original from there, or to nothing.
+pub fn Links.target_in_copy(self, link: Str) -> Text {
+  Link { target, route: some(route) } = @at(link) else return @at(link).target
+  if route.stays_inside { return target }
+  if tree.is_within(route.destination, @root) {
+    return relative_target("{@root}/{link}", route.destination)
+  }
+
+  can_climb_out = not target.starts_with("/") and names_in(target).has("..")
+  if can_climb_out { route.destination } else { target }
+}
+
+pub fn Links.is_redirected(self, link: Str) -> Bool { @target_in_copy(link) != @at(link).target }
+
+fn relative_target(link: Str, destination: Str) -> Text {
+  (from, to) = (names_in(link.cut_last('/').0), names_in(destination))
+  var common = 0
+  while common < from.size and to.get(common) == from[common] { common += 1 }
+  names = List.filled(from.size - common, Text("..")) + to[common..]
+  if names.is_empty() { "." } else { names.join("/") }
+}
+
+expect relative_target("/top/a/b/link", "/top/a/c/d") == "../c/d"
+expect relative_target("/top/link", "/top") == "."
