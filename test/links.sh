@@ -43,3 +43,15 @@ destinations='realpath -m --relative-base=. link-* data/link-*'
 mkdir logs
 study 1 --stdout --writable logs -- sh -c "$destinations > '$PWD/logs/staged'; false"
 (cd survey && sh -c "$destinations") | diff - logs/staged > out || fail "some lead elsewhere"
+
+begin "results in a linked folder are compared"
+put answers 4
+study 0 -o results/ -- sh -c '
+  mkdir results build; wc answers > build/count; ln -s ../build results/tables; echo ok > results/log'
+expect_needed answers
+
+begin "an output that can't be compared stops the study, even if others can be"
+put answers 4
+study 1 -o results/ -- sh -c '
+  mkdir results; wc answers > $TMPDIR/count; ln -s $TMPDIR/count results; echo ok > results/log'
+grep -qx '  results/count' err || fail "it isn't named"
