@@ -55,3 +55,32 @@ put answers 4
 study 1 -o results/ -- sh -c '
   mkdir results; wc answers > $TMPDIR/count; ln -s $TMPDIR/count results; echo ok > results/log'
 grep -qx '  results/count' err || fail "it isn't named"
+
+begin "wherever an analysis puts a result, its data is kept or there's no list"
+put answers 4
+for placing in \
+  'cp -r build/new results/new' \
+  'ln -s ../build/new results/new' \
+  'ln -s "$PWD/build/new" results/new' \
+  'ln -s build/new hop; ln -s ../hop results/new' \
+  'mv build/new/count .; ln -s .. results/new' \
+  'mv build/new "$TMPDIR"; ln -s "$TMPDIR/new" results/new' \
+  'mv results/log build; rmdir results; ln -s build results' \
+  'mv results hop; ln -s hop results; ln -s ../build/new hop/new' \
+  'mkdir results/new; ln build/new/count results/new' \
+  'mkdir results/new; ln -s ../../build/new/count results/new' \
+  'mkdir results/new; mv build/new/count "$TMPDIR"; ln -s "$TMPDIR/count" results/new'
+do
+  for pattern in results results/ 'results/**' 'results/*/'; do
+    code=0
+    "$PROGRAM" survey -o "$pattern" --input answers -- sh -ec "
+      mkdir -p results/log build/new; echo ok > results/log/count
+      wc answers > build/new/count || true; $placing" > out 2> err || code=$?
+    case $placing in
+      *TMPDIR* | *'-s .. '* | *'mv results hop'*) expected='1 results/new' ;;
+      *) expected='0 answers' ;;
+    esac
+    named=$(cat out err | grep -Eo -m1 '^  (answers|results/new)' || true)
+    [ "$code${named# }" = "$expected" ] || fail "-o $pattern, after $placing"
+  done
+done
