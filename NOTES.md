@@ -48,7 +48,9 @@
 - A staged or saved link leads to the copy of what the original leads to, or to the same place
   outside the project. If its own target might not, as with `/home/ann/survey/data` or `../census`,
   it's given a new one. The report names those that are needed.
-- An output that's a link counts as the file that it leads to, if that's in the staged folder.
+- An output that's a link counts as the file or the folder that it leads to, if that's in the staged
+  folder. The study stops, and names it, if an output of the reference run can't be compared: a link
+  that leads elsewhere or nowhere, a linked folder inside another, a pipe or an unreadable file.
 - Each run has no standard input, and a fresh `TMPDIR` and `XDG_CACHE_HOME`. It can write only in its
   own folders, to devices, in /dev/shm and in the `--writable` places. What it leaves running is
   killed after 2 seconds.

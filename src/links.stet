@@ -7,8 +7,9 @@ import ./tree { Entry }
 // Linux gives up after this many links.
 const max_hops = 40
 
-// `root` is the folder's absolute path, with links resolved.
-pub type Links { root: Text, by_path: Map<Text, Link> }
+// `root` is the folder's absolute path, with links resolved. `leading_to` has the links that end up
+// at each path below it.
+pub type Links { root: Text, by_path: Map<Text, Link>, leading_to: Map<Text, List<Text>> }
 
 // It has no `route` if it ends in a loop.
 data Link { target: Text, route: Route? }
@@ -20,14 +21,17 @@ data Route { destination: Text, stays_inside: Bool }
 pub fn Links.among(entries: [Entry], top: Path) -> Links {
   root = io.real_path(top)
   folder = io.Folder.open_to_read(top)
-  var by_path = Map<Text, Link>()
+  var links = Links { root, by_path: Map(), leading_to: Map() }
   for entry in entries {
     if entry.kind is not :link { continue }
     target = system.decode_file_name(file_details.link_target_in(folder, entry.path))
-    by_path[entry.path] = Link { target, route: follow(root, entry.path, target) }
+    links.by_path[entry.path] = Link { target, route: follow(root, entry.path, target) }
+    if links.destination_inside(entry.path) is some(destination) {
+      links.leading_to.get_or_insert(destination, []).push(entry.path)
+    }
   }
 
-  Links { root, by_path }
+  links
 }
 
 fn follow(root: Str, link: Str, target: Str) -> Route? {
@@ -84,6 +88,18 @@ pub fn Links.destination_inside(self, link: Str) -> Text? {
 pub fn Links.destination_outside(self, link: Str) -> Text? {
   destination = (try @at(link).route).destination
   if tree.is_within(destination, @root) { none } else { destination }
+}
+
+// Returns each link that leads to `path` or to a folder above it, and the name that it gives
+// `path`.
+pub fn Links.other_names(self, path: Text) -> List<(Text, Text)> {
+  var names = List<(Text, Text)>()
+  for destination in tree.folders_above(path) + [path] {
+    links = @leading_to.get(destination) else continue
+    for link in links { names.push((link, link + path[destination.size..])) }
+  }
+
+  names
 }
 
 // The target that a link needs in a copy of the folder, to lead to the same place in that copy or

@@ -2,9 +2,10 @@
 import io
 import ./evidence { Change, Difference }
 import ./fingerprint { Fingerprint }
+import ./links { Links }
 import ./mismatch
 import ./patterns { Patterns }
-import ./tree { Entry }
+import ./tree { Entry, Kind }
 
 pub data Output { file: Path, fingerprint: Fingerprint }
 
@@ -15,19 +16,44 @@ pub fn Output.at(file: Path) -> Output {
   Output { file, fingerprint: Fingerprint.of(io.open(file)) }
 }
 
-// A link counts as the file that it leads to, but only inside the folder. Otherwise a link to an
-// old result would pass for a new one.
-pub fn collect(top: Path, entries: [Entry], patterns: Patterns) -> Outputs {
-  var found: Outputs = Map()
+// What's `uncomparable` has an output's name, but isn't a readable file in the run's folder.
+pub data Collected { outputs: Outputs = Map(), uncomparable: Set<Text> = Set() }
+
+// A link counts as the file or the folder that it leads to, but only inside the run's folder.
+// Otherwise a link to an old result would pass for a new one.
+pub fn collect(top: Path, entries: [Entry], patterns: Patterns) -> Collected {
+  links = Links.among(entries, top)
+  kinds = Map.of(entries, entry => (entry.path, entry.kind))
+  var collected = Collected {}
   for entry in entries {
-    if entry.kind is not :file | :link or not patterns.cover(entry) { continue }
-    destination = tree.follow_inside(top, entry.path) else continue
-    if top.inside(destination) is some(file) and io.stat(file)?.kind is :file {
-      found[entry.path] = Output.at(file)
+    if entry.kind is :folder { continue }
+    real: Text? = if entry.kind is :link {
+      links.destination_inside(entry.path)
+    } else {
+      entry.path
+    }
+
+    kind: Kind = if real is some(path) { kinds.get(path) else :unusable } else { :unusable }
+
+    // A link that can't be followed may be one to a folder, which more patterns match.
+    seeming = Entry { ..entry, kind: if kind is :file { :file } else { :folder } }
+    for name in output_names(seeming, links, patterns) {
+      if kind is :file and real is some(path) {
+        collected.outputs[name] = Output.at(top.inside(path) else panic("it was listed there"))
+      } else if kind is not :folder or name != entry.path {
+        collected.uncomparable.add(name)
+      }
     }
   }
 
-  found
+  collected
+}
+
+// These go through one link at most, so a linked folder inside another is uncomparable.
+fn output_names(entry: Entry, links: Links, patterns: Patterns) -> List<Text> {
+  if patterns.cover(entry) { return [entry.path] }
+  names = links.other_names(entry.path).map(((_, name)) => name)
+  names.filter(name => patterns.cover(Entry { ..entry, path: name }))
 }
 
 // Copies the outputs into `folder`, so that they outlive their run.

@@ -4,7 +4,9 @@ import ./fixtures { write_files, write_link }
 
 with Fs, Disk, FileInfo, FileControl = FakeDisk.new()
 
-fn outputs_of(top: Path, files: [(Str, Str)]) -> Outputs {
+fn outputs_of(top: Path, files: [(Str, Str)]) -> Outputs { collected_from(top, files).outputs }
+
+fn collected_from(top: Path, files: [(Str, Str)]) -> Collected {
   write_files(top, files)
   collect(top, tree.list(io.Folder.open_to_read(top)), Patterns.parse(["*.csv"]))
 }
@@ -31,5 +33,7 @@ test "a link is an output only if it leads to a file of the run" {
   write_link("one", "dangling.csv", "withheld")
   write_link("one", "inside.csv", "table")
   file_details.make_symlink("../elsewhere/old", "one/outside.csv")
-  expect outputs_of("one", [("table", "1")]).keys() == ["inside.csv"]
+  collected = collected_from("one", [("table", "1")])
+  expect collected.outputs.keys() == ["inside.csv"]
+  expect collected.uncomparable == Set.of(["dangling.csv", "outside.csv"])
 }

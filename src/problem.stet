@@ -18,6 +18,7 @@ pub type Problem =
   | project_changed(paths: List<Text>)
   | reference_failed(failure: Failure, copies: List<Text>)
   | no_output(pattern: Text, copies: List<Text>)
+  | uncomparable(outputs: List<Text>)
   | needs_copies(copies: List<Text>, evidence: Evidence)
   | unrepeatable(Evidence)  // A second run with every candidate disagreed with the first.
   | unconfirmed(Evidence)   // The final set didn't reproduce the reference in its last run.
@@ -39,6 +40,7 @@ fn Problem.headline(self) -> Text {
     :project_changed(_) => "the project changed while it was being tested."
     :reference_failed(_, _) => "the reference run failed."
     :no_output(pattern, _) => "the reference run wrote no file that matches --output '{pattern}'."
+    :uncomparable(_) => "some of the reference run's outputs can't be compared."
     :needs_copies(_, _) | :unrepeatable(_) => "a second run didn't reproduce the reference."
     :unconfirmed(_) => "the final set passed once, but not again."
     :needs_leftovers(_, _) => "the analysis reads files that an earlier run may have left for it."
@@ -55,6 +57,9 @@ fn Problem.details(self) -> List<Text> {
     :project_changed(paths) => indented(abridged(paths))
     :reference_failed(failure, copies) => indented(failure.explain()) + about_copies(copies)
     :no_output(_, copies) => about_copies(copies)
+    :uncomparable(outputs) => indented(abridged(outputs)) + [
+      "Have the analysis write them as plain files in its folder, or leave them out of --output.",
+    ]
     :needs_copies(copies, evidence) => indented(evidence.explain()) + about_copies(copies)
     :unrepeatable(evidence) => indented(evidence.explain())
       + ["Outputs can't depend on the time, on chance or on the folder's path."]

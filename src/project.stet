@@ -39,35 +39,16 @@ pub fn Project.changes(self) -> List<Text> {
 // Returns the entries that a link gives another name, one that `is_marked`. That includes all
 // that's in a linked folder, and whatever the links in there lead to.
 pub fn Project.behind_links(self, is_marked: fn(Entry) -> Bool) -> List<Entry> {
-  var links_to = Map<Text, List<Text>>()
-  for entry in @entries {
-    if entry.kind is :link and @links.destination_inside(entry.path) is some(destination) {
-      links_to.get_or_insert(destination, []).push(entry.path)
-    }
-  }
-
   var found = Set<Text>()
   loop {
     behind = @entries.filter(entry => {
-      other_names(entry.path, links_to)
+      @links.other_names(entry.path)
         .any(((link, name)) => found.has(link) or is_marked(Entry { ..entry, path: name }))
     })
 
     if behind.size == found.size { return behind }
     found = Set.of(behind.map(entry => entry.path))
   }
-}
-
-// Returns each link that leads to `path` or to a folder above it, and the name that it gives
-// `path`.
-fn other_names(path: Text, links_to: Map<Text, List<Text>>) -> List<(Text, Text)> {
-  var names = List<(Text, Text)>()
-  for destination in tree.folders_above(path) + [path] {
-    leading_here = links_to.get(destination) else continue
-    for link in leading_here { names.push((link, link + path[destination.size..])) }
-  }
-
-  names
 }
 
 // Returns the fingerprints of the regular files among these entries.

@@ -88,6 +88,11 @@ fn run_with_all(
     :failed(failure) => fail Problem.reference_failed(failure, candidates.copies.keys())
   }
 
+  // The data behind these would seem not to be needed.
+  if not finished.uncomparable.is_empty() {
+    fail Problem.uncomparable(finished.uncomparable.keys())
+  }
+
   // With a mistyped pattern, the real outputs would be staged and never compared.
   if candidates.outputs.first_unused(finished.outputs.keys()) is some(pattern) {
     fail Problem.no_output(pattern, candidates.copies.keys())

@@ -82,14 +82,6 @@ fn is_readable(found: file_trees.WalkEntry) -> Bool {
   true
 }
 
-// Follows the links in `path`, and returns none unless they lead to something that's inside `top`.
-pub fn follow_inside(top: Path, path: Str) -> Text? {
-  file_details.resolve_inside_text(top, path, :follow) catch e {
-    if e.reason is :denied | :missing | :invalid | :not_folder { return none }
-    fail e
-  }
-}
-
 // For a/b/c, these are a and a/b.
 pub fn folders_above(path: Str) -> List<Text> {
   var folders = List<Text>()

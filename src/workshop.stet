@@ -24,7 +24,12 @@ pub type Workshop {
 }
 
 // `entries` is all that the folder held afterward.
-pub data Finished { outputs: Outputs, entries: List<Entry>, duration: Duration }
+pub data Finished {
+  outputs: Outputs,
+  uncomparable: Set<Text>,
+  entries: List<Entry>,
+  duration: Duration,
+}
 
 pub type Outcome = finished(Finished) | failed(Failure)
 
@@ -97,7 +102,7 @@ spec fn was_made_and_staged(folder: RunFolder, candidates: Candidates, paths: [T
 spec fn were_gathered(written: Outputs, compares_stdout: Bool) -> Bool {
   (written.has(stdout_name) or not compares_stdout) and any outputs.collect returned found {
     every name: Text {
-      name == stdout_name or written.get(name)?.fingerprint == found.get(name)?.fingerprint
+      name == stdout_name or written.get(name)?.fingerprint == found.outputs.get(name)?.fingerprint
     }
   }
 }
@@ -120,9 +125,10 @@ fn Workshop.run_staged(
   if failure is some(how) { return :failed(how) }
 
   entries = tree.list(stage)
-  var written = outputs.collect(folder.stage(), entries, patterns)
+  collected = outputs.collect(folder.stage(), entries, patterns)
+  var written = collected.outputs
   if @analysis.compares_stdout { written[stdout_name] = Output.at(folder.stdout()) }
-  :finished(Finished { outputs: written, entries, duration })
+  :finished(Finished { outputs: written, uncomparable: collected.uncomparable, entries, duration })
 }
 
 // From now on a run can write in the places that hold these files, but can't read there.
