@@ -32,3 +32,10 @@ test "a mistyped pattern is refused" {
   project = project_with([("private/names", "Ann")])
   expect find(project, ["private", "privat"]) fails Problem.nothing_sensitive("privat")
 }
+
+test "an accented letter matches in either case, and however it's encoded" {
+  spellings: List<Str> = ["données", "DONNÉES", "donne\u{301}es", "DONNE\u{301}ES"]
+  (typed, other) = (each(spellings), each(spellings))
+  project = project_with([("{typed}1", "Ann"), ("{other}2", "Bob"), ("donnees3", "4")])
+  expect find(project, ["{typed}*"]) == Set.of(["{typed}1", "{other}2"])
+}
