@@ -38,8 +38,8 @@
 - What an old output's link leads to, even a whole folder, counts as a copy of that output.
 - Old output folders are staged empty. If the reference run fails, it's tried once more without them.
 - The report names the old outputs that the reference run didn't match.
-- Sensitive patterns ignore case. They also cover exact copies, plain or gzipped, and what a
-  sensitive link leads to.
+- Sensitive patterns ignore case, and how an accent is encoded. They also cover exact copies, plain
+  or gzipped, and what a sensitive link leads to.
 - `.git` and common credential files, such as `.env` and `*.pem`, are always sensitive.
 - A needed folder is reported only if it's needed empty. It's in the saved `files/`, but never in
   `files.txt`, which is written for `tar -T`: with `\n` for a line break and `\\` for a backslash.

@@ -1,4 +1,5 @@
 // Works out which of the project's entries are sensitive.
+import unicode
 import ./patterns { Patterns }
 import ./problem { Problem }
 import ./project { Project }
@@ -29,9 +30,11 @@ pub fn find(project: Project, texts: [Text]) -> Set<Text> {
   paths
 }
 
-// Case is ignored, so that *.sav doesn't miss WAVE1.SAV.
-fn parse(texts: [Text]) -> Patterns { Patterns.parse(texts.map(text => text.lower_ascii())) }
+fn parse(texts: [Text]) -> Patterns { Patterns.parse(texts.map(text => folded(text))) }
 
 fn matches(patterns: Patterns, entry: Entry) -> Bool {
-  patterns.cover(Entry { ..entry, path: entry.path.lower_ascii() })
+  patterns.cover(Entry { ..entry, path: folded(entry.path) })
 }
+
+// Case is ignored, so that *.sav doesn't miss WAVE1.SAV. So is the way that an accent is encoded.
+fn folded(name: Str) -> Text { unicode.fold_simple(unicode.nfc(name)) }
