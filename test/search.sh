@@ -108,6 +108,17 @@ echo 4 | gzip > survey/saved
 study 0 -o total -- sh -c 'cut -c1 answers > total || gzip -d < saved > total'
 expect_needed answers
 
+begin "nor can the unpacked copy of a gzipped result"
+put answers '4 and a long tail'
+put saved 4
+study 0 -o total.gz -- sh -c '{ cut -c1 answers || cat saved; } | gzip -n > total.gz'
+expect_needed answers
+
+begin "the unpacked copy of a gzipped sensitive file is flagged"
+put work/rows 'Ann 555'
+gzip < survey/work/rows > survey/names.gz
+study 3 --stdout -s names.gz -- wc work/rows
+
 begin "a compressed old output is never staged, even if it's out of date"
 put answers 4
 put total 3
