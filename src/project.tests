@@ -67,3 +67,27 @@ test "a gzipped copy is a copy too" {
     == ["d"]
   expect project.copies_of(project.fingerprints(project.entries[2..3]), project.entries[3..]) == []
 }
+
+// The same as `gzipped_mean`, but with a name and a time in its header.
+const regzipped_mean = "1f8b08080100000000036d00cb4d4dcc5330010041e3992106000000"
+
+table Sample    | holds: Str | hex: Str {
+  plain         | "mean 4"   | "6d65616e2034"
+  gzipped       | "mean 4"   | gzipped_mean
+  regzipped     | "mean 4"   | regzipped_mean
+  other         | "mean 5"   | "6d65616e2035"
+  other_gzipped | "mean 5"   | "1f8b0800000000000203cb4d4dcc53300500d7d39e5606000000"
+  empty         | ""         | ""
+  empty_gzipped | ""         | gzipped_nothing
+}
+
+test "two files are copies if they hold the same, whichever of them is gzipped" {
+  (first, second) = (each(Sample.all), each(Sample.all))
+  io.make_folders("survey")
+  io.save("survey/a", codec.from_hex(first.hex) else panic("it's hex"))
+  io.save("survey/b", codec.from_hex(second.hex) else panic("it's hex"))
+  project = Project.open("survey")
+  found = project.copies_of(project.fingerprints(project.entries[..1]), project.entries[1..])
+  is_identical = first == second and first.hex != ""
+  expect found.has("b") == (is_identical or (first.holds == second.holds and first.holds != ""))
+}
