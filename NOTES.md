@@ -33,8 +33,9 @@
   nothing, stops the study, since it's probably a typo.
 - A file that only turns out to equal an output once the reference run has ended is left out from
   then on, and the reference has to repeat without it. An empty file is never a copy.
-- A gzip file that holds an output counts as a copy of it. So does a file that has an output's path
-  with an ending such as `.gz`, `.xz` or `.zip`, whatever is in it.
+- Two files count as copies if they hold the same once any gzip file among them is unpacked.
+- A file that has an output's path with an ending such as `.gz`, `.xz` or `.zip` counts as a copy of
+  it, whatever is in it.
 - What an old output's link leads to, even a whole folder, counts as a copy of that output.
 - Old output folders are staged empty. If the reference run fails, it's tried once more without them.
 - The report names the old outputs that the reference run didn't match.

@@ -57,19 +57,24 @@ pub fn Project.fingerprints(self, entries: [Entry]) -> List<Fingerprint> {
   files.map(entry => Fingerprint.of(@folder.open(entry.path)))
 }
 
-// Returns the files among `entries` that have one of these contents, plain or gzipped. An empty
-// file is no copy of anything.
+// Returns the files among `entries` that have one of these contents, even if either has been
+// gzipped. An empty file is no copy of anything.
 pub fn Project.copies_of(self, originals: [Fingerprint], entries: [Entry]) -> List<Text> {
   wanted = Set.of(originals.filter(original => original.size > 0))
   if wanted.is_empty() { return [] }
 
-  sizes = Set.of(wanted.map(original => original.size))
-  trailers = Set.of(wanted.map(original => GzipTrailer.for_contents(original)))
+  // Only a file whose size gives it a chance is read in full.
+  packed = Set.of(wanted.filter_map(original => original.packed).filter(held => held.size > 0))
+  trailers = packed.union(Set.of(wanted.map(original => GzipTrailer.for_contents(original))))
+  sizes = Set.of(trailers.map(trailer => trailer.size))
   entries.filter_map(entry => {
     if entry.kind is not :file { return none }
     file = @folder.open(entry.path)
-    is_copy = (sizes.has(entry.size) and wanted.has(Fingerprint.of(file)))
-      or (GzipTrailer.in_file(file) is some(trailer) and trailers.has(trailer))
+    if GzipTrailer.in_file(file) is some(trailer) and trailers.has(trailer) { return entry.path }
+    if not sizes.has(u32.wrap(file.size())) { return none }
+
+    contents = Fingerprint.of(file)
+    is_copy = wanted.has(contents) or packed.has(GzipTrailer.for_contents(contents))
     if is_copy { entry.path } else { none }
   })
 }
