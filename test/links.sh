@@ -84,3 +84,18 @@ do
     [ "$code${named# }" = "$expected" ] || fail "-o $pattern, after $placing"
   done
 done
+
+begin "a link to an old result outside the project can't stand in for the data"
+put answers '4 and a long tail'
+echo 4 > stored
+ln -s "$PWD/stored" survey/total
+ln -s "$PWD/stored" survey/previous
+study 0 -o total -- sh -c '{ cut -c1 answers || cat previous; } > total'
+expect_needed answers
+
+begin "a copy of a file in a sensitive folder outside the project is flagged"
+mkdir vault
+echo Ann > vault/names
+ln -s "$PWD/vault" survey/private
+put rows Ann
+study 3 --stdout -s private -- wc rows
