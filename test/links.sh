@@ -99,3 +99,22 @@ echo Ann > vault/names
 ln -s "$PWD/vault" survey/private
 put rows Ann
 study 3 --stdout -s private -- wc rows
+
+begin "data that's kept outside is known by each of its names, whichever one is given"
+mkdir -p disk/folder
+echo Ann > disk/folder/rows
+echo Bob > disk/other
+ln -s "$PWD/disk/folder/rows" survey/absolute
+ln -s ../disk/folder/rows survey/relative
+ln -s "$PWD/disk/folder" survey/folder
+ln -s "$PWD/disk/other" survey/other
+put copy Ann
+for given in absolute relative folder folder/ copy; do
+  study 0 -o $given -- sh -ec "
+    for name in absolute relative copy ${given%/}; do [ ! -e \$name ]; done
+    mkdir ${given%/}; wc other > ${given%/}/count"
+  expect_needed other
+  study 3 --stdout -s ${given%/} -- wc absolute copy other relative
+  flagged=$(sed -n '/^SENSITIVE/,/^$/s/^  //p' out | paste -sd ' ')
+  [ "$flagged" = 'absolute copy relative' ] || fail "-s $given flagged $flagged"
+done
