@@ -37,6 +37,8 @@
 - A file that has an output's path with an ending such as `.gz`, `.xz` or `.zip` counts as a copy of
   it, whatever is in it.
 - What an old output's link leads to, even a whole folder, counts as a copy of that output.
+- A link to a file outside the project counts as a copy if that file is one. If an old output or a
+  sensitive entry is a link to a folder outside, all that's in there is read, to recognize its copies.
 - Old output folders are staged empty. If the reference run fails, it's tried once more without them.
 - The report names the old outputs that the reference run didn't match.
 - Sensitive patterns ignore case, and how an accent is encoded. They also cover exact copies, plain

@@ -59,11 +59,15 @@ fn follow(root: Str, link: Str, target: Str) -> Route? {
 // Returns none unless there's a link there that this user can follow.
 fn target_at(path: Str) -> Text? {
   target = file_details.link_target(system.any_path(path)) catch e {
-    if e.reason is :denied | :missing | :invalid | :not_folder { return none }
+    if is_dead_end(e) { return none }
     fail e
   }
 
   system.decode_file_name(target)
+}
+
+fn is_dead_end(error: io.Error) -> Bool {
+  error.reason is :denied | :missing | :invalid | :not_folder
 }
 
 fn names_in(path: Str) -> List<Text> {
@@ -88,6 +92,35 @@ pub fn Links.destination_inside(self, link: Str) -> Text? {
 pub fn Links.destination_outside(self, link: Str) -> Text? {
   destination = (try @at(link).route).destination
   if tree.is_within(destination, @root) { none } else { destination }
+}
+
+// Returns the links that lead outside the folder to where one of these does, or below that.
+pub fn Links.sharing_outside_with(self, links: [Text]) -> List<Text> {
+  places = Set.of(links.filter_map(link => @destination_outside(link)))
+  @by_path.keys().filter(link => {
+    @destination_outside(link) is some(place) and tree.is_within_any(place, places)
+  })
+}
+
+// Returns none unless the link leads outside the folder, to a regular file that can be read.
+pub fn Links.open_outside_file(self, link: Str) -> io.File? {
+  path = system.any_path(try @destination_outside(link))
+  {
+    if io.stat(path)?.kind is :file { some(io.open(path)) } else { none }
+  } catch e {
+    if is_dead_end(e) { return none }
+    fail e
+  }
+}
+
+// Returns none unless the link leads to a folder that's apart from this one, and can be read.
+pub fn Links.open_outside_folder(self, link: Str) -> io.Folder? {
+  place = try @destination_outside(link)
+  if tree.is_within(@root, place) { return none }
+  io.Folder.open_to_read(system.any_path(place)) catch e {
+    if is_dead_end(e) { return none }
+    fail e
+  }
 }
 
 // Returns each link that leads to `path` or to a folder above it, and the name that it gives

@@ -37,8 +37,19 @@ pub fn Project.changes(self) -> List<Text> {
 }
 
 // Returns the entries that a link gives another name, one that `is_marked`. That includes all
-// that's in a linked folder, and whatever the links in there lead to.
+// that's in a linked folder, and whatever the links in there lead to. What's outside the project
+// has no entry, so each link that leads to it stands for it.
 pub fn Project.behind_links(self, is_marked: fn(Entry) -> Bool) -> List<Entry> {
+  var found = @paths_behind_links(is_marked)
+  marked_links = @entries.filter(entry => {
+    entry.kind is :link and (found.has(entry.path) or is_marked(Entry { ..entry, kind: :folder }))
+  })
+
+  found.extend(@links.sharing_outside_with(marked_links.map(entry => entry.path)))
+  @entries.filter(entry => found.has(entry.path))
+}
+
+fn Project.paths_behind_links(self, is_marked: fn(Entry) -> Bool) -> Set<Text> {
   var found = Set<Text>()
   loop {
     behind = @entries.filter(entry => {
@@ -46,15 +57,33 @@ pub fn Project.behind_links(self, is_marked: fn(Entry) -> Bool) -> List<Entry> {
         .any(((link, name)) => found.has(link) or is_marked(Entry { ..entry, path: name }))
     })
 
-    if behind.size == found.size { return behind }
+    if behind.size == found.size { return found }
     found = Set.of(behind.map(entry => entry.path))
   }
 }
 
-// Returns the fingerprints of the regular files among these entries.
+// Returns the fingerprints of these files, and of the files outside that these links lead to.
 pub fn Project.fingerprints(self, entries: [Entry]) -> List<Fingerprint> {
-  files = entries.filter(entry => entry.kind is :file)
-  files.map(entry => Fingerprint.of(@folder.open(entry.path)))
+  var found = List<Fingerprint>()
+  for entry in entries {
+    if @contents_of(entry) is some(file) {
+      found.push(Fingerprint.of(file))
+    } else if entry.kind is :link and @links.open_outside_folder(entry.path) is some(folder) {
+      files = tree.list(folder).filter(inner => inner.kind is :file)
+      found.append(files.map(inner => Fingerprint.of(folder.open(inner.path))))
+    }
+  }
+
+  found
+}
+
+// A link to one of the project's files has none, since that file has an entry of its own.
+fn Project.contents_of(self, entry: Entry) -> io.File? {
+  match entry.kind {
+    :file => @folder.open(entry.path)
+    :link => @links.open_outside_file(entry.path)
+    :folder | :unusable => none
+  }
 }
 
 // Returns the files among `entries` that have one of these contents, even if either has been
@@ -68,8 +97,7 @@ pub fn Project.copies_of(self, originals: [Fingerprint], entries: [Entry]) -> Li
   trailers = packed.union(Set.of(wanted.map(original => GzipTrailer.for_contents(original))))
   sizes = Set.of(trailers.map(trailer => trailer.size))
   entries.filter_map(entry => {
-    if entry.kind is not :file { return none }
-    file = @folder.open(entry.path)
+    file = try @contents_of(entry)
     if GzipTrailer.in_file(file) is some(trailer) and trailers.has(trailer) { return entry.path }
     if not sizes.has(u32.wrap(file.size())) { return none }
 
