@@ -128,6 +128,13 @@ put total.xz 'whatever xz makes'
 study 0 -o total -- sh -ec '[ "$(ls)" = answers ]; wc answers > total'
 expect_needed answers
 
+begin "an archive of the output folder can't stand in for the data"
+seq 1000 > survey/answers
+put results/count 1000
+tar -C survey -czf survey/results.tar.gz results
+study 0 -o results/ -- sh -c 'mkdir -p results; wc -l < answers > results/count || tar -xf results.tar.gz'
+expect_needed answers
+
 begin "a gzipped input is staged, unless it holds an output and isn't named"
 seq 9 | gzip > survey/rows.gz
 study 0 -o total -- sh -ec 'gzip -d < rows.gz > rows; wc rows > total'
