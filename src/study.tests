@@ -58,3 +58,30 @@ test "a full disk isn't blamed on the analysis" {
 
   expect conduct(project, plan, "scratch") fails io.Error { reason: :full, .. }
 }
+
+test "what goes by an output's name, packed or backed up, is left out, and nothing else is" {
+  ending = each(".gz", ".zip", ".tar", ".tgz", ".tar.gz", ".tar.zst", ".bak", ".old", ".orig", "~")
+  (stem, is_output) = each(
+    ("results", true),
+    ("results/deep", true),
+    ("data/clean", true),
+    ("data", false),
+    ("results.R", false),
+  )
+
+  name = "{stem}{ending}"
+  project = project_with([("results/deep/total", "1"), ("data/clean", "2"), (name, "3")])
+  plan = Plan {
+    analysis: Analysis { command: ["make"] },
+    outputs: Patterns.parse(["results/", "clean"]),
+    inputs: Patterns.parse([]),
+    sensitive: Set(),
+  }
+
+  // The reference run fails, which leaves its folder to look at.
+  Exec.register("make", Script { code: 1 })
+  io.make_folders("scratch")
+  expect conduct(project, plan, "scratch") fails Problem.reference_failed(_, _)
+  staged = tree.list(io.Folder.open_to_read("scratch"))
+  expect staged.any(entry => entry.path.ends_with("/{name}")) != is_output
+}
