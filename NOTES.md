@@ -34,8 +34,8 @@
 - A file that only turns out to equal an output once the reference run has ended is left out from
   then on, and the reference has to repeat without it. An empty file is never a copy.
 - Two files count as copies if they hold the same once any gzip file among them is unpacked.
-- A file that has an output's path with an ending such as `.gz`, `.xz` or `.zip` counts as a copy of
-  it, whatever is in it.
+- A file that has the path of an output or an output folder, with an ending such as `.xz`, `.zip`,
+  `.tar.gz`, `.bak` or `~`, counts as a copy of it, whatever is in it.
 - What an old output's link leads to, even a whole folder, counts as a copy of that output.
 - A link to a file outside the project counts as a copy if that file is one. If an old output or a
   sensitive entry is a link to a folder outside, all that's in there is read, to recognize its copies.

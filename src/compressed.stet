@@ -2,7 +2,10 @@
 import io
 import ./fingerprint { Fingerprint }
 
-const suffixes: List<Text> = [".gz", ".bz2", ".xz", ".zst", ".lz4", ".br", ".Z", ".zip", ".7z"]
+const compressions: List<Text> = [".gz", ".bz2", ".xz", ".zst", ".lz4", ".br", ".Z", ".zip", ".7z"]
+const archives: List<Text> = [".tar", ".tgz"] + compressions.map(ending => ".tar{ending}")
+const backups: List<Text> = [".bak", ".old", ".orig", "~"]
+const suffixes = compressions + archives + backups
 
 const gzip_start: List<u8> = [0x1f, 0x8b, 0x08]
 const gzip_trailer_bytes = 8
@@ -22,7 +25,7 @@ pub fn GzipTrailer.in_file(file: io.File) -> GzipTrailer? {
   GzipTrailer { crc32: try trailer.le32(0), size: try trailer.le32(4) }
 }
 
-// The names that these files would be given by gzip and its like.
+// The names that copies of these files or folders would be given by gzip, tar or an editor.
 pub fn names_for(paths: [Text]) -> Set<Text> {
   Set.of(paths.flat_map(path => suffixes.map(suffix => path + suffix)))
 }

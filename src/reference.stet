@@ -113,7 +113,8 @@ fn behind_output_links(project: Project, plan: Plan) -> List<Entry> {
 }
 
 // Returns the candidates that have one of these contents, or that go by one of these names with an
-// ending such as .xz. The name gives away even a copy that's out of date.
+// ending such as .xz, or by its output folder's. The name gives away even a copy that's out of
+// date.
 fn copies_among(
   candidates: Candidates,
   names: [Text],
@@ -123,7 +124,9 @@ fn copies_among(
 ) -> List<Text> {
   suspects =
     candidates.entries.filter(entry => entry.kind is not :folder and not plan.inputs.cover(entry))
-  compressed_names = compressed.names_for(names)
+  output_folders =
+    tree.with_folders(names).filter(path => plan.outputs.cover(Entry { path, kind: :folder }))
+  compressed_names = compressed.names_for(names + output_folders.keys())
   suspects.filter(entry => compressed_names.has(entry.path)).map(entry => entry.path)
     + project.copies_of(contents, suspects.filter(entry => not compressed_names.has(entry.path)))
 }
