@@ -23,6 +23,7 @@ table Mistake | arguments: Str                                | message: Str {
   bad_pattern | "survey -o [a -- make"                        | "'[a' isn't a valid pattern"
   save_inside | "survey --stdout --save survey/share -- make" | "apart from the project"
   save_over   | "survey --stdout --save . -- make"            | "doesn't exist yet"
+  input_lost  | "survey -o n* --input names -- make"          | "--input 'names' matches no file"
   typo        | "survey --stdout -s nmaes -- make"            | "'nmaes' matches nothing"
 }
 
