@@ -41,3 +41,14 @@ test "a missing project is named" with scenarios {
       == CommandResult { exit_code: 1, stderr: "only-needed: nowhere: no such file or folder\n" }
   })
 }
+
+test "a pattern that has no effect is refused by name, whichever option has it" with scenarios {
+  option = each("--output", "--sensitive", "--input")
+  pattern = each("nmaes", "names/", "survey/names", "*.csv")
+  with_tool(() => {
+    Exec.register("make", Script { steps: [:stdout("4\n")] })
+    ran = run_command("survey --stdout --unfenced {option} {pattern} -- make")
+    expect ran.exit_code == if option == "--output" { 1 } else { 2 }
+    expect ran.stdout == "" and ran.stderr.contains("{option} '{pattern}'")
+  })
+}
