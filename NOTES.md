@@ -31,6 +31,7 @@
 - An output that the reference run didn't write is a difference, as a missing one is.
 - An `--output` pattern that the reference run doesn't match, or a `--sensitive` pattern that matches
   nothing, stops the study, since it's probably a typo.
+- `--input` doesn't override `--output`. One that matches no other usable file stops the study.
 - A file that only turns out to equal an output once the reference run has ended is left out from
   then on, and the reference has to repeat without it. An empty file is never a copy.
 - Two files count as copies if they hold the same once any gzip file among them is unpacked.

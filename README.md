@@ -33,7 +33,7 @@ The command after `--` runs at the top of each staged copy. Patterns are as in .
 | `--stdout` | What it prints has to come out the same |
 | `-s`, `--sensitive PATTERN` | Files to withhold first, and to flag if they're needed |
 | `--save FOLDER` | A new folder for `files.txt`, `report.txt` and a copy of the final set in `files/` |
-| `--input PATTERN` | Real inputs that would be taken for old copies of an output |
+| `--input PATTERN` | Real inputs that would be taken for old copies of an output. It doesn't override `--output` |
 | `--timeout TIME` | The limit for one run, such as `10m`. By default, 10 times the reference run plus 30s |
 | `--writable PATH` | A place outside the project that the analysis may write to, as for a log |
 | `--unfenced` | Do without Landlock. Nothing then stops an absolute path from reaching the project |

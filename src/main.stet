@@ -4,6 +4,7 @@ import io
 import sockets
 import tasks
 import ./analysis { Analysis, CommandLine }
+import ./candidates { Candidates }
 import ./delivery
 import ./fence { Fence }
 import ./lines
@@ -68,6 +69,7 @@ fn run(options: Options) -> u8 {
   destination = options.save?.path()
   if destination is some(folder) { delivery.check_destination(folder, original) }
 
+  check_inputs(inputs, outputs, original)
   sensitive = sensitivity.find(original, options.sensitive)
   findings = io.with_temp_folder(scratch => {
     command = Analysis {
@@ -85,6 +87,15 @@ fn run(options: Options) -> u8 {
 
   deliver(original, findings, destination)
   if findings.needed.any(needed => needed.is_sensitive) { sensitive_exit_code } else { 0 }
+}
+
+// If a real input were left out all the same, the reference run might fall back on a default.
+fn check_inputs(inputs: Patterns, outputs: Patterns, original: Project) {
+  files =
+    Candidates.among(original.entries, outputs).entries.filter(entry => entry.kind is not :folder)
+  if inputs.first_unused(files.map(entry => entry.path)) is some(pattern) {
+    fail Problem.no_input(pattern)
+  }
 }
 
 // A search can take hours, so the report is printed even if it can't be saved.

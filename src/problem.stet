@@ -12,6 +12,7 @@ const leftovers_advice =
 pub type Problem =
   | bad_pattern(Text)
   | nothing_sensitive(pattern: Text)
+  | no_input(pattern: Text)
   | overlaps_project(setting: Text)
   | destination_taken
   | no_fence
@@ -34,6 +35,7 @@ fn Problem.headline(self) -> Text {
   match self {
     :bad_pattern(pattern) => "'{pattern}' isn't a valid pattern."
     :nothing_sensitive(pattern) => "--sensitive '{pattern}' matches nothing in the project."
+    :no_input(pattern) => "--input '{pattern}' matches no file that can be staged."
     :overlaps_project(setting) => "{setting} has to be apart from the project."
     :destination_taken => "--save has to name a folder that doesn't exist yet."
     :no_fence => "keeping the analysis away from the project takes Linux 6.2, with Landlock."
@@ -53,6 +55,9 @@ fn Problem.headline(self) -> Text {
 
 fn Problem.details(self) -> List<Text> {
   match self {
+    :no_input(_) => [
+      "What --output matches is never staged, so that pattern may have to be narrower.",
+    ]
     :no_fence => ["If the analysis only uses relative paths, you can pass --unfenced."]
     :project_changed(paths) => indented(abridged(paths))
     :reference_failed(failure, copies) => indented(failure.explain()) + about_copies(copies)
@@ -75,9 +80,9 @@ fn about_copies(copies: [Text]) -> List<Text> { section(copies_heading, abridged
 
 // It's 2 if the command line is at fault.
 pub fn Problem.exit_code(self) -> u8 {
-  if self is :bad_pattern(_) | :nothing_sensitive(_) | :overlaps_project(_) | :destination_taken {
-    2
-  } else {
-    1
+  match self {
+    :bad_pattern(_) | :nothing_sensitive(_) | :no_input(_) => 2
+    :overlaps_project(_) | :destination_taken => 2
+    else => 1
   }
 }
