@@ -77,3 +77,9 @@ run_tool 0 --stdout --unfenced -- sh -c "wc answers || touch '$PWD/survey/new'"
 expect_text out 'Changed in the project during the search'
 run_tool 1 --stdout --unfenced -- sh -c "wc answers || echo 5 > '$PWD/survey/answers'"
 expect_text err 'the project changed'
+
+begin "an old output that's removed during the search is only reported"
+put answers 4
+put total 3
+run_tool 0 -o total --unfenced -- sh -c "wc answers > total || rm -f '$PWD/survey/total'"
+expect_needed answers
