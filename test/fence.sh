@@ -83,3 +83,20 @@ put answers 4
 put total 3
 run_tool 0 -o total --unfenced -- sh -c "wc answers > total || rm -f '$PWD/survey/total'"
 expect_needed answers
+
+begin "whatever happens to what isn't staged, the report only differs in naming it"
+for victim in results/count results backup clutter link; do
+  for change in : 'rm -r $1' 'rm -r $1; echo 5 > $1' 'rm -r $1; mkdir $1' 'rm -r $1; ln -s x $1'; do
+    rm -r survey
+    put answers 4
+    put results/count 1
+    put backup 1
+    put clutter 'the first to go'
+    ln -s "$PWD/census" survey/link
+    run_tool 0 -o results -s clutter -s link --unfenced -- sh -c "
+      mkdir -p results; wc -l < answers > results/count || { $change; false; }" sh "$PWD/survey/$victim"
+    [ "$change" = : ] && { mv out undisturbed; continue; }
+    sed -n '/^Changed in/,/^$/p' out | grep -q "^  $victim" || fail "$victim isn't named"
+    sed '/^Changed in/,/^$/d' out | cmp -s - undisturbed || fail "'$change' on $victim mattered"
+  done
+done
