@@ -12,7 +12,13 @@ import ./tree { Entry }
 import ./workshop { Finished, Outcome, Workshop }
 
 // `used` is what the reference run seemed to read or make, and `timeout` limits each later run.
-pub data Reference { candidates: Candidates, outputs: Outputs, used: Set<Text>, timeout: Duration }
+pub data Reference {
+  candidates: Candidates,
+  outputs: Outputs,
+  unlike_old_outputs: List<Text>,
+  used: Set<Text>,
+  timeout: Duration,
+}
 
 // Runs the analysis twice with every candidate. If even those two disagree, a difference would say
 // nothing about the files that were withheld.
@@ -34,6 +40,7 @@ pub fn establish(edit workshop: Workshop, project: Project, plan: Plan) -> Refer
   candidates.rule_out_copies(linked.map(entry => entry.path))
   old_files = old_outputs(project, candidates) + linked
   old_names = old_files.map(entry => entry.path)
+  old_results = outputs.collect(project.path, project.entries, plan.outputs).outputs
   old_contents = project.fingerprints(old_files)
   candidates.rule_out_copies(copies_among(candidates, old_names, old_contents, project, plan))
 
@@ -45,6 +52,7 @@ pub fn establish(edit workshop: Workshop, project: Project, plan: Plan) -> Refer
   reference = Reference {
     candidates,
     outputs: outputs.keep(first.outputs, "{workshop.scratch}/reference"),
+    unlike_old_outputs: unmatched(old_results, first.outputs),
     used: staging.used_paths(first.entries),
     timeout: plan.timeout else default_timeout(first.duration),
   }
@@ -133,22 +141,8 @@ fn copies_among(
 
 // Returns the project's old outputs that the reference run didn't reproduce. They may just be out
 // of date, but they're also the only sign that the reference run itself fell back on a default.
-pub fn Reference.unlike_old_outputs(self, project: Project) -> List<Text> {
-  files = Set.of(project.entries.filter(entry => entry.kind is :file).map(entry => entry.path))
-  old_outputs(project, @candidates).filter_map(entry => {
-    file = if entry.kind is :link {
-      try project.links.destination_inside(entry.path)
-    } else {
-      entry.path
-    }
-
-    if not files.has(file) { return none }
-    if @outputs.get(entry.path)?.fingerprint == Fingerprint.of(project.folder.open(file)) {
-      return none
-    }
-
-    entry.path
-  })
+fn unmatched(old_results: Outputs, fresh: Outputs) -> List<Text> {
+  old_results.filter((name, output) => fresh.get(name)?.fingerprint != output.fingerprint).keys()
 }
 
 // An analysis may wait forever for a file that's withheld.

@@ -85,7 +85,7 @@ pub fn conduct(project: Project, plan: Plan, scratch: Path) -> Findings {
     sensitive: plan.sensitive,
     outputs: expected.outputs.map((name, output) => (name, output.fingerprint)),
     run_count: trials.workshop.run_count,
-    unlike_old_outputs: expected.unlike_old_outputs(project),
+    unlike_old_outputs: expected.unlike_old_outputs,
     changed_meanwhile: project.changes(),
     changed_outside: changes.between(outside, leftovers.list(plan.analysis.fence)),
   }

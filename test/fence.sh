@@ -94,7 +94,8 @@ for victim in results/count results backup clutter link; do
     put clutter 'the first to go'
     ln -s "$PWD/census" survey/link
     run_tool 0 -o results -s clutter -s link --unfenced -- sh -c "
-      mkdir -p results; wc -l < answers > results/count || { $change; false; }" sh "$PWD/survey/$victim"
+      mkdir -p results; wc -l < answers > results/count || { $change; false; } 2> /dev/null
+    " sh "$PWD/survey/$victim"
     [ "$change" = : ] && { mv out undisturbed; continue; }
     sed -n '/^Changed in/,/^$/p' out | grep -q "^  $victim" || fail "$victim isn't named"
     sed '/^Changed in/,/^$/d' out | cmp -s - undisturbed || fail "'$change' on $victim mattered"
