@@ -23,6 +23,11 @@ test "the list has one line for each file, and none for a folder" {
   expect io.read_text("share/files.txt").lines() == ["./-C", `c\\n`, `data/a\nb`]
 }
 
+test "tar can't take a name for an option by skipping its white space" {
+  save_all(project_with([("\r-v", "")]))
+  expect io.read_text("share/files.txt") == "./\r-v\n"
+}
+
 test "a folder that's already there is left alone" {
   write_files("share", [("mine", "1")])
   expect save_all(project_with([("a", "1")])) fails io.Error { reason: :exists, .. }
