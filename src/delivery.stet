@@ -52,6 +52,6 @@ fn file_list(entries: [Entry]) -> List<u8> {
 
 // Otherwise a line break in one name could list another file, and tar could take one for an option.
 fn escaped(path: Str) -> Text {
-  lead = if path.get(0) is '-' | ' ' | '\t' { "./" } else { "" }
+  lead = if path.get(0) is '-' | ' ' | '\t'..='\r' { "./" } else { "" }
   lead + path.replace(`\`, `\\`).replace("\n", `\n`)
 }
