@@ -192,6 +192,10 @@ begin "results that depend on the folder's path don't count as reproduced"
 study 1 --stdout -- pwd
 expect_text err "a second run didn't reproduce the reference"
 
+begin "nor do results that depend on just the folder's name"
+study 1 --stdout -- sh -c 'basename "$PWD"'
+expect_text err "a second run didn't reproduce the reference"
+
 begin "an analysis that fails gives no list"
 study 1 --stdout -- sh -c 'echo no package named survey >&2; exit 4'
 expect_text err 'no package named survey'
