@@ -196,6 +196,11 @@ begin "nor do results that depend on just the folder's name"
 study 1 --stdout -- sh -c 'basename "$PWD"'
 expect_text err "a second run didn't reproduce the reference"
 
+begin "no folder that an analysis finds beside its own is there in the next run"
+mkdir logs
+study 0 --stdout --writable logs -- sh -c "ls -d ../*/ >> '$PWD/logs/seen'"
+[ -s logs/seen ] && [ -z "$(sort logs/seen | uniq -d)" ] || fail "it could rely on $(sort -u logs/seen)"
+
 begin "an analysis that fails gives no list"
 study 1 --stdout -- sh -c 'echo no package named survey >&2; exit 4'
 expect_text err 'no package named survey'
