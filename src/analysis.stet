@@ -13,11 +13,12 @@ const kept_error_lines = 3
 
 pub type CommandLine = List<Text> where it.size > 0
 
-// The places that belong to one run, all inside `top`.
-pub data RunFolder { top: Path }
+// The places that belong to one run, all inside `top`. Its folders are numbered so that an analysis
+// can't rely on their names, which will be different for whoever receives the files.
+pub data RunFolder { top: Path, number: Int }
 
-pub fn RunFolder.stage(self) -> Path { "{@top}/project" }
-pub fn RunFolder.temporary(self) -> Path { "{@top}/tmp" }
+pub fn RunFolder.stage(self) -> Path { "{@top}/project-{@number}" }
+pub fn RunFolder.temporary(self) -> Path { "{@top}/tmp-{@number}" }
 pub fn RunFolder.stdout(self) -> Path { "{@top}/stdout" }
 
 pub data Analysis { command: CommandLine, compares_stdout: Bool = false, fence: Fence? = none }

@@ -6,7 +6,7 @@ with Exec, Scripts = FakeExec.new(), Net = FakeStreams.new()
 
 fn run_script(script: Script) -> Failure? {
   Exec.register("Rscript", script)
-  folder = RunFolder { top: "run" }
+  folder = RunFolder { top: "run", number: 1 }
   io.make_folders(folder.stage())
   io.make_folders(folder.temporary())
   Analysis { command: ["Rscript", "tables.R"], compares_stdout: true }.run(folder, 1m)
@@ -20,7 +20,7 @@ test "what a successful run prints is saved" {
 test "a failure has its exit code and its last words" {
   script = Script {
     code: 3,
-    steps: [:stderr("1\n2\n\n3\nno\t{io.real_path(".")}/run/project/data.csv\n")],
+    steps: [:stderr("1\n2\n\n3\nno\t{io.real_path(".")}/run/project-1/data.csv\n")],
   }
 
   expect run_script(script)

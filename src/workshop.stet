@@ -136,7 +136,9 @@ pub fn Workshop.seal(edit self, files: [Text]) {
   if edit @analysis.fence is some(fence) { fence.seal(files) }
 }
 
-fn Workshop.latest_folder(self) -> RunFolder { RunFolder { top: "{@scratch}/run-{@run_count}" } }
+fn Workshop.latest_folder(self) -> RunFolder {
+  RunFolder { top: "{@scratch}/run-{@run_count}", number: @run_count }
+}
 
 // A folder that the analysis made read-only couldn't be emptied, and may hold sensitive files.
 fn unlock_folders(scratch: Path) {

@@ -90,7 +90,7 @@ expect_needed a
 
 begin "a run can't fill the next one's folder"
 put a '4 and a tail'
-study 1 --stdout --writable scratch -- sh -c 'mkdir -p ../../run-2/project; cut -c1 a'
+study 1 --stdout --writable scratch -- sh -c 'mkdir -p ../../run-2/project-2; cut -c1 a'
 expect_text err 'run-2'
 
 begin "nothing can be left in /dev itself"
