@@ -18,6 +18,20 @@ expect_refusal() {
   grep -qxF "  $leftover" err || fail "$leftover isn't named"
 }
 
+# peek HOW FILE prints the file's first byte. HOW is r or w for how it's opened, and then m to map it.
+${CC:-cc} -x c -o peek - <<'END'
+#include <fcntl.h>
+#include <sys/mman.h>
+#include <unistd.h>
+int main(int count, char **words) {
+  char byte, *from = &byte;
+  int file = open(words[2], words[1][0] == 'w' ? O_RDWR : O_RDONLY);
+  if (words[1][1] == 'm') from = mmap(0, 1, PROT_READ, MAP_SHARED, file, 0);
+  else if (read(file, &byte, 1) != 1) return 1;
+  return from == MAP_FAILED || write(1, from, 1) != 1;
+}
+END
+
 begin "an intermediate file in a writable place is refused, in this study and the next"
 mkdir work
 put raw 4
@@ -35,6 +49,12 @@ expect_refusal "$memory/x" --stdout -- sh -c "$cached"
 begin "shared memory counts once it's open, since it can be mapped"
 echo 4 > "$memory/x"
 expect_refusal "$memory/x" --stdout -- sh -c ": <> $memory/x"
+
+begin "a cache that's opened to write and then mapped is refused"
+mkdir work
+put a '4 and a tail'
+expect_refusal "$PWD/work/x" --stdout --writable work -- sh -c "
+  [ -e '$PWD/work/x' ] || cut -c1 a > '$PWD/work/x'; '$top/peek' wm '$PWD/work/x'"
 
 begin "a leftover that's linked or moved into place is refused"
 mkdir work
