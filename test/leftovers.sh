@@ -56,6 +56,15 @@ put a '4 and a tail'
 expect_refusal "$PWD/work/x" --stdout --writable work -- sh -c "
   [ -e '$PWD/work/x' ] || cut -c1 a > '$PWD/work/x'; '$top/peek' wm '$PWD/work/x'"
 
+begin "a leftover is refused however it's opened and read, in either kind of place"
+mkdir work
+for file in "$PWD/work/x" "$memory/x"; do
+  echo 4 > "$file"
+  for how in r rm w wm; do
+    expect_refusal "$file" --stdout --writable work -- "$top/peek" $how "$file"
+  done
+done
+
 begin "a leftover that's linked or moved into place is refused"
 mkdir work
 put a '4 and a tail'
