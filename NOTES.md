@@ -61,7 +61,8 @@
 - If a file that was in /dev/shm or a `--writable` place before a run is read during it, by any
   program, that run doesn't count, unless it's the first reference run. Later runs can write in that
   place, but not read there. The study stops, and names the file, if the whole project then no longer
-  reproduces. Empty files are ignored.
+  reproduces. Empty files are ignored. Opening counts as reading, except for a file outside /dev/shm
+  that's then changed.
 - The report names whatever has changed in those places during the study, even by another program.
 - The reference run has no time limit unless `--timeout` is given.
 - A change to the project stops the study if it comes during the reference run, or to a file that's

@@ -67,7 +67,7 @@ without that file, the study stops and names it. Logs are fine, and so are files
 and removes.
 - An analysis can still go by a leftover's name, size or time, as with an empty `done` marker. That
   can't be told from keeping a log, so the report lists what changed in those places. Check it.
-- Nothing notices a file in a `--writable` place that's opened to write and only read through a memory
+- Nothing notices a file in a `--writable` place that one run both changes and reads through a memory
   map, or what's kept by a server, a database or System V shared memory.
 - With `--unfenced`, nothing outside is watched.
 

@@ -12,42 +12,54 @@ import ./inotify { Event, Inotify, Watcher }
 import ./problem { Problem }
 import ./tree { Entry }
 
-// `paths` has the file behind each of the watcher's numbers.
-pub type Watch { watcher: Watcher? = none, paths: Map<Int, Text> = Map() }
+pub type Watch { reads: FileWatch = FileWatch {}, openings: FileWatch = FileWatch {} }
 
 // Starts watching the shared places that can be read, apart from the run's `own` folder.
 pub fn Watch.start(fence: Fence?, own: Str) -> Watch {
   places = fence else return Watch {}
-  files = entries_in(places.unsealed(), [places.project, own])
-    .filter(entry => entry.size > 0)
-    .map(entry => entry.path)
+  files = entries_in(places.unsealed(), [places.project, own]).filter(entry => entry.size > 0)
   if files.is_empty() { return Watch {} }
-  watch_files(files) catch glue.LibraryError(e) { fail Problem.cannot_watch(e.message) }
+  Watch {
+    reads: FileWatch.start(files, :reading),
+    openings: FileWatch.start(files, :opening),
+  } catch glue.LibraryError(e) {
+    fail Problem.cannot_watch(e.message)
+  }
 }
 
-fn watch_files(files: [Text]) -> Watch {
-  var watcher = Inotify.open(), paths = Map<Int, Text>()
-  for path in files {
-    if watcher.add(system.raw_name_bytes(path), telling_event(path)) is some(number) {
-      paths[number] = path
+// Returns the files that may have been read since the watch began, sorted.
+pub fn Watch.finish(take self) -> List<Text> {
+  Watch { reads, openings } = take self
+  used = reads.finish() + openings.finish().filter(may_have_been_mapped)
+  Set.of(used.map(entry => entry.path)).keys().sorted()
+}
+
+// Adding to a log is harmless. But a file that's opened to write can also be mapped into memory,
+// and read without a trace. That's likely if it's shared memory, or if nothing was written.
+fn may_have_been_mapped(opened: Entry) -> Bool {
+  if tree.is_within(opened.path, shared_memory) { return true }
+  now = file_details.metadata(system.any_path(opened.path), false) else return false
+  now.changed == opened.changed and now.size == opened.size
+}
+
+// Watches for one event. `files` has the file behind each of the watcher's numbers.
+type FileWatch { watcher: Watcher? = none, files: Map<Int, Entry> = Map() }
+
+fn FileWatch.start(entries: [Entry], event: Event) -> FileWatch {
+  var watcher = Inotify.open(), files = Map<Int, Entry>()
+  for entry in entries {
+    if watcher.add(system.raw_name_bytes(entry.path), event) is some(number) {
+      files[number] = entry
     }
   }
 
-  Watch { watcher, paths }
+  FileWatch { watcher, files }
 }
 
-// Adding to a log is harmless. But shared memory is opened to write, and read without a trace.
-fn telling_event(path: Str) -> Event {
-  if tree.is_within(path, shared_memory) { :opening } else { :reading }
-}
-
-// Returns the files that have been read since the watch began, sorted.
-pub fn Watch.finish(take self) -> List<Text> {
+fn FileWatch.finish(take self) -> List<Entry> {
   var watcher = take @watcher else return []
   numbers = watcher.fired() catch glue.LibraryError(e) { fail Problem.cannot_watch(e.message) }
-  Set.of(numbers.map(number => @paths.get(number) else panic("only these are watched")))
-    .keys()
-    .sorted()
+  numbers.map(number => @files.get(number) else panic("only these are watched"))
 }
 
 // Returns all that the shared places hold, by absolute paths.

@@ -83,6 +83,13 @@ study 0 --stdout --writable work -- sh -ec "
 expect_needed answers
 [ "$(wc -l < work/log)" = "$(grep -c '^run ' err)" ] || fail "a run is missing from the log"
 
+begin "a log that has nothing added to it doesn't stop the study"
+mkdir work
+echo earlier > work/log
+put answers 4
+study 0 --stdout --writable work -- sh -c "wc answers 2>> '$PWD/work/log'"
+expect_needed answers
+
 begin "a marker that's never read is named in the report"
 mkdir work
 echo other > work/other
