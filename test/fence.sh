@@ -48,6 +48,28 @@ ln survey/history logs/run
 study 2 --stdout --writable logs -- sh -c "echo ran >> '$PWD/logs/run'"
 grep -qxF "  $PWD/logs/run" err || fail "it isn't named"
 
+begin "whatever other name a writable place has for the project's file, that isn't changed"
+put data/answers 4
+for naming in 'ln survey/data/answers work/data' 'ln -s ../../survey/data/answers work/data' \
+  'cp -al survey/data work' 'rmdir work/data; ln -s ../survey/data work' 'cp -a survey/data work'
+do
+  for place in work work/data work/data/answers; do
+    rm -rf work
+    mkdir -p work/data
+    sh -ec "$naming"
+    project_state > before
+    code=0
+    "$PROGRAM" survey --stdout --writable $place -- sh -c "echo 5 > '$PWD/work/data/answers'; true" \
+      > out 2> err || code=$?
+    project_state | cmp -s before - || fail "it was changed through $place, after $naming"
+    case "$naming $place" in
+      'ln survey'* | 'cp -al'* | 'ln -s'*answers | rmdir*' work work/'*) expected=2 ;;
+      *) expected=0 ;;
+    esac
+    [ $code = $expected ] || fail "--writable $place ended with $code, after $naming"
+  done
+done
+
 begin "two studies of one project don't disturb each other"
 put a 1
 put b 2
