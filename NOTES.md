@@ -63,6 +63,7 @@
   place, but not read there. The study stops, and names the file, if the whole project then no longer
   reproduces. Empty files are ignored. Opening counts as reading, except for a file outside /dev/shm
   that's then changed.
+- Nothing is run if one of those places holds a hard link to a file of the project.
 - The report names whatever has changed in those places during the study, even by another program.
 - The reference run has no time limit unless `--timeout` is given.
 - A change to the project stops the study if it comes during the reference run, or to a file that's

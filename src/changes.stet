@@ -24,7 +24,8 @@ type Comparison = same | touched_folder | changed
 fn compare(before: Entry?, now: Entry) -> Comparison {
   // Reading is all that can be done to a file or a folder without its being noticed.
   claim (result is :same)
-    == (before is some(then) and Entry { ..then, path: now.path, accessed: now.accessed } == now)
+    == (before is some(then)
+      and Entry { ..then, path: now.path, accessed: now.accessed, inode: now.inode } == now)
 
   // A folder that has been opened to others is named, whatever else has happened in it.
   claim if before?.rights != now.rights { result is :changed }

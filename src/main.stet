@@ -7,6 +7,7 @@ import ./analysis { Analysis, CommandLine }
 import ./candidates { Candidates }
 import ./delivery
 import ./fence { Fence }
+import ./leftovers
 import ./lines
 import ./patterns { Patterns }
 import ./plan { Plan }
@@ -120,11 +121,16 @@ fn fence_for(options: Options, original: Project, scratch: Path) -> Fence? {
     fail Problem.overlaps_project("--writable")
   }
 
-  Fence {
+  places = Fence {
     project: original.root,
     scratch: io.real_path(scratch),
     shared: writable + [fence.shared_memory],
   }
+
+  // The kernel goes by where a name is, and not by which file it names.
+  hard_links = original.hard_links_among(leftovers.list(places))
+  if not hard_links.is_empty() { fail Problem.writable_hard_links(hard_links) }
+  places
 }
 
 fn run_and_explain(options: Options) -> u8 {

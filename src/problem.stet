@@ -14,6 +14,7 @@ pub type Problem =
   | nothing_sensitive(pattern: Text)
   | no_input(pattern: Text)
   | overlaps_project(setting: Text)
+  | writable_hard_links(paths: List<Text>)
   | destination_taken
   | no_fence
   | project_changed(paths: List<Text>)
@@ -37,6 +38,7 @@ fn Problem.headline(self) -> Text {
     :nothing_sensitive(pattern) => "--sensitive '{pattern}' matches nothing in the project."
     :no_input(pattern) => "--input '{pattern}' matches no file that can be staged."
     :overlaps_project(setting) => "{setting} has to be apart from the project."
+    :writable_hard_links(_) => "the analysis could change the project through these hard links."
     :destination_taken => "--save has to name a folder that doesn't exist yet."
     :no_fence => "keeping the analysis away from the project takes Linux 6.2, with Landlock."
     :project_changed(_) => "the project changed while it was being tested."
@@ -59,7 +61,7 @@ fn Problem.details(self) -> List<Text> {
       "What --output matches is never staged, so that pattern may have to be narrower.",
     ]
     :no_fence => ["If the analysis only uses relative paths, you can pass --unfenced."]
-    :project_changed(paths) => indented(abridged(paths))
+    :project_changed(paths) | :writable_hard_links(paths) => indented(abridged(paths))
     :reference_failed(failure, copies) => indented(failure.explain()) + about_copies(copies)
     :no_output(_, copies) => about_copies(copies)
     :uncomparable(outputs) => indented(abridged(outputs)) + [
@@ -82,7 +84,7 @@ fn about_copies(copies: [Text]) -> List<Text> { section(copies_heading, abridged
 pub fn Problem.exit_code(self) -> u8 {
   match self {
     :bad_pattern(_) | :nothing_sensitive(_) | :no_input(_) => 2
-    :overlaps_project(_) | :destination_taken => 2
+    :overlaps_project(_) | :writable_hard_links(_) | :destination_taken => 2
     else => 1
   }
 }

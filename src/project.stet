@@ -36,6 +36,12 @@ pub fn Project.changes(self) -> List<Text> {
   changes.between([@top] + @entries, [tree.describe_top(@folder)] + tree.list(@folder))
 }
 
+// Returns the paths of those `others` that are the project's own files under another name.
+pub fn Project.hard_links_among(self, others: [Entry]) -> List<Text> {
+  inodes = Set.of(@entries.map(entry => entry.inode))
+  others.filter(other => other.kind is :file and inodes.has(other.inode)).map(other => other.path)
+}
+
 // Returns the entries that a link gives another name, one that `is_marked`. That includes all
 // that's in a linked folder, and whatever the links in there lead to. What's outside the project
 // has no entry, so each link that leads to it stands for it.

@@ -16,7 +16,11 @@ pub data Entry {
   rights: Rights = Rights {},
   changed: FileTime = epoch,
   accessed: FileTime = epoch,
+  inode: Inode = Inode {},
 }
+
+// Hard links to one file share this. On some disks it changes as time passes.
+pub data Inode { device: Int = 0, number: Int = 0 }
 
 pub data Rights { mode: Int = 0, user: Int = 0, group: Int = 0 }
 
@@ -74,6 +78,7 @@ pub fn Entry.from(path: Str, kind: Kind, details: Metadata) -> Entry {
     rights: Rights { mode: details.mode, user: details.user, group: details.group },
     changed: details.changed,
     accessed: details.accessed,
+    inode: Inode { device: details.device, number: details.inode },
   }
 }
 
