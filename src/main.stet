@@ -56,6 +56,18 @@ fn run(options: Options) -> u8 {
     options.unfenced or plan.analysis.fence?.project == studied.root
   }
 
+  // The study runs the user's command, compares what they named, and knows what's sensitive.
+  claim before study.conduct(_, plan, _) {
+    plan.analysis.command == options.command
+      and plan.analysis.compares_stdout == options.stdout
+      and (any Patterns.parse(texts) returned parsed {
+        texts == options.output and identical(parsed, plan.outputs)
+      })
+      and (any sensitivity.find(_, texts) returned found {
+        texts == options.sensitive and identical(found, plan.sensitive)
+      })
+  }
+
   // The exit code is 3 exactly when something that's needed is sensitive.
   claim if succeeds {
     any study.conduct returned findings {

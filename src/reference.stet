@@ -32,7 +32,7 @@ pub fn establish(edit workshop: Workshop, project: Project, plan: Plan) -> Refer
 
   // They've been reproduced by the candidates that are left, and so without any late copy.
   claim if succeeds {
-    is_verdict_on_last_run(none, result.candidates.paths(), result.outputs)
+    is_verdict_on_last_run(none, result.candidates.paths(), result)
   }
 
   var candidates = Candidates.among(project.entries, plan.outputs)
@@ -152,7 +152,7 @@ fn default_timeout(reference_duration: Duration) -> Duration {
 
 // Returns none if a fresh folder with just these paths reproduces the reference.
 pub fn Reference.test(self, edit workshop: Workshop, paths: [Text]) -> Evidence? {
-  claim if succeeds { is_verdict_on_last_run(result, paths, @outputs) }
+  claim if succeeds { is_verdict_on_last_run(result, paths, self) }
 
   loop {
     run = workshop.run(@candidates, paths, @timeout)
@@ -161,19 +161,22 @@ pub fn Reference.test(self, edit workshop: Workshop, paths: [Text]) -> Evidence?
   }
 }
 
-// The latest run was of these paths, it read no leftover, and `verdict` is what happened in it.
-pub spec fn is_verdict_on_last_run(verdict: Evidence?, paths: [Text], expected: Outputs) -> Bool {
-  last Workshop.run(paths: staged) returned run
+// The latest run was of these paths among the reference's candidates, it read no leftover, and
+// `verdict` is what happened in it.
+pub spec fn is_verdict_on_last_run(verdict: Evidence?, paths: [Text], expected: Reference) -> Bool {
+  last Workshop.run(candidates: offered, paths: staged) returned run
+    and identical(offered, expected.candidates)
     and staged == paths
     and run.leftovers_read.is_empty()
-    and is_verdict_on(verdict, run.outcome, expected)
+    and is_verdict_on(verdict, run.outcome, expected.outputs)
 }
 
-pub spec fn is_verdict_on_a_run(verdict: Evidence?, paths: [Text], expected: Outputs) -> Bool {
-  any Workshop.run(paths: staged) returned run {
-    staged == paths
+pub spec fn is_verdict_on_a_run(verdict: Evidence?, paths: [Text], expected: Reference) -> Bool {
+  any Workshop.run(candidates: offered, paths: staged) returned run {
+    identical(offered, expected.candidates)
+      and staged == paths
       and run.leftovers_read.is_empty()
-      and is_verdict_on(verdict, run.outcome, expected)
+      and is_verdict_on(verdict, run.outcome, expected.outputs)
   }
 }
 

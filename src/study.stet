@@ -41,7 +41,8 @@ pub fn conduct(project: Project, plan: Plan, scratch: Path) -> Findings {
   // The last run was of just the files that are needed, and it reproduced the reference.
   claim if succeeds {
     any reference.establish returned established {
-      is_verdict_on_last_run(none, result.needed.map(one => one.entry.path), established.outputs)
+      is_verdict_on_last_run(none, result.needed.map(one => one.entry.path), established)
+        and identical(result.candidates, established.candidates)
     }
   }
 
@@ -54,7 +55,7 @@ pub fn conduct(project: Project, plan: Plan, scratch: Path) -> Findings {
           result.needed
             .map(each => each.entry.path)
             .filter(path => not tree.is_within(path, one.entry.path)),
-          established.outputs,
+          established,
         )
       }
     }
@@ -96,10 +97,8 @@ type StagedTrials { workshop: Workshop, expected: Reference }
 StagedTrials is Trials {
   fn run(edit self, staged: [Text]) -> Trials.run {
     // The search's claims are about these answers, so this joins them to the runs.
-    claim if result is :reproduced { is_verdict_on_last_run(none, staged, @expected.outputs) }
-    claim if result is :refuted(evidence) {
-      is_verdict_on_last_run(evidence, staged, @expected.outputs)
-    }
+    claim if result is :reproduced { is_verdict_on_last_run(none, staged, @expected) }
+    claim if result is :refuted(evidence) { is_verdict_on_last_run(evidence, staged, @expected) }
 
     evidence = @expected.test(edit @workshop, staged) catch e {
       return match e {
