@@ -2,6 +2,20 @@
 
 ## Open questions
 
+- **Should a reference run that doesn't match the old outputs stop the study?** Here it's only named
+  in the report, and the exit code is 0, since old outputs are often just stale. But it's the one sign
+  that the reference itself fell back on a default, which breaks rule 3. That happens if an input is
+  read by an absolute path, or was left out because the analysis copies it into its results.
+- **Is it enough to report a change to the project's modes or times?** Landlock can't stop `chmod` or
+  `touch` on an absolute path, which breaks rule 6. A mount namespace could, but many systems don't
+  let a user make one.
+- **Should a run be waited for until its background jobs end?** Here they're killed after 2 seconds,
+  so that a server can't hang the study. A result that such a job would have written later is never
+  compared, and its data is dropped.
+- **Should `files.txt` list a folder that's needed empty?** It doesn't, since tar would take all that
+  the original has in there. So a set that's made from the list alone may not reproduce.
+- **May an analysis read anything outside the project?** Here it may, for its installed packages. So
+  a cache in the home folder, from the user's own earlier run, can stand in for the data.
 - **What counts as an old copy of an output?** The spec doesn't say. Here it's a file that an
   output pattern matches, and also any other file with the same bytes as an output, since an
   analysis could fall back on `backup/final.csv`. Rule 2 can only be kept for copies that are
@@ -27,11 +41,11 @@
 
 ## Other rules
 
-- The analysis has to exit with 0, and give the same outputs twice, in folders with different paths.
+- The analysis has to exit with 0, and give the same outputs twice, in folders with different names.
 - An output that the reference run didn't write is a difference, as a missing one is.
 - An `--output` pattern that the reference run doesn't match, or a `--sensitive` pattern that matches
   nothing, stops the study, since it's probably a typo.
-- `--input` doesn't override `--output`. One that matches no other usable file stops the study.
+- So does an `--input` pattern that matches no file, or only ones that `--output` matches.
 - A file that only turns out to equal an output once the reference run has ended is left out from
   then on, and the reference has to repeat without it. An empty file is never a copy.
 - Two files count as copies if they hold the same once any gzip file among them is unpacked.

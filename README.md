@@ -48,16 +48,23 @@ five files were needed, a search took about a minute beyond the analysis's own t
 ## What it can't tell you
 
 - The set is small, but may not be the smallest. No single file can be dropped from it.
-- Files outside the project, such as installed packages, can be read and aren't listed.
+- Files outside the project, such as installed packages, can be read and aren't listed. Clear any
+  cache that your own runs have left there, since it can stand in for the data.
+- The reference run can itself fall back on a default, if it reads the project by an absolute path or
+  an input was taken for a copy of an output. Keep your latest results in the project, and the report
+  will name any that the reference didn't match.
+- A result that's written by a background job, over 2 seconds after the analysis ends, isn't compared.
+  Nor is one that's written through a link to a folder outside the project.
 - A saved intermediate file can stand in for the data that it came from. Name it with `--output` to
   have it rebuilt, or with `--sensitive` if it holds personal data.
 
 **An old output is only left out if it's recognized.** That's a file that an output pattern matches,
-what such a link leads to, a file with an output's bytes, plain or gzipped, and one with an output's
-path and an ending such as `.xz` or `.zip`.
-- A result that's inside a larger archive or in `.git`, or was saved in another format, is staged.
-  So is an out-of-date one under another name. If one is kept, the report lists it as needed. Look
-  for that, and move it out of the project.
+what such a link leads to, a file with an output's bytes, plain or gzipped, and one with the path of an
+output or an output folder and an ending such as `.xz`, `.tar.gz` or `.bak`.
+- A result that's inside an archive with another name or in `.git`, or was saved in another format, is
+  staged. So is an out-of-date one under another name, and a link to some other outside folder that
+  holds one. If one is kept, the report lists it as needed. Look for that, and move it out of the
+  project.
 - A copy that only matches the fresh outputs can't be known until they exist, so it's staged in the
   first reference run. No later run has it, and the reference has to repeat without it.
 
@@ -74,18 +81,21 @@ and removes.
 ## What's proved, and what's tested
 
 Proved, for a study that gives a set:
+- It's given your command, your `--output` patterns and `--stdout`, and the files that were found for
+  your `--sensitive` patterns.
 - Its last run was of exactly that set, and its outputs had the same names, sizes and hashes as the
   reference's, which are those of a real run. Nothing was seen to read a leftover in it.
 - Each kept file's evidence is from a run of that set without just that file, or without that folder
   and what it holds. Either that run failed in the way that's quoted, or its outputs differed.
-- Each run has a newly made folder. Before the analysis starts, the paths that were asked for are
-  copied there, with the folders that they're in, and nothing else is. Its outputs are gathered from
-  that folder, and only if it succeeded.
+- Each run has a newly made folder. Before the analysis starts, the paths that were asked for and
+  aren't ruled out are copied there, with the folders that they're in, and nothing else is. Its outputs
+  are gathered from that folder, and only if it succeeded.
 - No file or link is staged that an output pattern matches, or that has been ruled out as a copy.
   The reference is repeated after the last copy has been ruled out.
 - Files are ranked with the sensitive ones first, and then by size. Each kept file that was found to
   be sensitive is marked so in the findings, and the exit code is 3 exactly when there is one.
-- `--save` asks for the same paths to be copied as the findings list.
+- `--save` asks for the same paths to be copied as the findings list, with the same ones ruled out
+  as in the last run.
 - The study is given a fence around the project, unless you pass `--unfenced`. The fence starts the
   analysis only after Landlock has restricted it. Apart from the run's own folder, no tree that it
   grants holds the project or lies in it, and none that can be read overlaps a sealed place, which is
@@ -96,10 +106,10 @@ for something. They share the code's functions for matching patterns and compari
 say that a study ever succeeds.
 
 Only tested: all of those; starting the analysis in its folder and through the fence; finding and
-hashing outputs, and wording their differences; finding copies, sensitive files and leftovers;
-withholding in the ranked order; unreadable files and read-only folders; the report and the saved
-list; and the C in src/landlock.c and src/inotify.c. The scripts in test/ skip if the kernel itself
-says that it has no Landlock.
+hashing outputs, and wording their differences; finding copies, sensitive files, hard links and
+leftovers; where a staged link leads; withholding in the ranked order; unreadable files and read-only
+folders; the report and the saved list; and the C in src/landlock.c and src/inotify.c. The scripts in
+test/ skip if the kernel itself says that it has no Landlock.
 
 Checked at run time: the kernel stops the analysis from reading the original project, and from
 writing, adding, moving or removing anything there. It can't stop a change to modes, owners, times
