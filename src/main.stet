@@ -33,6 +33,7 @@ data Options {
   sensitive: List<Text>,  // files to withhold first, and to flag if they're needed
   save: cli.File?,  // a new folder for the list, the report and a copy of the files
   input: List<Text>,  // real inputs that would be taken for old copies of an output
+  stale: List<Text>,  // old outputs that are out of date, which the reference run needn't match
   timeout: Timeout?,  // the limit for one run (default: 10 times the reference run, plus 30s)
   writable: List<cli.File>,  // a place outside the project that the analysis may write to
   unfenced: Bool,  // don't have the kernel keep the analysis away from the project
@@ -56,12 +57,16 @@ fn run(options: Options) -> u8 {
     options.unfenced or plan.analysis.fence?.project == studied.root
   }
 
-  // The study runs the user's command, compares what they named, and knows what's sensitive.
+  // The study runs the user's command, compares what they named, and knows what's stale and what's
+  // sensitive.
   claim before study.conduct(_, plan, _) {
     plan.analysis.command == options.command
       and plan.analysis.compares_stdout == options.stdout
       and (any Patterns.parse(texts) returned parsed {
         texts == options.output and identical(parsed, plan.outputs)
+      })
+      and (any Patterns.parse(texts) returned parsed {
+        texts == options.stale and identical(parsed, plan.stale)
       })
       and (any sensitivity.find(_, texts) returned found {
         texts == options.sensitive and identical(found, plan.sensitive)
@@ -77,6 +82,7 @@ fn run(options: Options) -> u8 {
 
   outputs = Patterns.parse(options.output)
   inputs = Patterns.parse(options.input)
+  stale = Patterns.parse(options.stale)
   original = Project.open(options.project.path())
   if io.is_within(io.temp_folder(), original.path) { fail Problem.overlaps_project("TMPDIR") }
   destination = options.save?.path()
@@ -93,7 +99,7 @@ fn run(options: Options) -> u8 {
 
     study.conduct(
       original,
-      Plan { analysis: command, outputs, inputs, sensitive, timeout: options.timeout },
+      Plan { analysis: command, outputs, inputs, stale, sensitive, timeout: options.timeout },
       scratch,
     )
   })

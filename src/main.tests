@@ -43,12 +43,23 @@ test "a missing project is named" with scenarios {
 }
 
 test "a pattern that has no effect is refused by name, whichever option has it" with scenarios {
-  option = each("--output", "--sensitive", "--input")
+  option = each("--output", "--sensitive", "--input", "--stale")
   pattern = each("nmaes", "names/", "survey/names", "*.csv")
   with_tool(() => {
     Exec.register("make", Script { steps: [:stdout("4\n")] })
     ran = run_command("survey --stdout --unfenced {option} {pattern} -- make")
     expect ran.exit_code == if option == "--output" { 1 } else { 2 }
     expect ran.stdout == "" and ran.stderr.contains("{option} '{pattern}'")
+  })
+}
+
+test "a --stale pattern that only matches an input is refused before any run" with scenarios {
+  with_tool(() => {
+    scenarios.write_file("survey/total", "4\n")
+    expect run_command("survey -o total --stale total --stale names --unfenced -- make")
+      == CommandResult {
+        exit_code: 2,
+        stderr: "only-needed: --stale 'names' matches no old output in the project.\n",
+      }
   })
 }

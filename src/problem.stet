@@ -13,6 +13,7 @@ pub type Problem =
   | bad_pattern(Text)
   | nothing_sensitive(pattern: Text)
   | no_input(pattern: Text)
+  | nothing_stale(pattern: Text)
   | overlaps_project(setting: Text)
   | writable_hard_links(paths: List<Text>)
   | destination_taken
@@ -37,6 +38,7 @@ fn Problem.headline(self) -> Text {
     :bad_pattern(pattern) => "'{pattern}' isn't a valid pattern."
     :nothing_sensitive(pattern) => "--sensitive '{pattern}' matches nothing in the project."
     :no_input(pattern) => "--input '{pattern}' matches no file that can be staged."
+    :nothing_stale(pattern) => "--stale '{pattern}' matches no old output in the project."
     :overlaps_project(setting) => "{setting} has to be apart from the project."
     :writable_hard_links(_) => "the analysis could change the project through these hard links."
     :destination_taken => "--save has to name a folder that doesn't exist yet."
@@ -83,7 +85,7 @@ fn about_copies(copies: [Text]) -> List<Text> { section(copies_heading, abridged
 // It's 2 if the command line is at fault.
 pub fn Problem.exit_code(self) -> u8 {
   match self {
-    :bad_pattern(_) | :nothing_sensitive(_) | :no_input(_) => 2
+    :bad_pattern(_) | :nothing_sensitive(_) | :no_input(_) | :nothing_stale(_) => 2
     :overlaps_project(_) | :writable_hard_links(_) | :destination_taken => 2
     else => 1
   }

@@ -3,6 +3,7 @@ import ./candidates { Candidates }
 import ./compressed
 import ./evidence { Evidence }
 import ./fingerprint { Fingerprint }
+import ./old_results { OldResults }
 import ./outputs { Outputs }
 import ./plan { Plan }
 import ./problem { Problem }
@@ -40,7 +41,8 @@ pub fn establish(edit workshop: Workshop, project: Project, plan: Plan) -> Refer
   candidates.rule_out_copies(linked.map(entry => entry.path))
   old_files = old_outputs(project, candidates) + linked
   old_names = old_files.map(entry => entry.path)
-  old_results = outputs.collect(project.path, project.entries, plan.outputs).outputs
+  old_results = OldResults.find(project, plan.outputs)
+  old_results.check_stale(plan.stale)
   old_contents = project.fingerprints(old_files)
   candidates.rule_out_copies(copies_among(candidates, old_names, old_contents, project, plan))
 
@@ -52,7 +54,7 @@ pub fn establish(edit workshop: Workshop, project: Project, plan: Plan) -> Refer
   reference = Reference {
     candidates,
     outputs: outputs.keep(first.outputs, "{workshop.scratch}/reference"),
-    unlike_old_outputs: unmatched(old_results, first.outputs),
+    unlike_old_outputs: old_results.unmatched(first.outputs),
     used: staging.used_paths(first.entries),
     timeout: plan.timeout else default_timeout(first.duration),
   }
@@ -137,12 +139,6 @@ fn copies_among(
   compressed_names = compressed.names_for(names + output_folders.keys())
   suspects.filter(entry => compressed_names.has(entry.path)).map(entry => entry.path)
     + project.copies_of(contents, suspects.filter(entry => not compressed_names.has(entry.path)))
-}
-
-// Returns the project's old outputs that the reference run didn't reproduce. They may just be out
-// of date, but they're also the only sign that the reference run itself fell back on a default.
-fn unmatched(old_results: Outputs, fresh: Outputs) -> List<Text> {
-  old_results.filter((name, output) => fresh.get(name)?.fingerprint != output.fingerprint).keys()
 }
 
 // An analysis may wait forever for a file that's withheld.

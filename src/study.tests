@@ -19,6 +19,7 @@ fn study_with(runs: [Script], outputs: [Text] = []) -> Findings {
     analysis: Analysis { command: ["make"], compares_stdout: true },
     outputs: Patterns.parse(outputs),
     inputs: Patterns.parse([]),
+    stale: Patterns.parse([]),
     sensitive: Set.of(["names"]),
   }
 
@@ -53,6 +54,7 @@ test "a full disk isn't blamed on the analysis" {
     analysis: Analysis { command: ["make"] },
     outputs: Patterns.parse([]),
     inputs: Patterns.parse([]),
+    stale: Patterns.parse([]),
     sensitive: Set(),
   }
 
@@ -75,6 +77,7 @@ test "what goes by an output's name, packed or backed up, is left out, and nothi
     analysis: Analysis { command: ["make"] },
     outputs: Patterns.parse(["results/", "clean"]),
     inputs: Patterns.parse([]),
+    stale: Patterns.parse([]),
     sensitive: Set(),
   }
 

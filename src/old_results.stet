@@ -1,0 +1,26 @@
+// The results that are already in the project. They may just be out of date, but they're also the
+// only sign that the reference run itself fell back on a default.
+import ./outputs { Outputs }
+import ./patterns { Patterns }
+import ./problem { Problem }
+import ./project { Project }
+
+// `names` has every old output, even one that holds no result, such as a link to nowhere.
+pub data OldResults { names: Set<Text>, files: Outputs }
+
+pub fn OldResults.find(project: Project, patterns: Patterns) -> OldResults {
+  matched = project.entries.filter(entry => entry.kind is not :folder and patterns.cover(entry))
+  collected = outputs.collect(project.path, project.entries, patterns)
+  names = Set.of(matched.map(entry => entry.path) + collected.outputs.keys())
+  OldResults { names: names.union(collected.uncomparable), files: collected.outputs }
+}
+
+// A pattern that has no effect is probably a typo.
+pub fn OldResults.check_stale(self, stale: Patterns) {
+  if stale.first_unused(@names.keys()) is some(pattern) { fail Problem.nothing_stale(pattern) }
+}
+
+// Returns those that a run didn't write, or wrote differently.
+pub fn OldResults.unmatched(self, fresh: Outputs) -> List<Text> {
+  @files.filter((name, output) => fresh.get(name)?.fingerprint != output.fingerprint).keys()
+}
