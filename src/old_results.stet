@@ -4,6 +4,7 @@ import ./outputs { Outputs }
 import ./patterns { Patterns }
 import ./problem { Problem }
 import ./project { Project }
+import ./tree { Entry }
 
 // `names` has every old output, even one that holds no result, such as a link to nowhere.
 pub data OldResults { names: Set<Text>, files: Outputs }
@@ -23,4 +24,12 @@ pub fn OldResults.check_stale(self, stale: Patterns) {
 // Returns those that a run didn't write, or wrote differently.
 pub fn OldResults.unmatched(self, fresh: Outputs) -> List<Text> {
   @files.filter((name, output) => fresh.get(name)?.fingerprint != output.fingerprint).keys()
+}
+
+pub spec fn are_reproduced(found: OldResults, fresh: Outputs, stale: Patterns) -> Bool {
+  every path, output in found.files {
+    fresh.get(path)?.fingerprint == output.fingerprint
+      or output.fingerprint.size == 0
+      or stale.cover(Entry { path })
+  }
 }

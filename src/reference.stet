@@ -3,7 +3,7 @@ import ./candidates { Candidates }
 import ./compressed
 import ./evidence { Evidence }
 import ./fingerprint { Fingerprint }
-import ./old_results { OldResults }
+import ./old_results { OldResults, are_reproduced }
 import ./outputs { Outputs }
 import ./plan { Plan }
 import ./problem { Problem }
@@ -34,6 +34,15 @@ pub fn establish(edit workshop: Workshop, project: Project, plan: Plan) -> Refer
   // They've been reproduced by the candidates that are left, and so without any late copy.
   claim if succeeds {
     is_verdict_on_last_run(none, result.candidates.paths(), result)
+  }
+
+  // They're the results that the user already has, unless those are empty or were called stale.
+  claim if succeeds {
+    any OldResults.find(searched, patterns) returned found {
+      identical(searched, project)
+        and identical(patterns, plan.outputs)
+        and are_reproduced(found, result.outputs, plan.stale)
+    }
   }
 
   var candidates = Candidates.among(project.entries, plan.outputs)
