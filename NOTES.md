@@ -2,10 +2,6 @@
 
 ## Open questions
 
-- **Should a reference run that doesn't match the old outputs stop the study?** Here it's only named
-  in the report, and the exit code is 0, since old outputs are often just stale. But it's the one sign
-  that the reference itself fell back on a default, which breaks rule 3. That happens if an input is
-  read by an absolute path, or was left out because the analysis copies it into its results.
 - **Is it enough to report a change to the project's modes or times?** Landlock can't stop `chmod` or
   `touch` on an absolute path, which breaks rule 6. A mount namespace could, but many systems don't
   let a user make one.
@@ -38,6 +34,8 @@
 4. Every file that's kept comes with what really went wrong when just that file was withheld.
 5. Sensitive files are the first to be withheld, and one that proves necessary is flagged by name.
 6. My project folder is never changed.
+7. I'm never given a set whose results differ from the nonempty ones in my project, unless I've
+   called those stale.
 
 ## Other rules
 
@@ -55,7 +53,11 @@
 - A link to a file outside the project counts as a copy if that file is one. If an old output or a
   sensitive entry is a link to a folder outside, all that's in there is read, to recognize its copies.
 - Old output folders are staged empty. If the reference run fails, it's tried once more without them.
-- The report names the old outputs that the reference run didn't match.
+- An unmatched old output only stops the study once the reference has repeated. The message names
+  every one that stops it, and every file that was left out as a copy. The report names the stale and
+  empty ones that weren't matched.
+- A `--stale` pattern that matches no old output is refused before any run. A copy isn't an old
+  output, but one that's up to date is.
 - Sensitive patterns ignore case, and how an accent is encoded. They also cover exact copies, plain
   or gzipped, and what a sensitive link leads to.
 - `.git` and common credential files, such as `.env` and `*.pem`, are always sensitive.

@@ -34,9 +34,13 @@ The command after `--` runs at the top of each staged copy. Patterns are as in .
 | `-s`, `--sensitive PATTERN` | Files to withhold first, and to flag if they're needed |
 | `--save FOLDER` | A new folder for `files.txt`, `report.txt` and a copy of the final set in `files/` |
 | `--input PATTERN` | Real inputs that would be taken for old copies of an output. It doesn't override `--output` |
+| `--stale PATTERN` | Old outputs that you know are out of date. They and their copies are still never staged |
 | `--timeout TIME` | The limit for one run, such as `10m`. By default, 10 times the reference run plus 30s |
 | `--writable PATH` | A place outside the project that the analysis may write to, as for a log |
 | `--unfenced` | Do without Landlock. Nothing then stops an absolute path from reaching the project |
+
+Keep your latest results in the project. If the reference run doesn't write one of them, or writes it
+differently, the study stops and says how, unless that output is empty or you name it with `--stale`.
 
 It exits with 0 if it found a set, 3 if that set has something sensitive in it, 1 if it has no
 tested set to give, and 2 for a mistake on the command line.
@@ -51,8 +55,8 @@ five files were needed, a search took about a minute beyond the analysis's own t
 - Files outside the project, such as installed packages, can be read and aren't listed. Clear any
   cache that your own runs have left there, since it can stand in for the data.
 - The reference run can itself fall back on a default, if it reads the project by an absolute path or
-  an input was taken for a copy of an output. Keep your latest results in the project, and the report
-  will name any that the reference didn't match.
+  an input was taken for a copy of an output. With no old outputs, or only empty and stale ones, the
+  reference can't be checked, so that goes unnoticed. What it prints is never checked.
 - A result that's written by a background job, over 2 seconds after the analysis ends, isn't compared.
   Nor is one that's written through a link to a folder outside the project.
 - A saved intermediate file can stand in for the data that it came from. Name it with `--output` to

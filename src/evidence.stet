@@ -44,7 +44,7 @@ pub fn Failure.explain(self) -> List<Text> {
   ["The analysis {how}."] + indented(@last_errors)
 }
 
-fn Difference.explain(self) -> Text {
+pub fn Difference.explain(self) -> Text {
   match @change {
     :missing => "{@output} wasn't written"
     :unexpected => "{@output} is new"

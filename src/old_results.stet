@@ -1,5 +1,6 @@
 // The results that are already in the project. They may just be out of date, but they're also the
 // only sign that the reference run itself fell back on a default.
+import ./evidence { Difference }
 import ./outputs { Outputs }
 import ./patterns { Patterns }
 import ./problem { Problem }
@@ -32,4 +33,19 @@ pub spec fn are_reproduced(found: OldResults, fresh: Outputs, stale: Patterns) -
       or output.fingerprint.size == 0
       or stale.cover(Entry { path })
   }
+}
+
+// Returns how a run differs from the old results that it has to match.
+pub fn OldResults.objections_to(self, fresh: Outputs, stale: Patterns) -> List<Difference> {
+  claim if succeeds { result.is_empty() == are_reproduced(self, fresh, stale) }
+
+  var differences = List<Difference>()
+  for path, output in @files {
+    if output.fingerprint.size == 0 or stale.cover(Entry { path }) { continue }
+    if outputs.change_in(output, fresh.get(path)) is some(change) {
+      differences.push(Difference { output: path, change })
+    }
+  }
+
+  differences
 }

@@ -94,7 +94,7 @@ pub fn compare(expected: Outputs, actual: Outputs) -> List<Difference> {
   differences
 }
 
-fn change_in(expected: Output, actual: read Output?) -> Change? {
+pub fn change_in(expected: Output, actual: read Output?) -> Change? {
   written = actual else return :missing
   if written.fingerprint == expected.fingerprint { return none }
   :altered(mismatch.find(io.open(expected.file), io.open(written.file)))

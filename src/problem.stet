@@ -1,6 +1,6 @@
 // The reasons for which the tool stops without a list of files.
 import io
-import ./evidence { Evidence, Failure }
+import ./evidence { Difference, Evidence, Failure }
 import ./lines { abridged, indented, section }
 
 pub const copies_heading =
@@ -8,6 +8,9 @@ pub const copies_heading =
 
 const leftovers_advice =
   "Have it write such files in its own folder or in $TMPDIR, and keep its inputs out of --writable."
+
+const fallback_advice =
+  "The analysis may have fallen back on a default. It has to read the project by relative paths."
 
 pub type Problem =
   | bad_pattern(Text)
@@ -25,6 +28,7 @@ pub type Problem =
   | needs_copies(copies: List<Text>, evidence: Evidence)
   | unrepeatable(Evidence)  // A second run with every candidate disagreed with the first.
   | unconfirmed(Evidence)   // The final set didn't reproduce the reference in its last run.
+  | unlike_old_outputs(differences: List<Difference>, copies: List<Text>)
   | needs_leftovers(paths: List<Text>, evidence: Evidence)
   | cannot_watch(reason: Text)
   | cannot_launch(reason: Text)
@@ -48,6 +52,7 @@ fn Problem.headline(self) -> Text {
     :no_output(pattern, _) => "the reference run wrote no file that matches --output '{pattern}'."
     :uncomparable(_) => "some of the reference run's outputs can't be compared."
     :needs_copies(_, _) | :unrepeatable(_) => "a second run didn't reproduce the reference."
+    :unlike_old_outputs(_, _) => "the reference run didn't match these old outputs in the project."
     :unconfirmed(_) => "the final set passed once, but not again."
     :needs_leftovers(_, _) => "the analysis reads files that an earlier run may have left for it."
     :cannot_watch(reason) => "the places that the runs share couldn't be watched: {reason}"
@@ -72,6 +77,10 @@ fn Problem.details(self) -> List<Text> {
     :needs_copies(copies, evidence) => indented(evidence.explain()) + about_copies(copies)
     :unrepeatable(evidence) => indented(evidence.explain())
       + ["Outputs can't depend on the time, on chance or on the folder's path."]
+    // Each of these has to be dealt with, so neither list is abridged.
+    :unlike_old_outputs(differences, copies) => indented(differences.map(one => one.explain()))
+      + section(copies_heading, copies)
+      + ["", fallback_advice, "If an old output is just out of date, name it with --stale."]
     :unconfirmed(evidence) => indented(evidence.explain())
     :needs_leftovers(paths, evidence) => indented(abridged(paths))
       + section("They could stand in for a withheld file. Without them:", evidence.explain())

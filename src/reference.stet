@@ -56,6 +56,9 @@ pub fn establish(edit workshop: Workshop, project: Project, plan: Plan) -> Refer
   candidates.rule_out_copies(copies_among(candidates, old_names, old_contents, project, plan))
 
   first = first_run(edit workshop, project, edit candidates, plan.timeout else forever)
+
+  // The project has just been seen to be unchanged, which it may not be after the next run.
+  objections = old_results.objections_to(first.outputs, plan.stale)
   new_contents = first.outputs.map((_, output) => output.fingerprint)
   late_copies = copies_among(candidates, first.outputs.keys(), new_contents, project, plan)
   candidates.rule_out_copies(late_copies)
@@ -68,9 +71,16 @@ pub fn establish(edit workshop: Workshop, project: Project, plan: Plan) -> Refer
     timeout: plan.timeout else default_timeout(first.duration),
   }
 
-  evidence = reference.test(edit workshop, candidates.paths()) else return reference
-  if late_copies.is_empty() { fail Problem.unrepeatable(evidence) }
-  fail Problem.needs_copies(late_copies, evidence)
+  if reference.test(edit workshop, candidates.paths()) is some(evidence) {
+    if late_copies.is_empty() { fail Problem.unrepeatable(evidence) }
+    fail Problem.needs_copies(late_copies, evidence)
+  }
+
+  if not objections.is_empty() {
+    fail Problem.unlike_old_outputs(objections, candidates.copies.keys())
+  }
+
+  reference
 }
 
 // Most analyses expect their output folders to exist, but some insist on making them.

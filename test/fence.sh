@@ -110,7 +110,7 @@ expect_text err 'the project changed'
 begin "an old output that's removed during the search is only reported"
 put answers 4
 put total 3
-run_tool 0 -o total --unfenced -- sh -c "wc answers > total || rm -f '$PWD/survey/total'"
+run_tool 0 -o total --stale total --unfenced -- sh -c "wc answers > total || rm -f '$PWD/survey/total'"
 expect_needed answers
 
 begin "whatever happens to what isn't staged, the report only differs in naming it"

@@ -69,3 +69,54 @@ other||
 other|4\n| wasn't written
 END
 done
+
+begin "a stale output is still reported, and so is an empty one"
+put answers '4 from the survey'
+put total 3
+: > survey/total.keep
+count='[ -e answers ] || exit 7; cut -c1 answers > total'
+study 1 -o total -- sh -c "$count"
+expect_text err --stale
+study 0 -o 'total*' --stale total -- sh -c "$count"
+diff - out <<'END' || fail "the report is wrong"
+Reproduced 1 output in a fresh folder with 1 of 3 files (18 B of 20 B), after 5 runs.
+
+Needed, with what happened when each was withheld:
+  answers (18 B)
+    The analysis exited with code 7.
+
+Old outputs that the reference run didn't match. Check why:
+  total
+  total.keep
+
+Left out as old outputs:
+  total
+  total.keep
+
+The outputs, by SHA-256:
+  7de1555df0c2700329e815b93b32c571c3ea54dc967b89e81ab73b9972b72d1d  total
+END
+
+begin "--stale only excuses what it names"
+put answers '4 from the survey'
+put results/total 3
+put results/by-region north,1
+count='cut -c1 answers > results/total'
+study 1 -o results/ --stale results/total -- sh -c "$count"
+[ "$(grep '^  ' err)" = "  results/by-region wasn't written" ] || fail "the wrong ones are named"
+study 0 -o results/ --stale results/total --stale 'by-*' -- sh -c "$count"
+study 2 -o results/ --stale answers -- sh -c "$count"
+expect_text err "--stale 'answers'"
+
+begin "every unmatched output and every copy is named, however many there are"
+for number in $(seq 12); do
+  put "results/$number" "$number"
+  put "settings/$number" "$number"
+done
+study 1 -o results/ -- touch results/done
+[ "$(grep -c '^  results/' err) $(grep -c '^  settings/' err)" = '12 12' ] || fail "some are missing"
+
+begin "an analysis that doesn't repeat is blamed for that, and not for its old output"
+put total 3
+study 1 -o total -- sh -c 'pwd > total'
+expect_text err "a second run didn't reproduce the reference"

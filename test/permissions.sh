@@ -56,7 +56,7 @@ begin "a read-only project can be studied and saved"
 put data/answers 4
 put results/count 9
 chmod -R a-w survey
-study 0 -o results --save share -- sh -c 'wc data/answers > results/count'
+study 0 -o results --stale count --save share -- sh -c 'wc data/answers > results/count'
 expect_needed data/answers results/
 [ "$(stat -c %a share/files/data/answers)" = "$(stat -c %a survey/data/answers)" ] || fail "wrong mode"
 

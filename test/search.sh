@@ -15,7 +15,7 @@ put private/answers.csv Ann,4
 put private/phones.csv 555
 put notes/todo.txt lunch
 put results/total.txt 'total 6'
-study 3 -o results/ -s private/ --save share -- ./run.sh
+study 3 -o results/ --stale total.txt -s private/ --save share -- ./run.sh
 expect_needed private/answers.csv results/ run.sh weight.txt
 expect_text out 'results/total.txt, line 1: "total 7\n" became "total 1\n"'
 expect_text out 'private/answers.csv (6 B, SENSITIVE)'
@@ -71,7 +71,8 @@ begin "nor is an old output under another name"
 put answers 4
 put total.txt 'total 3'
 put backup/final.txt 'total 3'
-study 0 -o total.txt -- sh -ec '[ ! -e backup/final.txt ]; sed "s/^/total /" answers > total.txt'
+study 0 -o total.txt --stale total.txt -- sh -ec '
+  [ ! -e backup/final.txt ]; sed "s/^/total /" answers > total.txt'
 expect_needed answers
 expect_text out "Old outputs that the reference run didn't match"
 
@@ -81,7 +82,8 @@ put store/t 'total 3'
 put backup 'total 3'
 for target in store/t "$PWD/survey/store/t" ../survey/store/t; do
   ln -sfn "$target" survey/total
-  study 0 -o total -- sh -ec '[ ! -e store/t ]; [ ! -e backup ]; sed "s/^/total /" answers > total'
+  study 0 -o total --stale total -- sh -ec '
+    [ ! -e store/t ]; [ ! -e backup ]; sed "s/^/total /" answers > total'
   expect_needed answers
   [ "$(grep -A1 '^Old outputs that' out | tail -n 1)" = '  total' ] || fail "it's not called stale"
 done
@@ -91,7 +93,7 @@ put store/count 'stale'
 put store/answers 4
 ln -s store survey/results
 for pattern in results results/ results/count; do
-  study 0 -o $pattern --input answers -- sh -ec '
+  study 0 -o $pattern --stale $pattern --input answers -- sh -ec '
     [ ! -e store/count ]; rm -f results; mkdir results; wc store/answers > results/count'
   expect_needed store/answers
 done
@@ -125,7 +127,7 @@ put total 3
 echo 3 | gzip > survey/saved
 echo 2 | gzip > survey/total.gz
 put total.xz 'whatever xz makes'
-study 0 -o total -- sh -ec '[ "$(ls)" = answers ]; wc answers > total'
+study 0 -o total --stale total -- sh -ec '[ "$(ls)" = answers ]; wc answers > total'
 expect_needed answers
 
 begin "an archive of the output folder can't stand in for the data"
@@ -163,7 +165,7 @@ expect_needed logo.svg
 begin "an analysis may insist on making its output folder"
 put answers 4
 put results/count 2
-study 0 -o results -- sh -c 'mkdir results && wc -l answers > results/count'
+study 0 -o results --stale count -- sh -c 'mkdir results && wc -l answers > results/count'
 expect_needed answers
 
 begin "an analysis may edit and remove its inputs"
