@@ -120,3 +120,13 @@ begin "an analysis that doesn't repeat is blamed for that, and not for its old o
 put total 3
 study 1 -o total -- sh -c 'pwd > total'
 expect_text err "a second run didn't reproduce the reference"
+
+begin "an old result on another disk has to be matched too"
+put answers '4 from the survey'
+mkdir disk
+echo 8 > disk/total
+ln -s "$PWD/disk" survey/results
+count='mkdir -p results; cut -c1 answers > results/total'
+study 1 -o results/ -- sh -c "$count"
+expect_line err '  results/total, line 1: "8\n" became "4\n"'
+study 0 -o results/ --stale results/ -- sh -c "$count"
