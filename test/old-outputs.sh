@@ -35,10 +35,15 @@ for keeping in \
   'mv store results' \
   'ln -s store results' \
   'mkdir results; ln -s ../store/deep results' \
-  'mkdir -p results/deep; ln -s "$PWD"/store/deep/* results/deep'
+  'mkdir -p results/deep; ln -s "$PWD"/store/deep/* results/deep' \
+  'mv store ../disk; ln -s ../disk results' \
+  'mv store ../disk; mkdir results; ln -s ../../disk/deep results' \
+  'mv store ../disk; mkdir -p results/deep; ln -s "$PWD"/../disk/deep/* results/deep' \
+  'mv store ../disk; mkdir hop; ln -s hop results; ln -s ../../disk/deep hop' \
+  'mkdir -p ../disk/deep; ln -s "$PWD"/store/deep/* ../disk/deep; ln -s ../disk results'
 do
   while IFS='|' read -r name holds difference; do
-    rm -r survey
+    rm -rf survey disk
     put answers '4 from the survey'
     mkdir -p survey/store/deep
     printf "$holds" > "survey/store/deep/$name"
@@ -130,3 +135,26 @@ count='mkdir -p results; cut -c1 answers > results/total'
 study 1 -o results/ -- sh -c "$count"
 expect_line err '  results/total, line 1: "8\n" became "4\n"'
 study 0 -o results/ --stale results/ -- sh -c "$count"
+
+begin "an old output that holds nothing doesn't stop the study"
+put answers '4 from the survey'
+mkdir survey/results empty
+mkfifo survey/results/pipe
+ln -s missing survey/results/nowhere
+ln -s loop survey/results/loop
+ln -s /dev/null "$PWD/empty" survey/results
+study 0 -o results/ -- sh -c "$count"
+study 0 -o results/ --stale nowhere -- sh -c "$count"
+
+begin "one that may hold results that can't be compared does"
+put answers '4 from the survey'
+mkdir disk survey/store
+for place in "$PWD/disk" "$PWD/survey/store"; do
+  for target in . "$PWD/survey" /; do
+    ln -sfn "$place" survey/results
+    ln -sfn "$target" "$place/more"
+    study 1 -o results -- sh -c "$count"
+    expect_line err "  results/more can't be compared"
+    study 0 -o results --stale more -- sh -c "$count"
+  done
+done

@@ -76,6 +76,17 @@ put answers 4
 study 1 --stdout -o total -- sh -c 'wc answers > total; chmod 000 total'
 expect_text err 'total'
 
+begin "an old result that can't be read has to be called stale, unless it's empty"
+put answers 4
+put results/vault/total 3
+put results/total 3
+: > survey/results/.gitkeep
+chmod 000 survey/results/vault survey/results/total survey/results/.gitkeep
+study 1 -o results -- sh -c 'wc answers > results/total'
+[ "$(sed -n "s/^  \(.*\) can't be compared$/\1/p" err | paste -sd ' ')" = 'results/total results/vault' ] \
+  || fail "the wrong ones are named"
+study 0 -o results --stale total --stale vault/ -- sh -c 'wc answers > results/total'
+
 begin "nothing is run if the result couldn't be saved"
 mkdir shelf
 chmod 555 shelf
