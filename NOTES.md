@@ -56,6 +56,10 @@
 - An unmatched old output only stops the study once the reference has repeated. The message names
   every one that stops it, and every file that was left out as a copy. The report names the stale and
   empty ones that weren't matched.
+- An old output that's a link counts as the file or the folder that it leads to, even outside the
+  project. A pipe or a link to nowhere counts as empty. One that may hold results but can't be
+  compared stops the study unless it's called stale: one that can't be read, a linked folder inside
+  another, or a link to the project's top or above.
 - A `--stale` pattern that matches no old output is refused before any run. A copy isn't an old
   output, but one that's up to date is.
 - Sensitive patterns ignore case, and how an accent is encoded. They also cover exact copies, plain

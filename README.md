@@ -58,7 +58,8 @@ five files were needed, a search took about a minute beyond the analysis's own t
   an input was taken for a copy of an output. With no old outputs, or only empty and stale ones, the
   reference can't be checked, so that goes unnoticed. What it prints is never checked.
 - A result that's written by a background job, over 2 seconds after the analysis ends, isn't compared.
-  Nor is one that's written through a link to a folder outside the project.
+- A result that's written through a link to a folder outside the project isn't compared. An old one
+  out there is only checked if `--output` matches the link itself, or a folder that it's in.
 - A saved intermediate file can stand in for the data that it came from. Name it with `--output` to
   have it rebuilt, or with `--sensitive` if it holds personal data.
 

@@ -18,7 +18,7 @@ pub type Ending =
 
 pub data Difference { output: Text, change: Change }
 
-pub type Change = missing | unexpected | altered(Mismatch)
+pub type Change = missing | unexpected | altered(Mismatch) | uncomparable
 
 // Where two versions of an output first part ways. Lines and bytes are counted from 1, and an
 // excerpt is none if that version has ended before the line.
@@ -48,6 +48,7 @@ pub fn Difference.explain(self) -> Text {
   match @change {
     :missing => "{@output} wasn't written"
     :unexpected => "{@output} is new"
+    :uncomparable => "{@output} can't be compared"
     :altered(:at_byte(number)) => "{@output} differs at byte {number}"
     :altered(:at_line(number, expected, actual)) =>
       "{@output}, line {number}: {quoted(expected)} became {quoted(actual)}"

@@ -112,9 +112,7 @@ fn run(options: Options) -> u8 {
 fn check_inputs(inputs: Patterns, outputs: Patterns, original: Project) {
   files =
     Candidates.among(original.entries, outputs).entries.filter(entry => entry.kind is not :folder)
-  if inputs.first_unused(files.map(entry => entry.path)) is some(pattern) {
-    fail Problem.no_input(pattern)
-  }
+  if inputs.first_unused(files) is some(pattern) { fail Problem.no_input(pattern) }
 }
 
 // A search can take hours, so the report is printed even if it can't be saved.

@@ -1,25 +1,80 @@
 // The results that are already in the project. They may just be out of date, but they're also the
 // only sign that the reference run itself fell back on a default.
+import io
 import ./evidence { Difference }
-import ./outputs { Outputs }
+import ./outputs { Output, Outputs }
 import ./patterns { Patterns }
 import ./problem { Problem }
 import ./project { Project }
 import ./tree { Entry }
 
-// `names` has every old output, even one that holds no result, such as a link to nowhere.
-pub data OldResults { names: Set<Text>, files: Outputs }
+// `names` has every old output, even one that holds no result, such as a link to nowhere. What's
+// `unread` may hold some, and is taken for a folder, which more patterns match.
+pub data OldResults { names: Set<Text>, files: Outputs, unread: List<Entry> = [] }
 
 pub fn OldResults.find(project: Project, patterns: Patterns) -> OldResults {
   matched = project.entries.filter(entry => entry.kind is not :folder and patterns.cover(entry))
   collected = outputs.collect(project.path, project.entries, patterns)
   names = Set.of(matched.map(entry => entry.path) + collected.outputs.keys())
-  OldResults { names: names.union(collected.uncomparable), files: collected.outputs }
+  var found = OldResults { names, files: collected.outputs }
+
+  // A run's outputs have to be in its folder, but the user may keep theirs on another disk.
+  for name in collected.uncomparable {
+    match contents_of(project, name) {
+      :folder(held) => for inner in held { found.add(inner, contents_of(project, inner)) }
+      :file(_) if not patterns.cover(Entry { path: name }) => {}  // Only a folder would match.
+      contents => found.add(name, contents)
+    }
+  }
+
+  found
+}
+
+fn OldResults.add(edit self, name: Str, contents: Contents) {
+  @names.add(name)
+  match contents {
+    :file(output) => @files[name] = output
+    :nothing => {}
+
+    // A linked folder inside another isn't entered, since it could lead round in a circle.
+    :folder(_) | :unknown => @unread.push(Entry { path: name, kind: :folder })
+  }
+}
+
+// What an old output leads to. A folder has the names that it gives to what it holds.
+type Contents = file(Output) | folder(names: List<Text>) | nothing | unknown
+
+fn contents_of(project: Project, name: Str) -> Contents {
+  follow(project, name) catch e {
+    match e.reason {
+      :denied => :unknown
+      :invalid => :nothing  // The links form a loop.
+      else => fail e
+    }
+  }
+}
+
+fn follow(project: Project, name: Str) -> Contents {
+  path = (project.path.inside(name) else panic("it was listed there")).any_links()
+  details = io.stat(path) else return :nothing
+  match details.kind {
+    :file => :file(Output.at(path) catch e {
+      if e.reason is :denied and details.size == 0 { return :nothing }
+      fail e
+    })
+    :folder if tree.overlap(io.real_path(path), project.root) => :unknown
+    :folder => {
+      held = tree.list(io.Folder.open_to_read(path)).filter(entry => entry.kind is not :folder)
+      if held.is_empty() { :nothing } else { :folder(held.map(entry => "{name}/{entry.path}")) }
+    }
+    else => :nothing
+  }
 }
 
 // A pattern that has no effect is probably a typo.
 pub fn OldResults.check_stale(self, stale: Patterns) {
-  if stale.first_unused(@names.keys()) is some(pattern) { fail Problem.nothing_stale(pattern) }
+  entries = @names.map(path => Entry { path }) + @unread
+  if stale.first_unused(entries) is some(pattern) { fail Problem.nothing_stale(pattern) }
 }
 
 // Returns those that a run didn't write, or wrote differently.
@@ -28,7 +83,7 @@ pub fn OldResults.unmatched(self, fresh: Outputs) -> List<Text> {
 }
 
 pub spec fn are_reproduced(found: OldResults, fresh: Outputs, stale: Patterns) -> Bool {
-  every path, output in found.files {
+  (every entry in found.unread { stale.cover(entry) }) and every path, output in found.files {
     fresh.get(path)?.fingerprint == output.fingerprint
       or output.fingerprint.size == 0
       or stale.cover(Entry { path })
@@ -44,6 +99,12 @@ pub fn OldResults.objections_to(self, fresh: Outputs, stale: Patterns) -> List<D
     if output.fingerprint.size == 0 or stale.cover(Entry { path }) { continue }
     if outputs.change_in(output, fresh.get(path)) is some(change) {
       differences.push(Difference { output: path, change })
+    }
+  }
+
+  for entry in @unread {
+    if not stale.cover(entry) {
+      differences.push(Difference { output: entry.path, change: :uncomparable })
     }
   }
 

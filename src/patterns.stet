@@ -19,9 +19,9 @@ fn Pattern.parse(text: Str) -> Pattern {
 
 pub fn Patterns.cover(self, entry: Entry) -> Bool { @parsed.any(pattern => pattern.covers(entry)) }
 
-// Returns a pattern that covers none of these files.
-pub fn Patterns.first_unused(self, files: [Text]) -> Text? {
-  @parsed.first_where(pattern => not files.any(path => pattern.covers(Entry { path })))?.text
+// Returns a pattern that covers none of these entries.
+pub fn Patterns.first_unused(self, entries: [Entry]) -> Text? {
+  @parsed.first_where(pattern => not entries.any(entry => pattern.covers(entry)))?.text
 }
 
 // Whether it matches the entry, or a folder that the entry is in.

@@ -123,7 +123,8 @@ fn run_with_all(
   }
 
   // With a mistyped pattern, the real outputs would be staged and never compared.
-  if candidates.outputs.first_unused(finished.outputs.keys()) is some(pattern) {
+  written = finished.outputs.map((path, _) => Entry { path })
+  if candidates.outputs.first_unused(written) is some(pattern) {
     fail Problem.no_output(pattern, candidates.copies.keys())
   }
 

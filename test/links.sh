@@ -110,7 +110,7 @@ ln -s "$PWD/disk/folder" survey/folder
 ln -s "$PWD/disk/other" survey/other
 put copy Ann
 for given in absolute relative folder folder/ copy; do
-  study 0 -o $given --stale ${given%/} -- sh -ec "
+  study 0 -o $given --stale $given -- sh -ec "
     for name in absolute relative copy ${given%/}; do [ ! -e \$name ]; done
     mkdir ${given%/}; wc other > ${given%/}/count"
   expect_needed other

@@ -158,3 +158,10 @@ for place in "$PWD/disk" "$PWD/survey/store"; do
     study 0 -o results --stale more -- sh -c "$count"
   done
 done
+
+begin "a link to a file isn't an old output for a pattern that only matches folders"
+echo '4 from the survey' > census
+ln -s "$PWD/census" survey/results.txt
+put answers '5 more'
+study 0 -o 'results*/' -- sh -c "$count"
+expect_needed answers
