@@ -25,6 +25,11 @@ pub data Analysis { command: CommandLine, compares_stdout: Bool = false, fence: 
 
 // Returns none if the command exits with 0.
 pub fn Analysis.run(self, folder: RunFolder, timeout: Duration) -> Failure? {
+  // A run only counts if it exited with 0, and no part of it was cut short.
+  claim if succeeds and result is none {
+    last exec.run_streaming returned whole and whole.status is :exited(0) and whole.complete
+  }
+
   stdout = io.create_new(folder.stdout(), replacing: none)
   stage = io.real_path(folder.stage())
   words = @command_in(folder)
