@@ -5,9 +5,6 @@
 - **Is it enough to report a change to the project's modes or times?** Landlock can't stop `chmod` or
   `touch` on an absolute path, which breaks rule 6. A mount namespace could, but many systems don't
   let a user make one.
-- **Should a run be waited for until its background jobs end?** Here they're killed after 2 seconds,
-  so that a server can't hang the study. A result that such a job would have written later is never
-  compared, and its data is dropped.
 - **Should `files.txt` list a folder that's needed empty?** It doesn't, since tar would take all that
   the original has in there. So a set that's made from the list alone may not reproduce.
 - **May an analysis read anything outside the project?** Here it may, for its installed packages. So
@@ -36,6 +33,7 @@
 6. My project folder is never changed.
 7. I'm never given a set whose results differ from the nonempty ones in my project, unless I've
    called those stale.
+8. A run that had to be cut short never counts as reproducing my results.
 
 ## Other rules
 
@@ -52,7 +50,8 @@
 - What an old output's link leads to, even a whole folder, counts as a copy of that output.
 - A link to a file outside the project counts as a copy if that file is one. If an old output or a
   sensitive entry is a link to a folder outside, all that's in there is read, to recognize its copies.
-- Old output folders are staged empty. If the reference run fails, it's tried once more without them.
+- Old output folders are staged empty. If the reference run fails, other than by leaving a job, it's
+  tried once more without them.
 - An unmatched old output only stops the study once the reference has repeated. The message names
   every one that stops it, and every file that was left out as a copy. The report names the stale and
   empty ones that weren't matched.
@@ -76,8 +75,9 @@
   folder. The study stops, and names it, if an output of the reference run can't be compared: a link
   that leads elsewhere or nowhere, a linked folder inside another, a pipe or an unreadable file.
 - Each run has no standard input, and a fresh `TMPDIR` and `XDG_CACHE_HOME`. It can write only in its
-  own folders, to devices, in /dev/shm and in the `--writable` places. What it leaves running is
-  killed after 2 seconds.
+  own folders, to devices, in /dev/shm and in the `--writable` places.
+- What a run leaves running is killed after 2 seconds. The run has then failed, with the job as its
+  evidence if it exited with 0. In either reference run, that stops the study at once.
 - If a file that was in /dev/shm or a `--writable` place before a run is read during it, by any
   program, that run doesn't count, unless it's the first reference run. Later runs can write in that
   place, but not read there. The study stops, and names the file, if the whole project then no longer

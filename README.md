@@ -42,7 +42,10 @@ The command after `--` runs at the top of each staged copy. Patterns are as in .
 Keep your latest results in the project. If the reference run doesn't write one of them, or writes it
 differently, the study stops and says how, unless that output is empty or you name it with `--stale`.
 
-It exits with 0 if it found a set, 3 if that set has something sensitive in it, 1 if it has no
+Have the analysis wait for its background jobs and stop its servers. What's still running 2 seconds
+after it exits is killed, and that run has failed.
+
+The tool exits with 0 if it found a set, 3 if that set has something sensitive in it, 1 if it has no
 tested set to give, and 2 for a mistake on the command line.
 
 Share `files/`, and read the report before you pass that on: it quotes outputs and errors. Copies are
@@ -57,7 +60,6 @@ five files were needed, a search took about a minute beyond the analysis's own t
 - The reference run can itself fall back on a default, if it reads the project by an absolute path or
   an input was taken for a copy of an output. With no old outputs, or only empty and stale ones, the
   reference can't be checked, so that goes unnoticed. What it prints is never checked.
-- A result that's written by a background job, over 2 seconds after the analysis ends, isn't compared.
 - A result that's written through a link to a folder outside the project isn't compared. An old one
   out there is only checked if `--output` matches the link itself, or a folder that it's in.
 - A saved intermediate file can stand in for the data that it came from. Name it with `--output` to

@@ -5,8 +5,8 @@ import ./evidence { Ending, Failure }
 import ./fence { Fence }
 import ./problem { Problem }
 
-// What a run leaves in the background gets this long to finish. Then it's killed, so that nothing
-// writes while the outputs are compared.
+// What a run leaves in the background gets this long to finish. Then it's killed, so that a server
+// can't hang the study.
 const leftover_grace = 2s
 
 const kept_error_lines = 3
@@ -23,7 +23,7 @@ pub fn RunFolder.stdout(self) -> Path { "{@top}/stdout" }
 
 pub data Analysis { command: CommandLine, compares_stdout: Bool = false, fence: Fence? = none }
 
-// Returns none if the command exits with 0.
+// Returns none if the command exits with 0, and leaves nothing that has to be killed.
 pub fn Analysis.run(self, folder: RunFolder, timeout: Duration) -> Failure? {
   // A run only counts if it exited with 0, and no part of it was cut short.
   claim if succeeds and result is none {
@@ -37,12 +37,13 @@ pub fn Analysis.run(self, folder: RunFolder, timeout: Duration) -> Failure? {
   ran = exec.run_streaming(command, start_in(folder), timeout: timeout, chunk => {
     if @compares_stdout { stdout.add(chunk) }
   }) catch exec.RunError(e) {
-    e.result
+    exec.RunResult { ..e.result, complete: false }
   }
 
   if fence.failure_in(ran) is some(reason) { fail Problem.cannot_launch(reason) }
   ending: Ending = match ran.status {
-    :exited(0) => return none
+    :exited(0) if ran.complete => return none
+    :exited(0) => :left_job
     :exited(code) => :exited(code)
     :killed(signal) => :killed(signal)
     :timed_out => :timed_out(timeout)

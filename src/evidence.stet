@@ -13,6 +13,7 @@ pub type Ending =
   | exited(code: Int)
   | killed(signal: Int)
   | timed_out(Duration)
+  | left_job  // It exited with 0, but a process that it had started had to be killed.
   | needed_terminal
   | not_started
 
@@ -37,6 +38,7 @@ pub fn Failure.explain(self) -> List<Text> {
     :exited(code) => "exited with code {code}"
     :killed(signal) => "was killed by signal {signal}"
     :timed_out(limit) => "was still running after {limit}"
+    :left_job => "left a background job running"
     :needed_terminal => "tried to ask a question at the terminal"
     :not_started => "couldn't be started, as its program is missing or can't be run"
   }

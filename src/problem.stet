@@ -69,7 +69,8 @@ fn Problem.details(self) -> List<Text> {
     ]
     :no_fence => ["If the analysis only uses relative paths, you can pass --unfenced."]
     :project_changed(paths) | :writable_hard_links(paths) => indented(abridged(paths))
-    :reference_failed(failure, copies) => indented(failure.explain()) + about_copies(copies)
+    :reference_failed(failure, copies) =>
+      indented(failure.explain()) + advice_on(failure) + about_copies(copies)
     :no_output(_, copies) => about_copies(copies)
     :uncomparable(outputs) => indented(abridged(outputs)) + [
       "Have the analysis write them as plain files in its folder, or leave them out of --output.",
@@ -87,6 +88,11 @@ fn Problem.details(self) -> List<Text> {
       + ["", leftovers_advice]
     else => []
   }
+}
+
+fn advice_on(failure: Failure) -> List<Text> {
+  if failure.ending is not :left_job { return [] }
+  ["Have the analysis wait for its background jobs, and stop its servers."]
 }
 
 fn about_copies(copies: [Text]) -> List<Text> { section(copies_heading, abridged(copies)) }

@@ -72,6 +72,10 @@ pub fn establish(edit workshop: Workshop, project: Project, plan: Plan) -> Refer
   }
 
   if reference.test(edit workshop, candidates.paths()) is some(evidence) {
+    if evidence is :failed(failure) and failure.ending is :left_job {
+      fail Problem.reference_failed(failure, candidates.copies.keys())
+    }
+
     if late_copies.is_empty() { fail Problem.unrepeatable(evidence) }
     fail Problem.needs_copies(late_copies, evidence)
   }
@@ -91,11 +95,20 @@ fn first_run(
   timeout: Duration,
 ) -> Finished {
   run_with_all(edit workshop, project, candidates, timeout) catch Problem(stopped_by) {
-    if stopped_by is not :reference_failed(_, _) | :no_output(_, _) { fail stopped_by }
+    if not deserves_retry(stopped_by) { fail stopped_by }
     if not candidates.rule_out_output_folders() { fail stopped_by }
     run_with_all(edit workshop, project, candidates, timeout) catch Problem(again) {
-      fail if again is :reference_failed(_, _) | :no_output(_, _) { stopped_by } else { again }
+      fail if deserves_retry(again) { stopped_by } else { again }
     }
+  }
+}
+
+// Without its output folder, a background job might end early, and its result would be lost.
+fn deserves_retry(problem: Problem) -> Bool {
+  match problem {
+    :reference_failed(failure, _) => failure.ending is not :left_job
+    :no_output(_, _) => true
+    else => false
   }
 }
 
