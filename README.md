@@ -7,7 +7,7 @@ first, and then the largest. It lists what has to stay, and what went wrong with
 It needs Linux 6.2 or later with Landlock, and a C compiler to build. Keep all of out/ together.
 
     stet release -o out/only-needed
-    out/only-needed example --output results/ --sensitive private/ -- ./analysis.sh
+    out/only-needed example --output results/ --sensitive private/ --save share -- ./analysis.sh
 
 Part of that report:
 
@@ -21,6 +21,11 @@ Part of that report:
       data/weights.csv (16 B)
         The analysis reported success, but its outputs changed.
           results/mean.csv, line 1: "mean,3.00\n" became "mean,3.67\n"
+
+The tested set is now in `share/files/`. `files.txt` lists its files, and `folders.txt` the folders
+that it needs empty. This packs both lists from the project, and nothing else from those folders:
+
+    tar -cf share.tar -C example --no-recursion -T "$PWD/share/files.txt" -T "$PWD/share/folders.txt"
 
 ## Options
 
