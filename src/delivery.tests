@@ -1,6 +1,6 @@
 import system { FakeDisk }
 import ./candidates { Candidates }
-import ./fixtures { project_with, write_files }
+import ./fixtures { project_with, write_files, write_link }
 import ./patterns { Patterns }
 import ./study { Needed }
 
@@ -28,6 +28,31 @@ test "tar can't take a name for an option by skipping its white space" {
   expect io.read_text("share/files.txt") == "./\r-v\n"
 }
 
+type Name = data | data_2 | results
+type Leaf = file | link | nothing
+data Branch { folders: List<Name>, leaf: Leaf } where folders.size <= 3
+
+test "the two lists give the whole set, and only name a folder if it's empty" (
+  branches: List<Branch>,
+) {
+  folder = io.Folder.open_or_create("survey")
+  for branch in branches {
+    above = branch.folders.map(one => "{one.name}/").join("")
+    path = "{above}{branch.leaf.name}"
+    if above != "" { folder.make_folders(above.trim_suffix("/")) }
+    if branch.leaf is :file { folder.save(path, "1") }
+    if branch.leaf is :link and folder.stat(path) is none { write_link("survey", path, "data") }
+  }
+
+  save_all(Project.open("survey"))
+  saved = io.Folder.open_to_read("share/files")
+  entries = tree.list(saved)
+  files = entries.filter(entry => entry.kind is not :folder)
+  empty = entries.filter(entry => entry.kind is :folder and saved.list_names(entry.path).is_empty())
+  expect io.read_text("share/files.txt") == files.map(entry => "{entry.path}\n").join("")
+  expect io.read_text("share/folders.txt") == empty.map(entry => "{entry.path}\n").join("")
+}
+
 test "a folder that's already there is left alone" {
   write_files("share", [("mine", "1")])
   expect save_all(project_with([("a", "1")])) fails io.Error { reason: :exists, .. }
@@ -35,13 +60,15 @@ test "a folder that's already there is left alone" {
 }
 
 test "whenever the power fails, a folder that has its list is complete" {
+  io.make_folders("survey/results")
   project = project_with([("data/a", "1")])
-  Disk.power_loss_after = each(0..30)
+  Disk.power_loss_after = each(0..60)
   save_all(project) catch _ {}
   Disk.restart(each(0..4))
   if io.exists("share/files.txt") {
     expect io.read_text("share/files/data/a") == "1"
       and io.read_text("share/report.txt") == "report"
+      and io.read_text("share/folders.txt") == "results\n"
   }
 }
 

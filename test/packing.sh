@@ -25,3 +25,18 @@ run_as_shown tar || fail "tar refused the lists"
 unpack
 (cd unpacked && ./analysis.sh) || fail "the analysis failed"
 cmp survey/results/mean.csv unpacked/results/mean.csv || fail "the result differs"
+
+begin "tar takes each folder that's needed empty, and nothing in it, whatever its name"
+ln -s survey example
+for code in 1 9 10 11 12 13 32 42 45 92 127 160; do
+  byte=$(printf "\\$(printf %o "$code")x")
+  mkdir "survey/${byte%x}-v${byte%x}"
+  echo Ann > "survey/${byte%x}-v${byte%x}/names"
+done
+put data/answers 4
+put data/cache/deep/names Ann
+ln -s data/cache survey/cache
+study 0 --stdout -s names --save share -- sh -c 'find . ! -name names | LC_ALL=C sort'
+run_as_shown tar || fail "tar refused the lists"
+unpack
+[ -z "$(find unpacked -name names)" ] || fail "a withheld file was packed"
