@@ -5,8 +5,6 @@
 - **Is it enough to report a change to the project's modes or times?** Landlock can't stop `chmod` or
   `touch` on an absolute path, which breaks rule 6. A mount namespace could, but many systems don't
   let a user make one.
-- **Should `files.txt` list a folder that's needed empty?** It doesn't, since tar would take all that
-  the original has in there. So a set that's made from the list alone may not reproduce.
 - **May an analysis read anything outside the project?** Here it may, for its installed packages. So
   a cache in the home folder, from the user's own earlier run, can stand in for the data.
 - **What counts as an old copy of an output?** The spec doesn't say. Here it's a file that an
@@ -34,6 +32,7 @@
 7. I'm never given a set whose results differ from the nonempty ones in my project, unless I've
    called those stale.
 8. A run that had to be cut short never counts as reproducing my results.
+9. The two saved lists together give exactly the set that was tested.
 
 ## Other rules
 
@@ -64,8 +63,10 @@
 - Sensitive patterns ignore case, and how an accent is encoded. They also cover exact copies, plain
   or gzipped, and what a sensitive link leads to.
 - `.git` and common credential files, such as `.env` and `*.pem`, are always sensitive.
-- A needed folder is reported only if it's needed empty. It's in the saved `files/`, but never in
-  `files.txt`, which is written for `tar -T`: with `\n` for a line break and `\\` for a backslash.
+- A needed folder is reported only if it's needed empty. It's then in `folders.txt`, with no slash at
+  its end, and never in `files.txt`. Both lists are saved even if they're empty, and `files.txt` last.
+- The lists are spelled for `tar -T`: with `\n` for a line break, `\\` for a backslash, and `./` before
+  a name that begins with a dash or white space.
 - Files keep their permissions and modification times. Pipes, sockets, devices, unreadable files and
   whatever is in a folder that can't be entered are never staged, and the report names them.
 - A staged or saved link leads to the copy of what the original leads to, or to the same place

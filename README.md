@@ -23,9 +23,12 @@ Part of that report:
           results/mean.csv, line 1: "mean,3.00\n" became "mean,3.67\n"
 
 The tested set is now in `share/files/`. `files.txt` lists its files, and `folders.txt` the folders
-that it needs empty. This packs both lists from the project, and nothing else from those folders:
+that it needs empty. This packs both lists, and nothing else from those folders:
 
-    tar -cf share.tar -C example --no-recursion -T "$PWD/share/files.txt" -T "$PWD/share/folders.txt"
+    tar -cf share.tar -C share/files --no-recursion -T "$PWD/share/files.txt" -T "$PWD/share/folders.txt"
+
+To pack from the project itself, use `-C example`. Links and folders then have the project's targets
+and modes, so don't if the report names links that were given new targets, or if a folder is read-only.
 
 ## Options
 
@@ -37,7 +40,7 @@ The command after `--` runs at the top of each staged copy. Patterns are as in .
 | `-o`, `--output PATTERN` | Files that the analysis writes. They have to come out the same, byte for byte |
 | `--stdout` | What it prints has to come out the same |
 | `-s`, `--sensitive PATTERN` | Files to withhold first, and to flag if they're needed |
-| `--save FOLDER` | A new folder for `files.txt`, `report.txt` and a copy of the final set in `files/` |
+| `--save FOLDER` | A new folder for `files.txt`, `folders.txt`, `report.txt` and a copy of the final set in `files/` |
 | `--input PATTERN` | Real inputs that would be taken for old copies of an output. It doesn't override `--output` |
 | `--stale PATTERN` | Old outputs that you know are out of date. They and their copies are still never staged |
 | `--timeout TIME` | The limit for one run, such as `10m`. By default, 10 times the reference run plus 30s |

@@ -16,8 +16,8 @@ pub fn check_destination(destination: Path, project: Project) {
   io.remove(destination, durable: false)
 }
 
-// Makes the new folder `destination`, which only this user can open. The list is written last, so a
-// folder that has one is complete.
+// Makes the new folder `destination`, which only this user can open. files.txt is written last, so
+// a folder that has it is complete.
 pub fn save(destination: Path, project: Project, findings: Findings, report: Str) {
   // What's copied is the set that was tested.
   claim before staging.stage(_, candidates, paths, _) {
@@ -35,19 +35,20 @@ pub fn save(destination: Path, project: Project, findings: Findings, report: Str
 }
 
 fn fill(folder: io.Folder, project: Project, findings: Findings, report: Str) {
-  entries = findings.needed.map(needed => needed.entry)
-  paths = entries.map(entry => entry.path)
+  paths = findings.needed.map(needed => needed.entry.path)
   folder.make_folders("files")
   staging.stage(staging.Source(project), findings.candidates, paths, folder.subfolder("files"))
   folder.sync_tree()
   folder.save("report.txt", report)
-  folder.save("files.txt", file_list(entries))
+
+  // Folders have their own list, since by default tar takes all that the original has in them.
+  listed = study.without_implied_folders(findings.needed).map(needed => needed.entry)
+  folder.save("folders.txt", name_list(listed.filter(entry => entry.kind is :folder)))
+  folder.save("files.txt", name_list(listed.filter(entry => entry.kind is not :folder)))
 }
 
-// Folders are left out, since tar or rsync would take all that the original has in them.
-fn file_list(entries: [Entry]) -> List<u8> {
-  files = entries.filter(entry => entry.kind is not :folder)
-  files.flat_map(file => system.raw_name_bytes("{escaped(file.path)}\n"))
+fn name_list(entries: [Entry]) -> List<u8> {
+  entries.flat_map(entry => system.raw_name_bytes("{escaped(entry.path)}\n"))
 }
 
 // Otherwise a line break in one name could list another file, and tar could take one for an option.

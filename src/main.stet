@@ -31,7 +31,7 @@ data Options {
   output: List<Text>,  // files that the analysis writes, which have to come out the same
   stdout: Bool,  // what it prints has to come out the same
   sensitive: List<Text>,  // files to withhold first, and to flag if they're needed
-  save: cli.File?,  // a new folder for the list, the report and a copy of the files
+  save: cli.File?,  // a new folder for the lists, the report and a copy of the files
   input: List<Text>,  // real inputs that would be taken for old copies of an output
   stale: List<Text>,  // old outputs that are out of date, which the reference run needn't match
   timeout: Timeout?,  // the limit for one run (default: 10 times the reference run, plus 30s)

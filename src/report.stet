@@ -7,7 +7,7 @@ import ./tree { Entry }
 
 // `entries` is the whole project. A list of what's needed is never abridged.
 pub fn write(findings: Findings, entries: [Entry]) -> Text {
-  needed = without_implied_folders(findings.needed)
+  needed = study.without_implied_folders(findings.needed)
   outside = needed.filter(one => one.leads_outside).map(one => one.entry)
   redirected = needed.filter(one => one.is_redirected).map(one => one.entry.path)
   compared = findings.outputs.map(((name, contents)) => "{contents.sha256}  {name}")
@@ -28,12 +28,6 @@ pub fn write(findings: Findings, entries: [Entry]) -> Text {
     + left_out(findings, entries)
     + section("The outputs, by SHA-256:", abridged(compared))
   "{lines.printable(report)}\n"
-}
-
-// It goes without saying that a file needs the folder that it's in.
-fn without_implied_folders(needed: [Needed]) -> List<Needed> {
-  implied = Set.of(needed.flat_map(one => tree.folders_above(one.entry.path)))
-  needed.filter(one => not implied.has(one.entry.path))
 }
 
 fn summary(findings: Findings, entries: [Entry]) -> Text {

@@ -36,6 +36,12 @@ pub data Findings {
   changed_outside: List<Text> = [],
 }
 
+// It goes without saying that a file needs the folder that it's in.
+pub fn without_implied_folders(needed: [Needed]) -> List<Needed> {
+  implied = Set.of(needed.flat_map(one => tree.folders_above(one.entry.path)))
+  needed.filter(one => not implied.has(one.entry.path))
+}
+
 // `scratch` is an empty, private folder for the runs.
 pub fn conduct(project: Project, plan: Plan, scratch: Path) -> Findings {
   // The last run was of just the files that are needed, and it reproduced the reference.
