@@ -48,6 +48,7 @@ Options is cli.Cli {
   sensitive as "-s --sensitive PATTERN"
   save as "--save FOLDER"
   input as "--input PATTERN"
+  stale as "--stale PATTERN"
   writable as "--writable PATH"
 }
 
