@@ -2,26 +2,11 @@
 
 ## Open questions
 
-- **Is it enough to report a change to the project's modes or times?** Landlock can't stop `chmod` or
-  `touch` on an absolute path, which breaks rule 6. A mount namespace could, but many systems don't
-  let a user make one.
-- **May an analysis read anything outside the project?** Here it may, for its installed packages. So
-  a cache in the home folder, from the user's own earlier run, can stand in for the data.
-- **What counts as an old copy of an output?** The spec doesn't say. Here it's a file that an
-  output pattern matches, and also any other file with the same bytes as an output, since an
-  analysis could fall back on `backup/final.csv`. Rule 2 can only be kept for copies that are
-  recognized, and README.md gives the limits.
-- **May an analysis read what's already in a `--writable` place?** Not here, even if it's a real
-  input, since that can't be told from a cache that an earlier study left. So a fixed scratch file
-  has to be removed by the run that makes it.
-- **Should anything that a run leaves outside stop the study?** A log mustn't, and an empty marker
-  looks the same. So one that's never read is only named in the report, though it could break rule 1.
-- **Who decides what's sensitive?** The user does, by patterns. Contents aren't searched for
-  personal data.
-- **How close is "the same results"?** Byte for byte, so an output with a timestamp in it can't be
-  compared.
+None.
 
 ## Rules that must always hold
+
+README.md gives their limits.
 
 1. The files that I'm told to share really did reproduce my results, alone, in a fresh folder.
 2. An old copy of a result is never staged, so it can't pass for a new one.

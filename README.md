@@ -63,11 +63,15 @@ five files were needed, a search took about a minute beyond the analysis's own t
 ## What it can't tell you
 
 - The set is small, but may not be the smallest. No single file can be dropped from it.
+- Results are compared byte for byte, so an output with a timestamp in it can't be compared.
+- You name what's sensitive. Contents aren't searched for personal data.
+- By an absolute path, an analysis can still change the project's modes or times, as with `chmod` or
+  `touch`. That's only reported.
 - Files outside the project, such as installed packages, can be read and aren't listed. Clear any
   cache that your own runs have left there, since it can stand in for the data.
 - The reference run can itself fall back on a default, if it reads the project by an absolute path or
   an input was taken for a copy of an output. With no old outputs, or only empty and stale ones, the
-  reference can't be checked, so that goes unnoticed. What it prints is never checked.
+  reference can't be checked, so that goes unnoticed. `--stdout` has no old output to check.
 - A result that's written through a link to a folder outside the project isn't compared. An old one
   out there is only checked if `--output` matches the link itself, or a folder that it's in.
 - A saved intermediate file can stand in for the data that it came from. Name it with `--output` to
@@ -84,9 +88,9 @@ output or an output folder and an ending such as `.xz`, `.tar.gz` or `.bak`.
   first reference run. No later run has it, and the reference has to repeat without it.
 
 **One run can leave things for the next,** in /dev/shm and the `--writable` places. A run doesn't
-count as reproducing if it reads a file that was there before it began. If the analysis can't do
-without that file, the study stops and names it. Logs are fine, and so are files that each run makes
-and removes.
+count as reproducing if it reads a file that was there before it began, even a real input. If the
+analysis can't do without that file, the study stops and names it. Logs are fine, and so are files
+that each run makes and removes.
 - An analysis can still go by a leftover's name, size or time, as with an empty `done` marker. That
   can't be told from keeping a log, so the report lists what changed in those places. Check it.
 - Nothing notices a file in a `--writable` place that one run both changes and reads through a memory
@@ -96,15 +100,17 @@ and removes.
 ## What's proved, and what's tested
 
 Proved, for a study that gives a set:
-- It's given your command, your `--output` patterns and `--stdout`, and the files that were found for
-  your `--sensitive` patterns.
+- It's given your command, your `--output` and `--stale` patterns and `--stdout`, and the files that
+  were found for your `--sensitive` patterns.
 - Its last run was of exactly that set, and its outputs had the same names, sizes and hashes as the
   reference's, which are those of a real run. Nothing was seen to read a leftover in it.
+- Each old output that was found and read is empty, was called stale, or has the size and hash of the
+  reference's output of that name. Each that was found to be uncomparable was called stale.
 - Each kept file's evidence is from a run of that set without just that file, or without that folder
   and what it holds. Either that run failed in the way that's quoted, or its outputs differed.
 - Each run has a newly made folder. Before the analysis starts, the paths that were asked for and
   aren't ruled out are copied there, with the folders that they're in, and nothing else is. Its outputs
-  are gathered from that folder, and only if it succeeded.
+  are gathered from that folder, and only if it exited with 0 and wasn't reported as cut short.
 - No file or link is staged that an output pattern matches, or that has been ruled out as a copy.
   The reference is repeated after the last copy has been ruled out.
 - Files are ranked with the sensitive ones first, and then by size. Each kept file that was found to
@@ -120,11 +126,12 @@ The proofs stop at the calls that copy one file, start the analysis, list a fold
 for something. They share the code's functions for matching patterns and comparing paths. They don't
 say that a study ever succeeds.
 
-Only tested: all of those; starting the analysis in its folder and through the fence; finding and
-hashing outputs, and wording their differences; finding copies, sensitive files, hard links and
-leftovers; where a staged link leads; withholding in the ranked order; unreadable files and read-only
-folders; the report and the saved list; and the C in src/landlock.c and src/inotify.c. The scripts in
-test/ skip if the kernel itself says that it has no Landlock.
+Only tested: all of those; starting the analysis in its folder and through the fence; noticing and
+killing a background job; finding and hashing outputs, old and new, and wording their differences;
+finding copies, sensitive files, hard links and leftovers; where a staged link leads; withholding in
+the ranked order; unreadable files and read-only folders; the report, the two saved lists and the tar
+command above; and the C in src/landlock.c and src/inotify.c. The scripts in test/ skip if the kernel
+itself says that it has no Landlock.
 
 Checked at run time: the kernel stops the analysis from reading the original project, and from
 writing, adding, moving or removing anything there. It can't stop a change to modes, owners, times
