@@ -15,20 +15,37 @@ README.md gives their limits.
 5. Sensitive files are the first to be withheld, and one that proves necessary is flagged by name.
 6. My project folder is never changed.
 7. I'm never given a set whose results differ from the nonempty ones in my project, unless I've
-   called those stale.
+   called those stale, or excused the difference with `--varies` or `--ignore`.
 8. A run that had to be cut short never counts as reproducing my results.
 9. The two saved lists together give exactly the set that was tested.
+10. Any difference outside what I've excused still counts.
+11. The report names every output of the reference run that wasn't compared in full.
+12. A plain copy of a result is never staged just because its date differs.
 
 ## Other rules
 
 - The analysis has to exit with 0, and give the same outputs twice, in folders with different names.
-- An output that the reference run didn't write is a difference, as a missing one is.
+- Two files are the same result if the same `--varies` templates match in them, in the same order,
+  with the same bytes around them. That goes for every run, for old outputs and for copies.
+- A template's `#` takes the digits 0 to 9 from its place on, so `20#` matches `2027` and `#7` matches
+  nothing. A `*` at its end takes a carriage return too.
+- Evidence gives the first difference that counts, numbered as in the earlier file, and quotes the real
+  text of both. A missing or extra match differs at its first byte.
+- A compared output that the reference run didn't write is a difference, as a missing one is.
+- `--ignore` goes by an output's name, so it covers a pipe or a dead link too, but never `--stdout`.
 - An `--output` pattern that the reference run doesn't match, or a `--sensitive` pattern that matches
-  nothing, stops the study, since it's probably a typo.
-- So does an `--input` pattern that matches no file, or only ones that `--output` matches.
+  nothing, stops the study, since it's probably a typo. An `--output` pattern is let off if it matches
+  an ignored old output, and no other that holds anything.
+- An `--input` pattern that matches no file, or only ones that `--output` matches, stops it too.
+- After the first reference run, so does a template that matches nothing in its compared outputs, an
+  `--ignore` pattern that matches no output, old or new, and having nothing left to compare. A template
+  that always loses to another matches nothing.
 - A file that only turns out to equal an output once the reference run has ended is left out from
   then on, and the reference has to repeat without it. An empty file is never a copy.
 - Two files count as copies if they hold the same once any gzip file among them is unpacked.
+- A file that's the same result as a compared output, even a stale one, is a copy too. Templates play
+  no part in finding copies of ignored outputs or of sensitive files.
+- A file that holds nothing but a match isn't empty.
 - A file that has the path of an output or an output folder, with an ending such as `.xz`, `.zip`,
   `.tar.gz`, `.bak` or `~`, counts as a copy of it, whatever is in it.
 - What an old output's link leads to, even a whole folder, counts as a copy of that output.
@@ -38,10 +55,10 @@ README.md gives their limits.
   tried once more without them.
 - An unmatched old output only stops the study once the reference has repeated. The message names
   every one that stops it, and every file that was left out as a copy. The report names the stale and
-  empty ones that weren't matched.
+  empty ones that weren't matched. An ignored one never stops it, and isn't named as unmatched.
 - An old output that's a link counts as the file or the folder that it leads to, even outside the
   project. A pipe or a link to nowhere counts as empty. One that may hold results but can't be
-  compared stops the study unless it's called stale: one that can't be read, a linked folder inside
+  compared stops the study unless it's stale or ignored: one that can't be read, a linked folder inside
   another, or a link to the project's top or above.
 - A `--stale` pattern that matches no old output is refused before any run. A copy isn't an old
   output, but one that's up to date is.
@@ -58,8 +75,9 @@ README.md gives their limits.
   outside the project. If its own target might not, as with `/home/ann/survey/data` or `../census`,
   it's given a new one. The report names those that are needed.
 - An output that's a link counts as the file or the folder that it leads to, if that's in the staged
-  folder. The study stops, and names it, if an output of the reference run can't be compared: a link
-  that leads elsewhere or nowhere, a linked folder inside another, a pipe or an unreadable file.
+  folder. The study stops, and names it, if an output of the reference run isn't ignored and can't be
+  compared: a link that leads elsewhere or nowhere, a linked folder inside another, a pipe or an
+  unreadable file.
 - Each run has no standard input, and a fresh `TMPDIR` and `XDG_CACHE_HOME`. It can write only in its
   own folders, to devices, in /dev/shm and in the `--writable` places.
 - What a run leaves running is killed after 2 seconds. The run has then failed, with the job as its
@@ -75,5 +93,6 @@ README.md gives their limits.
 - A change to the project stops the study if it comes during the reference run, or to a file that's
   staged afterward. Any other change is named in the report. A folder's own mode, owner and times
   count, so even a file that's made and removed again does. The project's top is named `.`.
-- The report's lists of what was left out stop at ten names. Lists of what's needed are whole.
+- The report's lists of what was left out stop at ten names. Lists of what's needed, and of what
+  wasn't compared, are whole. The matches that it counts and quotes are the first reference run's.
 - Staged copies are private, and are removed even after Ctrl-C.
