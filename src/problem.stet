@@ -2,6 +2,7 @@
 import io
 import ./evidence { Difference, Evidence, Failure }
 import ./lines { abridged, indented, section }
+import ./templates { Flaw }
 
 pub const copies_heading =
   "Left out as copies of outputs. If one is an input, name it with --input:"
@@ -14,6 +15,7 @@ const fallback_advice =
 
 pub type Problem =
   | bad_pattern(Text)
+  | bad_template(template: Text, flaw: Flaw)
   | nothing_sensitive(pattern: Text)
   | no_input(pattern: Text)
   | nothing_stale(pattern: Text)
@@ -40,6 +42,7 @@ pub fn Problem.explain(self) -> List<Text> { [@headline()] + @details() }
 fn Problem.headline(self) -> Text {
   match self {
     :bad_pattern(pattern) => "'{pattern}' isn't a valid pattern."
+    :bad_template(template, flaw) => "--varies '{template}' {flaw.wording}."
     :nothing_sensitive(pattern) => "--sensitive '{pattern}' matches nothing in the project."
     :no_input(pattern) => "--input '{pattern}' matches no file that can be staged."
     :nothing_stale(pattern) => "--stale '{pattern}' matches no old output in the project."
@@ -100,7 +103,8 @@ fn about_copies(copies: [Text]) -> List<Text> { section(copies_heading, abridged
 // It's 2 if the command line is at fault.
 pub fn Problem.exit_code(self) -> u8 {
   match self {
-    :bad_pattern(_) | :nothing_sensitive(_) | :no_input(_) | :nothing_stale(_) => 2
+    :bad_pattern(_) | :bad_template(_, _) => 2
+    :nothing_sensitive(_) | :no_input(_) | :nothing_stale(_) => 2
     :overlaps_project(_) | :writable_hard_links(_) | :destination_taken => 2
     else => 1
   }
