@@ -1,8 +1,8 @@
 // Shows where two files first differ, without holding either in memory.
 import io
+import ./digest { chunk_bytes, read_up_to }
 import ./evidence { Mismatch }
 
-const chunk_bytes = 64 << 10
 const context_bytes = 48  // This much of a long line is shown on each side of the difference.
 
 // `at` and `line_start` are offsets.
@@ -44,10 +44,3 @@ fn excerpt(file: io.File, position: Position) -> Text? {
 }
 
 fn is_binary(file: io.File) -> Bool { read_up_to(file, 0, chunk_bytes).has(0) }
-
-fn read_up_to(file: io.File, at: Int, size: Int) -> List<u8> {
-  var bytes = List.filled(size, u8(0))
-  count = file.read_at(at, edit bytes)
-  bytes.truncate(count)
-  bytes
-}
