@@ -5,6 +5,7 @@ import ./fingerprint { Fingerprint }
 import ./links { Links }
 import ./mismatch
 import ./patterns { Patterns }
+import ./templates { Templates }
 import ./tree { Entry, Kind }
 
 pub data Output { file: Path, fingerprint: Fingerprint }
@@ -97,5 +98,5 @@ pub fn compare(expected: Outputs, actual: Outputs) -> List<Difference> {
 pub fn change_in(expected: Output, actual: read Output?) -> Change? {
   written = actual else return :missing
   if written.fingerprint == expected.fingerprint { return none }
-  :altered(mismatch.find(io.open(expected.file), io.open(written.file)))
+  :altered(mismatch.find(io.open(expected.file), io.open(written.file), Templates.empty()))
 }
