@@ -57,4 +57,4 @@ pub fn Difference.explain(self) -> Text {
   }
 }
 
-fn quoted(excerpt: Str?) -> Text { json.quote(excerpt else return "the end of the file") }
+pub fn quoted(excerpt: Str?) -> Text { json.quote(excerpt else return "the end of the file") }

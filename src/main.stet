@@ -16,6 +16,7 @@ import ./project { Project }
 import ./report
 import ./sensitivity
 import ./study { Findings }
+import ./templates { Templates }
 import ./tree
 
 const sensitive_exit_code: u8 = 3
@@ -30,6 +31,7 @@ data Options {
   command: CommandLine,
   output: List<Text>,  // files that the analysis writes, which have to come out the same
   stdout: Bool,  // what it prints has to come out the same
+  varies: List<Text>,  // text that may differ between runs: # is digits, * is anything in a line
   sensitive: List<Text>,  // files to withhold first, and to flag if they're needed
   save: cli.File?,  // a new folder for the lists, the report and a copy of the files
   input: List<Text>,  // real inputs that would be taken for old copies of an output
@@ -45,6 +47,7 @@ Options is cli.Cli {
   project as "PROJECT"
   command as "ANALYSIS"
   output as "-o --output PATTERN"
+  varies as "--varies TEMPLATE"
   sensitive as "-s --sensitive PATTERN"
   save as "--save FOLDER"
   input as "--input PATTERN"
@@ -74,6 +77,13 @@ fn run(options: Options) -> u8 {
       })
   }
 
+  // Nothing is excused but what the user described.
+  claim before study.conduct(_, plan, _) {
+    any Templates.parse(texts) returned parsed {
+      texts == options.varies and identical(parsed, plan.varies)
+    }
+  }
+
   // The exit code is 3 exactly when something that's needed is sensitive.
   claim if succeeds {
     any study.conduct returned findings {
@@ -84,6 +94,7 @@ fn run(options: Options) -> u8 {
   outputs = Patterns.parse(options.output)
   inputs = Patterns.parse(options.input)
   stale = Patterns.parse(options.stale)
+  varies = Templates.parse(options.varies)
   original = Project.open(options.project.path())
   if io.is_within(io.temp_folder(), original.path) { fail Problem.overlaps_project("TMPDIR") }
   destination = options.save?.path()
@@ -100,7 +111,15 @@ fn run(options: Options) -> u8 {
 
     study.conduct(
       original,
-      Plan { analysis: command, outputs, inputs, stale, sensitive, timeout: options.timeout },
+      Plan {
+        analysis: command,
+        outputs,
+        inputs,
+        stale,
+        varies,
+        sensitive,
+        timeout: options.timeout,
+      },
       scratch,
     )
   })

@@ -21,6 +21,7 @@ table Mistake | arguments: Str                                | message: Str {
   no_command  | "survey --stdout"                             | "ANALYSIS"
   no_time     | "survey --stdout --timeout 0s -- make"        | "more than 0s"
   bad_pattern | "survey -o [a -- make"                        | "'[a' isn't a valid pattern"
+  bad_varies  | "survey --stdout --varies #* -- make"         | "'#*' has no ordinary character"
   save_inside | "survey --stdout --save survey/share -- make" | "apart from the project"
   save_over   | "survey --stdout --save . -- make"            | "doesn't exist yet"
   input_lost  | "survey -o n* --input names -- make"          | "--input 'names' matches no file"

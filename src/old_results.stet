@@ -6,22 +6,23 @@ import ./outputs { Output, Outputs }
 import ./patterns { Patterns }
 import ./problem { Problem }
 import ./project { Project }
+import ./templates { Templates }
 import ./tree { Entry }
 
 // `names` has every old output, even one that holds no result, such as a link to nowhere. What's
 // `unread` may hold some, and is taken for a folder, which more patterns match.
 pub data OldResults { names: Set<Text>, files: Outputs, unread: List<Entry> = [] }
 
-pub fn OldResults.find(project: Project, patterns: Patterns) -> OldResults {
+pub fn OldResults.find(project: Project, patterns: Patterns, varies: Templates) -> OldResults {
   matched = project.entries.filter(entry => entry.kind is not :folder and patterns.cover(entry))
-  collected = outputs.collect(project.path, project.entries, patterns)
+  collected = outputs.collect(project.path, project.entries, patterns, varies)
   names = Set.of(matched.map(entry => entry.path) + collected.outputs.keys())
   var found = OldResults { names, files: collected.outputs }
 
   // A run's outputs have to be in its folder, but the user may keep theirs on another disk.
   for name in collected.uncomparable {
-    match contents_of(project, name) {
-      :folder(held) => for inner in held { found.add(inner, contents_of(project, inner)) }
+    match contents_of(project, name, varies) {
+      :folder(held) => for inner in held { found.add(inner, contents_of(project, inner, varies)) }
       :file(_) if not patterns.cover(Entry { path: name }) => {}  // Only a folder would match.
       contents => found.add(name, contents)
     }
@@ -44,8 +45,8 @@ fn OldResults.add(edit self, name: Str, contents: Contents) {
 // What an old output leads to. A folder has the names that it gives to what it holds.
 type Contents = file(Output) | folder(names: List<Text>) | nothing | unknown
 
-fn contents_of(project: Project, name: Str) -> Contents {
-  follow(project, name) catch e {
+fn contents_of(project: Project, name: Str, varies: Templates) -> Contents {
+  follow(project, name, varies) catch e {
     match e.reason {
       :denied => :unknown
       :invalid => :nothing  // The links form a loop.
@@ -54,11 +55,11 @@ fn contents_of(project: Project, name: Str) -> Contents {
   }
 }
 
-fn follow(project: Project, name: Str) -> Contents {
+fn follow(project: Project, name: Str, varies: Templates) -> Contents {
   path = (project.path.inside(name) else panic("it was listed there")).any_links()
   details = io.stat(path) else return :nothing
   match details.kind {
-    :file => :file(Output.at(path) catch e {
+    :file => :file(Output.at(path, varies) catch e {
       if e.reason is :denied and details.size == 0 { return :nothing }
       fail e
     })
@@ -79,25 +80,30 @@ pub fn OldResults.check_stale(self, stale: Patterns) {
 
 // Returns those that a run didn't write, or wrote differently.
 pub fn OldResults.unmatched(self, fresh: Outputs) -> List<Text> {
-  @files.filter((name, output) => fresh.get(name)?.fingerprint != output.fingerprint).keys()
+  @files.filter((name, output) => fresh.get(name)?.digest != output.digest).keys()
 }
 
 pub spec fn are_reproduced(found: OldResults, fresh: Outputs, stale: Patterns) -> Bool {
   (every entry in found.unread { stale.cover(entry) }) and every path, output in found.files {
-    fresh.get(path)?.fingerprint == output.fingerprint
+    fresh.get(path)?.digest == output.digest
       or output.fingerprint.size == 0
       or stale.cover(Entry { path })
   }
 }
 
 // Returns how a run differs from the old results that it has to match.
-pub fn OldResults.objections_to(self, fresh: Outputs, stale: Patterns) -> List<Difference> {
+pub fn OldResults.objections_to(
+  self,
+  fresh: Outputs,
+  stale: Patterns,
+  varies: Templates,
+) -> List<Difference> {
   claim if succeeds { result.is_empty() == are_reproduced(self, fresh, stale) }
 
   var differences = List<Difference>()
   for path, output in @files {
     if output.fingerprint.size == 0 or stale.cover(Entry { path }) { continue }
-    if outputs.change_in(output, fresh.get(path)) is some(change) {
+    if outputs.change_in(output, fresh.get(path), varies) is some(change) {
       differences.push(Difference { output: path, change })
     }
   }

@@ -1,5 +1,6 @@
 // Gathers what a run wrote, and compares it with what the reference run wrote.
 import io
+import ./digest { Digest, Excused }
 import ./evidence { Change, Difference }
 import ./fingerprint { Fingerprint }
 import ./links { Links }
@@ -8,13 +9,22 @@ import ./patterns { Patterns }
 import ./templates { Templates }
 import ./tree { Entry, Kind }
 
-pub data Output { file: Path, fingerprint: Fingerprint }
+// `fingerprint` stands for all its bytes, and `digest` for what's compared.
+pub data Output { file: Path, fingerprint: Fingerprint, digest: Digest, excused: Excused }
 
 // A run's outputs, by their paths in its folder.
 pub type Outputs = Map<Text, Output>
 
-pub fn Output.at(file: Path) -> Output {
-  Output { file, fingerprint: Fingerprint.of(io.open(file)) }
+pub fn Output.at(file: Path, varies: Templates) -> Output {
+  opened = io.open(file)
+  fingerprint = Fingerprint.of(opened)
+  (compared, excused) = if varies.is_empty() {
+    (Digest { size: fingerprint.size, sha256: fingerprint.sha256 }, Excused {})
+  } else {
+    digest.scan(opened, varies)
+  }
+
+  Output { file, fingerprint, digest: compared, excused }
 }
 
 // What's `uncomparable` has an output's name, but isn't a readable file in the run's folder.
@@ -22,7 +32,7 @@ pub data Collected { outputs: Outputs = Map(), uncomparable: Set<Text> = Set() }
 
 // A link counts as the file or the folder that it leads to, but only inside the run's folder.
 // Otherwise a link to an old result would pass for a new one.
-pub fn collect(top: Path, entries: [Entry], patterns: Patterns) -> Collected {
+pub fn collect(top: Path, entries: [Entry], patterns: Patterns, varies: Templates) -> Collected {
   links = Links.among(entries, top)
   kinds = Map.of(entries, entry => (entry.path, entry.kind))
   var collected = Collected {}
@@ -40,7 +50,8 @@ pub fn collect(top: Path, entries: [Entry], patterns: Patterns) -> Collected {
     seeming = Entry { ..entry, kind: if kind is :file { :file } else { :folder } }
     for name in output_names(seeming, links, patterns) {
       if kind is :file and real is some(path) {
-        collected.outputs[name] = Output.at(top.inside(path) else panic("it was listed there"))
+        collected.outputs[name] =
+          Output.at(top.inside(path) else panic("it was listed there"), varies)
       } else if kind is not :folder or name != entry.path {
         collected.uncomparable.add(name)
       }
@@ -72,16 +83,16 @@ pub fn keep(take outputs: Outputs, folder: Path) -> Outputs {
 }
 
 pub spec fn are_same(expected: Outputs, actual: Outputs) -> Bool {
-  (every name, output in expected { actual.get(name)?.fingerprint == output.fingerprint })
+  (every name, output in expected { actual.get(name)?.digest == output.digest })
     and (every name, _ in actual { expected.has(name) })
 }
 
-pub fn compare(expected: Outputs, actual: Outputs) -> List<Difference> {
+pub fn compare(expected: Outputs, actual: Outputs, varies: Templates) -> List<Difference> {
   claim if succeeds { result.is_empty() == are_same(expected, actual) }
 
   var differences = List<Difference>()
   for name, output in expected {
-    if change_in(output, actual.get(name)) is some(change) {
+    if change_in(output, actual.get(name), varies) is some(change) {
       differences.push(Difference { output: name, change })
     }
   }
@@ -95,8 +106,8 @@ pub fn compare(expected: Outputs, actual: Outputs) -> List<Difference> {
   differences
 }
 
-pub fn change_in(expected: Output, actual: read Output?) -> Change? {
+pub fn change_in(expected: Output, actual: read Output?, varies: Templates) -> Change? {
   written = actual else return :missing
-  if written.fingerprint == expected.fingerprint { return none }
-  :altered(mismatch.find(io.open(expected.file), io.open(written.file), Templates.empty()))
+  if written.digest == expected.digest { return none }
+  :altered(mismatch.find(io.open(expected.file), io.open(written.file), varies))
 }

@@ -8,13 +8,13 @@ fn outputs_of(top: Path, files: [(Str, Str)]) -> Outputs { collected_from(top, f
 
 fn collected_from(top: Path, files: [(Str, Str)]) -> Collected {
   write_files(top, files)
-  collect(top, tree.list(io.Folder.open_to_read(top)), Patterns.parse(["*.csv"]))
+  collect(top, tree.list(io.Folder.open_to_read(top)), Patterns.parse(["*.csv"]), Templates.empty())
 }
 
 test "altered, missing and unexpected outputs are differences, and other files aren't" {
   expected = outputs_of("one", [("a.csv", "1"), ("b.csv", ""), ("same.csv", "3"), ("log", "x")])
   actual = outputs_of("two", [("a.csv", "2"), ("c.csv", ""), ("same.csv", "3"), ("log", "y")])
-  expect compare(expected, actual) == [
+  expect compare(expected, actual, Templates.empty()) == [
     Difference { output: "a.csv", change: :altered(:at_line(1, "1", "2")) },
     Difference { output: "b.csv", change: :missing },
     Difference { output: "c.csv", change: :unexpected },
@@ -24,7 +24,7 @@ test "altered, missing and unexpected outputs are differences, and other files a
 test "kept outputs can be compared once their run is gone" {
   expected = keep(outputs_of("one", [("a.csv", "1"), ("b.csv", "1")]), "reference")
   io.remove_tree("one")
-  expect compare(expected, outputs_of("two", [("a.csv", "1"), ("b.csv", "2")]))
+  expect compare(expected, outputs_of("two", [("a.csv", "1"), ("b.csv", "2")]), Templates.empty())
     == [Difference { output: "b.csv", change: :altered(:at_line(1, "1", "2")) }]
 }
 

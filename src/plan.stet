@@ -1,13 +1,16 @@
 import ./analysis { Analysis }
 import ./patterns { Patterns }
+import ./templates { Templates }
 
 // What the user has asked for. `inputs` are files to stage even if they look like old outputs,
-// and `stale` are the old outputs that are known to be out of date.
+// and `stale` are the old outputs that are known to be out of date. `varies` is the text that may
+// differ between runs.
 pub data Plan {
   analysis: Analysis,
   outputs: Patterns,
   inputs: Patterns,
   stale: Patterns,
+  varies: Templates = Templates.empty(),
   sensitive: Set<Text>,
   timeout: Duration? = none,
 }

@@ -9,6 +9,7 @@ import ./plan { Plan }
 import ./problem { Problem }
 import ./project { Project }
 import ./staging
+import ./templates { Templates }
 import ./tree { Entry }
 import ./workshop { Finished, Outcome, Workshop }
 
@@ -16,6 +17,7 @@ import ./workshop { Finished, Outcome, Workshop }
 pub data Reference {
   candidates: Candidates,
   outputs: Outputs,
+  varies: Templates,
   unlike_old_outputs: List<Text>,
   used: Set<Text>,
   timeout: Duration,
@@ -38,9 +40,10 @@ pub fn establish(edit workshop: Workshop, project: Project, plan: Plan) -> Refer
 
   // They're the results that the user already has, unless those are empty or were called stale.
   claim if succeeds {
-    any OldResults.find(searched, patterns) returned found {
+    any OldResults.find(searched, patterns, varies) returned found {
       identical(searched, project)
         and identical(patterns, plan.outputs)
+        and identical(varies, plan.varies)
         and are_reproduced(found, result.outputs, plan.stale)
     }
   }
@@ -50,7 +53,7 @@ pub fn establish(edit workshop: Workshop, project: Project, plan: Plan) -> Refer
   candidates.rule_out_copies(linked.map(entry => entry.path))
   old_files = old_outputs(project, candidates) + linked
   old_names = old_files.map(entry => entry.path)
-  old_results = OldResults.find(project, plan.outputs)
+  old_results = OldResults.find(project, plan.outputs, plan.varies)
   old_results.check_stale(plan.stale)
   old_contents = project.fingerprints(old_files)
   candidates.rule_out_copies(copies_among(candidates, old_names, old_contents, project, plan))
@@ -58,7 +61,7 @@ pub fn establish(edit workshop: Workshop, project: Project, plan: Plan) -> Refer
   first = first_run(edit workshop, project, edit candidates, plan.timeout else forever)
 
   // The project has just been seen to be unchanged, which it may not be after the next run.
-  objections = old_results.objections_to(first.outputs, plan.stale)
+  objections = old_results.objections_to(first.outputs, plan.stale, plan.varies)
   new_contents = first.outputs.map((_, output) => output.fingerprint)
   late_copies = copies_among(candidates, first.outputs.keys(), new_contents, project, plan)
   candidates.rule_out_copies(late_copies)
@@ -66,6 +69,7 @@ pub fn establish(edit workshop: Workshop, project: Project, plan: Plan) -> Refer
   reference = Reference {
     candidates,
     outputs: outputs.keep(first.outputs, "{workshop.scratch}/reference"),
+    varies: plan.varies,
     unlike_old_outputs: old_results.unmatched(first.outputs),
     used: staging.used_paths(first.entries),
     timeout: plan.timeout else default_timeout(first.duration),
@@ -236,7 +240,7 @@ fn Reference.judge(self, outcome: Outcome) -> Evidence? {
   match outcome {
     :failed(failure) => :failed(failure)
     :finished(finished) => {
-      differences = outputs.compare(@outputs, finished.outputs)
+      differences = outputs.compare(@outputs, finished.outputs, @varies)
       if differences.is_empty() { none } else { :differed(differences) }
     }
   }

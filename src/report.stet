@@ -1,16 +1,17 @@
 // Words a study's findings.
 import printf
+import ./evidence { quoted }
 import ./lines { abridged, indented, section }
 import ./problem { copies_heading }
-import ./study { Findings, Needed }
+import ./study { Findings, Needed, Reproduced }
 import ./tree { Entry }
 
-// `entries` is the whole project. A list of what's needed is never abridged.
+// `entries` is the whole project. A list of what's needed, or wasn't compared, is never abridged.
 pub fn write(findings: Findings, entries: [Entry]) -> Text {
   needed = study.without_implied_folders(findings.needed)
   outside = needed.filter(one => one.leads_outside).map(one => one.entry)
   redirected = needed.filter(one => one.is_redirected).map(one => one.entry.path)
-  compared = findings.outputs.map(((name, contents)) => "{contents.sha256}  {name}")
+  compared = findings.outputs.map(output => "{output.digest.sha256}  {output.name}")
   report = [summary(findings, entries)]
     + section("SENSITIVE AND NEEDED. Don't share these without a review:", flagged_names(needed))
     + section("Needed, with what happened when each was withheld:", needed.flat_map(justify))
@@ -26,6 +27,7 @@ pub fn write(findings: Findings, entries: [Entry]) -> Text {
       abridged(findings.changed_outside),
     )
     + left_out(findings, entries)
+    + section("Not compared. Check that no result is here:", not_compared(findings))
     + section("The outputs, by SHA-256:", abridged(compared))
   "{lines.printable(report)}\n"
 }
@@ -68,6 +70,16 @@ fn spared(findings: Findings) -> List<Entry> {
   findings.candidates.entries.filter(entry => {
     dropped.has(entry.path) and not tree.folders_above(entry.path).any(above => dropped.has(above))
   })
+}
+
+fn not_compared(findings: Findings) -> List<Text> {
+  with_matches = findings.outputs.filter(output => output.digest.match_count > 0)
+  with_matches.sorted_by(output => output.name).map(describe_matches)
+}
+
+fn describe_matches(output: Reproduced) -> Text {
+  count = output.digest.match_count.with_noun("match", "matches")
+  "{output.name}, {count}, the longest {quoted(output.longest_match.utf8_lossy())}"
 }
 
 fn is_file(entry: Entry) -> Bool { entry.kind is not :folder }

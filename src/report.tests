@@ -1,15 +1,17 @@
 import ./candidates { Candidates }
+import ./digest { Digest }
 import ./evidence { Difference, Failure }
-import ./fingerprint { Fingerprint }
 import ./patterns { Patterns }
 
-fn report_of(needed: [Needed], others: [Entry]) -> Text {
+const plain_table = Reproduced { name: "table.csv", digest: Digest { size: 2, sha256: "5eed" } }
+
+fn report_of(needed: [Needed], others: [Entry], dated: [Reproduced] = []) -> Text {
   entries = needed.map(one => one.entry) + others
   findings = Findings {
     needed,
     candidates: Candidates.among(entries, Patterns.parse(["table.csv"])),
     sensitive: Set.of(["names", "phones"]),
-    outputs: [("table.csv", Fingerprint { size: 2, sha256: "5eed", crc32: 0 })],
+    outputs: [plain_table] + dated,
     run_count: 9,
   }
 
@@ -69,4 +71,19 @@ test "every sensitive file that's needed is named, however many there are" {
 
   names = List.filled_by(25, number => "  wave-{number}\n").join("")
   expect report_of(needed, []).contains("without a review:\n{names}\n")
+}
+
+fn dated_output(name: Str, match_count: Int, longest_match: [u8]) -> Reproduced {
+  Reproduced { name, digest: Digest { size: 2, sha256: "5eed", match_count }, longest_match }
+}
+
+test "every output with a match is listed by name, with its longest match whole" {
+  long = "x".repeat(197)
+  dated =
+    List.filled_by(25, number => dated_output("{99 - number}", 1, concat([long, "\"\t", [0xff]])))
+  listed = List.filled_by(25, number => {
+    "  {75 + number}, 1 match, the longest \"{long}\\\"\\t\u{fffd}\"\n"
+  })
+
+  expect report_of([], [], dated).contains("no result is here:\n{listed.join("")}\nThe outputs, by")
 }

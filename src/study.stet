@@ -2,8 +2,8 @@
 import io
 import ./candidates { Candidates }
 import ./changes
+import ./digest { Digest }
 import ./evidence { Evidence }
-import ./fingerprint { Fingerprint }
 import ./leftovers
 import ./order
 import ./plan { Plan }
@@ -25,11 +25,14 @@ pub data Needed {
   is_redirected: Bool = false,
 }
 
+// An output of the reference run that was compared.
+pub data Reproduced { name: Text, digest: Digest, longest_match: List<u8> = [] }
+
 pub data Findings {
   needed: List<Needed>,
   candidates: Candidates,
   sensitive: Set<Text>,
-  outputs: List<(Text, Fingerprint)>,
+  outputs: List<Reproduced>,
   run_count: Int,
   unlike_old_outputs: List<Text> = [],
   changed_meanwhile: List<Text> = [],
@@ -78,7 +81,7 @@ pub fn conduct(project: Project, plan: Plan, scratch: Path) -> Findings {
   }
 
   outside = leftovers.list(plan.analysis.fence)
-  var workshop = Workshop(project, plan.analysis, scratch)
+  var workshop = Workshop(project, plan, scratch)
   expected = reference.establish(edit workshop, project, plan)
   candidates = expected.candidates
   groups = order.groups(candidates.entries, plan.sensitive, expected.used)
@@ -90,7 +93,9 @@ pub fn conduct(project: Project, plan: Plan, scratch: Path) -> Findings {
     needed: describe(project, kept, plan.sensitive),
     candidates,
     sensitive: plan.sensitive,
-    outputs: expected.outputs.map((name, output) => (name, output.fingerprint)),
+    outputs: expected.outputs.map((name, output) => {
+      Reproduced { name, digest: output.digest, longest_match: output.excused.longest }
+    }),
     run_count: trials.workshop.run_count,
     unlike_old_outputs: expected.unlike_old_outputs,
     changed_meanwhile: project.changes(),

@@ -9,8 +9,10 @@ import ./evidence { Failure }
 import ./leftovers { Watch }
 import ./outputs { Output, Outputs }
 import ./patterns { Patterns }
+import ./plan { Plan }
 import ./project { Project }
 import ./staging
+import ./templates { Templates }
 import ./tree { Entry }
 
 // Standard output's name among the outputs. It's absolute, so no file of a run can have it.
@@ -21,6 +23,7 @@ pub type Workshop {
   pub readonly run_count: Int = 0,
   original: staging.Source,
   analysis: Analysis,
+  varies: Templates,
 }
 
 // `entries` is all that the folder held afterward.
@@ -36,8 +39,13 @@ pub type Outcome = finished(Finished) | failed(Failure)
 // `leftovers_read` are the files in shared places that were there before the run, and were read.
 pub data Run { outcome: Outcome, leftovers_read: List<Text> }
 
-pub fn Workshop.new(project: Project, analysis: Analysis, scratch: Path) -> Workshop {
-  Workshop { original: staging.Source(project), analysis, scratch }
+pub fn Workshop.new(project: Project, plan: Plan, scratch: Path) -> Workshop {
+  Workshop {
+    original: staging.Source(project),
+    analysis: plan.analysis,
+    varies: plan.varies,
+    scratch,
+  }
 }
 
 // The outputs' files last until the next run. No two runs have the same path, so an analysis whose
@@ -49,8 +57,9 @@ pub fn Workshop.run(edit self, candidates: Candidates, paths: [Text], timeout: D
   }
 
   // Outputs are only gathered if it succeeded, and from that same folder.
-  claim before outputs.collect(top, _, patterns) {
+  claim before outputs.collect(top, _, patterns, varies) {
     identical(patterns, candidates.outputs)
+      and identical(varies, old @varies)
       and any Analysis.run(_, folder, _) returned none { identical(top, folder.stage()) }
   }
 
@@ -102,7 +111,7 @@ spec fn was_made_and_staged(folder: RunFolder, candidates: Candidates, paths: [T
 spec fn were_gathered(written: Outputs, compares_stdout: Bool) -> Bool {
   (written.has(stdout_name) or not compares_stdout) and any outputs.collect returned found {
     every name: Text {
-      name == stdout_name or written.get(name)?.fingerprint == found.outputs.get(name)?.fingerprint
+      name == stdout_name or identical(written.get(name), found.outputs.get(name))
     }
   }
 }
@@ -125,9 +134,9 @@ fn Workshop.run_staged(
   if failure is some(how) { return :failed(how) }
 
   entries = tree.list(stage)
-  collected = outputs.collect(folder.stage(), entries, patterns)
+  collected = outputs.collect(folder.stage(), entries, patterns, @varies)
   var written = collected.outputs
-  if @analysis.compares_stdout { written[stdout_name] = Output.at(folder.stdout()) }
+  if @analysis.compares_stdout { written[stdout_name] = Output.at(folder.stdout(), @varies) }
   :finished(Finished { outputs: written, uncomparable: collected.uncomparable, entries, duration })
 }
 

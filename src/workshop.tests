@@ -11,7 +11,15 @@ test "each run gets a new folder, and the last one's is removed" {
   project = project_with([("a", "1"), ("b", "2")])
   candidates = Candidates.among(project.entries, Patterns.parse([]))
   io.make_folders("scratch")
-  var workshop = Workshop(project, Analysis { command: ["make"], compares_stdout: true }, "scratch")
+  plan = Plan {
+    analysis: Analysis { command: ["make"], compares_stdout: true },
+    outputs: Patterns.parse([]),
+    inputs: Patterns.parse([]),
+    stale: Patterns.parse([]),
+    sensitive: Set(),
+  }
+
+  var workshop = Workshop(project, plan, "scratch")
   _ = workshop.run(candidates, ["a", "b"], 1m)
   :finished(second) = workshop.run(candidates, ["b"], 1m).outcome else panic("the script succeeds")
 

@@ -51,6 +51,16 @@ expect_text() {
   grep -qF -- "$2" "$1" || fail "expected '$2' in $1"
 }
 
+expect_line() {
+  grep -qxF -- "$2" "$1" || fail "expected the line '$2' in $1"
+}
+
+# expect_section HEADING LINES checks the lines below the heading that begins so in the report.
+expect_section() {
+  listed=$(sed -n "/^$1/,/^\$/s/^  //p" out | paste -sd ' ')
+  [ "$listed" = "$2" ] || fail "expected '$2' below '$1', but got '$listed'"
+}
+
 expect_needed() {
   needed=$(sed -n '/^Needed, /,/^$/s/^  \([^ ].*\) (.*)$/\1/p' out | paste -sd ' ')
   [ "$needed" = "$*" ] || fail "expected to need '$*', but got '$needed'"

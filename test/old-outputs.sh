@@ -3,10 +3,6 @@
 set -e
 . "$(dirname "$0")/helpers.sh"
 
-expect_line() {
-  grep -qxF -- "$2" "$1" || fail "expected the line '$2' in $1"
-}
-
 begin "a reference that falls back, since an input was taken for a copy, gives no set"
 put answers '4 from the survey'
 put config 2

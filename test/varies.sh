@@ -1,0 +1,76 @@
+#!/bin/sh
+# Results with dates in them, compared by --varies.
+set -e
+. "$(dirname "$0")/helpers.sh"
+
+begin "dates may differ between runs and from the old output, and the figures still count"
+put answers '4 from the survey'
+printf 'at 2026-3-1 9:5:0.1\nat 2026-3-1 9:5:2.7\ntotal 4\n' > survey/total
+study 0 -o total --varies 'at ####-##-## #:#:#.#' -- sh -c '{
+  echo "at 2027-01-08 09:30:00.000000000"; date "+at %F %T.%N"
+  echo "total $(cut -c1 answers 2>/dev/null || echo 0)"; } > total'
+diff - out <<'END' || fail "the report is wrong"
+Reproduced 1 output in a fresh folder with 1 of 2 files (18 B of 66 B), after 5 runs.
+
+Needed, with what happened when each was withheld:
+  answers (18 B)
+    The analysis reported success, but its outputs changed.
+      total, line 3: "total 4\n" became "total 0\n"
+
+Left out as old outputs:
+  total
+
+Not compared. Check that no result is here:
+  total, 2 matches, the longest "at 2027-01-08 09:30:00.000000000"
+
+The outputs, by SHA-256:
+  b4dd3ffc19a9a468a8af8e32f4ecb259dd63a2e1ac4bf390723d2a59db057592  total
+END
+
+begin "an old output's figure counts, even on its date's line, and wherever it's kept"
+put answers '4 from the survey'
+count='mkdir -p results; echo "Generated Friday; total $(cut -c1 answers); end" > results/total'
+for place in survey/results survey/store disk; do
+  rm -rf survey/results survey/store
+  mkdir $place
+  [ -e survey/results ] || ln -s "$PWD/$place" survey/results
+  echo 'Generated Monday; total 3; end' > $place/total
+  study 1 -o results --varies 'Generated *;' -- sh -c "$count"
+  expect_text err '"Generated Monday; total 3; end\n" became "Generated Friday; total 4; end\n"'
+  expect_text err --stale
+  echo 'Generated Wednesday; total 4; end' > $place/total
+  study 0 -o results --varies 'Generated *;' -- sh -c "$count"
+  expect_section 'Old outputs that' ''
+done
+
+begin "an old output that's nothing but a date isn't empty"
+printf 'day 1' > survey/total.stamp
+study 1 -o 'total*' --varies 'day #' -- sh -c 'echo day 2 > total'
+expect_line err "  total.stamp wasn't written"
+
+begin "a date that goes missing from standard output is a difference"
+put stamp '2027-01-08 noon'
+study 0 --stdout --varies 'Generated #-#-#' -- sh -c '
+  if [ -e stamp ]; then echo "Generated $(cut -c1-10 stamp)"; else echo; fi; echo total 4'
+diff - out <<'END' || fail "the report is wrong"
+Reproduced 1 output in a fresh folder with 1 of 1 file (16 B of 16 B), after 5 runs.
+
+Needed, with what happened when each was withheld:
+  stamp (16 B)
+    The analysis reported success, but its outputs changed.
+      /dev/stdout, line 1: "Generated 2027-01-08\n" became "\n"
+
+Not compared. Check that no result is here:
+  /dev/stdout, 1 match, the longest "Generated 2027-01-08"
+
+The outputs, by SHA-256:
+  cabb4b1b57a656ed564a8af502ba1aa96cf40e5b8c9a504204ea35fc5256929a  /dev/stdout
+END
+
+begin "neither an output nor a template has to be text"
+put answers '4 from the survey'
+latin1=$(printf 'Cr\351\351')
+study 0 -o plot.pdf --varies "/$latin1 (*)" -- sh -c '
+  printf "\0/$0 (%s) %s" "$(ls)" "$(cut -c1 answers)" > "$TMPDIR/plot"
+  mv "$TMPDIR/plot" plot.pdf' "$latin1"
+expect_line out '      plot.pdf differs at byte 18'
