@@ -64,3 +64,28 @@ test "a --stale pattern that only matches an input is refused before any run" wi
       }
   })
 }
+
+test "a template that has no effect is named after one run" with scenarios {
+  unused = each("night#", "day1")
+  with_tool(() => {
+    Exec.register("make", Script { steps: [:stdout("day1\n")] })
+    ran = run_command("survey --stdout --unfenced --varies day# --varies {unused} -- make")
+    expect ran.exit_code == 1 and ran.stdout == ""
+    expect ran.stderr.lines()[1..]
+      == ["only-needed: --varies '{unused}' matches nothing in the compared outputs."]
+  })
+}
+
+test "a reference that doesn't repeat points to both options, even after a late copy"
+    with scenarios {
+  first = each("day1", "Ann")
+  with_tool(() => {
+    for text in [first, "day2"] {
+      Exec.register_once("make", Script { steps: [:stdout(text)] })
+    }
+
+    ran = run_command("survey --stdout --unfenced -- make")
+    expect ran.exit_code == 1 and ran.stderr.contains("a second run didn't reproduce")
+    expect ran.stderr.contains("--varies") and ran.stderr.contains("--ignore")
+  })
+}

@@ -13,6 +13,9 @@ const leftovers_advice =
 const fallback_advice =
   "The analysis may have fallen back on a default. It has to read the project by relative paths."
 
+const excusing_advice =
+  "Describe a date in an output with --varies, and name an output such as a log with --ignore."
+
 pub type Problem =
   | bad_pattern(Text)
   | bad_template(template: Text, flaw: Flaw)
@@ -26,6 +29,7 @@ pub type Problem =
   | project_changed(paths: List<Text>)
   | reference_failed(failure: Failure, copies: List<Text>)
   | no_output(pattern: Text, copies: List<Text>)
+  | nothing_varies(template: Text)
   | uncomparable(outputs: List<Text>)
   | needs_copies(copies: List<Text>, evidence: Evidence)
   | unrepeatable(Evidence)  // A second run with every candidate disagreed with the first.
@@ -53,6 +57,7 @@ fn Problem.headline(self) -> Text {
     :project_changed(_) => "the project changed while it was being tested."
     :reference_failed(_, _) => "the reference run failed."
     :no_output(pattern, _) => "the reference run wrote no file that matches --output '{pattern}'."
+    :nothing_varies(template) => "--varies '{template}' matches nothing in the compared outputs."
     :uncomparable(_) => "some of the reference run's outputs can't be compared."
     :needs_copies(_, _) | :unrepeatable(_) => "a second run didn't reproduce the reference."
     :unlike_old_outputs(_, _) => "the reference run didn't match these old outputs in the project."
@@ -78,9 +83,10 @@ fn Problem.details(self) -> List<Text> {
     :uncomparable(outputs) => indented(abridged(outputs)) + [
       "Have the analysis write them as plain files in its folder, or leave them out of --output.",
     ]
-    :needs_copies(copies, evidence) => indented(evidence.explain()) + about_copies(copies)
+    :needs_copies(copies, evidence) =>
+      indented(evidence.explain()) + [excusing_advice] + about_copies(copies)
     :unrepeatable(evidence) => indented(evidence.explain())
-      + ["Outputs can't depend on the time, on chance or on the folder's path."]
+      + ["Outputs can't depend on the time, on chance or on the folder's path.", excusing_advice]
     // Each of these has to be dealt with, so neither list is abridged.
     :unlike_old_outputs(differences, copies) => indented(differences.map(one => one.explain()))
       + section(copies_heading, copies)

@@ -59,6 +59,7 @@ pub fn establish(edit workshop: Workshop, project: Project, plan: Plan) -> Refer
   candidates.rule_out_copies(copies_among(candidates, old_names, old_contents, project, plan))
 
   first = first_run(edit workshop, project, edit candidates, plan.timeout else forever)
+  check_templates(plan.varies, first.outputs)
 
   // The project has just been seen to be unchanged, which it may not be after the next run.
   objections = old_results.objections_to(first.outputs, plan.stale, plan.varies)
@@ -146,6 +147,12 @@ fn run_with_all(
   }
 
   finished
+}
+
+// A template that has no effect is probably a typo.
+fn check_templates(varies: Templates, compared: Outputs) {
+  used = compared.map((_, output) => output.excused.templates).flatten()
+  if varies.first_unused(used) is some(template) { fail Problem.nothing_varies(template) }
 }
 
 fn old_outputs(project: Project, candidates: Candidates) -> List<Entry> {

@@ -64,6 +64,15 @@ fn Template.parse(text: Str) -> Template {
   Template { text, stretches }
 }
 
+// Returns a template whose position isn't among these.
+pub fn Templates.first_unused(self, used: [Int]) -> Text? {
+  for index, template in @parsed {
+    if not used.has(index) { return template.text }
+  }
+
+  none
+}
+
 // Bytes that count, and the match that follows them.
 pub data Piece { plain: [u8], excused: Match? = none }
 

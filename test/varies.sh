@@ -74,3 +74,14 @@ study 0 -o plot.pdf --varies "/$latin1 (*)" -- sh -c '
   printf "\0/$0 (%s) %s" "$(ls)" "$(cut -c1 answers)" > "$TMPDIR/plot"
   mv "$TMPDIR/plot" plot.pdf' "$latin1"
 expect_line out '      plot.pdf differs at byte 18'
+
+begin "a template has to be sound, and to match in what the reference run writes"
+put answers '4 from the survey'
+count='[ -e answers ] || exit 7; echo "Generated 2027-01-08, total $(cut -c1 answers)" > total'
+study 2 -o total --varies '#*' -- sh -c "$count"
+[ "$(cat err)" = "only-needed: --varies '#*' has no ordinary character." ] || fail "wrong message"
+study 1 -o total --varies 'Generated #-#-#' --varies 'Printed #-#-#' -- sh -c "$count"
+expect_text err "--varies 'Printed #-#-#'"
+put total 'Printed 2026-3-1'
+study 1 -o total --stale total --varies 'Printed #-#-#' -- sh -c "$count"
+expect_text err "--varies 'Printed #-#-#'"
