@@ -2,13 +2,17 @@
 import codec
 import io
 import sha256 { Sha256 }
-import ./templates { Templates, lookahead_bytes }
+import ./templates { Templates, lookahead_bytes, max_match_bytes }
 
 pub const chunk_bytes = 64 << 10
 
 // Two files are the same result if they have the same digest. `size` and `sha256` are of the bytes
 // with the matches cut out, and `layout` stands for where each cut was, and which template made it.
 pub data Digest { size: Int, sha256: Text, match_count: Int = 0, layout: [u8; 32]? = none }
+
+// The sizes that a file with this digest can have lie between these two.
+pub fn Digest.min_file_size(self) -> Int { @size + @match_count }
+pub fn Digest.max_file_size(self) -> Int { @size + @match_count * max_match_bytes }
 
 // What was cut out of a file. `templates` has the positions of those that matched.
 pub data Excused { templates: List<Int> = [], longest: List<u8> = [] }

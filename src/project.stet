@@ -2,8 +2,10 @@
 import io
 import ./changes
 import ./compressed { GzipTrailer }
+import ./digest { Digest }
 import ./fingerprint { Fingerprint }
 import ./links { Links }
+import ./templates { Templates }
 import ./tree { Entry }
 
 // `root` is its absolute path with links resolved, and `entries` is what it held when it was
@@ -70,13 +72,27 @@ fn Project.paths_behind_links(self, is_marked: fn(Entry) -> Bool) -> Set<Text> {
 
 // Returns the fingerprints of these files, and of the files outside that these links lead to.
 pub fn Project.fingerprints(self, entries: [Entry]) -> List<Fingerprint> {
-  var found = List<Fingerprint>()
+  @map_contents(entries, file => Fingerprint.of(file))
+}
+
+// Returns the digests of those of the same files that have a match.
+pub fn Project.dated_digests(self, entries: [Entry], varies: Templates) -> List<Digest> {
+  if varies.is_empty() { return [] }
+  @map_contents(entries, file => digest.scan(file, varies).0).filter(one => one.match_count > 0)
+}
+
+fn Project.map_contents<T: Owned>(
+  self,
+  entries: [Entry],
+  reduce: fn(io.File) -> T fails io.Error,
+) -> List<T> {
+  var found = List<T>()
   for entry in entries {
     if @contents_of(entry) is some(file) {
-      found.push(Fingerprint.of(file))
+      found.push(reduce(file))
     } else if entry.kind is :link and @links.open_outside_folder(entry.path) is some(folder) {
       files = tree.list(folder).filter(inner => inner.kind is :file)
-      found.append(files.map(inner => Fingerprint.of(folder.open(inner.path))))
+      found.append(files.map(inner => reduce(folder.open(inner.path))))
     }
   }
 
@@ -109,6 +125,24 @@ pub fn Project.copies_of(self, originals: [Fingerprint], entries: [Entry]) -> Li
 
     contents = Fingerprint.of(file)
     is_copy = wanted.has(contents) or packed.has(GzipTrailer.for_contents(contents))
+    if is_copy { entry.path } else { none }
+  })
+}
+
+// Returns the files among `entries` that are the same result as one of these, whatever their
+// matches hold. An original with no match only has exact copies, which are left to `copies_of`.
+pub fn Project.dated_copies_of(
+  self,
+  originals: [Digest],
+  entries: [Entry],
+  varies: Templates,
+) -> List<Text> {
+  wanted = Set.of(originals.filter(original => original.match_count > 0))
+  smallest = wanted.map(original => original.min_file_size()).min() else return []
+  largest = wanted.map(original => original.max_file_size()).max() else return []
+  entries.filter_map(entry => {
+    file = try @contents_of(entry)
+    is_copy = smallest <= file.size() <= largest and wanted.has(digest.scan(file, varies).0)
     if is_copy { entry.path } else { none }
   })
 }

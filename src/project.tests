@@ -1,7 +1,7 @@
 import codec
 import file_details
 import system { FakeDisk }
-import ./fixtures { project_with, write_files, write_link }
+import ./fixtures { Token, dated_templates, project_with, spelled, write_files, write_link }
 
 with Fs, Disk, FileInfo, FileControl = FakeDisk.new()
 
@@ -90,4 +90,26 @@ test "two files are copies if they hold the same, whichever of them is gzipped" 
   found = project.copies_of(project.fingerprints(project.entries[..1]), project.entries[1..])
   is_identical = first == second and first.hex != ""
   expect found.has("b") == (is_identical or (first.holds == second.holds and first.holds != ""))
+}
+
+fn is_dated_copy(original: Str, other: Str, varies: Templates) -> Bool {
+  project = project_with([("a", original), ("b", other)])
+  originals = project.dated_digests(project.entries[..1], varies)
+  project.dated_copies_of(originals, project.entries[1..], varies) == ["b"]
+}
+
+test "a copy is found whatever its dates, and a file that differs elsewhere isn't" (
+  rest: List<Token>,
+  extra: Token,
+) {
+  tokens = rest + [:number]
+  dates: List<Text> = ["1", "2027", "9".repeat(198)]
+  (original, date) = (spelled(tokens, each(dates)), each(dates))
+  expect is_dated_copy(original, spelled(tokens, date), dated_templates())
+  expect not is_dated_copy(original, spelled(tokens + [extra], date), dated_templates())
+}
+
+test "a copy's matches may be the shortest or the longest that there can be" {
+  texts: List<Text> = ["4@\n@", "4@{"x".repeat(199)}\n@{"x".repeat(199)}"]
+  expect is_dated_copy(each(texts), each(texts), Templates.parse(["@*"]))
 }

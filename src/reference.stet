@@ -1,6 +1,7 @@
 // Establishes the results that every later run has to match.
 import ./candidates { Candidates }
 import ./compressed
+import ./digest { Digest }
 import ./evidence { Evidence }
 import ./fingerprint { Fingerprint }
 import ./old_results { OldResults, are_reproduced }
@@ -52,19 +53,17 @@ pub fn establish(edit workshop: Workshop, project: Project, plan: Plan) -> Refer
   linked = behind_output_links(project, plan)
   candidates.rule_out_copies(linked.map(entry => entry.path))
   old_files = old_outputs(project, candidates) + linked
-  old_names = old_files.map(entry => entry.path)
   old_results = OldResults.find(project, plan.outputs, plan.varies)
   old_results.check_stale(plan.stale)
-  old_contents = project.fingerprints(old_files)
-  candidates.rule_out_copies(copies_among(candidates, old_names, old_contents, project, plan))
+  old_originals = Originals.in_project(project, old_files, plan)
+  candidates.rule_out_copies(copies_among(candidates, old_originals, project, plan))
 
   first = first_run(edit workshop, project, edit candidates, plan.timeout else forever)
   check_templates(plan.varies, first.outputs)
 
   // The project has just been seen to be unchanged, which it may not be after the next run.
   objections = old_results.objections_to(first.outputs, plan.stale, plan.varies)
-  new_contents = first.outputs.map((_, output) => output.fingerprint)
-  late_copies = copies_among(candidates, first.outputs.keys(), new_contents, project, plan)
+  late_copies = copies_among(candidates, Originals.from_run(first), project, plan)
   candidates.rule_out_copies(late_copies)
 
   reference = Reference {
@@ -166,23 +165,45 @@ fn behind_output_links(project: Project, plan: Plan) -> List<Entry> {
   })
 }
 
-// Returns the candidates that have one of these contents, or that go by one of these names with an
-// ending such as .xz, or by its output folder's. The name gives away even a copy that's out of
-// date.
+// What the copies of some outputs are recognized by.
+data Originals { names: List<Text>, contents: List<Fingerprint>, results: List<Digest> }
+
+fn Originals.in_project(project: Project, old_files: [Entry], plan: Plan) -> Originals {
+  Originals {
+    names: old_files.map(entry => entry.path),
+    contents: project.fingerprints(old_files),
+    results: project.dated_digests(old_files, plan.varies),
+  }
+}
+
+fn Originals.from_run(finished: Finished) -> Originals {
+  Originals {
+    names: finished.outputs.keys(),
+    contents: finished.outputs.map((_, output) => output.fingerprint),
+    results: finished.outputs.map((_, output) => output.digest),
+  }
+}
+
+// Returns the candidates that have one of these contents or results, or that go by one of these
+// names with an ending such as .xz, or by its output folder's. The name gives away even a copy
+// that's out of date.
 fn copies_among(
   candidates: Candidates,
-  names: [Text],
-  contents: [Fingerprint],
+  originals: Originals,
   project: Project,
   plan: Plan,
 ) -> List<Text> {
   suspects =
     candidates.entries.filter(entry => entry.kind is not :folder and not plan.inputs.cover(entry))
-  output_folders =
-    tree.with_folders(names).filter(path => plan.outputs.cover(Entry { path, kind: :folder }))
-  compressed_names = compressed.names_for(names + output_folders.keys())
-  suspects.filter(entry => compressed_names.has(entry.path)).map(entry => entry.path)
-    + project.copies_of(contents, suspects.filter(entry => not compressed_names.has(entry.path)))
+  output_folders = tree.with_folders(originals.names)
+    .filter(path => plan.outputs.cover(Entry { path, kind: :folder }))
+  compressed_names = compressed.names_for(originals.names + output_folders.keys())
+  named = suspects.filter(entry => compressed_names.has(entry.path))
+  others = suspects.filter(entry => not compressed_names.has(entry.path))
+
+  var alike = Set.of(project.copies_of(originals.contents, others))
+  alike.extend(project.dated_copies_of(originals.results, others, plan.varies))
+  (named + others.filter(entry => alike.has(entry.path))).map(entry => entry.path)
 }
 
 // An analysis may wait forever for a file that's withheld.

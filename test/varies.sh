@@ -85,3 +85,66 @@ expect_text err "--varies 'Printed #-#-#'"
 put total 'Printed 2026-3-1'
 study 1 -o total --stale total --varies 'Printed #-#-#' -- sh -c "$count"
 expect_text err "--varies 'Printed #-#-#'"
+
+begin "a copy with another date can't stand in for the data"
+put answers "4 from the survey, with the interviewer's notes"
+put march 'Generated 2026-3-1, total 4'
+put total 'Generated 2026-12-01, total 4'
+fall_back='if [ -e answers ]; then echo "Generated 2027-01-08, total $(cut -c1 answers)" > total
+  else cp march total 2>/dev/null || exit 7; fi'
+study 0 -o total --varies 'Generated #-#-#' -- sh -c "$fall_back"
+diff - out <<'END' || fail "the report is wrong"
+Reproduced 1 output in a fresh folder with 1 of 3 files (48 B of 106 B), after 5 runs.
+
+Needed, with what happened when each was withheld:
+  answers (48 B)
+    The analysis exited with code 7.
+
+Left out as old outputs:
+  total
+
+Left out as copies of outputs. If one is an input, name it with --input:
+  march
+
+Not compared. Check that no result is here:
+  total, 1 match, the longest "Generated 2027-01-08"
+
+The outputs, by SHA-256:
+  52bb7cc36dba3174b987b5312ec39c1dc4b3031d8d667625c111001ada714115  total
+END
+
+begin "nor can one of a new output, even behind a link, unless it's named as an input"
+put answers "4 from the survey, with the interviewer's notes"
+put march 'Generated 2026-3-1, total 4'
+echo 'Generated 2026-04-01, total 4' > april
+ln -s "$PWD/april" survey
+study 0 -o total --varies 'Generated #-#-#' -- sh -c "$fall_back"
+expect_needed answers
+expect_section 'Left out as copies' 'april march'
+study 0 --stdout --varies 'Generated #-#-#' -- sh -c "$fall_back; cat total"
+expect_needed answers
+study 0 -o total --varies 'Generated #-#-#' --input march -- cp march total
+expect_needed march
+
+begin "a dated copy of a stale output is in no run, wherever that output is kept"
+put answers '4 from the survey'
+put march 'day 3, total 3'
+for keeping in \
+  'mv store results' \
+  'ln -s store results' \
+  'mv store ../disk; ln -s ../disk results' \
+  'mkdir hop; ln -s hop results; ln -s ../store hop'
+do
+  rm -rf survey/results survey/store survey/hop disk
+  put store/total 'day 12, total 3'
+  (cd survey && sh -ec "$keeping")
+  study 0 -o results --stale results --varies 'day #' -- sh -ec '
+    [ ! -e march ]; mkdir -p results; echo "day 1, total $(cut -c1 answers)" > results/total'
+  expect_needed answers
+done
+
+begin "a file that differs from a sensitive one in its date isn't sensitive"
+put names 'day 1, Ann'
+put sample 'day 2, Ann'
+study 0 --stdout -s names --varies 'day #' -- cut -c1-8 sample
+expect_needed sample
