@@ -32,6 +32,7 @@ data Options {
   output: List<Text>,  // files that the analysis writes, which have to come out the same
   stdout: Bool,  // what it prints has to come out the same
   varies: List<Text>,  // text that may differ between runs: # is digits, * is anything in a line
+  ignore: List<Text>,  // outputs that aren't compared, such as logs
   sensitive: List<Text>,  // files to withhold first, and to flag if they're needed
   save: cli.File?,  // a new folder for the lists, the report and a copy of the files
   input: List<Text>,  // real inputs that would be taken for old copies of an output
@@ -48,6 +49,7 @@ Options is cli.Cli {
   command as "ANALYSIS"
   output as "-o --output PATTERN"
   varies as "--varies TEMPLATE"
+  ignore as "--ignore PATTERN"
   sensitive as "-s --sensitive PATTERN"
   save as "--save FOLDER"
   input as "--input PATTERN"
@@ -79,9 +81,12 @@ fn run(options: Options) -> u8 {
 
   // Nothing is excused but what the user described.
   claim before study.conduct(_, plan, _) {
-    any Templates.parse(texts) returned parsed {
+    (any Templates.parse(texts) returned parsed {
       texts == options.varies and identical(parsed, plan.varies)
-    }
+    })
+      and (any Patterns.parse(texts) returned parsed {
+        texts == options.ignore and identical(parsed, plan.ignore)
+      })
   }
 
   // The exit code is 3 exactly when something that's needed is sensitive.
@@ -95,6 +100,7 @@ fn run(options: Options) -> u8 {
   inputs = Patterns.parse(options.input)
   stale = Patterns.parse(options.stale)
   varies = Templates.parse(options.varies)
+  ignore = Patterns.parse(options.ignore)
   original = Project.open(options.project.path())
   if io.is_within(io.temp_folder(), original.path) { fail Problem.overlaps_project("TMPDIR") }
   destination = options.save?.path()
@@ -117,6 +123,7 @@ fn run(options: Options) -> u8 {
         inputs,
         stale,
         varies,
+        ignore,
         sensitive,
         timeout: options.timeout,
       },

@@ -4,23 +4,25 @@ import io
 import ./evidence { Difference }
 import ./outputs { Output, Outputs }
 import ./patterns { Patterns }
+import ./plan { Plan }
 import ./problem { Problem }
 import ./project { Project }
 import ./templates { Templates }
 import ./tree { Entry }
 
-// `names` has every old output, even one that holds no result, such as a link to nowhere. What's
-// `unread` may hold some, and is taken for a folder, which more patterns match.
+// `names` has every old output, even one that's ignored or holds no result, such as a link to
+// nowhere. What's `unread` may hold some, and is taken for a folder, which more patterns match.
 pub data OldResults { names: Set<Text>, files: Outputs, unread: List<Entry> = [] }
 
-pub fn OldResults.find(project: Project, patterns: Patterns, varies: Templates) -> OldResults {
+pub fn OldResults.find(project: Project, plan: Plan) -> OldResults {
+  Plan { outputs: patterns, ignore, varies, .. } = plan
   matched = project.entries.filter(entry => entry.kind is not :folder and patterns.cover(entry))
-  collected = outputs.collect(project.path, project.entries, patterns, varies)
+  collected = outputs.collect(project.path, project.entries, patterns, ignore, varies)
   names = Set.of(matched.map(entry => entry.path) + collected.outputs.keys())
   var found = OldResults { names, files: collected.outputs }
 
   // A run's outputs have to be in its folder, but the user may keep theirs on another disk.
-  for name in collected.uncomparable {
+  for name in collected.uncomparable.keys() + collected.ignored.map(one => one.entry.path) {
     match contents_of(project, name, varies) {
       :folder(held) => for inner in held { found.add(inner, contents_of(project, inner, varies)) }
       :file(_) if not patterns.cover(Entry { path: name }) => {}  // Only a folder would match.
@@ -78,41 +80,43 @@ pub fn OldResults.check_stale(self, stale: Patterns) {
   if stale.first_unused(entries) is some(pattern) { fail Problem.nothing_stale(pattern) }
 }
 
-// Returns those that a run didn't write, or wrote differently.
-pub fn OldResults.unmatched(self, fresh: Outputs) -> List<Text> {
-  @files.filter((name, output) => fresh.get(name)?.digest != output.digest).keys()
+// Returns those that aren't ignored, and that a run didn't write, or wrote differently.
+pub fn OldResults.unmatched(self, fresh: Outputs, ignore: Patterns) -> List<Text> {
+  unlike = @files.filter((name, output) => fresh.get(name)?.digest != output.digest).keys()
+  unlike.filter(path => not ignore.cover(Entry { path }))
 }
 
-pub spec fn are_reproduced(found: OldResults, fresh: Outputs, stale: Patterns) -> Bool {
-  (every entry in found.unread { stale.cover(entry) }) and every path, output in found.files {
-    fresh.get(path)?.digest == output.digest
-      or output.fingerprint.size == 0
-      or stale.cover(Entry { path })
-  }
+pub spec fn are_reproduced(found: OldResults, fresh: Outputs, plan: Plan) -> Bool {
+  (every entry in found.unread { plan.stale.cover(entry) or plan.ignore.cover(entry) })
+    and every path, output in found.files {
+      fresh.get(path)?.digest == output.digest
+        or output.fingerprint.size == 0
+        or plan.stale.cover(Entry { path })
+        or plan.ignore.cover(Entry { path })
+    }
 }
 
 // Returns how a run differs from the old results that it has to match.
-pub fn OldResults.objections_to(
-  self,
-  fresh: Outputs,
-  stale: Patterns,
-  varies: Templates,
-) -> List<Difference> {
-  claim if succeeds { result.is_empty() == are_reproduced(self, fresh, stale) }
+pub fn OldResults.objections_to(self, fresh: Outputs, plan: Plan) -> List<Difference> {
+  claim if succeeds { result.is_empty() == are_reproduced(self, fresh, plan) }
 
   var differences = List<Difference>()
   for path, output in @files {
-    if output.fingerprint.size == 0 or stale.cover(Entry { path }) { continue }
-    if outputs.change_in(output, fresh.get(path), varies) is some(change) {
+    if output.fingerprint.size == 0 or is_let_off(Entry { path }, plan) { continue }
+    if outputs.change_in(output, fresh.get(path), plan.varies) is some(change) {
       differences.push(Difference { output: path, change })
     }
   }
 
   for entry in @unread {
-    if not stale.cover(entry) {
+    if not is_let_off(entry, plan) {
       differences.push(Difference { output: entry.path, change: :uncomparable })
     }
   }
 
   differences
+}
+
+fn is_let_off(entry: Entry, plan: Plan) -> Bool {
+  plan.stale.cover(entry) or plan.ignore.cover(entry)
 }

@@ -28,11 +28,24 @@ pub fn Output.at(file: Path, varies: Templates) -> Output {
 }
 
 // What's `uncomparable` has an output's name, but isn't a readable file in the run's folder.
-pub data Collected { outputs: Outputs = Map(), uncomparable: Set<Text> = Set() }
+pub data Collected {
+  outputs: Outputs = Map(),
+  ignored: List<Ignored> = [],
+  uncomparable: Set<Text> = Set(),
+}
+
+// An output that isn't to be compared. It has no `file` if it couldn't have been.
+pub data Ignored { entry: Entry, file: Path? }
 
 // A link counts as the file or the folder that it leads to, but only inside the run's folder.
 // Otherwise a link to an old result would pass for a new one.
-pub fn collect(top: Path, entries: [Entry], patterns: Patterns, varies: Templates) -> Collected {
+pub fn collect(
+  top: Path,
+  entries: [Entry],
+  patterns: Patterns,
+  ignore: Patterns,
+  varies: Templates,
+) -> Collected {
   links = Links.among(entries, top)
   kinds = Map.of(entries, entry => (entry.path, entry.kind))
   var collected = Collected {}
@@ -48,11 +61,20 @@ pub fn collect(top: Path, entries: [Entry], patterns: Patterns, varies: Template
 
     // A link that can't be followed may be one to a folder, which more patterns match.
     seeming = Entry { ..entry, kind: if kind is :file { :file } else { :folder } }
-    for name in output_names(seeming, links, patterns) {
-      if kind is :file and real is some(path) {
-        collected.outputs[name] =
-          Output.at(top.inside(path) else panic("it was listed there"), varies)
-      } else if kind is not :folder or name != entry.path {
+    for name in output_names(seeming, links, patterns, ignore) {
+      if kind is :folder and name == entry.path { continue }
+      named = Entry { path: name, kind: seeming.kind }
+      file: Path? = if kind is :file and real is some(path) {
+        some(top.inside(path) else panic("it was listed there"))
+      } else {
+        none
+      }
+
+      if ignore.cover(named) {
+        collected.ignored.push(Ignored { entry: named, file })
+      } else if file is some(readable) {
+        collected.outputs[name] = Output.at(readable, varies)
+      } else {
         collected.uncomparable.add(name)
       }
     }
@@ -61,10 +83,11 @@ pub fn collect(top: Path, entries: [Entry], patterns: Patterns, varies: Template
   collected
 }
 
-// These go through one link at most, so a linked folder inside another is uncomparable.
-fn output_names(entry: Entry, links: Links, patterns: Patterns) -> List<Text> {
-  if patterns.cover(entry) { return [entry.path] }
-  names = links.other_names(entry.path).map(((_, name)) => name)
+// These go through one link at most, so a linked folder inside another is uncomparable. A file
+// that's ignored under its own name is still compared under any other.
+fn output_names(entry: Entry, links: Links, patterns: Patterns, ignore: Patterns) -> List<Text> {
+  if patterns.cover(entry) and not ignore.cover(entry) { return [entry.path] }
+  names = [entry.path] + links.other_names(entry.path).map(((_, name)) => name)
   names.filter(name => patterns.cover(Entry { ..entry, path: name }))
 }
 

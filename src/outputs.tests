@@ -8,7 +8,13 @@ fn outputs_of(top: Path, files: [(Str, Str)]) -> Outputs { collected_from(top, f
 
 fn collected_from(top: Path, files: [(Str, Str)]) -> Collected {
   write_files(top, files)
-  collect(top, tree.list(io.Folder.open_to_read(top)), Patterns.parse(["*.csv"]), Templates.empty())
+  collect(
+    top,
+    tree.list(io.Folder.open_to_read(top)),
+    Patterns.parse(["*.csv"]),
+    Patterns.parse(["time*"]),
+    Templates.empty(),
+  )
 }
 
 test "altered, missing and unexpected outputs are differences, and other files aren't" {
@@ -36,4 +42,14 @@ test "a link is an output only if it leads to a file of the run" {
   collected = collected_from("one", [("table", "1")])
   expect collected.outputs.keys() == ["inside.csv"]
   expect collected.uncomparable == Set.of(["dangling.csv", "outside.csv"])
+}
+
+test "an ignored output may change, go missing, appear or lead nowhere" {
+  write_link("one", "time-link.csv", "withheld")
+  first =
+    collected_from("one", [("a.csv", "1"), ("time-1.csv", "3"), ("time-2.csv", ""), ("times", "")])
+  second = outputs_of("two", [("a.csv", "1"), ("time-1.csv", "4"), ("time-3.csv", "")])
+  expect compare(first.outputs, second, Templates.empty()) == []
+  expect first.outputs.keys() == ["a.csv"] and first.uncomparable.is_empty()
+  expect first.ignored.map(one => one.entry.path) == ["time-1.csv", "time-2.csv", "time-link.csv"]
 }

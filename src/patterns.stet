@@ -7,6 +7,8 @@ pub type Patterns { parsed: List<Pattern> }
 
 data Pattern { text: Text, glob: GitPattern }
 
+pub fn Patterns.empty() -> Patterns { Patterns { parsed: [] } }
+
 pub fn Patterns.parse(texts: [Text]) -> Patterns {
   Patterns { parsed: texts.map(text => Pattern.parse(text)) }
 }

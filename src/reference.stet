@@ -1,4 +1,5 @@
 // Establishes the results that every later run has to match.
+import io
 import ./candidates { Candidates }
 import ./compressed
 import ./digest { Digest }
@@ -18,6 +19,7 @@ import ./workshop { Finished, Outcome, Workshop }
 pub data Reference {
   candidates: Candidates,
   outputs: Outputs,
+  ignored: List<Text>,
   varies: Templates,
   unlike_old_outputs: List<Text>,
   used: Set<Text>,
@@ -39,13 +41,12 @@ pub fn establish(edit workshop: Workshop, project: Project, plan: Plan) -> Refer
     is_verdict_on_last_run(none, result.candidates.paths(), result)
   }
 
-  // They're the results that the user already has, unless those are empty or were called stale.
+  // They're the results that the user already has, unless those are empty, stale or ignored.
   claim if succeeds {
-    any OldResults.find(searched, patterns, varies) returned found {
+    any OldResults.find(searched, asked) returned found {
       identical(searched, project)
-        and identical(patterns, plan.outputs)
-        and identical(varies, plan.varies)
-        and are_reproduced(found, result.outputs, plan.stale)
+        and identical(asked, plan)
+        and are_reproduced(found, result.outputs, plan)
     }
   }
 
@@ -53,7 +54,7 @@ pub fn establish(edit workshop: Workshop, project: Project, plan: Plan) -> Refer
   linked = behind_output_links(project, plan)
   candidates.rule_out_copies(linked.map(entry => entry.path))
   old_files = old_outputs(project, candidates) + linked
-  old_results = OldResults.find(project, plan.outputs, plan.varies)
+  old_results = OldResults.find(project, plan)
   old_results.check_stale(plan.stale)
   old_originals = Originals.in_project(project, old_files, plan)
   candidates.rule_out_copies(copies_among(candidates, old_originals, project, plan))
@@ -62,15 +63,16 @@ pub fn establish(edit workshop: Workshop, project: Project, plan: Plan) -> Refer
   check_templates(plan.varies, first.outputs)
 
   // The project has just been seen to be unchanged, which it may not be after the next run.
-  objections = old_results.objections_to(first.outputs, plan.stale, plan.varies)
+  objections = old_results.objections_to(first.outputs, plan)
   late_copies = copies_among(candidates, Originals.from_run(first), project, plan)
   candidates.rule_out_copies(late_copies)
 
   reference = Reference {
     candidates,
     outputs: outputs.keep(first.outputs, "{workshop.scratch}/reference"),
+    ignored: first.ignored.map(one => one.entry.path),
     varies: plan.varies,
-    unlike_old_outputs: old_results.unmatched(first.outputs),
+    unlike_old_outputs: old_results.unmatched(first.outputs, plan.ignore),
     used: staging.used_paths(first.entries),
     timeout: plan.timeout else default_timeout(first.duration),
   }
@@ -140,7 +142,8 @@ fn run_with_all(
   }
 
   // With a mistyped pattern, the real outputs would be staged and never compared.
-  written = finished.outputs.map((path, _) => Entry { path })
+  written =
+    finished.outputs.map((path, _) => Entry { path }) + finished.ignored.map(one => one.entry)
   if candidates.outputs.first_unused(written) is some(pattern) {
     fail Problem.no_output(pattern, candidates.copies.keys())
   }
@@ -178,8 +181,9 @@ fn Originals.in_project(project: Project, old_files: [Entry], plan: Plan) -> Ori
 
 fn Originals.from_run(finished: Finished) -> Originals {
   Originals {
-    names: finished.outputs.keys(),
-    contents: finished.outputs.map((_, output) => output.fingerprint),
+    names: finished.outputs.keys() + finished.ignored.map(one => one.entry.path),
+    contents: finished.outputs.map((_, output) => output.fingerprint)
+      + finished.ignored.filter_map(one => some(Fingerprint.of(io.open(try one.file)))),
     results: finished.outputs.map((_, output) => output.digest),
   }
 }

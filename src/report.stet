@@ -74,7 +74,9 @@ fn spared(findings: Findings) -> List<Entry> {
 
 fn not_compared(findings: Findings) -> List<Text> {
   with_matches = findings.outputs.filter(output => output.digest.match_count > 0)
-  with_matches.sorted_by(output => output.name).map(describe_matches)
+  named_lines = with_matches.map(output => (output.name, describe_matches(output)))
+    + findings.ignored.map(name => (name, name))
+  named_lines.sorted().map(((_, line)) => line)
 }
 
 fn describe_matches(output: Reproduced) -> Text {

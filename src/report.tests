@@ -5,7 +5,12 @@ import ./patterns { Patterns }
 
 const plain_table = Reproduced { name: "table.csv", digest: Digest { size: 2, sha256: "5eed" } }
 
-fn report_of(needed: [Needed], others: [Entry], dated: [Reproduced] = []) -> Text {
+fn report_of(
+  needed: [Needed],
+  others: [Entry],
+  dated: [Reproduced] = [],
+  ignored: [Text] = [],
+) -> Text {
   entries = needed.map(one => one.entry) + others
   findings = Findings {
     needed,
@@ -13,6 +18,7 @@ fn report_of(needed: [Needed], others: [Entry], dated: [Reproduced] = []) -> Tex
     sensitive: Set.of(["names", "phones"]),
     outputs: [plain_table] + dated,
     run_count: 9,
+    ignored,
   }
 
   write(findings, entries)
@@ -86,4 +92,20 @@ test "every output with a match is listed by name, with its longest match whole"
   })
 
   expect report_of([], [], dated).contains("no result is here:\n{listed.join("")}\nThe outputs, by")
+}
+
+test "ignored outputs are sorted among those by name, and are neither counted nor hashed" {
+  report = report_of([], [], [dated_output("b", 2, "day 1")], ["c", "b log", "a"]).lines()
+  expect report[0].starts_with("Reproduced 2 outputs")
+  expect report[2..] == [
+    "Not compared. Check that no result is here:",
+    "  a",
+    `  b, 2 matches, the longest "day 1"`,
+    "  b log",
+    "  c",
+    "",
+    "The outputs, by SHA-256:",
+    "  5eed  table.csv",
+    "  5eed  b",
+  ]
 }

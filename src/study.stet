@@ -34,6 +34,7 @@ pub data Findings {
   sensitive: Set<Text>,
   outputs: List<Reproduced>,
   run_count: Int,
+  ignored: List<Text> = [],
   unlike_old_outputs: List<Text> = [],
   changed_meanwhile: List<Text> = [],
   changed_outside: List<Text> = [],
@@ -97,6 +98,7 @@ pub fn conduct(project: Project, plan: Plan, scratch: Path) -> Findings {
       Reproduced { name, digest: output.digest, longest_match: output.excused.longest }
     }),
     run_count: trials.workshop.run_count,
+    ignored: expected.ignored,
     unlike_old_outputs: expected.unlike_old_outputs,
     changed_meanwhile: project.changes(),
     changed_outside: changes.between(outside, leftovers.list(plan.analysis.fence)),

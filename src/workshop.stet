@@ -7,7 +7,7 @@ import ./analysis { Analysis, RunFolder }
 import ./candidates { Candidates }
 import ./evidence { Failure }
 import ./leftovers { Watch }
-import ./outputs { Output, Outputs }
+import ./outputs { Ignored, Output, Outputs }
 import ./patterns { Patterns }
 import ./plan { Plan }
 import ./project { Project }
@@ -23,12 +23,14 @@ pub type Workshop {
   pub readonly run_count: Int = 0,
   original: staging.Source,
   analysis: Analysis,
+  ignore: Patterns,
   varies: Templates,
 }
 
 // `entries` is all that the folder held afterward.
 pub data Finished {
   outputs: Outputs,
+  ignored: List<Ignored>,
   uncomparable: Set<Text>,
   entries: List<Entry>,
   duration: Duration,
@@ -43,6 +45,7 @@ pub fn Workshop.new(project: Project, plan: Plan, scratch: Path) -> Workshop {
   Workshop {
     original: staging.Source(project),
     analysis: plan.analysis,
+    ignore: plan.ignore,
     varies: plan.varies,
     scratch,
   }
@@ -57,8 +60,9 @@ pub fn Workshop.run(edit self, candidates: Candidates, paths: [Text], timeout: D
   }
 
   // Outputs are only gathered if it succeeded, and from that same folder.
-  claim before outputs.collect(top, _, patterns, varies) {
+  claim before outputs.collect(top, _, patterns, ignore, varies) {
     identical(patterns, candidates.outputs)
+      and identical(ignore, old @ignore)
       and identical(varies, old @varies)
       and any Analysis.run(_, folder, _) returned none { identical(top, folder.stage()) }
   }
@@ -134,10 +138,16 @@ fn Workshop.run_staged(
   if failure is some(how) { return :failed(how) }
 
   entries = tree.list(stage)
-  collected = outputs.collect(folder.stage(), entries, patterns, @varies)
+  collected = outputs.collect(folder.stage(), entries, patterns, @ignore, @varies)
   var written = collected.outputs
   if @analysis.compares_stdout { written[stdout_name] = Output.at(folder.stdout(), @varies) }
-  :finished(Finished { outputs: written, uncomparable: collected.uncomparable, entries, duration })
+  :finished(Finished {
+    outputs: written,
+    ignored: collected.ignored,
+    uncomparable: collected.uncomparable,
+    entries,
+    duration,
+  })
 }
 
 // From now on a run can write in the places that hold these files, but can't read there.

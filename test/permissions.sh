@@ -87,6 +87,15 @@ study 1 -o results -- sh -c 'wc answers > results/total'
   || fail "the wrong ones are named"
 study 0 -o results --stale total --stale vault/ -- sh -c 'wc answers > results/total'
 
+begin "an ignored output needn't be readable, old or new"
+put answers 4
+put results/vault/run.log 'took 3 s'
+put results/run.log 'took 3 s'
+chmod 000 survey/results/vault survey/results/run.log
+study 0 -o results --ignore run.log --ignore vault/ -- sh -c '
+  wc answers > results/total; date > results/run.log; chmod 000 results/run.log'
+expect_section 'Not compared' results/run.log
+
 begin "nothing is run if the result couldn't be saved"
 mkdir shelf
 chmod 555 shelf

@@ -1,0 +1,73 @@
+#!/bin/sh
+# Outputs that --ignore leaves uncompared.
+set -e
+. "$(dirname "$0")/helpers.sh"
+
+begin "a log may differ in each run, and the old one is neither staged nor matched"
+put answers '4 from the survey'
+put total.log 'took 3 s'
+study 0 -o 'total*' --ignore '*.log' -- sh -c '[ ! -e total.log ] || exit 8; date +%N > total.log
+  [ -e answers ] || exit 7; cut -c1 answers > total'
+diff - out <<'END' || fail "the report is wrong"
+Reproduced 1 output in a fresh folder with 1 of 2 files (18 B of 27 B), after 5 runs.
+
+Needed, with what happened when each was withheld:
+  answers (18 B)
+    The analysis exited with code 7.
+
+Left out as old outputs:
+  total.log
+
+Not compared. Check that no result is here:
+  total.log
+
+The outputs, by SHA-256:
+  7de1555df0c2700329e815b93b32c571c3ea54dc967b89e81ab73b9972b72d1d  total
+END
+
+begin "a file that only the log needs is dropped, and standard output is never ignored"
+put answers '4 from the survey'
+put verbose yes
+study 0 --stdout -o '*.log' --ignore '*' -- sh -c '
+  if [ -e verbose ]; then date > run.log; else date > quiet.log; fi; cut -c1 answers; true'
+expect_needed answers
+expect_section 'Not compared' run.log
+
+begin "copies of an ignored output are left out, old or new"
+put answers '4 from the survey'
+put old.log 'took 3 s'
+put old-copy 'took 3 s'
+put new-copy 'took 5 s'
+put new.log.bak 'took 9 s'
+gzip < survey/new-copy > survey/packed
+study 0 --stdout -o '*.log' --ignore '*.log' -- sh -ec '
+  [ ! -e old-copy ]; echo took 5 s > new.log; cut -c1 answers'
+expect_section 'Left out as copies' 'old-copy new.log.bak new-copy packed'
+
+begin "an ignored output never stops the study, whatever it is, old or new"
+put answers '4 from the survey'
+mkdir disk
+echo 'took 3 s' > disk/run
+for making in mkfifo 'ln -s nowhere' 'ln -s ../answers/x' 'ln -s log' 'ln -s ..' 'ln -s /' \
+  "ln -s $PWD/disk" "ln -s $PWD/disk/run"
+do
+  rm -rf survey/results
+  mkdir survey/results
+  $making survey/results/log
+  study 0 -o results/ --ignore log -- sh -ec "
+    mkdir -p results; $making results/log; cut -c1 answers > results/total"
+  expect_needed answers
+  expect_section 'Not compared' results/log
+  expect_section 'Old outputs that' ''
+done
+
+begin "a file that's ignored under one name is still compared under another"
+put answers '4 from the survey'
+count='mkdir -p runs/last; ln -s runs/last results; cut -c1 answers > results/total; true'
+study 0 --stdout -o results -o runs/ --ignore runs/ -- sh -c "$count"
+expect_needed answers
+expect_section 'Not compared' runs/last/total
+put runs/last/total 3
+ln -s runs/last survey/results
+study 1 --stdout -o results -o runs/ --ignore runs/ -- sh -c "$count"
+expect_line err '  results/total, line 1: "3\n" became "4\n"'
