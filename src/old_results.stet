@@ -74,10 +74,19 @@ fn follow(project: Project, name: Str, varies: Templates) -> Contents {
   }
 }
 
+pub fn OldResults.entries(self) -> List<Entry> { @names.map(path => Entry { path }) + @unread }
+
 // A pattern that has no effect is probably a typo.
 pub fn OldResults.check_stale(self, stale: Patterns) {
-  entries = @names.map(path => Entry { path }) + @unread
-  if stale.first_unused(entries) is some(pattern) { fail Problem.nothing_stale(pattern) }
+  if stale.first_unused(@entries()) is some(pattern) { fail Problem.nothing_stale(pattern) }
+}
+
+// Whether `patterns` match one that's ignored, and no other that holds anything.
+pub fn OldResults.are_only_ignored(self, patterns: Patterns, ignore: Patterns) -> Bool {
+  nonempty =
+    @files.filter((_, output) => output.fingerprint.size > 0).map((path, _) => Entry { path })
+  @entries().any(entry => patterns.cover(entry) and ignore.cover(entry))
+    and (nonempty + @unread).all(entry => not patterns.cover(entry) or ignore.cover(entry))
 }
 
 // Returns those that aren't ignored, and that a run didn't write, or wrote differently.

@@ -19,12 +19,16 @@ fn Pattern.parse(text: Str) -> Pattern {
   Pattern { text, glob: GitPattern.parse(spelling) else fail Problem.bad_pattern(text) }
 }
 
+pub fn Patterns.texts(self) -> List<Text> { @parsed.map(pattern => pattern.text) }
+
 pub fn Patterns.cover(self, entry: Entry) -> Bool { @parsed.any(pattern => pattern.covers(entry)) }
 
-// Returns a pattern that covers none of these entries.
-pub fn Patterns.first_unused(self, entries: [Entry]) -> Text? {
-  @parsed.first_where(pattern => not entries.any(entry => pattern.covers(entry)))?.text
+// Returns the patterns that cover none of these entries.
+pub fn Patterns.unused(self, entries: [Entry]) -> List<Text> {
+  @parsed.filter(pattern => not entries.any(entry => pattern.covers(entry))).map(one => one.text)
 }
+
+pub fn Patterns.first_unused(self, entries: [Entry]) -> Text? { @unused(entries).first() }
 
 // Whether it matches the entry, or a folder that the entry is in.
 fn Pattern.covers(self, entry: Entry) -> Bool {

@@ -28,7 +28,9 @@ pub type Problem =
   | no_fence
   | project_changed(paths: List<Text>)
   | reference_failed(failure: Failure, copies: List<Text>)
-  | no_output(pattern: Text, copies: List<Text>)
+  | no_output(pattern: Text, unused_ignore: Text?, copies: List<Text>)
+  | nothing_ignored(pattern: Text)
+  | nothing_compared(patterns: List<Text>, wrote_nothing: Bool)
   | nothing_varies(template: Text)
   | uncomparable(outputs: List<Text>)
   | needs_copies(copies: List<Text>, evidence: Evidence)
@@ -56,7 +58,10 @@ fn Problem.headline(self) -> Text {
     :no_fence => "keeping the analysis away from the project takes Linux 6.2, with Landlock."
     :project_changed(_) => "the project changed while it was being tested."
     :reference_failed(_, _) => "the reference run failed."
-    :no_output(pattern, _) => "the reference run wrote no file that matches --output '{pattern}'."
+    :no_output(pattern, _, _) =>
+      "the reference run wrote no file that matches --output '{pattern}'."
+    :nothing_ignored(pattern) => "--ignore '{pattern}' matches no output, old or new."
+    :nothing_compared(_, _) => "--ignore leaves nothing to compare."
     :nothing_varies(template) => "--varies '{template}' matches nothing in the compared outputs."
     :uncomparable(_) => "some of the reference run's outputs can't be compared."
     :needs_copies(_, _) | :unrepeatable(_) => "a second run didn't reproduce the reference."
@@ -79,7 +84,11 @@ fn Problem.details(self) -> List<Text> {
     :project_changed(paths) | :writable_hard_links(paths) => indented(abridged(paths))
     :reference_failed(failure, copies) =>
       indented(failure.explain()) + advice_on(failure) + about_copies(copies)
-    :no_output(_, copies) => about_copies(copies)
+    :no_output(_, none, copies) => about_copies(copies)
+    :no_output(_, some(pattern), copies) =>
+      [Problem.nothing_ignored(pattern).headline()] + about_copies(copies)
+    :nothing_ignored(_) => ["It only applies to what --output matches."]
+    :nothing_compared(patterns, _) => indented(patterns.map(pattern => "--ignore '{pattern}'"))
     :uncomparable(outputs) => indented(abridged(outputs)) + [
       "Have the analysis write them as plain files in its folder, or leave them out of --output.",
     ]

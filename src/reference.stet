@@ -7,6 +7,7 @@ import ./evidence { Evidence }
 import ./fingerprint { Fingerprint }
 import ./old_results { OldResults, are_reproduced }
 import ./outputs { Outputs }
+import ./patterns { Patterns }
 import ./plan { Plan }
 import ./problem { Problem }
 import ./project { Project }
@@ -59,8 +60,7 @@ pub fn establish(edit workshop: Workshop, project: Project, plan: Plan) -> Refer
   old_originals = Originals.in_project(project, old_files, plan)
   candidates.rule_out_copies(copies_among(candidates, old_originals, project, plan))
 
-  first = first_run(edit workshop, project, edit candidates, plan.timeout else forever)
-  check_templates(plan.varies, first.outputs)
+  first = first_run(edit workshop, project, edit candidates, plan, old_results)
 
   // The project has just been seen to be unchanged, which it may not be after the next run.
   objections = old_results.objections_to(first.outputs, plan)
@@ -98,12 +98,13 @@ fn first_run(
   edit workshop: Workshop,
   project: Project,
   edit candidates: Candidates,
-  timeout: Duration,
+  plan: Plan,
+  old_results: OldResults,
 ) -> Finished {
-  run_with_all(edit workshop, project, candidates, timeout) catch Problem(stopped_by) {
+  run_with_all(edit workshop, project, candidates, plan, old_results) catch Problem(stopped_by) {
     if not deserves_retry(stopped_by) { fail stopped_by }
     if not candidates.rule_out_output_folders() { fail stopped_by }
-    run_with_all(edit workshop, project, candidates, timeout) catch Problem(again) {
+    run_with_all(edit workshop, project, candidates, plan, old_results) catch Problem(again) {
       fail if deserves_retry(again) { stopped_by } else { again }
     }
   }
@@ -113,7 +114,8 @@ fn first_run(
 fn deserves_retry(problem: Problem) -> Bool {
   match problem {
     :reference_failed(failure, _) => failure.ending is not :left_job
-    :no_output(_, _) => true
+    :no_output(_, _, _) => true
+    :nothing_compared(_, wrote_nothing) => wrote_nothing
     else => false
   }
 }
@@ -122,9 +124,10 @@ fn run_with_all(
   edit workshop: Workshop,
   project: Project,
   candidates: Candidates,
-  timeout: Duration,
+  plan: Plan,
+  old_results: OldResults,
 ) -> Finished {
-  run = workshop.run(candidates, candidates.paths(), timeout)
+  run = workshop.run(candidates, candidates.paths(), plan.timeout else forever)
 
   // An analysis that has reached the original mustn't be run again and again.
   changes = project.changes()
@@ -141,20 +144,29 @@ fn run_with_all(
     fail Problem.uncomparable(finished.uncomparable.keys())
   }
 
-  // With a mistyped pattern, the real outputs would be staged and never compared.
-  written =
-    finished.outputs.map((path, _) => Entry { path }) + finished.ignored.map(one => one.entry)
-  if candidates.outputs.first_unused(written) is some(pattern) {
-    fail Problem.no_output(pattern, candidates.copies.keys())
-  }
-
+  check_options(plan, finished, old_results, candidates.copies.keys())
   finished
 }
 
-// A template that has no effect is probably a typo.
-fn check_templates(varies: Templates, compared: Outputs) {
-  used = compared.map((_, output) => output.excused.templates).flatten()
-  if varies.first_unused(used) is some(template) { fail Problem.nothing_varies(template) }
+// An option that has no effect on the reference run is probably a typo.
+fn check_options(plan: Plan, finished: Finished, old_results: OldResults, copies: [Text]) {
+  ignored = finished.ignored.map(one => one.entry)
+  unused_ignore = plan.ignore.first_unused(ignored + old_results.entries())
+
+  // With a mistyped pattern, the real outputs would be staged and never compared.
+  for pattern in plan.outputs.unused(finished.outputs.map((path, _) => Entry { path }) + ignored) {
+    if not old_results.are_only_ignored(Patterns.parse([pattern]), plan.ignore) {
+      fail Problem.no_output(pattern, unused_ignore, copies)
+    }
+  }
+
+  if unused_ignore is some(pattern) { fail Problem.nothing_ignored(pattern) }
+  if finished.outputs.is_empty() {
+    fail Problem.nothing_compared(plan.ignore.texts(), ignored.is_empty())
+  }
+
+  used = finished.outputs.map((_, output) => output.excused.templates).flatten()
+  if plan.varies.first_unused(used) is some(template) { fail Problem.nothing_varies(template) }
 }
 
 fn old_outputs(project: Project, candidates: Candidates) -> List<Entry> {

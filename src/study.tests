@@ -43,7 +43,7 @@ test "an analysis that doesn't repeat is refused" {
 }
 
 test "an output pattern that matches nothing is refused" {
-  expect study_with([prints("4")], ["reslts/"]) fails Problem.no_output("reslts/", _)
+  expect study_with([prints("4")], ["reslts/"]) fails Problem.no_output("reslts/", none, _)
 }
 
 test "a full disk isn't blamed on the analysis" {

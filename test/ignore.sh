@@ -71,3 +71,42 @@ put runs/last/total 3
 ln -s runs/last survey/results
 study 1 --stdout -o results -o runs/ --ignore runs/ -- sh -c "$count"
 expect_line err '  results/total, line 1: "3\n" became "4\n"'
+
+begin "an --ignore pattern has to match an output, and to leave something to compare"
+put answers '4 from the survey'
+count='[ -e answers ] || exit 7; echo "Generated 2027-01-08, total $(cut -c1 answers)" > total'
+study 1 -o total --ignore 'tot*' -- sh -c "$count"
+expect_text err '--ignore leaves nothing to compare'
+expect_text err "--ignore 'tot*'"
+for pattern in '*.lgo' answers stdout; do
+  study 1 --stdout -o total --ignore "$pattern" -- sh -c "$count"
+  expect_text err "--ignore '$pattern' matches no output"
+  [ "$(grep -c '^run ' err)" = 1 ] || fail "it didn't stop after one run"
+done
+study 1 -o total -o run.log --ignore '*.log' -- sh -c "$count"
+expect_text err "--output 'run.log'"
+expect_text err "--ignore '*.log'"
+
+begin "a template can't just match in an ignored output"
+study 1 --stdout -o run.log --ignore run.log --varies 'took #' -- sh -c 'echo took 3 > run.log'
+expect_text err "--varies 'took #'"
+
+begin "no run has to write an ignored output, even one with its own --output"
+put answers '4 from the survey'
+put logs/run.log 'took 3 s'
+: > survey/logs/.gitkeep
+for pattern in run.log logs/; do
+  study 0 -o total -o $pattern --ignore '*.log' -- sh -c 'cut -c1 answers > total'
+  expect_needed answers
+  expect_section 'Not compared' ''
+done
+
+begin "an analysis that does nothing if its output folder exists is still tried without it"
+put answers '4 from the survey'
+put results/run.log 'took 3 s'
+count='mkdir results || exit 0; cut -c1 answers > results/total'
+study 0 -o results/ --ignore '*.log' -- sh -c "$count"
+expect_needed answers
+put results/total 3
+study 0 --stdout -o results/ --stale total --ignore '*.log' -- sh -c "$count"
+expect_needed answers
