@@ -1,6 +1,7 @@
 // The results that are already in the project. They may just be out of date, but they're also the
 // only sign that the reference run itself fell back on a default.
 import io
+import ./digest { Digest }
 import ./evidence { Difference }
 import ./outputs { Output, Outputs }
 import ./patterns { Patterns }
@@ -88,6 +89,14 @@ pub fn OldResults.are_only_ignored(self, patterns: Patterns, ignore: Patterns) -
   @entries().any(entry => patterns.cover(entry) and ignore.cover(entry))
     and (nonempty + @unread).all(entry => not patterns.cover(entry) or ignore.cover(entry))
 }
+
+// Returns the digests that only ignored ones have.
+pub fn OldResults.ignored_digests(self, ignore: Patterns) -> Set<Digest> {
+  compared = @files.filter((path, _) => not ignore.cover(Entry { path }))
+  digests_of(@files).difference(digests_of(compared))
+}
+
+fn digests_of(files: Outputs) -> Set<Digest> { Set.of(files.map((_, output) => output.digest)) }
 
 // Returns those that aren't ignored, and that a run didn't write, or wrote differently.
 pub fn OldResults.unmatched(self, fresh: Outputs, ignore: Patterns) -> List<Text> {

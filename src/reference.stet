@@ -57,7 +57,7 @@ pub fn establish(edit workshop: Workshop, project: Project, plan: Plan) -> Refer
   old_files = old_outputs(project, candidates) + linked
   old_results = OldResults.find(project, plan)
   old_results.check_stale(plan.stale)
-  old_originals = Originals.in_project(project, old_files, plan)
+  old_originals = Originals.in_project(project, old_files, old_results, plan)
   candidates.rule_out_copies(copies_among(candidates, old_originals, project, plan))
 
   first = first_run(edit workshop, project, edit candidates, plan, old_results)
@@ -180,14 +180,20 @@ fn behind_output_links(project: Project, plan: Plan) -> List<Entry> {
   })
 }
 
-// What the copies of some outputs are recognized by.
+// What the copies of some outputs are recognized by. Only those that are compared have `results`.
 data Originals { names: List<Text>, contents: List<Fingerprint>, results: List<Digest> }
 
-fn Originals.in_project(project: Project, old_files: [Entry], plan: Plan) -> Originals {
+fn Originals.in_project(
+  project: Project,
+  old_files: [Entry],
+  old_results: OldResults,
+  plan: Plan,
+) -> Originals {
+  ignored = old_results.ignored_digests(plan.ignore)
   Originals {
     names: old_files.map(entry => entry.path),
     contents: project.fingerprints(old_files),
-    results: project.dated_digests(old_files, plan.varies),
+    results: project.dated_digests(old_files, plan.varies).filter(one => not ignored.has(one)),
   }
 }
 

@@ -110,3 +110,13 @@ expect_needed answers
 put results/total 3
 study 0 --stdout -o results/ --stale total --ignore '*.log' -- sh -c "$count"
 expect_needed answers
+
+begin "a file that's like an ignored output but for its date is no copy, unless a result is too"
+put config 'day 1, weight 7'
+put results/run.log 'day 2, weight 7'
+count='echo day 3, weight 7 > results/run.log; echo day 3; cut -d, -f2 config'
+study 0 --stdout -o results/ --ignore run.log --varies 'day #' -- sh -c "$count"
+expect_needed config
+put results/used 'day 4, weight 7'
+study 1 --stdout -o results/ --ignore run.log --stale used --varies 'day #' -- sh -c "$count"
+expect_line err '  config'
