@@ -85,6 +85,8 @@ pub fn Templates.split(self, bytes: [u8], size: Size) -> List<Piece> {
   from bytes
 
   end = min(size, bytes.size)
+  if @is_empty() { return [Piece { plain: bytes[..end] }] }
+
   var pieces = List<Piece>(), start = 0, at = 0
   while at < end {
     if @can_begin[bytes[at]] and @match_at_start(bytes[at..]) is some(found) {
