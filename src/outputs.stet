@@ -46,6 +46,11 @@ pub fn collect(
   ignore: Patterns,
   varies: Templates,
 ) -> Collected {
+  // An output is only set aside if the user's patterns name it.
+  claim if succeeds {
+    every one in result.ignored { ignore.cover(one.entry) }
+  }
+
   links = Links.among(entries, top)
   kinds = Map.of(entries, entry => (entry.path, entry.kind))
   var collected = Collected {}
@@ -93,7 +98,9 @@ fn output_names(entry: Entry, links: Links, patterns: Patterns, ignore: Patterns
 
 // Copies the outputs into `folder`, so that they outlive their run.
 pub fn keep(take outputs: Outputs, folder: Path) -> Outputs {
-  claim if succeeds { are_same(old outputs, result) }
+  claim if succeeds {
+    are_same(old outputs, result) and result.size == (old outputs).size
+  }
 
   io.make_folders(folder, durable: false)
   for _, edit output in outputs {

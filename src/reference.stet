@@ -30,12 +30,17 @@ pub data Reference {
 // Runs the analysis twice with every candidate. If even those two disagree, a difference would say
 // nothing about the files that were withheld.
 pub fn establish(edit workshop: Workshop, project: Project, plan: Plan) -> Reference {
-  // The results to match are those of a real run.
+  // The results to match are those of a real run, and so are the names that were ignored.
   claim if succeeds {
     any Workshop.run returned run {
-      run.outcome is :finished(finished) and outputs.are_same(finished.outputs, result.outputs)
+      run.outcome is :finished(finished)
+        and outputs.are_same(finished.outputs, result.outputs)
+        and result.ignored == finished.ignored.map(one => one.entry.path)
     }
   }
+
+  // There's something to compare, or any run would pass.
+  claim if succeeds { not result.outputs.is_empty() }
 
   // They've been reproduced by the candidates that are left, and so without any late copy.
   claim if succeeds {

@@ -73,6 +73,12 @@ fn spared(findings: Findings) -> List<Entry> {
 }
 
 fn not_compared(findings: Findings) -> List<Text> {
+  // Each output that wasn't compared in full has a line.
+  claim every name in findings.ignored { result.has(name) }
+  claim every output in findings.outputs {
+    if output.digest.match_count > 0 { result.has(describe_matches(output)) }
+  }
+
   with_matches = findings.outputs.filter(output => output.digest.match_count > 0)
   named_lines = with_matches.map(output => (output.name, describe_matches(output)))
     + findings.ignored.map(name => (name, name))

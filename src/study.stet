@@ -6,6 +6,7 @@ import ./digest { Digest }
 import ./evidence { Evidence }
 import ./leftovers
 import ./order
+import ./outputs
 import ./plan { Plan }
 import ./problem { Problem }
 import ./project { Project }
@@ -74,6 +75,19 @@ pub fn conduct(project: Project, plan: Plan, scratch: Path) -> Findings {
   // Each one that's sensitive is flagged.
   claim if succeeds {
     every one in result.needed { one.is_sensitive == plan.sensitive.has(one.entry.path) }
+  }
+
+  // Every output, old or new, is read with the user's templates and ignored by their patterns.
+  claim before outputs.Output.at(_, varies) { identical(varies, plan.varies) }
+  claim before outputs.collect(_, _, _, ignore, _) { identical(ignore, plan.ignore) }
+
+  // The findings have each of the reference's outputs that was ignored, and each one's matches.
+  claim if succeeds {
+    any reference.establish returned established {
+      result.ignored == established.ignored and every name, output in established.outputs {
+        any listed in result.outputs { listed.name == name and listed.digest == output.digest }
+      }
+    }
   }
 
   // No run is given a file or a link that an output pattern matches.

@@ -84,6 +84,11 @@ pub data Match { template: Int, text: [u8] }
 pub fn Templates.split(self, bytes: [u8], size: Size) -> List<Piece> {
   from bytes
 
+  // However loose a template is, one match can't hide more than 200 bytes of one line.
+  claim every piece in result {
+    if piece.excused is some(found) { found.text.size <= 200 and not found.text.has('\n') }
+  }
+
   end = min(size, bytes.size)
   if @is_empty() { return [Piece { plain: bytes[..end] }] }
 

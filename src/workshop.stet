@@ -74,6 +74,11 @@ pub fn Workshop.run(edit self, candidates: Candidates, paths: [Text], timeout: D
     }
   }
 
+  // Each output that was set aside is passed on.
+  claim if succeeds and result.outcome is :finished(finished) {
+    any outputs.collect returned found { identical(found.ignored, finished.ignored) }
+  }
+
   // The whole run is watched for leftovers.
   claim before Analysis.run(_, _, _) { Watch.start returned _ and not Watch.finish called }
   claim if succeeds {
