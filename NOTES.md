@@ -2,7 +2,8 @@
 
 ## Open questions
 
-None.
+- Should the report also name an ignored output that only a later run writes? The ticket's section
+  lists those of the reference run, so rule 11 is read that way, and such a file isn't named.
 
 ## Rules that must always hold
 
@@ -33,6 +34,8 @@ README.md gives their limits.
   text of both. A missing or extra match differs at its first byte.
 - A compared output that the reference run didn't write is a difference, as a missing one is.
 - `--ignore` goes by an output's name, so it covers a pipe or a dead link too, but never `--stdout`.
+  If a link gives an ignored file another output's name, it's compared under that one, unless that's
+  ignored too.
 - An `--output` pattern that the reference run doesn't match, or a `--sensitive` pattern that matches
   nothing, stops the study, since it's probably a typo. An `--output` pattern is let off if it matches
   an ignored old output, and no other that holds anything.

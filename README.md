@@ -37,8 +37,10 @@ The command after `--` runs at the top of each staged copy. Patterns are as in .
 
 | Option | Meaning |
 |-|-|
-| `-o`, `--output PATTERN` | Files that the analysis writes. They have to come out the same, byte for byte |
+| `-o`, `--output PATTERN` | Files that the analysis writes. They have to come out the same, byte for byte, apart from what you excuse |
 | `--stdout` | What it prints has to come out the same |
+| `--varies TEMPLATE` | Text that may differ between runs, such as a date |
+| `--ignore PATTERN` | Outputs, among those of `--output`, that aren't compared and needn't be written. They and their copies are still never staged |
 | `-s`, `--sensitive PATTERN` | Files to withhold first, and to flag if they're needed |
 | `--save FOLDER` | A new folder for `files.txt`, `folders.txt`, `report.txt` and a copy of the final set in `files/` |
 | `--input PATTERN` | Real inputs that would be taken for old copies of an output. It doesn't override `--output` |
@@ -48,7 +50,8 @@ The command after `--` runs at the top of each staged copy. Patterns are as in .
 | `--unfenced` | Do without Landlock. Nothing then stops an absolute path from reaching the project |
 
 Keep your latest results in the project. If the reference run doesn't write one of them, or writes it
-differently, the study stops and says how, unless that output is empty or you name it with `--stale`.
+differently, the study stops and says how, unless that output is empty or you name it with `--stale`
+or `--ignore`.
 
 Have the analysis wait for its background jobs and stop its servers. What's still running 2 seconds
 after it exits is killed, and that run has failed.
@@ -60,26 +63,57 @@ Share `files/`, and read the report before you pass that on: it quotes outputs a
 staged in `$TMPDIR`, which needs room for the whole project. With 50,000 files and 600 MB, of which
 five files were needed, a search took about a minute beyond the analysis's own time.
 
+## Dates and logs
+
+    only-needed survey -o results/ --varies 'Generated #-#-#' --ignore '*.log' -- ./analysis.sh
+
+A template applies to the bytes of every compared output, text or not, and to `--stdout`. For a PDF,
+it might be `/CreationDate (*)`.
+- `#`, or a row of them, stands for all the digits at that place, at least one.
+- `*` stands for as few bytes as let the rest match, even none. At the end, it takes the rest of the line.
+- A backslash makes the next character ordinary. Ordinary characters stand for themselves.
+- A match never holds a line feed. What would be longer than 200 bytes is no match.
+- Matches are found from left to right, and don't overlap. At one place, the first template given wins.
+- A template needs an ordinary character, and can't begin with `*`, hold a line feed or end in a lone
+  backslash.
+
+Two files are the same result if the same templates match in them, in the same order, with the same
+bytes around them. That goes for your old outputs too, and a file that's the same result as a compared
+output is left out as a copy. An output's SHA-256 is of its bytes with the matches cut out.
+
+A loose template can hide a figure, so read this part of the report:
+
+    Not compared. Check that no result is here:
+      results/report.html, 2 matches, the longest "Generated 2027-01-08"
+      results/run.log
+
+The study stops after the first reference run if a template matches nothing in its compared outputs,
+if an `--ignore` pattern matches no output, old or new, or if nothing is left to compare.
+
 ## What it can't tell you
 
 - The set is small, but may not be the smallest. No single file can be dropped from it.
-- Results are compared byte for byte, so an output with a timestamp in it can't be compared.
+- Nothing is unpacked, so a dated xlsx or gzip output can only be ignored, and a compressed copy with
+  another date may go unrecognized.
+- What isn't compared isn't reproduced: a file that only an ignored output or a match needs is dropped.
+  An ignored output that the reference run didn't write isn't listed as not compared.
 - You name what's sensitive. Contents aren't searched for personal data.
 - By an absolute path, an analysis can still change the project's modes or times, as with `chmod` or
   `touch`. That's only reported.
 - Files outside the project, such as installed packages, can be read and aren't listed. Clear any
   cache that your own runs have left there, since it can stand in for the data.
 - The reference run can itself fall back on a default, if it reads the project by an absolute path or
-  an input was taken for a copy of an output. With no old outputs, or only empty and stale ones, the
-  reference can't be checked, so that goes unnoticed. `--stdout` has no old output to check.
+  an input was taken for a copy of an output. With no old outputs, or only empty, stale and ignored
+  ones, the reference can't be checked, so that goes unnoticed. `--stdout` has no old output to check.
 - A result that's written through a link to a folder outside the project isn't compared. An old one
   out there is only checked if `--output` matches the link itself, or a folder that it's in.
 - A saved intermediate file can stand in for the data that it came from. Name it with `--output` to
   have it rebuilt, or with `--sensitive` if it holds personal data.
 
 **An old output is only left out if it's recognized.** That's a file that an output pattern matches,
-what such a link leads to, a file with an output's bytes, plain or gzipped, and one with the path of an
-output or an output folder and an ending such as `.xz`, `.tar.gz` or `.bak`.
+what such a link leads to, a file with an output's bytes, plain or gzipped, a plain file that's the same
+result as a compared output, and one with the path of an output or an output folder and an ending such
+as `.xz`, `.tar.gz` or `.bak`.
 - A result that's inside an archive with another name or in `.git`, or was saved in another format, is
   staged. So is an out-of-date one under another name, and a link to some other outside folder that
   holds one. If one is kept, the report lists it as needed. Look for that, and move it out of the
@@ -100,12 +134,17 @@ that each run makes and removes.
 ## What's proved, and what's tested
 
 Proved, for a study that gives a set:
-- It's given your command, your `--output` and `--stale` patterns and `--stdout`, and the files that
-  were found for your `--sensitive` patterns.
-- Its last run was of exactly that set, and its outputs had the same names, sizes and hashes as the
-  reference's, which are those of a real run. Nothing was seen to read a leftover in it.
-- Each old output that was found and read is empty, was called stale, or has the size and hash of the
-  reference's output of that name. Each that was found to be uncomparable was called stale.
+- It's given your command, your `--output`, `--stale` and `--ignore` patterns, your templates and
+  `--stdout`, and the files that were found for your `--sensitive` patterns.
+- Its last run was of exactly that set, and its compared outputs had the same names and digests as the
+  reference's, which are those of a real run. There's at least one. Nothing was seen to read a leftover
+  in it. A digest is the size and hash of a file without its matches, and a hash of where they were.
+- Each old output that was found and read is empty, stale or ignored, or has the digest of the
+  reference's output of that name. Each that was found to be uncomparable is stale or ignored.
+- Outputs are read with your templates and no others, and are only set aside as ignored if your patterns
+  name them. No match is longer than 200 bytes or holds a line feed.
+- Each of the reference's outputs that was set aside, or was found to have a match, gets a line for the
+  report's "Not compared" section. Printing that section is only tested.
 - Each kept file's evidence is from a run of that set without just that file, or without that folder
   and what it holds. Either that run failed in the way that's quoted, or its outputs differed.
 - Each run has a newly made folder. Before the analysis starts, the paths that were asked for and
@@ -128,10 +167,11 @@ say that a study ever succeeds.
 
 Only tested: all of those; starting the analysis in its folder and through the fence; noticing and
 killing a background job; finding and hashing outputs, old and new, and wording their differences;
-finding copies, sensitive files, hard links and leftovers; where a staged link leads; withholding in
-the ranked order; unreadable files and read-only folders; the report, the two saved lists and the tar
-command above; and the C in src/landlock.c and src/inotify.c. The scripts in test/ skip if the kernel
-itself says that it has no Landlock.
+matching templates, against a plain model; that digests differ just when something outside the
+matches does; finding copies, dated or not, sensitive files, hard links and leftovers; where a
+staged link leads; withholding in the ranked order; unreadable files and read-only folders; the
+report, the two saved lists and the tar command above; and the C in src/landlock.c and
+src/inotify.c. The scripts in test/ skip if the kernel itself says that it has no Landlock.
 
 Checked at run time: the kernel stops the analysis from reading the original project, and from
 writing, adding, moving or removing anything there. It can't stop a change to modes, owners, times
