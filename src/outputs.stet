@@ -16,6 +16,8 @@ pub data Output { file: Path, fingerprint: Fingerprint, digest: Digest, excused:
 pub type Outputs = Map<Text, Output>
 
 pub fn Output.at(file: Path, varies: Templates) -> Output {
+  claim before digest.scan(_, used) { identical(used, varies) }
+
   opened = io.open(file)
   fingerprint = Fingerprint.of(opened)
   (compared, excused) = if varies.is_empty() {

@@ -47,6 +47,9 @@ pub fn establish(edit workshop: Workshop, project: Project, plan: Plan) -> Refer
     is_verdict_on_last_run(none, result.candidates.paths(), result)
   }
 
+  // The search goes on to leave out what the user's patterns match.
+  claim if succeeds { identical(result.candidates.outputs, plan.outputs) }
+
   // They're the results that the user already has, unless those are empty, stale or ignored.
   claim if succeeds {
     any OldResults.find(searched, asked) returned found {

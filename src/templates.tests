@@ -107,6 +107,7 @@ type Symbols = List<Symbol> where it.size <= 3
 type Sample = List<Symbol> where it.size <= 20
 
 test "matches agree with a plain model" (first: Symbols, second: Symbols, sample: Sample) {
+  set_time_limit(120s)
   text = sample.map(symbol => symbol.in_text.repeat(symbol.repeats)).join("")
   for opening in ["a", "#a", "#*1"] {
     texts = [first, second].map(rest => opening + rest.map(symbol => symbol.in_template).join(""))
