@@ -109,6 +109,9 @@ fn first_run(
   plan: Plan,
   old_results: OldResults,
 ) -> Finished {
+  claim if succeeds { not result.outputs.is_empty() }
+  claim identical(candidates.outputs, old candidates.outputs)
+
   run_with_all(edit workshop, project, candidates, plan, old_results) catch Problem(stopped_by) {
     if not deserves_retry(stopped_by) { fail stopped_by }
     if not candidates.rule_out_output_folders() { fail stopped_by }
@@ -158,6 +161,8 @@ fn run_with_all(
 
 // An option that has no effect on the reference run is probably a typo.
 fn check_options(plan: Plan, finished: Finished, old_results: OldResults, copies: [Text]) {
+  claim if succeeds { not finished.outputs.is_empty() }
+
   ignored = finished.ignored.map(one => one.entry)
   unused_ignore = plan.ignore.first_unused(ignored + old_results.entries())
 
