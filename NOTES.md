@@ -2,8 +2,8 @@
 
 ## Open questions
 
-- Should the report also name an ignored output that only a later run writes? The ticket's section
-  lists those of the reference run, so rule 11 is read that way, and such a file isn't named.
+- Should `--keep` be able to keep a sensitive file that the analysis doesn't need? Its ticket makes no
+  exception to rule 5, so such a file is still withheld first, and the report says if it was left out.
 
 ## Rules that must always hold
 
@@ -12,7 +12,8 @@ README.md gives their limits.
 1. The files that I'm told to share really did reproduce my results, alone, in a fresh folder.
 2. An old copy of a result is never staged, so it can't pass for a new one.
 3. An analysis that quietly falls back on a default doesn't count as reproducing my results.
-4. Every file that's kept comes with what really went wrong when just that file was withheld.
+4. Every file in the set comes with what really went wrong when just that file was withheld, unless
+   I asked to keep it.
 5. Sensitive files are the first to be withheld, and one that proves necessary is flagged by name.
 6. My project folder is never changed.
 7. I'm never given a set whose results differ from the nonempty ones in my project, unless I've
@@ -22,6 +23,7 @@ README.md gives their limits.
 10. Any difference outside what I've excused still counts.
 11. The report names every output of the reference run that wasn't compared in full.
 12. A plain copy of a result is never staged just because its date differs.
+13. A file that I asked to keep is never left out without my being told.
 
 ## Other rules
 
@@ -68,6 +70,14 @@ README.md gives their limits.
 - Sensitive patterns ignore case, and how an accent is encoded. They also cover exact copies, plain
   or gzipped, and what a sensitive link leads to.
 - `.git` and common credential files, such as `.env` and `*.pem`, are always sensitive.
+- `--keep` covers files and links, and no empty folder. They and their folders are in every run, and
+  cost none. A link is kept by itself, without what it leads to.
+- `--keep` gives way to rules 2 and 5. An old output or a copy of one is still left out. A sensitive
+  file is still searched, so it's either needed and flagged, with its evidence, or left out.
+- Whatever `--keep` covers that isn't in the set is named with its reason, in a section after the kept
+  files. That doesn't change the exit code.
+- A `--keep` pattern that covers no readable file and no link is refused before any run. One that only
+  covers old outputs or sensitive files isn't.
 - A needed folder is reported only if it's needed empty. It's then in `folders.txt`, with no slash at
   its end, and never in `files.txt`. Both lists are saved even if they're empty, and `files.txt` last.
 - The lists are spelled for `tar -T`: with `\n` for a line break, `\\` for a backslash, and `./` before
@@ -76,7 +86,7 @@ README.md gives their limits.
   whatever is in a folder that can't be entered are never staged, and the report names them.
 - A staged or saved link leads to the copy of what the original leads to, or to the same place
   outside the project. If its own target might not, as with `/home/ann/survey/data` or `../census`,
-  it's given a new one. The report names those that are needed.
+  it's given a new one. The report names those that are in the set.
 - An output that's a link counts as the file or the folder that it leads to, if that's in the staged
   folder. The study stops, and names it, if an output of the reference run isn't ignored and can't be
   compared: a link that leads elsewhere or nowhere, a linked folder inside another, a pipe or an
@@ -96,6 +106,8 @@ README.md gives their limits.
 - A change to the project stops the study if it comes during the reference run, or to a file that's
   staged afterward. Any other change is named in the report. A folder's own mode, owner and times
   count, so even a file that's made and removed again does. The project's top is named `.`.
-- The report's lists of what was left out stop at ten names. Lists of what's needed, and of what
-  wasn't compared, are whole. The matches that it counts and quotes are the first reference run's.
+- The report's lists of what was left out stop at ten names. Lists of what's needed, of what `--keep`
+  covers, and of what wasn't compared, are whole. With `--keep`, so is the list of what's unreadable,
+  since such a folder may hide a file that was asked for.
+- The matches that the report counts and quotes are the first reference run's.
 - Staged copies are private, and are removed even after Ctrl-C.

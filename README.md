@@ -96,7 +96,7 @@ if an `--ignore` pattern matches no output, old or new, or if nothing is left to
 - Nothing is unpacked, so a dated xlsx or gzip output can only be ignored, and a compressed copy with
   another date may go unrecognized.
 - What isn't compared isn't reproduced: a file that only an ignored output or a match needs is dropped.
-  An ignored output that the reference run didn't write isn't listed as not compared.
+- "Not compared" lists only the reference run's outputs, and no ignored one that only a later run writes.
 - You name what's sensitive. Contents aren't searched for personal data.
 - By an absolute path, an analysis can still change the project's modes or times, as with `chmod` or
   `touch`. That's only reported.
