@@ -32,6 +32,12 @@ pub fn Candidates.among(entries: [Entry], outputs: Patterns) -> Candidates {
 
 pub fn Candidates.paths(self) -> List<Text> { @entries.map(entry => entry.path) }
 
+// Returns those that have one of these paths, in the project's order.
+pub fn Candidates.named(self, paths: [Text]) -> List<Entry> {
+  wanted = Set.of(paths)
+  @entries.filter(entry => wanted.has(entry.path))
+}
+
 pub fn Candidates.rule_out_copies(edit self, paths: [Text]) {
   claim every path in paths { @copies.has(path) }
   claim every path in old @copies { @copies.has(path) }

@@ -20,3 +20,8 @@ test "a copy under another name can be ruled out" {
   candidates.rule_out_copies(["backup.csv"])
   expect candidates.paths() == ["results", "run.R"]
 }
+
+test "named candidates come once each, in the project's order" {
+  named = sample().named(["run.R", "results/table.csv", "backup.csv", "run.R"])
+  expect named.map(entry => entry.path) == ["backup.csv", "run.R"]
+}

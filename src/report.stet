@@ -9,13 +9,12 @@ import ./tree { Entry }
 // `entries` is the whole project. A list of what's needed, or wasn't compared, is never abridged.
 pub fn write(findings: Findings, entries: [Entry]) -> Text {
   needed = study.without_implied_folders(findings.needed)
-  outside = needed.filter(one => one.leads_outside).map(one => one.entry)
-  redirected = needed.filter(one => one.is_redirected).map(one => one.entry.path)
+  (outside, redirected) = (findings.outside_links, findings.redirected_links)
   compared = findings.outputs.map(output => "{output.digest.sha256}  {output.name}")
   report = [summary(findings, entries)]
     + section("SENSITIVE AND NEEDED. Don't share these without a review:", flagged_names(needed))
     + section("Needed, with what happened when each was withheld:", needed.flat_map(justify))
-    + section("Links that are needed but lead to nothing in the project:", outside.map(name_of))
+    + section("Links that are needed but lead to nothing in the project:", outside)
     + section("Links that were given new targets. Share the copies that --save makes:", redirected)
     + section(
       "Old outputs that the reference run didn't match. Check why:",

@@ -16,25 +16,22 @@ import ./staging
 import ./tree { Entry }
 import ./workshop { Workshop }
 
-// A member of the final set. A link that `leads_outside` has no target among the project's files,
-// and one that `is_redirected` was tested with another target than the original has.
-pub data Needed {
-  entry: Entry,
-  evidence: Evidence,
-  is_sensitive: Bool = false,
-  leads_outside: Bool = false,
-  is_redirected: Bool = false,
-}
+// A member of the final set that the analysis couldn't do without.
+pub data Needed { entry: Entry, evidence: Evidence, is_sensitive: Bool = false }
 
 // An output of the reference run that was compared.
 pub data Reproduced { name: Text, digest: Digest, longest_match: List<u8> = [] }
 
+// Of the final set's links, `outside_links` have no target among the project's files, and
+// `redirected_links` were tested with another target than the original has.
 pub data Findings {
   needed: List<Needed>,
   candidates: Candidates,
   sensitive: Set<Text>,
   outputs: List<Reproduced>,
   run_count: Int,
+  outside_links: List<Text> = [],
+  redirected_links: List<Text> = [],
   ignored: List<Text> = [],
   unlike_old_outputs: List<Text> = [],
   changed_meanwhile: List<Text> = [],
@@ -103,6 +100,8 @@ pub fn conduct(project: Project, plan: Plan, scratch: Path) -> Findings {
 
   var trials = StagedTrials { workshop, expected }
   kept = with Trials = edit trials { search.minimize(candidates.paths(), groups) }
+  final_set = candidates.named(kept.map(one => one.path))
+  links = final_set.filter(entry => entry.kind is :link).map(entry => entry.path)
 
   Findings {
     needed: describe(project, kept, plan.sensitive),
@@ -112,6 +111,8 @@ pub fn conduct(project: Project, plan: Plan, scratch: Path) -> Findings {
       Reproduced { name, digest: output.digest, longest_match: output.excused.longest }
     }),
     run_count: trials.workshop.run_count,
+    outside_links: links.filter(link => project.links.destination_outside(link) is not none),
+    redirected_links: links.filter(link => project.links.is_redirected(link)),
     ignored: expected.ignored,
     unlike_old_outputs: expected.unlike_old_outputs,
     changed_meanwhile: project.changes(),
@@ -151,13 +152,6 @@ fn describe(project: Project, kept: [Kept], sensitive: Set<Text>) -> List<Needed
   kept.map(one => {
     entry = project.entries.first_where(listed => listed.path == one.path)
       else panic("only the project's entries are tried")
-    Needed {
-      entry,
-      evidence: one.evidence,
-      is_sensitive: sensitive.has(one.path),
-      leads_outside: entry.kind is :link
-        and project.links.destination_outside(one.path) is not none,
-      is_redirected: entry.kind is :link and project.links.is_redirected(one.path),
-    }
+    Needed { entry, evidence: one.evidence, is_sensitive: sensitive.has(one.path) }
   })
 }
