@@ -21,8 +21,7 @@ pub fn check_destination(destination: Path, project: Project) {
 pub fn save(destination: Path, project: Project, findings: Findings, report: Str) {
   // What's copied is the set that was tested.
   claim before staging.stage(_, candidates, paths, _) {
-    identical(candidates, findings.candidates)
-      and paths == findings.needed.map(needed => needed.entry.path)
+    identical(candidates, findings.candidates) and paths == findings.paths()
   }
 
   claim if succeeds { staging.stage returned _ }
@@ -35,7 +34,7 @@ pub fn save(destination: Path, project: Project, findings: Findings, report: Str
 }
 
 fn fill(folder: io.Folder, project: Project, findings: Findings, report: Str) {
-  paths = findings.needed.map(needed => needed.entry.path)
+  paths = findings.paths()
   folder.make_folders("files")
   staging.stage(staging.Source(project), findings.candidates, paths, folder.subfolder("files"))
   folder.sync_tree()
@@ -44,7 +43,7 @@ fn fill(folder: io.Folder, project: Project, findings: Findings, report: Str) {
   // Folders have their own list, since by default tar takes all that the original has in them.
   listed = study.without_implied_folders(findings.needed).map(needed => needed.entry)
   folder.save("folders.txt", name_list(listed.filter(entry => entry.kind is :folder)))
-  folder.save("files.txt", name_list(listed.filter(entry => entry.kind is not :folder)))
+  folder.save("files.txt", name_list(findings.files()))
 }
 
 fn name_list(entries: [Entry]) -> List<u8> {

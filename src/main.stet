@@ -34,6 +34,7 @@ data Options {
   varies: List<Text>,  // text that may differ between runs: # is digits, * is anything in a line
   ignore: List<Text>,  // outputs that aren't compared, such as logs
   sensitive: List<Text>,  // files to withhold first, and to flag if they're needed
+  keep: List<Text>,  // files to have in the set even if they aren't needed, such as a README
   save: cli.File?,  // a new folder for the lists, the report and a copy of the files
   input: List<Text>,  // real inputs that would be taken for old copies of an output
   stale: List<Text>,  // old outputs that are out of date, which the reference run needn't match
@@ -51,6 +52,7 @@ Options is cli.Cli {
   varies as "--varies TEMPLATE"
   ignore as "--ignore PATTERN"
   sensitive as "-s --sensitive PATTERN"
+  keep as "--keep PATTERN"
   save as "--save FOLDER"
   input as "--input PATTERN"
   stale as "--stale PATTERN"
@@ -101,6 +103,7 @@ fn run(options: Options) -> u8 {
   stale = Patterns.parse(options.stale)
   varies = Templates.parse(options.varies)
   ignore = Patterns.parse(options.ignore)
+  keep = Patterns.parse(options.keep)
   original = Project.open(options.project.path())
   if io.is_within(io.temp_folder(), original.path) { fail Problem.overlaps_project("TMPDIR") }
   destination = options.save?.path()
@@ -124,6 +127,7 @@ fn run(options: Options) -> u8 {
         stale,
         varies,
         ignore,
+        keep,
         sensitive,
         timeout: options.timeout,
       },

@@ -6,14 +6,17 @@ import ./problem { copies_heading }
 import ./study { Findings, Needed, Reproduced }
 import ./tree { Entry }
 
-// `entries` is the whole project. A list of what's needed, or wasn't compared, is never abridged.
+// `entries` is the whole project. A list of what's in the set, or wasn't compared, is never
+// abridged.
 pub fn write(findings: Findings, entries: [Entry]) -> Text {
   needed = study.without_implied_folders(findings.needed)
+  pinned = findings.pinned.filter(is_file).sorted_by(entry => entry.path[..])
   (outside, redirected) = (findings.outside_links, findings.redirected_links)
   compared = findings.outputs.map(output => "{output.digest.sha256}  {output.name}")
   report = [summary(findings, entries)]
     + section("SENSITIVE AND NEEDED. Don't share these without a review:", flagged_names(needed))
     + section("Needed, with what happened when each was withheld:", needed.flat_map(justify))
+    + section("Kept as asked, and never withheld:", pinned.map(entry => label(entry)))
     + section("Links that are needed but lead to nothing in the project:", outside)
     + section("Links that were given new targets. Share the copies that --save makes:", redirected)
     + section(
@@ -33,7 +36,7 @@ pub fn write(findings: Findings, entries: [Entry]) -> Text {
 
 fn summary(findings: Findings, entries: [Entry]) -> Text {
   all = entries.filter(is_file)
-  kept = findings.needed.map(needed => needed.entry).filter(is_file)
+  kept = findings.files()
   "Reproduced {findings.outputs.size.with_noun("output", "outputs")} in a fresh folder "
     + "with {kept.size.with_commas()} of {all.size.with_noun("file", "files")} "
     + "({total_size(kept)} of {total_size(all)}), after {findings.run_count} runs."
@@ -44,10 +47,13 @@ fn flagged_names(needed: [Needed]) -> List<Text> {
 }
 
 fn justify(needed: Needed) -> List<Text> {
-  entry = needed.entry
+  [label(needed.entry, needed.is_sensitive)] + indented(needed.evidence.explain())
+}
+
+fn label(entry: Entry, is_sensitive: Bool = false) -> Text {
   what: Text = if entry.kind is :file { total_size([entry]) } else { entry.kind.name }
-  flag = if needed.is_sensitive { ", SENSITIVE" } else { "" }
-  ["{name_of(entry)} ({what}{flag})"] + indented(needed.evidence.explain())
+  flag = if is_sensitive { ", SENSITIVE" } else { "" }
+  "{name_of(entry)} ({what}{flag})"
 }
 
 fn left_out(findings: Findings, entries: [Entry]) -> List<Text> {
@@ -65,7 +71,7 @@ fn left_out(findings: Findings, entries: [Entry]) -> List<Text> {
 
 // A folder that went whole stands for all that's in it.
 fn spared(findings: Findings) -> List<Entry> {
-  dropped = findings.sensitive.difference(Set.of(findings.needed.map(one => one.entry.path)))
+  dropped = findings.sensitive.difference(Set.of(findings.paths()))
   findings.candidates.entries.filter(entry => {
     dropped.has(entry.path) and not tree.folders_above(entry.path).any(above => dropped.has(above))
   })

@@ -4,6 +4,7 @@ import ./candidates { Candidates }
 import ./changes
 import ./digest { Digest }
 import ./evidence { Evidence }
+import ./keep
 import ./leftovers
 import ./order
 import ./outputs
@@ -22,10 +23,12 @@ pub data Needed { entry: Entry, evidence: Evidence, is_sensitive: Bool = false }
 // An output of the reference run that was compared.
 pub data Reproduced { name: Text, digest: Digest, longest_match: List<u8> = [] }
 
-// Of the final set's links, `outside_links` have no target among the project's files, and
-// `redirected_links` were tested with another target than the original has.
+// The final set is what's `needed`, and what --keep has `pinned`. Of its links, `outside_links`
+// have no target among the project's files, and `redirected_links` were tested with another target
+// than the original has.
 pub data Findings {
   needed: List<Needed>,
+  pinned: List<Entry> = [],
   candidates: Candidates,
   sensitive: Set<Text>,
   outputs: List<Reproduced>,
@@ -38,6 +41,16 @@ pub data Findings {
   changed_outside: List<Text> = [],
 }
 
+// The whole of the final set.
+pub fn Findings.paths(self) -> List<Text> {
+  @needed.map(one => one.entry.path) + @pinned.map(entry => entry.path)
+}
+
+// The final set's files and links, in the project's order.
+pub fn Findings.files(self) -> List<Entry> {
+  @candidates.named(@paths()).filter(entry => entry.kind is not :folder)
+}
+
 // It goes without saying that a file needs the folder that it's in.
 pub fn without_implied_folders(needed: [Needed]) -> List<Needed> {
   implied = Set.of(needed.flat_map(one => tree.folders_above(one.entry.path)))
@@ -46,23 +59,24 @@ pub fn without_implied_folders(needed: [Needed]) -> List<Needed> {
 
 // `scratch` is an empty, private folder for the runs.
 pub fn conduct(project: Project, plan: Plan, scratch: Path) -> Findings {
-  // The last run was of just the files that are needed, and it reproduced the reference.
+  // The last run was of just the final set, and it reproduced the reference.
   claim if succeeds {
     any reference.establish returned established {
-      is_verdict_on_last_run(none, result.needed.map(one => one.entry.path), established)
+      is_verdict_on_last_run(none, result.paths(), established)
         and identical(result.candidates, established.candidates)
     }
   }
 
-  // Each one's evidence is what went wrong in a run of those files without it.
+  // Each needed file's evidence is what went wrong in a run of that set without it.
   claim if succeeds {
     any reference.establish returned established {
       every one in result.needed {
         is_verdict_on_a_run(
           one.evidence,
           result.needed
-            .map(each => each.entry.path)
-            .filter(path => not tree.is_within(path, one.entry.path)),
+              .map(each => each.entry.path)
+              .filter(path => not tree.is_within(path, one.entry.path))
+            + result.pinned.map(entry => entry.path),
           established,
         )
       }
@@ -96,15 +110,17 @@ pub fn conduct(project: Project, plan: Plan, scratch: Path) -> Findings {
   var workshop = Workshop(project, plan, scratch)
   expected = reference.establish(edit workshop, project, plan)
   candidates = expected.candidates
-  groups = order.groups(candidates.entries, plan.sensitive, expected.used)
+  keep.Split { pinned, searched } = keep.split(candidates.entries, plan)
+  groups = order.groups(searched, plan.sensitive, expected.used)
 
-  var trials = StagedTrials { workshop, expected }
-  kept = with Trials = edit trials { search.minimize(candidates.paths(), groups) }
-  final_set = candidates.named(kept.map(one => one.path))
+  var trials = StagedTrials { workshop, expected, pinned: pinned.map(entry => entry.path) }
+  kept = with Trials = edit trials { search.minimize(searched.map(entry => entry.path), groups) }
+  final_set = candidates.named(kept.map(one => one.path) + trials.pinned)
   links = final_set.filter(entry => entry.kind is :link).map(entry => entry.path)
 
   Findings {
     needed: describe(project, kept, plan.sensitive),
+    pinned,
     candidates,
     sensitive: plan.sensitive,
     outputs: expected.outputs.map((name, output) => {
@@ -120,15 +136,18 @@ pub fn conduct(project: Project, plan: Plan, scratch: Path) -> Findings {
   }
 }
 
-type StagedTrials { workshop: Workshop, expected: Reference }
+// The search never sees the `pinned` paths. They're added to each of its runs.
+type StagedTrials { workshop: Workshop, expected: Reference, pinned: List<Text> }
 
 StagedTrials is Trials {
   fn run(edit self, staged: [Text]) -> Trials.run {
     // The search's claims are about these answers, so this joins them to the runs.
-    claim if result is :reproduced { is_verdict_on_last_run(none, staged, @expected) }
-    claim if result is :refuted(evidence) { is_verdict_on_last_run(evidence, staged, @expected) }
+    claim if result is :reproduced { is_verdict_on_last_run(none, staged + @pinned, @expected) }
+    claim if result is :refuted(evidence) {
+      is_verdict_on_last_run(evidence, staged + @pinned, @expected)
+    }
 
-    evidence = @expected.test(edit @workshop, staged) catch e {
+    evidence = @expected.test(edit @workshop, staged + @pinned) catch e {
       return match e {
         Problem(problem) => :broke(problem)
         io.Error(cause) => :broke(:file(cause))
