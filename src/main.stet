@@ -110,6 +110,7 @@ fn run(options: Options) -> u8 {
   if destination is some(folder) { delivery.check_destination(folder, original) }
 
   check_inputs(inputs, outputs, original)
+  check_keep(keep, original)
   sensitive = sensitivity.find(original, options.sensitive)
   findings = io.with_temp_folder(scratch => {
     command = Analysis {
@@ -144,6 +145,12 @@ fn check_inputs(inputs: Patterns, outputs: Patterns, original: Project) {
   files =
     Candidates.among(original.entries, outputs).entries.filter(entry => entry.kind is not :folder)
   if inputs.first_unused(files) is some(pattern) { fail Problem.no_input(pattern) }
+}
+
+// A typo would otherwise leave a file out with no warning.
+fn check_keep(keep: Patterns, original: Project) {
+  files = original.entries.filter(entry => entry.kind is :file | :link)
+  if keep.first_unused(files) is some(pattern) { fail Problem.nothing_to_keep(pattern) }
 }
 
 // A search can take hours, so the report is printed even if it can't be saved.

@@ -44,7 +44,7 @@ test "a missing project is named" with scenarios {
 }
 
 test "a pattern that has no effect is refused by name, whichever option has it" with scenarios {
-  option = each("--output", "--sensitive", "--input", "--stale")
+  option = each("--output", "--sensitive", "--input", "--stale", "--keep")
   pattern = each("nmaes", "names/", "survey/names", "*.csv")
   with_tool(() => {
     Exec.register("make", Script { steps: [:stdout("4\n")] })

@@ -22,6 +22,7 @@ pub type Problem =
   | nothing_sensitive(pattern: Text)
   | no_input(pattern: Text)
   | nothing_stale(pattern: Text)
+  | nothing_to_keep(pattern: Text)
   | overlaps_project(setting: Text)
   | writable_hard_links(paths: List<Text>)
   | destination_taken
@@ -52,6 +53,8 @@ fn Problem.headline(self) -> Text {
     :nothing_sensitive(pattern) => "--sensitive '{pattern}' matches nothing in the project."
     :no_input(pattern) => "--input '{pattern}' matches no file that can be staged."
     :nothing_stale(pattern) => "--stale '{pattern}' matches no old output in the project."
+    :nothing_to_keep(pattern) =>
+      "--keep '{pattern}' covers no readable file or link in the project."
     :overlaps_project(setting) => "{setting} has to be apart from the project."
     :writable_hard_links(_) => "the analysis could change the project through these hard links."
     :destination_taken => "--save has to name a folder that doesn't exist yet."
@@ -119,7 +122,7 @@ fn about_copies(copies: [Text]) -> List<Text> { section(copies_heading, abridged
 pub fn Problem.exit_code(self) -> u8 {
   match self {
     :bad_pattern(_) | :bad_template(_, _) => 2
-    :nothing_sensitive(_) | :no_input(_) | :nothing_stale(_) => 2
+    :nothing_sensitive(_) | :no_input(_) | :nothing_stale(_) | :nothing_to_keep(_) => 2
     :overlaps_project(_) | :writable_hard_links(_) | :destination_taken => 2
     else => 1
   }

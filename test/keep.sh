@@ -149,3 +149,15 @@ expect_section 'Kept as' 'docs/codebook (link) docs/licence (link)'
 expect_section 'Links that are needed' docs/licence
 expect_section 'Links that were given' docs/codebook
 [ "$(readlink share/files/docs/codebook)" = ../drafts/codebook ] || fail "it has the wrong target"
+
+begin "a pattern that covers no file or link is refused before any run"
+put answers '4 from the survey'
+put README.md 'Run it with sh.'
+put LICENSE 'CC BY'
+mkdir -p survey/docs/empty
+mkfifo survey/pipe
+for pattern in LICENCE docs/ pipe; do
+  study 2 -o total --keep README.md --keep $pattern -- sh -c "$total"
+  refusal="only-needed: --keep '$pattern' covers no readable file or link in the project."
+  [ "$(cat out err)" = "$refusal" ] || fail "it isn't refused by name, at once"
+done
