@@ -19,6 +19,8 @@ fn Pattern.parse(text: Str) -> Pattern {
   Pattern { text, glob: GitPattern.parse(spelling) else fail Problem.bad_pattern(text) }
 }
 
+pub fn Patterns.is_empty(self) -> Bool { @parsed.is_empty() }
+
 pub fn Patterns.texts(self) -> List<Text> { @parsed.map(pattern => pattern.text) }
 
 pub fn Patterns.cover(self, entry: Entry) -> Bool { @parsed.any(pattern => pattern.covers(entry)) }

@@ -1,13 +1,15 @@
 // Words a study's findings.
 import printf
+import ./candidates { Candidates }
 import ./evidence { quoted }
 import ./lines { abridged, indented, section }
+import ./patterns { Patterns }
 import ./problem { copies_heading }
 import ./study { Findings, Needed, Reproduced }
 import ./tree { Entry }
 
-// `entries` is the whole project. A list of what's in the set, or wasn't compared, is never
-// abridged.
+// `entries` is the whole project. A list of what's in the set, was asked for or wasn't compared is
+// never abridged.
 pub fn write(findings: Findings, entries: [Entry]) -> Text {
   needed = study.without_implied_folders(findings.needed)
   pinned = findings.pinned.filter(is_file).sorted_by(entry => entry.path[..])
@@ -17,6 +19,7 @@ pub fn write(findings: Findings, entries: [Entry]) -> Text {
     + section("SENSITIVE AND NEEDED. Don't share these without a review:", flagged_names(needed))
     + section("Needed, with what happened when each was withheld:", needed.flat_map(justify))
     + section("Kept as asked, and never withheld:", pinned.map(entry => label(entry)))
+    + section("NOT KEPT, though --keep covers them:", not_kept(findings, entries))
     + section("Links that are needed but lead to nothing in the project:", outside)
     + section("Links that were given new targets. Share the copies that --save makes:", redirected)
     + section(
@@ -56,17 +59,49 @@ fn label(entry: Entry, is_sensitive: Bool = false) -> Text {
   "{name_of(entry)} ({what}{flag})"
 }
 
+fn not_kept(findings: Findings, entries: [Entry]) -> List<Text> {
+  in_set = Set.of(findings.files().map(entry => entry.path))
+  missed =
+    entries.filter(entry => is_asked_for(entry, findings.keep) and not in_set.has(entry.path))
+  missed
+    .sorted_by(entry => entry.path[..])
+    .map(entry => explain_absence(entry, findings.candidates))
+}
+
+// What can't be read may be a folder, so it's taken for one, which more patterns match.
+fn is_asked_for(entry: Entry, keep: Patterns) -> Bool {
+  match entry.kind {
+    :file | :link => keep.cover(entry)
+    :unusable => keep.cover(Entry { ..entry, kind: :folder })
+    :folder => false
+  }
+}
+
+fn explain_absence(entry: Entry, candidates: Candidates) -> Text {
+  reason = match entry.kind {
+    :unusable => "unreadable, or not a file"
+    _ if candidates.outputs.cover(entry) => "an old output"
+    _ if candidates.copies.has(entry.path) => "a copy of an output"
+    else => "sensitive, and not needed"
+  }
+
+  "{entry.path} ({reason})"
+}
+
 fn left_out(findings: Findings, entries: [Entry]) -> List<Text> {
   copies = findings.candidates.copies
   accounted_for = Set.of(findings.candidates.paths()).union(copies)
   old_outputs =
     entries.filter(entry => entry.kind is not :unusable and not accounted_for.has(entry.path))
-  unusable = entries.filter(entry => entry.kind is :unusable)
+
+  // A folder that can't be read may hide a file that --keep would have covered.
+  unusable = entries.filter(entry => entry.kind is :unusable).map(name_of)
+  shown_unusable = if findings.keep.is_empty() { abridged(unusable) } else { unusable }
 
   section("Sensitive, and not needed:", abridged(spared(findings).map(name_of)))
     + section("Left out as old outputs:", abridged(old_outputs.map(name_of)))
     + section(copies_heading, abridged(copies.keys()))
-    + section("Left out as unreadable, or not a file:", abridged(unusable.map(name_of)))
+    + section("Left out as unreadable, or not a file:", shown_unusable)
 }
 
 // A folder that went whole stands for all that's in it.

@@ -8,6 +8,7 @@ import ./keep
 import ./leftovers
 import ./order
 import ./outputs
+import ./patterns { Patterns }
 import ./plan { Plan }
 import ./problem { Problem }
 import ./project { Project }
@@ -30,6 +31,7 @@ pub data Findings {
   needed: List<Needed>,
   pinned: List<Entry> = [],
   candidates: Candidates,
+  keep: Patterns = Patterns.empty(),
   sensitive: Set<Text>,
   outputs: List<Reproduced>,
   run_count: Int,
@@ -122,6 +124,7 @@ pub fn conduct(project: Project, plan: Plan, scratch: Path) -> Findings {
     needed: describe(project, kept, plan.sensitive),
     pinned,
     candidates,
+    keep: plan.keep,
     sensitive: plan.sensitive,
     outputs: expected.outputs.map((name, output) => {
       Reproduced { name, digest: output.digest, longest_match: output.excused.longest }

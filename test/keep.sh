@@ -161,3 +161,40 @@ for pattern in LICENCE docs/ pipe; do
   refusal="only-needed: --keep '$pattern' covers no readable file or link in the project."
   [ "$(cat out err)" = "$refusal" ] || fail "it isn't refused by name, at once"
 done
+
+begin "old outputs, their copies and pipes are still left out, and every one is named"
+put answers '4 from the survey'
+put docs/codebook 'score: 1 to 5'
+put total 4
+for number in $(seq -w 11); do put docs/total$number 4; done
+mkfifo survey/docs/pipe
+study 0 -o total --keep docs/ --keep total --save share -- sh -c "
+  [ ! -e total ] && [ \"\$(ls docs)\" = codebook ] || exit 8; $total"
+copies=$(seq -s ' ' -f 'docs/total%02g (a copy of an output)' 11)
+expect_section 'Kept as' 'docs/codebook (14 B)'
+expect_section 'NOT KEPT' "docs/pipe (unreadable, or not a file) $copies total (an old output)"
+[ "$(paste -sd ' ' share/files.txt)" = 'answers docs/codebook' ] || fail "the wrong files are listed"
+
+begin "a copy of a fresh output can't stand in for the data, and is only kept as an --input"
+put answers '4 from the survey'
+put docs/example 4
+study 0 -o total --keep docs/ --save share -- sh -c 'cut -c1 answers > total || cp docs/example total'
+expect_needed answers
+expect_section 'Kept as' ''
+expect_section 'NOT KEPT' 'docs/example (a copy of an output)'
+[ "$(ls share/files)" = answers ] || fail "it or its folder was saved"
+study 0 -o total --keep docs/ --input example -- sh -c "$total"
+expect_section 'Kept as' 'docs/example (2 B)'
+expect_section 'NOT KEPT' ''
+
+begin "a sensitive file is still withheld, and then it's either flagged or named as left out"
+put docs/codebook 'score: 1 to 5'
+put docs/.env 'TOKEN=1'
+put docs/rows Ann
+put docs/sample Ann
+study 3 --stdout -s rows --keep docs/ --save share -- wc docs/rows
+expect_section SENSITIVE docs/rows
+expect_needed docs/rows
+expect_section 'Kept as' 'docs/codebook (14 B)'
+expect_section 'NOT KEPT' 'docs/.env (sensitive, and not needed) docs/sample (sensitive, and not needed)'
+[ "$(ls -A share/files/docs | paste -sd ' ')" = 'codebook rows' ] || fail "the wrong files were saved"

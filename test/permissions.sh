@@ -96,6 +96,23 @@ study 0 -o results --ignore run.log --ignore vault/ -- sh -c '
   wc answers > results/total; date > results/run.log; chmod 000 results/run.log'
 expect_section 'Not compared' results/run.log
 
+begin "what --keep covers but can't read is named, and so is each folder that may hide more"
+put answers 4
+put README.md 'Run it with sh.'
+put locked.md 1
+put docs/codebook 'score: 1 to 5'
+put wave/docs/codebook 'score: 1 to 7'
+vaults=$(seq -f vault%02g 11)
+for vault in $vaults; do put $vault/notes.md 2; done
+chmod 000 survey/locked.md survey/wave/docs survey/vault*
+study 0 --stdout --keep '*.md' --keep docs/ -- wc answers
+expect_section 'NOT KEPT' 'locked.md (unreadable, or not a file) wave/docs (unreadable, or not a file)'
+expect_unreadable locked.md $vaults wave/docs
+study 0 --stdout -- wc answers
+expect_line out '  and 3 more'
+study 2 --stdout --keep locked.md -- wc answers
+expect_text err "--keep 'locked.md' covers no readable file"
+
 begin "nothing is run if the result couldn't be saved"
 mkdir shelf
 chmod 555 shelf
