@@ -91,6 +91,13 @@ fn run(options: Options) -> u8 {
       })
   }
 
+  // It knows what the user asked to keep.
+  claim before study.conduct(_, plan, _) {
+    any Patterns.parse(texts) returned parsed {
+      texts == options.keep and identical(parsed, plan.keep)
+    }
+  }
+
   // The exit code is 3 exactly when something that's needed is sensitive.
   claim if succeeds {
     any study.conduct returned findings {

@@ -60,6 +60,14 @@ fn label(entry: Entry, is_sensitive: Bool = false) -> Text {
 }
 
 fn not_kept(findings: Findings, entries: [Entry]) -> List<Text> {
+  // Each file or link that was asked for is one that's staged for the final set, or has a line.
+  claim every entry in entries {
+    if entry.kind is :file | :link and findings.keep.cover(entry) {
+      (findings.paths().has(entry.path) and findings.candidates.paths().has(entry.path))
+        or result.has(explain_absence(entry, findings.candidates))
+    }
+  }
+
   in_set = Set.of(findings.files().map(entry => entry.path))
   missed =
     entries.filter(entry => is_asked_for(entry, findings.keep) and not in_set.has(entry.path))

@@ -72,22 +72,19 @@ pub fn conduct(project: Project, plan: Plan, scratch: Path) -> Findings {
   // Each needed file's evidence is what went wrong in a run of that set without it.
   claim if succeeds {
     any reference.establish returned established {
-      every one in result.needed {
-        is_verdict_on_a_run(
-          one.evidence,
-          result.needed
-              .map(each => each.entry.path)
-              .filter(path => not tree.is_within(path, one.entry.path))
-            + result.pinned.map(entry => entry.path),
-          established,
-        )
-      }
+      are_justified(result.needed, result.pinned.map(entry => entry.path), established)
     }
   }
 
   // Each one that's sensitive is flagged.
   claim if succeeds {
     every one in result.needed { one.is_sensitive == plan.sensitive.has(one.entry.path) }
+  }
+
+  // The rest of the set is what the user asked to keep, and none of those files is sensitive.
+  claim if succeeds {
+    keep.is_pinned_as_asked(result.pinned, result.candidates.entries, plan)
+      and identical(result.keep, plan.keep)
   }
 
   // Every output, old or new, is read with the user's templates and ignored by their patterns.
@@ -117,11 +114,18 @@ pub fn conduct(project: Project, plan: Plan, scratch: Path) -> Findings {
 
   var trials = StagedTrials { workshop, expected, pinned: pinned.map(entry => entry.path) }
   kept = with Trials = edit trials { search.minimize(searched.map(entry => entry.path), groups) }
-  final_set = candidates.named(kept.map(one => one.path) + trials.pinned)
+  needed = describe(project, kept, plan.sensitive)
+
+  // These restate the search's claims, which are about its answers, in terms of real runs.
+  prove needed.map(one => one.entry.path) == kept.map(one => one.path)
+  prove is_verdict_on_last_run(none, needed.map(one => one.entry.path) + trials.pinned, expected)
+  prove are_justified(needed, pinned.map(entry => entry.path), expected)
+
+  final_set = candidates.named(needed.map(one => one.entry.path) + trials.pinned)
   links = final_set.filter(entry => entry.kind is :link).map(entry => entry.path)
 
   Findings {
-    needed: describe(project, kept, plan.sensitive),
+    needed,
     pinned,
     candidates,
     keep: plan.keep,
@@ -139,6 +143,14 @@ pub fn conduct(project: Project, plan: Plan, scratch: Path) -> Findings {
   }
 }
 
+spec fn are_justified(needed: [Needed], pinned: [Text], expected: Reference) -> Bool {
+  paths = needed.map(one => one.entry.path)
+  every one in needed {
+    rest = paths.filter(path => not tree.is_within(path, one.entry.path))
+    is_verdict_on_a_run(one.evidence, rest + pinned, expected)
+  }
+}
+
 // The search never sees the `pinned` paths. They're added to each of its runs.
 type StagedTrials { workshop: Workshop, expected: Reference, pinned: List<Text> }
 
@@ -149,6 +161,9 @@ StagedTrials is Trials {
     claim if result is :refuted(evidence) {
       is_verdict_on_last_run(evidence, staged + @pinned, @expected)
     }
+
+    // Every run has the same pinned paths, and the same results to match.
+    claim identical(@pinned, old @pinned) and identical(@expected, old @expected)
 
     evidence = @expected.test(edit @workshop, staged + @pinned) catch e {
       return match e {
