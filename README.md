@@ -42,6 +42,7 @@ The command after `--` runs at the top of each staged copy. Patterns are as in .
 | `--varies TEMPLATE` | Text that may differ between runs, such as a date |
 | `--ignore PATTERN` | Outputs, among those of `--output`, that aren't compared and needn't be written. They and their copies are still never staged |
 | `-s`, `--sensitive PATTERN` | Files to withhold first, and to flag if they're needed |
+| `--keep PATTERN` | Files and links to have in the set even if the analysis doesn't need them, such as a README |
 | `--save FOLDER` | A new folder for `files.txt`, `folders.txt`, `report.txt` and a copy of the final set in `files/` |
 | `--input PATTERN` | Real inputs that would be taken for old copies of an output. It doesn't override `--output` |
 | `--stale PATTERN` | Old outputs that you know are out of date. They and their copies are still never staged |
@@ -62,6 +63,28 @@ tested set to give, and 2 for a mistake on the command line.
 Share `files/`, and read the report before you pass that on: it quotes outputs and errors. Copies are
 staged in `$TMPDIR`, which needs room for the whole project. With 50,000 files and 600 MB, of which
 five files were needed, a search took about a minute beyond the analysis's own time.
+
+## Keeping a README or a licence
+
+    only-needed survey -o results/ --keep LICENSE --keep docs/ -- ./analysis.sh
+
+A pattern that matches a folder covers the files and links in it, at any depth, but no empty folder.
+They're in every run, cost no runs, and are counted and saved with the rest. One may make another file
+unnecessary. They have no evidence, even if the analysis reads them, so they have their own section:
+
+    Kept as asked, and never withheld:
+      LICENSE (6 B)
+      docs/codebook.txt (14 B)
+
+`--keep` doesn't bring back an old output, a copy of one or what can't be read. Nor does it stop a
+sensitive file from being withheld: that only stays if it's needed, and is then flagged as usual. The
+report names everything that was left out for these reasons, and the exit code doesn't change:
+
+    NOT KEPT, though --keep covers them:
+      docs/.env (sensitive, and not needed)
+      docs/table.csv (a copy of an output)
+
+A pattern that covers no readable file and no link is refused before any run.
 
 ## Dates and logs
 
@@ -92,7 +115,9 @@ if an `--ignore` pattern matches no output, old or new, or if nothing is left to
 
 ## What it can't tell you
 
-- The set is small, but may not be the smallest. No single file can be dropped from it.
+- The set is small, but may not be the smallest. No single file can be dropped from it, apart from
+  those that you asked to keep.
+- `--keep` keeps a link, but not what it leads to. If that's in the project, name it too.
 - Nothing is unpacked, so a dated xlsx or gzip output can only be ignored, and a compressed copy with
   another date may go unrecognized.
 - What isn't compared isn't reproduced: a file that only an ignored output or a match needs is dropped.
@@ -134,8 +159,8 @@ that each run makes and removes.
 ## What's proved, and what's tested
 
 Proved, for a study that gives a set:
-- It's given your command, your `--output`, `--stale` and `--ignore` patterns, your templates and
-  `--stdout`, and the files that were found for your `--sensitive` patterns.
+- It's given your command, your `--output`, `--stale`, `--ignore` and `--keep` patterns, your templates
+  and `--stdout`, and the files that were found for your `--sensitive` patterns.
 - Its last run was of exactly that set, and its compared outputs had the same names and digests as the
   reference's, which are those of a real run. There's at least one. Nothing was seen to read a leftover
   in it. A digest is the size and hash of a file without its matches, and a hash of where they were.
@@ -145,14 +170,18 @@ Proved, for a study that gives a set:
   name them. No match is longer than 200 bytes or holds a line feed.
 - Each of the reference's outputs that was set aside, or was found to have a match, gets a line for the
   report's "Not compared" section. Printing that section is only tested.
-- Each kept file's evidence is from a run of that set without just that file, or without that folder
+- Each needed file's evidence is from a run of that set without just that file, or without that folder
   and what it holds. Either that run failed in the way that's quoted, or its outputs differed.
+- The set's other files are just those that `--keep` covers, can be staged and weren't found to be
+  sensitive. Each file or link that it covers and that isn't in the set gets a line for the report's
+  "NOT KEPT" section. Printing that section, its reasons and its lines for what can't be read are only
+  tested, as is having the kept files in every other run, at no cost in runs.
 - Each run has a newly made folder. Before the analysis starts, the paths that were asked for and
   aren't ruled out are copied there, with the folders that they're in, and nothing else is. Its outputs
   are gathered from that folder, and only if it exited with 0 and wasn't reported as cut short.
 - No file or link is staged that an output pattern matches, or that has been ruled out as a copy.
   The reference is repeated after the last copy has been ruled out.
-- Files are ranked with the sensitive ones first, and then by size. Each kept file that was found to
+- Files are ranked with the sensitive ones first, and then by size. Each needed file that was found to
   be sensitive is marked so in the findings, and the exit code is 3 exactly when there is one.
 - `--save` asks for the same paths to be copied as the findings list, with the same ones ruled out
   as in the last run.
