@@ -141,8 +141,8 @@ result as a compared output, and one with the path of an output or an output fol
 as `.xz`, `.tar.gz` or `.bak`.
 - A result that's inside an archive with another name or in `.git`, or was saved in another format, is
   staged. So is an out-of-date one under another name, and a link to some other outside folder that
-  holds one. If one is kept, the report lists it as needed. Look for that, and move it out of the
-  project.
+  holds one. If one is in the set, the report lists it as needed or as kept. Look for that, and move it
+  out of the project.
 - A copy that only matches the fresh outputs can't be known until they exist, so it's staged in the
   first reference run. No later run has it, and the reference has to repeat without it.
 
