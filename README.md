@@ -158,52 +158,64 @@ that each run makes and removes.
 
 ## What's proved, and what's tested
 
-Proved, for a study that gives a set:
-- It's given your command, your `--output`, `--stale`, `--ignore` and `--keep` patterns, your templates
-  and `--stdout`, and the files that were found for your `--sensitive` patterns.
-- Its last run was of exactly that set, and its compared outputs had the same names and digests as the
-  reference's, which are those of a real run. There's at least one. Nothing was seen to read a leftover
-  in it. A digest is the size and hash of a file without its matches, and a hash of where they were.
-- Each old output that was found and read is empty, stale or ignored, or has the digest of the
-  reference's output of that name. Each that was found to be uncomparable is stale or ignored.
-- Outputs are read with your templates and no others, and are only set aside as ignored if your patterns
-  name them. No match is longer than 200 bytes or holds a line feed.
-- Each of the reference's outputs that was set aside, or was found to have a match, gets a line for the
-  report's "Not compared" section. Printing that section is only tested.
-- Each needed file's evidence is from a run of that set without just that file, or without that folder
+These are proved for a study that gives a set. They don't say that a study ever succeeds. Outputs
+"match" if their sizes and hashes agree, apart from the text that `--varies` excuses.
+
+Your results:
+- The study is given your command, your `--output`, `--stale`, `--ignore` and `--keep` patterns, your
+  templates and `--stdout`, and the files that were found for your `--sensitive` patterns.
+- Its last run was of exactly the final set. That run's compared outputs, at least one, have the same
+  names as those of a real reference run, and match them. It wasn't seen to read a leftover: a file that
+  was already in /dev/shm or a `--writable` place.
+- Each old output that was found matches the reference's, or is empty, stale or ignored.
+- Only your templates excuse text, and only your `--ignore` patterns leave an output uncompared. No
+  piece of excused text is longer than 200 bytes or holds a line feed.
+- Each of the reference's outputs that was ignored, or was found to have excused text, gets a line for
+  the report's "Not compared" section.
+
+The set:
+- Each needed file's evidence is from a run of the set without just that file, or without that folder
   and what it holds. Either that run failed in the way that's quoted, or its outputs differed.
-- The set's other files are just those that `--keep` covers, can be staged and weren't found to be
-  sensitive. Each file or link that it covers and that isn't in the set gets a line for the report's
-  "NOT KEPT" section. Printing that section, its reasons and its lines for what can't be read are only
-  tested, as is having the kept files in every other run, at no cost in runs.
-- Each run has a newly made folder. Before the analysis starts, the paths that were asked for and
-  aren't ruled out are copied there, with the folders that they're in, and nothing else is. Its outputs
-  are gathered from that folder, and only if it exited with 0 and wasn't reported as cut short.
+- The set's other files are just those that `--keep` covers, apart from any that were ruled out or found
+  to be sensitive. Each covered file or link that isn't in the set gets a line for the report's "NOT
+  KEPT" section. But `docs/` doesn't cover a link named `docs`, and a kept link doesn't cover its
+  target, so neither gets a line.
+- Files are ranked with the sensitive ones first, and then by size. Each needed file that was found to
+  be sensitive is marked for the report. Unless saving or printing fails, the exit code is 3 exactly
+  when there is one.
+- `--save` asks for the same files and folders to be copied as the last run had.
+
+Each run:
+- It has a newly made folder. The files chosen for it are copied there, with the folders that they're
+  in, and nothing else is. Its outputs are gathered from that folder, and only if the analysis exited
+  with 0 and wasn't reported as cut short.
 - No file or link is staged that an output pattern matches, or that has been ruled out as a copy.
   The reference is repeated after the last copy has been ruled out.
-- Files are ranked with the sensitive ones first, and then by size. Each needed file that was found to
-  be sensitive is marked so in the findings, and the exit code is 3 exactly when there is one.
-- `--save` asks for the same paths to be copied as the findings list, with the same ones ruled out
-  as in the last run.
-- The study is given a fence around the project, unless you pass `--unfenced`. The fence starts the
-  analysis only after Landlock has restricted it. Apart from the run's own folder, no tree that it
-  grants holds the project or lies in it, and none that can be read overlaps a sealed place, which is
-  one where a leftover has been read.
+- Unless you pass `--unfenced`, the study is given a fence, which starts the analysis only after
+  Landlock has restricted it. Apart from the run's own folder, the fence allows no place that holds the
+  project or lies in it, and no reading in a place that has been closed because of a leftover.
 
-The proofs stop at the calls that copy one file, start the analysis, list a folder and ask the kernel
-for something. They share the code's functions for matching patterns and comparing paths. They don't
-say that a study ever succeeds.
+**It isn't proved that the set works without the original project.** By an absolute path, an analysis
+can still see that a withheld file exists there, and its size, and can follow the project's links to
+data outside. Such a file or link is then dropped with no warning, even if it's sensitive (REVIEWS.md,
+bug 1). So use relative paths, and try the saved set with the project moved away.
 
-Only tested: all of those; starting the analysis in its folder and through the fence; noticing and
-killing a background job; finding and hashing outputs, old and new, and wording their differences;
-matching templates, against a plain model; that digests differ just when something outside the
-matches does; finding copies, dated or not, sensitive files, hard links and leftovers; where a
-staged link leads; withholding in the ranked order; unreadable files and read-only folders; the
-report, the two saved lists and the tar command above; and the C in src/landlock.c and
-src/inotify.c. The scripts in test/ skip if the kernel itself says that it has no Landlock.
+Only tested:
+- What the proofs rely on: copying one file, listing a folder, matching patterns, comparing paths,
+  starting the analysis in its folder and through the fence, and the C in src/landlock.c and src/inotify.c.
+- Finding and hashing outputs, old and new; matching templates, against a plain model; that outputs
+  match just when nothing but excused text differs; and wording their differences.
+- Finding copies, dated or not, sensitive files, hard links and leftovers, and ruling out no other files
+  than those described above.
+- Withholding in the ranked order, and having the kept files in every run, at no cost in runs.
+- Noticing and killing a background job, where a staged link leads, unreadable files and read-only folders.
+- Printing every section of the report, the reasons under "NOT KEPT", the two saved lists and the tar
+  command above.
 
-Checked at run time: the kernel stops the analysis from reading the original project, and from
-writing, adding, moving or removing anything there. It can't stop a change to modes, owners, times
-or attributes, so the project's files and folders are compared with their first listing after the
-reference run and at the end. Such a change is reported, and isn't undone. The kernel also reports
-which leftovers are read in each run.
+The scripts in test/ skip if the kernel itself says that it has no Landlock.
+
+Checked at run time: the kernel stops the analysis from reading the original project's files or listing
+its folders, and from writing, adding, moving or removing anything there. It can't stop a change to
+modes, owners, times or attributes, so the project's files and folders are compared with their first
+listing after the reference run and at the end. Such a change is reported, and isn't undone. The kernel
+also reports which leftovers are read in each run.
