@@ -2,8 +2,7 @@
 
 ## Open questions
 
-- Should `--keep` be able to keep a sensitive file that the analysis doesn't need? Its ticket makes no
-  exception to rule 5, so such a file is still withheld first, and the report says if it was left out.
+None.
 
 ## Rules that must always hold
 
