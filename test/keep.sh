@@ -198,3 +198,102 @@ expect_needed docs/rows
 expect_section 'Kept as' 'docs/codebook (14 B)'
 expect_section 'NOT KEPT' 'docs/.env (sensitive, and not needed) docs/sample (sensitive, and not needed)'
 [ "$(ls -A share/files/docs | paste -sd ' ')" = 'codebook rows' ] || fail "the wrong files were saved"
+
+begin "so are its backups, whatever they hold"
+put answers '4 from the survey'
+put data/codebook 'score: 1 to 5'
+put data/responses.csv "$(printf '17,41\n18,37')"
+put data/responses.csv.bak 17,41
+put data/responses.csv.xz packed
+study 0 -o total -s responses.csv --keep data/ -- sh -c "$total"
+expect_report <<'END'
+Reproduced 1 output in a fresh folder with 2 of 5 files (32 B of 57 B), after 6 runs.
+
+Needed, with what happened when each was withheld:
+  answers (18 B)
+    The analysis exited with code 7.
+
+Kept as asked, and never withheld:
+  data/codebook (14 B)
+
+NOT KEPT, though --keep covers them:
+  data/responses.csv (sensitive, and not needed)
+  data/responses.csv.bak (sensitive, and not needed)
+  data/responses.csv.xz (sensitive, and not needed)
+
+Sensitive, and not needed:
+  data/responses.csv
+  data/responses.csv.bak
+  data/responses.csv.xz
+END
+
+begin "a sensitive folder's archive is flagged if it's needed"
+put private/rows "$(printf '17,41\n18,37')"
+put old/Private.ZIP '4 packed rows'
+study 3 -o total -s private/ -- sh -c '[ -e old/Private.ZIP ] || exit 7; cut -c1 old/Private.ZIP > total'
+expect_report <<'END'
+Reproduced 1 output in a fresh folder with 1 of 2 files (14 B of 26 B), after 10 runs.
+
+SENSITIVE AND NEEDED. Don't share these without a review:
+  old/Private.ZIP
+
+Needed, with what happened when each was withheld:
+  old/Private.ZIP (14 B, SENSITIVE)
+    The analysis exited with code 7.
+
+Sensitive, and not needed:
+  private/
+END
+
+begin "a credential's backup needs no pattern"
+put answers '4 from the survey'
+put docs/codebook 'score: 1 to 5'
+put docs/upload.pem~ secret
+study 0 -o total --keep docs/ -- sh -c "$total"
+expect_report <<'END'
+Reproduced 1 output in a fresh folder with 2 of 3 files (32 B of 39 B), after 6 runs.
+
+Needed, with what happened when each was withheld:
+  answers (18 B)
+    The analysis exited with code 7.
+
+Kept as asked, and never withheld:
+  docs/codebook (14 B)
+
+NOT KEPT, though --keep covers them:
+  docs/upload.pem~ (sensitive, and not needed)
+
+Sensitive, and not needed:
+  docs/upload.pem~
+END
+
+begin "another file's backup is kept, and so is a sensitive name with another ending"
+put answers '4 from the survey'
+put data/codebook.bak 'score: 1 to 4'
+put data/responses.csv "$(printf '17,41\n18,37')"
+put data/responses.csv.md 'id, age'
+study 0 -o total -s responses.csv --keep data/ -- sh -c "$total"
+expect_report <<'END'
+Reproduced 1 output in a fresh folder with 3 of 4 files (40 B of 52 B), after 6 runs.
+
+Needed, with what happened when each was withheld:
+  answers (18 B)
+    The analysis exited with code 7.
+
+Kept as asked, and never withheld:
+  data/codebook.bak (14 B)
+  data/responses.csv.md (8 B)
+
+NOT KEPT, though --keep covers them:
+  data/responses.csv (sensitive, and not needed)
+
+Sensitive, and not needed:
+  data/responses.csv
+END
+
+begin "a sensitive pattern that only matches a backup is refused"
+put answers '4 from the survey'
+put responses.csv.bak 17,41
+study 2 -o total -s responses.csv -- sh -c "$total"
+[ "$(cat out err)" = "only-needed: --sensitive 'responses.csv' matches nothing in the project." ] \
+  || fail "it isn't refused by name, at once"
