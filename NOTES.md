@@ -23,6 +23,7 @@ README.md gives their limits.
 11. The report names every output of the reference run that wasn't compared in full.
 12. A plain copy of a result is never staged just because its date differs.
 13. A file that I asked to keep is never left out without my being told.
+14. A sensitive file's plain or gzipped copy, or named backup, is never in the set unflagged.
 
 ## Other rules
 
@@ -68,6 +69,10 @@ README.md gives their limits.
   output, but one that's up to date is.
 - Sensitive patterns ignore case, and how an accent is encoded. They also cover exact copies, plain
   or gzipped, and what a sensitive link leads to.
+- A file or link is sensitive, whatever it holds, if a sensitive pattern would match it as a file or a
+  folder once one of the endings that mark an output's copy is taken off, ignoring case. Its copies
+  are then sensitive too. A folder such as `private.bak/` isn't. A pattern that matches only such
+  backups is refused.
 - `.git` and common credential files, such as `.env` and `*.pem`, are always sensitive.
 - `--keep` covers files and links, and no empty folder. They and their folders are in every run, and
   cost none. A link is kept by itself, without what it leads to.

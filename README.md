@@ -122,7 +122,9 @@ if an `--ignore` pattern matches no output, old or new, or if nothing is left to
   another date may go unrecognized.
 - What isn't compared isn't reproduced: a file that only an ignored output or a match needs is dropped.
 - "Not compared" lists only the reference run's outputs, and no ignored one that only a later run writes.
-- You name what's sensitive. Contents aren't searched for personal data.
+- You name what's sensitive. Contents aren't searched for personal data. A plain or gzipped copy is
+  found for you, and so is a file whose name has one more ending, as `responses.csv.bak` and
+  `old/Private.ZIP` have for `-s responses.csv -s private/`. A folder such as `private.old/` isn't.
 - By an absolute path, an analysis can still change the project's modes or times, as with `chmod` or
   `touch`. That's only reported.
 - Files outside the project, such as installed packages, can be read and aren't listed. Clear any
@@ -205,8 +207,8 @@ Only tested:
   starting the analysis in its folder and through the fence, and the C in src/landlock.c and src/inotify.c.
 - Finding and hashing outputs, old and new; matching templates, against a plain model; that outputs
   match just when nothing but excused text differs; and wording their differences.
-- Finding copies, dated or not, sensitive files, hard links and leftovers, and ruling out no other files
-  than those described above.
+- Finding copies, dated or not, sensitive files and their backups, hard links and leftovers, and ruling
+  out no other files than those described above.
 - Withholding in the ranked order, and having the kept files in every run, at no cost in runs.
 - Noticing and killing a background job, where a staged link leads, unreadable files and read-only folders.
 - Printing every section of the report, the reasons under "NOT KEPT", the two saved lists and the tar

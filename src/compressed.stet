@@ -5,7 +5,7 @@ import ./fingerprint { Fingerprint }
 const compressions: List<Text> = [".gz", ".bz2", ".xz", ".zst", ".lz4", ".br", ".Z", ".zip", ".7z"]
 const archives: List<Text> = [".tar", ".tgz"] + compressions.map(ending => ".tar{ending}")
 const backups: List<Text> = [".bak", ".old", ".orig", "~"]
-const suffixes = compressions + archives + backups
+pub const suffixes = compressions + archives + backups
 
 const gzip_start: List<u8> = [0x1f, 0x8b, 0x08]
 const gzip_trailer_bytes = 8

@@ -1,5 +1,6 @@
 // Works out which of the project's entries are sensitive.
 import unicode
+import ./compressed
 import ./patterns { Patterns }
 import ./problem { Problem }
 import ./project { Project }
@@ -11,8 +12,10 @@ const always_sensitive: List<Text> = [
   "id_ed25519",
 ]
 
-// Returns what the patterns match, and the same data under other names. A pattern that matches
-// nothing is refused, since a typo would otherwise let a file out with no warning.
+const folded_suffixes = compressed.suffixes.map(suffix => suffix.lower_ascii())
+
+// Returns what the patterns match, its backups, and the same data under other names. A pattern that
+// matches nothing is refused, since a typo would otherwise let a file out with no warning.
 pub fn find(project: Project, texts: [Text]) -> Set<Text> {
   for text in texts {
     pattern = parse([text])
@@ -22,8 +25,15 @@ pub fn find(project: Project, texts: [Text]) -> Set<Text> {
   }
 
   patterns = parse(always_sensitive + texts)
-  marked = project.entries.filter(entry => matches(patterns, entry))
-    + project.behind_links(entry => matches(patterns, entry))
+  backups = Set.of(project.entries.filter(entry => is_backup(patterns, entry)).map(one => one.path))
+  marked = project.entries.filter(entry => matches(patterns, entry) or backups.has(entry.path))
+    + project.behind_links(entry => {
+      // A backup may be a link to a folder.
+      matches(patterns, entry)
+        or is_backup(patterns, entry)
+        or tree.is_within_any(entry.path, backups)
+    })
+
   var paths = Set.of(marked.map(entry => entry.path))
   others = project.entries.filter(entry => not paths.has(entry.path))
   paths.extend(project.copies_of(project.fingerprints(marked), others))
@@ -34,6 +44,16 @@ fn parse(texts: [Text]) -> Patterns { Patterns.parse(texts.map(text => folded(te
 
 fn matches(patterns: Patterns, entry: Entry) -> Bool {
   patterns.cover(Entry { ..entry, path: folded(entry.path) })
+}
+
+// What's left without its ending is taken for a folder, which more patterns match.
+fn is_backup(patterns: Patterns, entry: Entry) -> Bool {
+  if entry.kind is :folder { return false }
+  path = folded(entry.path)
+  folded_suffixes.any(suffix => {
+    stem = path.strip_suffix(suffix) else return false
+    stem != "" and not stem.ends_with("/") and patterns.cover(Entry { path: stem, kind: :folder })
+  })
 }
 
 // Case is ignored, so that *.sav doesn't miss WAVE1.SAV. So is the way that an accent is encoded.
