@@ -121,6 +121,20 @@ put work/rows 'Ann 555'
 gzip < survey/work/rows > survey/names.gz
 study 3 --stdout -s names.gz -- wc work/rows
 
+begin "a sensitive file's copy that's gzipped in parts is flagged"
+put private/rows "$(seq 100)"
+(seq 50 | gzip; seq 51 100 | gzip) > survey/export.gz
+study 3 --stdout -s private/ -- sh -c 'zcat export.gz | wc -l'
+expect_section SENSITIVE export.gz
+
+begin "an old result that's gzipped in parts can't stand in for the data"
+put answers "$(seq 1000)"
+put total "$(seq 981 1000)"
+(seq 981 990 | gzip; seq 991 1000 | gzip) > survey/last.gz
+study 0 -o total -- sh -c 'if [ -e answers ]; then tail -20 answers; else zcat last.gz; fi > total'
+expect_needed answers
+expect_section 'Left out as copies' last.gz
+
 begin "a compressed old output is never staged, even if it's out of date"
 put answers 4
 put total 3
