@@ -1,6 +1,9 @@
 import codec
 import file_details
+import gzip
+import random
 import system { FakeDisk }
+import ./digest { chunk_bytes }
 import ./fixtures { Token, dated_templates, project_with, spelled, write_files, write_link }
 
 with Fs, Disk, FileInfo, FileControl = FakeDisk.new()
@@ -90,6 +93,52 @@ test "two files are copies if they hold the same, whichever of them is gzipped" 
   found = project.copies_of(project.fingerprints(project.entries[..1]), project.entries[1..])
   is_identical = first == second and first.hex != ""
   expect found.has("b") == (is_identical or (first.holds == second.holds and first.holds != ""))
+}
+
+fn gzipped(parts: [List<u8>], level: gzip.Level = :default) -> List<u8> {
+  parts.flat_map(part => gzip.compress(part, :gzip, level))
+}
+
+fn is_copy(original: [u8], other: [u8]) -> Bool {
+  io.make_folders("survey")
+  io.save("survey/a", original)
+  io.save("survey/b", other)
+  project = Project.open("survey")
+  project.copies_of(project.fingerprints(project.entries[..1]), project.entries[1..]) == ["b"]
+}
+
+test "a gzip file in any number of parts is a copy of all that it holds, and of nothing less" (
+  before: List<List<u8>>,
+  after: List<List<u8>>,
+  level: gzip.Level,
+) {
+  // A part may be empty, or hold a gzip file of its own.
+  middle: List<u8> = each(copy "4".bytes, gzipped([copy "4".bytes]))
+  parts = before + [middle] + after
+  (whole, packed) = (parts.flatten(), gzipped(parts, level))
+  for other in [whole, gzipped([whole]), gzipped([[], whole, []])] {
+    expect is_copy(packed, other) and is_copy(other, packed)
+  }
+
+  longer = gzipped([copy "0".bytes] + parts, level)
+  expect not is_copy(whole, longer) and not is_copy(longer, whole) and not is_copy(packed, longer)
+}
+
+test "a part may begin on either side of a chunk's end" {
+  var rng = random.new(1)
+  first = List.filled_by(chunk_bytes - each(16..40), _ => u8.wrap(rng.below(256)))
+  expect is_copy(concat([first, "4"]), gzipped([first, copy "4".bytes], :stored))
+}
+
+test "a gzip file may hold far more than any file's size" {
+  zeros = List.filled(1 << 20, u8(0))
+  expect is_copy(gzipped([zeros + zeros], :best), gzipped([zeros, zeros], :best))
+}
+
+test "a gzip file that's cut short is no copy, and doesn't stop the search for them" {
+  packed = gzipped([copy "mean".bytes, copy " 4".bytes])
+  cut = packed[..each(0..packed.size)]
+  expect not is_copy("mean 4", cut) and not is_copy(cut, "mean 4")
 }
 
 fn is_dated_copy(original: Str, other: Str, varies: Templates) -> Bool {
