@@ -47,7 +47,8 @@ README.md gives their limits.
   that always loses to another matches nothing.
 - A file that only turns out to equal an output once the reference run has ended is left out from
   then on, and the reference has to repeat without it. An empty file is never a copy.
-- Two files count as copies if they hold the same once any gzip file among them is unpacked.
+- Two files count as copies if they hold the same once any gzip file among them is unpacked, with all
+  of its parts.
 - A file that's the same result as a compared output, even a stale one, is a copy too. Templates play
   no part in finding copies of ignored outputs or of sensitive files.
 - A file that holds nothing but a match isn't empty.

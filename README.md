@@ -118,8 +118,8 @@ if an `--ignore` pattern matches no output, old or new, or if nothing is left to
 - The set is small, but may not be the smallest. No single file can be dropped from it, apart from
   those that you asked to keep.
 - `--keep` keeps a link, but not what it leads to. If that's in the project, name it too.
-- Nothing is unpacked, so a dated xlsx or gzip output can only be ignored, and a compressed copy with
-  another date may go unrecognized.
+- Outputs are compared as they are, so a dated xlsx or gzip output can only be ignored, and a
+  compressed copy with another date may go unrecognized.
 - What isn't compared isn't reproduced: a file that only an ignored output or a match needs is dropped.
 - "Not compared" lists only the reference run's outputs, and no ignored one that only a later run writes.
 - You name what's sensitive. Contents aren't searched for personal data. A plain or gzipped copy is

@@ -112,7 +112,7 @@ fn Project.contents_of(self, entry: Entry) -> io.File? {
 // gzipped. An empty file is no copy of anything.
 pub fn Project.copies_of(self, originals: [Fingerprint], entries: [Entry]) -> List<Text> {
   wanted = Set.of(originals.filter(original => original.size > 0))
-  if wanted.is_empty() { return [] }
+  largest = wanted.map(original => compressed.max_unpacked_size(original)).max() else return []
 
   // Only a file whose size gives it a chance is read in full.
   packed = Set.of(wanted.filter_map(original => original.packed).filter(held => held.size > 0))
@@ -120,7 +120,10 @@ pub fn Project.copies_of(self, originals: [Fingerprint], entries: [Entry]) -> Li
   sizes = Set.of(trailers.map(trailer => trailer.size))
   entries.filter_map(entry => {
     file = try @contents_of(entry)
-    if GzipTrailer.in_file(file) is some(trailer) and trailers.has(trailer) { return entry.path }
+    if GzipTrailer.in_file(file, largest) is some(trailer) and trailers.has(trailer) {
+      return entry.path
+    }
+
     if not sizes.has(u32.wrap(file.size())) { return none }
 
     contents = Fingerprint.of(file)
