@@ -17,3 +17,47 @@ Kept links that lead to something missing from the set:
 
 Left out as old outputs:' ] || fail "the report is wrong"
 [ ! -e share/files/legal ] || fail "the target was brought in"
+
+begin "however it's spelled, a link is named just if the saved one shows less than the original"
+put answers 4
+put dropped 5
+put whole/deep/file 6
+put part/file 7
+put part/deep/dropped 8
+put piped/file 9
+mkfifo survey/piped/pipe
+mkdir survey/links survey/empty survey/whole/empty
+ln -s whole survey/kept-hop
+ln -s whole survey/dropped-hop
+ln -s loop survey/loop
+names='. answers dropped missing whole part piped deep file empty kept-hop dropped-hop loop'
+for first in $names; do
+  for rest in '' / /.. /../answers $(printf '/%s ' $names); do
+    name=$(echo "$first$rest" | tr / _)
+    ln -s "../$first$rest" "survey/links/relative-$name"
+    ln -s "$PWD/survey/$first$rest" "survey/links/absolute-$name"
+  done
+done
+# These lead outside.
+rm survey/links/*-.[_].. survey/links/*-._.._answers
+study 0 --stdout --keep links/ --keep file --keep kept-hop --keep ./loop --save share -- wc answers
+
+# shown LINK lists all but the folders where a link leads, and fails if it can't be followed.
+shown() { [ -e "$1" ] && find -H "$1" ! -type d | LC_ALL=C sort; }
+for link in $(cd survey && find kept-hop links loop -type l | LC_ALL=C sort); do
+  original=$(cd survey && shown "$link") && saved=$(cd share/files && shown "$link") \
+    && [ "$saved" = "$original" ] || echo "$link -> $(readlink "share/files/$link")"
+done > expected
+sed -n '/^Kept links that/,/^$/s/^  //p' out | diff expected - > err || fail "the wrong ones are named"
+
+begin "a link that leads outside, or that's needed, isn't named there"
+put answers 4
+put docs/dropped 5
+echo 'CC BY' > licence
+ln -s ../licence survey/outside
+ln -s "$PWD/missing" survey/nowhere
+ln -s .. survey/above
+ln -s docs survey/needed
+study 0 --stdout --keep outside --keep nowhere --keep above -- sh -c 'ls -d needed; wc answers'
+expect_section 'Kept links' ''
+expect_section 'Links that are needed' 'above nowhere outside'
