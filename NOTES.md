@@ -81,6 +81,10 @@ README.md gives their limits.
   file is still searched, so it's either needed and flagged, with its evidence, or left out.
 - Whatever `--keep` covers that isn't in the set is named with its reason, in a section after the kept
   files. That doesn't change the exit code.
+- The next section names each kept link that's dead, loops, or leads to a file or folder of the project
+  that isn't wholly in the set, with its target as saved. Empty folders in that folder don't count. A
+  link whose saved copy is dead does, as when it leads to a dropped empty folder or through a dropped
+  link. One that ends up outside the project, by any way, or that's in the set by need, isn't named there.
 - A `--keep` pattern that covers no readable file and no link is refused before any run. One that only
   covers old outputs or sensitive files isn't.
 - A needed folder is reported only if it's needed empty. It's then in `folders.txt`, with no slash at
@@ -112,7 +116,7 @@ README.md gives their limits.
   staged afterward. Any other change is named in the report. A folder's own mode, owner and times
   count, so even a file that's made and removed again does. The project's top is named `.`.
 - The report's lists of what was left out stop at ten names. Lists of what's needed, of what `--keep`
-  covers, and of what wasn't compared, are whole. With `--keep`, so is the list of what's unreadable,
-  since such a folder may hide a file that was asked for.
+  covers or leaves broken, and of what wasn't compared, are whole. With `--keep`, so is the list of
+  what's unreadable, since such a folder may hide a file that was asked for.
 - The matches that the report counts and quotes are the first reference run's.
 - Staged copies are private, and are removed even after Ctrl-C.

@@ -84,6 +84,12 @@ report names everything that was left out for these reasons, and the exit code d
       docs/.env (sensitive, and not needed)
       docs/table.csv (a copy of an output)
 
+A link is kept without what it leads to. The report names each one that's dead, loops, or leads to a
+file or folder of the project that isn't wholly in the set. Name that with `--keep` too:
+
+    Kept links that lead to something missing from the set:
+      LICENSE -> legal/MIT
+
 A pattern that covers no readable file and no link is refused before any run.
 
 ## Dates and logs
@@ -117,7 +123,6 @@ if an `--ignore` pattern matches no output, old or new, or if nothing is left to
 
 - The set is small, but may not be the smallest. No single file can be dropped from it, apart from
   those that you asked to keep.
-- `--keep` keeps a link, but not what it leads to. If that's in the project, name it too.
 - Outputs are compared as they are, so a dated xlsx or gzip output can only be ignored, and a
   compressed copy with another date may go unrecognized.
 - What isn't compared isn't reproduced: a file that only an ignored output or a match needs is dropped.
@@ -211,8 +216,8 @@ Only tested:
   out no other files than those described above.
 - Withholding in the ranked order, and having the kept files in every run, at no cost in runs.
 - Noticing and killing a background job, where a staged link leads, unreadable files and read-only folders.
-- Printing every section of the report, the reasons under "NOT KEPT", the two saved lists and the tar
-  command above.
+- Printing every section of the report, the reasons under "NOT KEPT", which kept links are broken, the
+  two saved lists and the tar command above.
 
 The scripts in test/ skip if the kernel itself says that it has no Landlock.
 

@@ -15,8 +15,8 @@ pub type Links { root: Text, by_path: Map<Text, Link>, leading_to: Map<Text, Lis
 data Link { target: Text, route: Route? }
 
 // `destination` is absolute, and needn't exist. A route `stays_inside` if it never goes above the
-// folder, so it would work the same in a copy.
-data Route { destination: Text, stays_inside: Bool }
+// folder, so it would work the same in a copy. `steps` has each path in the folder that it names.
+data Route { destination: Text, stays_inside: Bool, steps: List<Text> }
 
 pub fn Links.among(entries: [Entry], top: Path) -> Links {
   root = io.real_path(top)
@@ -36,7 +36,7 @@ pub fn Links.among(entries: [Entry], top: Path) -> Links {
 
 fn follow(root: Str, link: Str, target: Str) -> Route? {
   var here = names_in("{root}/{link}"), pending = List<Text>(), next: Text? = target
-  var hops = 0, stays_inside = true
+  var hops = 0, stays_inside = true, steps = List<Text>()
   loop {
     if next.take() is some(text) {
       hops += 1
@@ -46,12 +46,14 @@ fn follow(root: Str, link: Str, target: Str) -> Route? {
     }
 
     if not tree.is_within(absolute(here), root) { stays_inside = false }
-    name = pending.pop() else return Route { destination: absolute(here), stays_inside }
+    name = pending.pop() else return Route { destination: absolute(here), stays_inside, steps }
     if name == ".." {
       _ = here.pop()
     } else {
       here.push(name)
-      next = target_at(absolute(here))
+      path = absolute(here)
+      if path.strip_prefix("{root}/") is some(inside) { steps.push(inside) }
+      next = target_at(path)
     }
   }
 }
@@ -146,6 +148,22 @@ pub fn Links.target_in_copy(self, link: Str) -> Text {
 
   can_climb_out = not target.starts_with("/") and names_in(target).has("..")
   if can_climb_out { route.destination } else { target }
+}
+
+// Returns the paths that a copy of the folder has to have, for a link that stays in it to be
+// followed.
+pub fn Links.steps_in_copy(self, link: Str) -> List<Text> {
+  route = @at(link).route else return []
+  if route.stays_inside { route.steps } else { [@destination_inside(link)].filter_map(it => it) }
+}
+
+pub fn Links.is_dead(self, link: Str) -> Bool {
+  found = io.stat(system.any_path("{@root}/{link}")) catch e {
+    if is_dead_end(e) { return true }
+    fail e
+  }
+
+  found is none
 }
 
 pub fn Links.is_redirected(self, link: Str) -> Bool { @target_in_copy(link) != @at(link).target }

@@ -20,6 +20,7 @@ pub fn write(findings: Findings, entries: [Entry]) -> Text {
     + section("Needed, with what happened when each was withheld:", needed.flat_map(justify))
     + section("Kept as asked, and never withheld:", pinned.map(entry => label(entry)))
     + section("NOT KEPT, though --keep covers them:", not_kept(findings, entries))
+    + section("Kept links that lead to something missing from the set:", broken_links(findings))
     + section("Links that are needed but lead to nothing in the project:", outside)
     + section("Links that were given new targets. Share the copies that --save makes:", redirected)
     + section(
@@ -94,6 +95,10 @@ fn explain_absence(entry: Entry, candidates: Candidates) -> Text {
   }
 
   "{entry.path} ({reason})"
+}
+
+fn broken_links(findings: Findings) -> List<Text> {
+  findings.broken_links.sorted_by(link => link.path[..]).map(link => "{link.path} -> {link.target}")
 }
 
 fn left_out(findings: Findings, entries: [Entry]) -> List<Text> {

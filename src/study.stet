@@ -35,6 +35,7 @@ pub data Findings {
   sensitive: Set<Text>,
   outputs: List<Reproduced>,
   run_count: Int,
+  broken_links: List<keep.BrokenLink> = [],
   outside_links: List<Text> = [],
   redirected_links: List<Text> = [],
   ignored: List<Text> = [],
@@ -134,6 +135,7 @@ pub fn conduct(project: Project, plan: Plan, scratch: Path) -> Findings {
       Reproduced { name, digest: output.digest, longest_match: output.excused.longest }
     }),
     run_count: trials.workshop.run_count,
+    broken_links: keep.broken_links(project, pinned, final_set.map(entry => entry.path)),
     outside_links: links.filter(link => project.links.destination_outside(link) is not none),
     redirected_links: links.filter(link => project.links.is_redirected(link)),
     ignored: expected.ignored,
