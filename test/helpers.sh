@@ -66,6 +66,18 @@ expect_needed() {
   [ "$needed" = "$*" ] || fail "expected to need '$*', but got '$needed'"
 }
 
+# For a script that tries what only the veil gives. The kernel is asked here too, and not the tool.
+skip_without_veil() {
+  ${CC:-cc} -x c -o "$top/can-trace" - <<'EOF'
+#include <sys/ptrace.h>
+int main(void) { return ptrace(PTRACE_TRACEME, 0, 0, 0) != 0; }
+EOF
+  if [ "$(uname -m)" != x86_64 ] || ! "$top/can-trace"; then
+    echo "this machine isn't x86-64, or doesn't allow ptrace" > "$SKIP_FILE"
+    exit 0
+  fi
+}
+
 # The kernel is asked directly. If the tool were, a slip in its own check would skip every script.
 ${CC:-cc} -x c -o landlock-version - <<'EOF'
 #include <stdio.h>
