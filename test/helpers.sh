@@ -1,6 +1,7 @@
 # Shared by the scripts here, which try the built $PROGRAM on real analyses.
 set -eu
 top=$PWD
+tests=$(cd "$(dirname "$0")" && pwd)
 
 # The scripts run side by side. One that has to be alone can make this lock exclusive.
 exec 9< "$(dirname "$0")"
