@@ -15,8 +15,9 @@ pub type Links { root: Text, by_path: Map<Text, Link>, leading_to: Map<Text, Lis
 data Link { target: Text, route: Route? }
 
 // `destination` is absolute, and needn't exist. A route `stays_inside` if it never goes above the
-// folder, so it would work the same in a copy. `steps` has each path in the folder that it names.
-data Route { destination: Text, stays_inside: Bool, steps: List<Text> }
+// folder, so it would work the same in a copy. One that `comes_back` into it would reach the
+// original from a copy. `steps` has each path in the folder that it names.
+data Route { destination: Text, stays_inside: Bool, comes_back: Bool, steps: List<Text> }
 
 pub fn Links.among(entries: [Entry], top: Path) -> Links {
   root = io.real_path(top)
@@ -36,7 +37,7 @@ pub fn Links.among(entries: [Entry], top: Path) -> Links {
 
 fn follow(root: Str, link: Str, target: Str) -> Route? {
   var here = names_in("{root}/{link}"), pending = List<Text>(), next: Text? = target
-  var hops = 0, stays_inside = true, steps = List<Text>()
+  var hops = 0, stays_inside = true, comes_back = false, steps = List<Text>()
   loop {
     if next.take() is some(text) {
       hops += 1
@@ -45,8 +46,14 @@ fn follow(root: Str, link: Str, target: Str) -> Route? {
       pending.append(names_in(text).reversed())
     }
 
-    if not tree.is_within(absolute(here), root) { stays_inside = false }
-    name = pending.pop() else return Route { destination: absolute(here), stays_inside, steps }
+    if not tree.is_within(absolute(here), root) {
+      stays_inside = false
+    } else if not stays_inside {
+      comes_back = true
+    }
+
+    name = pending.pop()
+      else return Route { destination: absolute(here), stays_inside, comes_back, steps }
     if name == ".." {
       _ = here.pop()
     } else {
@@ -147,7 +154,7 @@ pub fn Links.target_in_copy(self, link: Str) -> Text {
   }
 
   can_climb_out = not target.starts_with("/") and names_in(target).has("..")
-  if can_climb_out { route.destination } else { target }
+  if can_climb_out or route.comes_back { route.destination } else { target }
 }
 
 // Returns the paths that a copy of the folder has to have, for a link that stays in it to be

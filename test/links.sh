@@ -22,6 +22,17 @@ study 0 --stdout -- sh -c "$weigh"
 expect_needed weight
 ! grep -v '^run ' err || fail "more than progress was printed"
 
+begin "one that goes out by way of the original works without it"
+mkdir vault
+echo 7 > vault/weight
+ln -s ../vault survey/raw
+ln -s "$PWD/survey/raw/weight" survey/weight
+study 0 --stdout --save share -- sh -c "$weigh"
+expect_needed weight
+expect_section 'Links that were given' weight
+rm -r survey
+[ "$(cd share/files && sh -c "$weigh")" = 'weight 7' ] || fail "the saved files don't reproduce"
+
 begin "however a link is spelled, its copy leads where it does, but never into the original"
 put data/deep/weight 7
 echo 5 > census
