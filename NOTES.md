@@ -24,6 +24,7 @@ README.md gives their limits.
 12. A plain copy of a result is never staged just because its date differs.
 13. A file that I asked to keep is never left out without my being told.
 14. A sensitive file's plain or gzipped copy, or named backup, is never in the set unflagged.
+15. No fenced run can use anything in my original project, unless I've been warned.
 
 ## Other rules
 
@@ -95,13 +96,17 @@ README.md gives their limits.
   whatever is in a folder that can't be entered are never staged, and the report names them.
 - A staged or saved link leads to the copy of what the original leads to, or to the same place
   outside the project. If its own target might not, as with `/home/ann/survey/data` or `../census`,
-  it's given a new one. The report names those that are in the set.
+  or would go out by way of the original, it's given a new one. The report names those that are in the set.
 - An output that's a link counts as the file or the folder that it leads to, if that's in the staged
   folder. The study stops, and names it, if an output of the reference run isn't ignored and can't be
   compared: a link that leads elsewhere or nowhere, a linked folder inside another, a pipe or an
   unreadable file.
 - Each run has no standard input, and a fresh `TMPDIR` and `XDG_CACHE_HOME`. It can write only in its
   own folders, to devices, in /dev/shm and in the `--writable` places.
+- For a fenced run, the project's own folder is missing too, and so is a path such as
+  `/home/ann/survey/../census` that only passes through it.
+- Behind the veil, a signal's handler runs but doesn't end a `connect`, and a process that asks to be
+  closed to debuggers is told that it is.
 - What a run leaves running is killed after 2 seconds. The run has then failed, with the job as its
   evidence if it exited with 0. In either reference run, that stops the study at once.
 - If a file that was in /dev/shm or a `--writable` place before a run is read during it, by any

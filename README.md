@@ -119,6 +119,21 @@ A loose template can hide a figure, so read this part of the report:
 The study stops after the first reference run if a template matches nothing in its compared outputs,
 if an `--ignore` pattern matches no output, old or new, or if nothing is left to compare.
 
+## Hiding the original
+
+For a fenced run, the project seems to have been moved away: any path into it or through it gives "No
+such file or directory". This *veil* has a second process check each system call that takes a path.
+- It needs an x86-64 machine that lets you use ptrace and seccomp on your own processes. Some containers
+  don't, nor does Yama's `ptrace_scope` of 2 or 3. **Without it, the tool warns before the first run, and
+  goes on with Landlock alone.** By an absolute path, a run can then find and measure the project's files,
+  follow its links, change modes and times, and read a file that has a hard link in a folder above the
+  project. Such a file may be dropped, even if it's sensitive, so try the set with the project moved away.
+- It costs about 10 microseconds a call. An analysis that computes won't notice, but one that only opens
+  small files or starts small programs can take two or three times as long.
+- Behind it, an analysis can't use a debugger, `strace`, a 32-bit program or one that you may run but not
+  read. Those need `--unfenced`. io_uring, and calls that are newer than Linux 6.12, seem not to exist.
+- It's meant for mistakes. A program that sets out to beat it can, by changing a path as it's checked.
+
 ## What it can't tell you
 
 - The set is small, but may not be the smallest. No single file can be dropped from it, apart from
@@ -130,8 +145,8 @@ if an `--ignore` pattern matches no output, old or new, or if nothing is left to
 - You name what's sensitive. Contents aren't searched for personal data. A plain or gzipped copy is
   found for you, and so is a file whose name has one more ending, as `responses.csv.bak` and
   `old/Private.ZIP` have for `-s responses.csv -s private/`. A folder such as `private.old/` isn't.
-- By an absolute path, an analysis can still change the project's modes or times, as with `chmod` or
-  `touch`. That's only reported.
+- A hard link or a bind mount outside the project counts as outside, so an analysis that uses that name
+  can read the file, or change its mode or times. Such a change is only reported.
 - Files outside the project, such as installed packages, can be read and aren't listed. Clear any
   cache that your own runs have left there, since it can stand in for the data.
 - The reference run can itself fall back on a default, if it reads the project by an absolute path or
@@ -201,15 +216,15 @@ Each run:
 - Unless you pass `--unfenced`, the study is given a fence, which starts the analysis only after
   Landlock has restricted it. Apart from the run's own folder, the fence allows no place that holds the
   project or lies in it, and no reading in a place that has been closed because of a leftover.
+- Either the tool has asked for its warning to be printed, or that fence has the veil, which is then drawn
+  over the project before the analysis starts.
 
-**It isn't proved that the set works without the original project.** By an absolute path, an analysis
-can still see that a withheld file exists there, and its size, and can follow the project's links to
-data outside. Such a file or link is then dropped with no warning, even if it's sensitive (REVIEWS.md,
-bug 1). So use relative paths, and try the saved set with the project moved away.
+**It isn't proved that the set works without the original project.** That rests on the veil, which is
+only tested, against what the same calls give with the project really moved away.
 
 Only tested:
 - What the proofs rely on: copying one file, listing a folder, matching patterns, comparing paths,
-  starting the analysis in its folder and through the fence, and the C in src/landlock.c and src/inotify.c.
+  starting the analysis in its folder and through the fence, and all of the C in src/.
 - Finding and hashing outputs, old and new; matching templates, against a plain model; that outputs
   match just when nothing but excused text differs; and wording their differences.
 - Finding copies, dated or not, sensitive files and their backups, hard links and leftovers, and ruling
@@ -219,7 +234,8 @@ Only tested:
 - Printing every section of the report, the reasons under "NOT KEPT", which kept links are broken, the
   two saved lists and the tar command above.
 
-The scripts in test/ skip if the kernel itself says that it has no Landlock.
+The scripts in test/ skip if the kernel itself says that it has no Landlock, and the veil's skip if it
+allows no ptrace.
 
 Checked at run time: the kernel stops the analysis from reading the original project's files or listing
 its folders, and from writing, adding, moving or removing anything there. It can't stop a change to

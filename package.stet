@@ -8,10 +8,14 @@ limits src/main.stet
   may run anything
   only src/analysis, src/fence may use exec.any_program
   only src/fence may use src/landlock.Landlock
+  only src/fence may use src/veil.Veil
   only src/fence, src/leftovers, src/links may use system.any_path
 
 // It restricts the process that calls it, so it can't run in one of its own.
 foreign src/landlock trusted
+
+// So does this one.
+foreign src/veil trusted
 
 // A sandboxed library can't watch files.
 foreign src/inotify trusted

@@ -8,7 +8,9 @@ import io
 import json { Json }
 import system
 import ./landlock { Landlock }
+import ./problem { Problem }
 import ./tree
+import ./veil { Veil }
 
 // Earlier versions can't stop a file from being truncated.
 const needed_landlock_version = 3
@@ -18,16 +20,38 @@ const failure_prefix = "only-needed couldn't enter its fence: "
 const failure_exit_code: u8 = 125
 const not_started_exit_code: u8 = 127
 
+// The veil's own process ends just after the one that it watches.
+const tracer_grace = 2s
+
 // These are absolute paths with no links in them. Nothing in `project` can be read or written. A
 // run can write in its own folder in `scratch`, and in the `shared` places, where it could leave
 // something for the next. It can read all but the rest of `scratch`, unless a shared place holds
-// that, and the shared places that have been `sealed`.
-pub data Fence is Json { project: Text, scratch: Text, shared: List<Text>, sealed: List<Text> = [] }
+// that, and the shared places that have been `sealed`. If it `has_veil`, the project also seems to
+// have been moved away.
+pub data Fence is Json {
+  project: Text,
+  scratch: Text,
+  shared: List<Text>,
+  sealed: List<Text> = [],
+  has_veil: Bool = true,
+}
 
 // Programs need this for their worker processes.
 pub const shared_memory = "/dev/shm"
 
 pub fn is_available() -> Bool { Landlock.version() >= needed_landlock_version }
+
+// Has another copy of this program enter the fence, and returns why it couldn't.
+pub fn Fence.try_entering(self) -> Text? {
+  words = @around(@scratch, [])
+  start = exec.Start { group: :tree(tracer_grace) }
+  ran = exec.run(exec.any_program(words[0], words[1..]), start) catch exec.RunError(e) { e.result }
+  match ran.status {
+    :exited(0) => none
+    :canceled => fail Problem.interrupted
+    else => failure_in(ran) else "it couldn't be tried"
+  }
+}
 
 // The shared places that can still be read.
 pub fn Fence.unsealed(self) -> List<Text> { @shared.filter(place => not @sealed.has(place)) }
@@ -43,13 +67,15 @@ pub fn Fence.around(self, own: Str, command: [Text]) -> List<Text> {
   launcher + command
 }
 
-// Takes the arguments that follow `entry_flag`. It only returns, with an exit code, if it fails.
+// Takes the arguments that follow `entry_flag`. It only returns, with an exit code, if it fails or
+// has no command to run.
 pub fn enter_and_run(arguments: [Text]) -> u8 {
   // The analysis never starts outside the fence.
   claim before exec.replace(_, _) { Landlock.restrict returned _ }
 
-  [encoded, own, program, ..] = arguments else return report_failure("it needs more arguments")
+  [encoded, own, ..] = arguments else return report_failure("it needs more arguments")
   json.decode<Fence>(encoded).enter(own) catch e { return report_failure("{e}") }
+  program = arguments.get(2) else return 0
   reason = exec.replace(exec.any_program(program, arguments[3..]))
   io.print_error("{program} couldn't be started: {reason}")
   not_started_exit_code
@@ -74,7 +100,12 @@ fn Fence.enter(self, own: Text) {
     }
   }
 
+  claim before Landlock.restrict(_, _) {
+    not @has_veil or any Veil.draw(hidden) returned _ { hidden == system.raw_name_bytes(@project) }
+  }
+
   grants = @grants()
+  if @has_veil { Veil.draw(system.raw_name_bytes(@project)) }
   Landlock.restrict(raw_names([own] + grants.readable), raw_names([own] + grants.writable))
 }
 

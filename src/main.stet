@@ -65,6 +65,11 @@ fn run(options: Options) -> u8 {
     options.unfenced or plan.analysis.fence?.project == studied.root
   }
 
+  // It's veiled too, unless the user has been warned.
+  claim before study.conduct(_, plan, _) {
+    options.unfenced or plan.analysis.fence?.has_veil == true or warn_of_no_veil called
+  }
+
   // The study runs the user's command, compares what they named, and knows what's stale and what's
   // sensitive.
   claim before study.conduct(_, plan, _) {
@@ -191,7 +196,19 @@ fn fence_for(options: Options, original: Project, scratch: Path) -> Fence? {
   // The kernel goes by where a name is, and not by which file it names.
   hard_links = original.hard_links_among(leftovers.list(places))
   if not hard_links.is_empty() { fail Problem.writable_hard_links(hard_links) }
-  places
+
+  reason = places.try_entering() else return places
+  warn_of_no_veil(reason)
+  Fence { ..places, has_veil: false }
+}
+
+fn warn_of_no_veil(reason: Str) {
+  warning: List<Text> = [
+    "only-needed: warning: this machine can't hide the project completely ({reason}).",
+    "By an absolute path, a run can still find and measure the project's files, follow its links,",
+    "and read a file that has a hard link beside it. Try the set with the project moved away.",
+  ]
+  io.print_error(lines.printable(warning))
 }
 
 fn run_and_explain(options: Options) -> u8 {

@@ -13,14 +13,6 @@ study 0 --stdout -- sh -c "
   mkdir folder; ln -s answers link; mv answers moved; rm -r results; mv ../survey ../gone
   echo done > /dev/null"
 
-begin "a withheld file can't be read from the original, even through a link"
-put answers 4
-ln -s survey shortcut
-for folder in survey shortcut; do
-  study 1 --stdout -- cat "$PWD/$folder/answers"
-  expect_text err 'Permission denied'
-done
-
 begin "the reference's outputs can't be read"
 study 0 --stdout -- sh -c 'echo 4; cat ../../reference/* 2> /dev/null || true'
 
@@ -79,26 +71,6 @@ wait $! || fail "the first failed"
 expect_needed b
 mv out.a out
 expect_needed a
-
-begin "a change that the fence can't prevent stops the study"
-put answers 4
-run_tool 1 --stdout -- chmod 600 "$PWD/survey/answers"
-expect_text err 'the project changed'
-run_tool 1 --stdout --unfenced -- touch "$PWD/survey/new"
-expect_text err 'the project changed'
-
-begin "so does a change to a folder's own mode or time"
-put private/names Ann
-chmod 700 survey/private
-run_tool 1 --stdout -- chmod 777 "$PWD/survey/private"
-expect_text err 'the project changed'
-grep -qx '  private' err || fail "the folder isn't named"
-run_tool 1 --stdout -- chmod 777 "$PWD/survey"
-grep -qx '  [.]' err || fail "the project's own folder isn't named"
-run_tool 1 --stdout -- touch -d 2020-01-01 "$PWD/survey/private"
-grep -qx '  private' err || fail "the folder isn't named"
-run_tool 0 --stdout -- sh -c "wc private/names || chmod 755 '$PWD/survey/private'"
-[ "$(grep -A1 '^Changed in' out | tail -n 1)" = '  private' ] || fail "a later change isn't named"
 
 begin "a later change is reported, and stops the study if the file is still being tried"
 put answers 4

@@ -1,0 +1,542 @@
+// The system calls behind veil.stet. A seccomp filter holds up each call that takes a path. A second
+// process, the tracer, follows that path as the kernel would, and then lets the call go on or not.
+// cc: -D_GNU_SOURCE
+#include "stet.h"
+
+#if !defined __x86_64__
+static StetOutcome veil_draw(Bytes hidden, StetOutcome ok(void)) {
+  return stet_fail("its processor isn't x86-64");
+}
+#else
+#include <elf.h>
+#include <errno.h>
+#include <fcntl.h>
+#include <limits.h>
+#include <linux/audit.h>
+#include <linux/filter.h>
+#include <linux/magic.h>
+#include <linux/openat2.h>
+#include <linux/seccomp.h>
+#include <poll.h>
+#include <sched.h>
+#include <signal.h>
+#include <stddef.h>
+#include <stdio.h>
+#include <string.h>
+#include <sys/fanotify.h>
+#include <sys/inotify.h>
+#include <sys/ioctl.h>
+#include <sys/prctl.h>
+#include <sys/ptrace.h>
+#include <sys/signalfd.h>
+#include <sys/socket.h>
+#include <sys/stat.h>
+#include <sys/syscall.h>
+#include <sys/uio.h>
+#include <sys/un.h>
+#include <sys/user.h>
+#include <sys/vfs.h>
+#include <sys/wait.h>
+#include <unistd.h>
+
+#ifndef SYS_fchmodat2
+#define SYS_fchmodat2 452
+#endif
+
+#ifndef SECCOMP_IOCTL_NOTIF_SET_FLAGS
+#define SECCOMP_IOCTL_NOTIF_SET_FLAGS SECCOMP_IOW(4, __u64)
+#define SECCOMP_USER_NOTIF_FD_SYNC_WAKE_UP 1
+#endif
+
+#ifndef SECCOMP_FILTER_FLAG_WAIT_KILLABLE_RECV
+#define SECCOMP_FILTER_FLAG_WAIT_KILLABLE_RECV (1 << 5)
+#endif
+
+#define COUNT(array) (sizeof(array) / sizeof *(array))
+
+// Which calls take paths
+
+// This is the last call of Linux 6.12. A later one might take a path, so it seems not to exist.
+#define LAST_KNOWN_CALL 462
+
+// Nor do these, which reach files in ways that the tracer doesn't follow.
+static const int refused_calls[] = {
+  SYS_io_uring_setup, SYS_open_by_handle_at, SYS_uselib, SYS_acct, SYS_quotactl, SYS_swapon,
+  SYS_swapoff, SYS_mount, SYS_umount2, SYS_pivot_root, SYS_open_tree, SYS_move_mount, SYS_fsopen,
+  SYS_fspick, SYS_mount_setattr,
+};
+
+typedef enum { PLAIN, OPEN, OPEN_HOW, RUN, MOVE, STAT, STATX, ADDRESS } Kind;
+typedef enum { STOPS, FOLLOWS } LastLink;
+
+// Arguments are numbered from 1, and 0 means that the call has none such. A relative `path` starts
+// at `folder`. If `flags` has the bit `unless`, the call does the opposite with a link at the end.
+typedef struct { int folder, path; LastLink last_link; int flags, unless; } PathArgument;
+typedef struct { int number; Kind kind; PathArgument from, to; int buffer; } Call;
+
+static const Call calls[] = {
+  {SYS_open, OPEN, {0, 1, FOLLOWS, 2, O_NOFOLLOW}},
+  {SYS_openat, OPEN, {1, 2, FOLLOWS, 3, O_NOFOLLOW}},
+  {SYS_openat2, OPEN_HOW, {1, 2, FOLLOWS, 3, O_NOFOLLOW}},
+  {SYS_creat, PLAIN, {0, 1, FOLLOWS}},
+  {SYS_truncate, PLAIN, {0, 1, FOLLOWS}},
+  {SYS_execve, RUN, {0, 1, FOLLOWS}},
+  {SYS_execveat, RUN, {1, 2, FOLLOWS, 5, AT_SYMLINK_NOFOLLOW}},
+  {SYS_stat, PLAIN, {0, 1, FOLLOWS}},
+  {SYS_lstat, STAT, {0, 1, STOPS}, .buffer = 2},
+  {SYS_newfstatat, STAT, {1, 2, FOLLOWS, 4, AT_SYMLINK_NOFOLLOW}, .buffer = 3},
+  {SYS_statx, STATX, {1, 2, FOLLOWS, 3, AT_SYMLINK_NOFOLLOW}, .buffer = 5},
+  {SYS_statfs, PLAIN, {0, 1, FOLLOWS}},
+  {SYS_access, PLAIN, {0, 1, FOLLOWS}},
+  {SYS_faccessat, PLAIN, {1, 2, FOLLOWS}},
+  {SYS_faccessat2, PLAIN, {1, 2, FOLLOWS, 4, AT_SYMLINK_NOFOLLOW}},
+  {SYS_readlink, PLAIN, {0, 1, STOPS}},
+  {SYS_readlinkat, PLAIN, {1, 2, STOPS}},
+  {SYS_chdir, PLAIN, {0, 1, FOLLOWS}},
+  {SYS_chroot, PLAIN, {0, 1, FOLLOWS}},
+  {SYS_chmod, PLAIN, {0, 1, FOLLOWS}},
+  {SYS_fchmodat, PLAIN, {1, 2, FOLLOWS}},
+  {SYS_fchmodat2, PLAIN, {1, 2, FOLLOWS, 4, AT_SYMLINK_NOFOLLOW}},
+  {SYS_chown, PLAIN, {0, 1, FOLLOWS}},
+  {SYS_lchown, PLAIN, {0, 1, STOPS}},
+  {SYS_fchownat, PLAIN, {1, 2, FOLLOWS, 5, AT_SYMLINK_NOFOLLOW}},
+  {SYS_utime, PLAIN, {0, 1, FOLLOWS}},
+  {SYS_utimes, PLAIN, {0, 1, FOLLOWS}},
+  {SYS_futimesat, PLAIN, {1, 2, FOLLOWS}},
+  {SYS_utimensat, PLAIN, {1, 2, FOLLOWS, 4, AT_SYMLINK_NOFOLLOW}},
+  {SYS_getxattr, PLAIN, {0, 1, FOLLOWS}},
+  {SYS_lgetxattr, PLAIN, {0, 1, STOPS}},
+  {SYS_setxattr, PLAIN, {0, 1, FOLLOWS}},
+  {SYS_lsetxattr, PLAIN, {0, 1, STOPS}},
+  {SYS_listxattr, PLAIN, {0, 1, FOLLOWS}},
+  {SYS_llistxattr, PLAIN, {0, 1, STOPS}},
+  {SYS_removexattr, PLAIN, {0, 1, FOLLOWS}},
+  {SYS_lremovexattr, PLAIN, {0, 1, STOPS}},
+  {SYS_mkdir, PLAIN, {0, 1, STOPS}},
+  {SYS_mkdirat, PLAIN, {1, 2, STOPS}},
+  {SYS_mknod, PLAIN, {0, 1, STOPS}},
+  {SYS_mknodat, PLAIN, {1, 2, STOPS}},
+  {SYS_symlink, PLAIN, {0, 2, STOPS}},
+  {SYS_symlinkat, PLAIN, {2, 3, STOPS}},
+  {SYS_rmdir, PLAIN, {0, 1, STOPS}},
+  {SYS_unlink, PLAIN, {0, 1, STOPS}},
+  {SYS_unlinkat, PLAIN, {1, 2, STOPS}},
+  {SYS_link, MOVE, {0, 1, STOPS}, {0, 2, STOPS}},
+  {SYS_linkat, MOVE, {1, 2, STOPS, 5, AT_SYMLINK_FOLLOW}, {3, 4, STOPS}},
+  {SYS_rename, MOVE, {0, 1, STOPS}, {0, 2, STOPS}},
+  {SYS_renameat, MOVE, {1, 2, STOPS}, {3, 4, STOPS}},
+  {SYS_renameat2, MOVE, {1, 2, STOPS}, {3, 4, STOPS}},
+  {SYS_name_to_handle_at, PLAIN, {1, 2, STOPS, 5, AT_SYMLINK_FOLLOW}},
+  {SYS_inotify_add_watch, PLAIN, {0, 2, FOLLOWS, 3, IN_DONT_FOLLOW}},
+  {SYS_fanotify_mark, PLAIN, {4, 5, FOLLOWS, 2, FAN_MARK_DONT_FOLLOW}},
+  {SYS_connect, ADDRESS, {0, 2, FOLLOWS}},
+  {SYS_bind, ADDRESS, {0, 2, STOPS}},
+};
+
+static const Call *find_call(int number) {
+  for (const Call *call = calls; call < calls + COUNT(calls); call++) {
+    if (call->number == number) return call;
+  }
+
+  return NULL;
+}
+
+static bool opens(Kind kind) { return kind == OPEN || kind == OPEN_HOW; }
+
+// Following a path
+
+// Linux gives up after this many links, and after this many interpreters of interpreters.
+#define MAX_HOPS 40
+#define MAX_INTERPRETERS 6
+
+// It's known by its inode, since one folder can have several paths.
+static struct stat hidden_folder;
+
+// A thread's lookup of a path. With `in_folder`, it takes `folder` for the root.
+typedef struct { pid_t thread; int folder; bool follows, in_folder; char path[PATH_MAX]; } Lookup;
+
+typedef enum { ARRIVED, DEAD_END, AT_HIDDEN, IN_HIDDEN, LOST } Ending;
+
+// A lookup that has ARRIVED is at `name` in the open folder `here`. `mode` is 0 if nothing is there.
+typedef struct { Ending ending; int here; const char *name; mode_t mode; } Place;
+
+static bool is_same(const struct stat *one, const struct stat *other) {
+  return one->st_dev == other->st_dev && one->st_ino == other->st_ino;
+}
+
+static int open_folder(int from, const char *path) {
+  return openat(from, path, O_PATH | O_DIRECTORY);
+}
+
+static int open_start(const Lookup *lookup, bool is_absolute) {
+  char path[64];
+  const char *format = is_absolute && !lookup->in_folder ? "/proc/%d/root"
+                       : lookup->folder == AT_FDCWD      ? "/proc/%d/cwd"
+                                                         : "/proc/%d/fd/%d";
+  snprintf(path, sizeof path, format, lookup->thread, lookup->folder);
+  return open_folder(AT_FDCWD, path);
+}
+
+static bool is_at_root(const Lookup *lookup, int here) {
+  struct stat ours, top;
+  int root = open_start(lookup, true);
+  bool is_root = fstat(here, &ours) == 0 && fstat(root, &top) == 0 && is_same(&ours, &top);
+  close(root);
+  return is_root;
+}
+
+// Whether the kernel's own lookup will end with this error too, so that it can be left to say so.
+static bool is_dead_end(int error) {
+  return error != EMFILE && error != ENFILE && error != ENOMEM && error != ESRCH;
+}
+
+// Returns false, and sets the place's ending, if `folder` couldn't be opened.
+static bool move_to(Place *place, int folder) {
+  if (folder < 0) place->ending = is_dead_end(errno) ? DEAD_END : LOST;
+  close(place->here);
+  place->here = folder;
+  return folder >= 0;
+}
+
+// Returns the size of what's left to follow after a link, or -1. Some in /proc aren't what they say.
+static ssize_t read_target(const Lookup *lookup, Place *place, char target[PATH_MAX]) {
+  struct statfs disk;
+  ssize_t size = readlinkat(place->here, place->name, target, PATH_MAX);
+  if (size <= 0 || fstatfs(place->here, &disk) != 0 || disk.f_type != PROC_SUPER_MAGIC) return size;
+
+  pid_t thread = lookup->thread;
+  if (!strcmp(place->name, "self")) return sprintf(target, "%d", thread);
+  if (!strcmp(place->name, "thread-self")) return sprintf(target, "%d/task/%d", thread, thread);
+  int folder = target[0] == '/' ? open_folder(place->here, place->name) : -1;
+  return folder >= 0 && move_to(place, folder) ? sprintf(target, ".") : size;
+}
+
+// The caller closes the place's folder. Its name lasts until the next call.
+static Place follow(const Lookup *lookup) {
+  // Each link's target is put in front of what's left.
+  static char pending[(MAX_HOPS + 1) * PATH_MAX], name[NAME_MAX + 1];
+  char *rest = strcpy(pending + MAX_HOPS * PATH_MAX, lookup->path);
+  Place place = {.ending = DEAD_END, .here = -1, .name = name};
+  if (!move_to(&place, open_start(lookup, *rest == '/'))) return place;
+
+  for (int hops = 0;;) {
+    rest += strspn(rest, "/");
+    size_t size = strcspn(rest, "/");
+    if (size > NAME_MAX) return place;
+    *(char *)mempcpy(name, rest, size) = 0;
+    rest += size;
+    if (!size || (!strcmp(name, "..") && is_at_root(lookup, place.here))) strcpy(name, ".");
+
+    struct stat found;
+    bool exists = fstatat(place.here, name, &found, AT_SYMLINK_NOFOLLOW) == 0;
+    if (!exists && !is_dead_end(errno)) return (Place){LOST, place.here};
+    if (exists && is_same(&found, &hidden_folder)) {
+      return (Place){*rest || lookup->follows ? IN_HIDDEN : AT_HIDDEN, place.here};
+    }
+
+    if (exists && S_ISLNK(found.st_mode) && (*rest || lookup->follows)) {
+      char target[PATH_MAX];
+      ssize_t target_size = ++hops > MAX_HOPS ? -1 : read_target(lookup, &place, target);
+      if (target_size <= 0) return place;
+      rest = memcpy(rest - target_size, target, target_size);
+      if (*rest == '/' && !move_to(&place, open_start(lookup, true))) return place;
+    } else if (!rest[strspn(rest, "/")]) {
+      return (Place){ARRIVED, place.here, name, exists ? found.st_mode : 0};
+    } else if (!move_to(&place, open_folder(place.here, name))) {
+      return place;
+    }
+  }
+}
+
+// The kernel opens a script's interpreter, or a program's loader, with no call to show for it.
+static bool read_interpreter(Place program, char path[PATH_MAX]) {
+  if (!S_ISREG(program.mode) || !(program.mode & 0111)) return false;
+
+  union { char line[257]; Elf64_Ehdr elf; } start = {0};
+  int file = openat(program.here, program.name, O_RDONLY);
+  memset(path, 0, PATH_MAX);
+  if (read(file, &start, sizeof start.line - 1) > 0 && !memcmp(&start, "#!", 2)) {
+    char *word = start.line + 2 + strspn(start.line + 2, " \t");
+    memcpy(path, word, strcspn(word, " \t\n"));
+  } else if (!memcmp(&start, ELFMAG, SELFMAG)) {
+    Elf64_Phdr part;
+    for (int at = 0; at < start.elf.e_phnum && !*path; at++) {
+      if (pread(file, &part, sizeof part, start.elf.e_phoff + at * sizeof part) <= 0) break;
+      if (part.p_type == PT_INTERP && pread(file, path, PATH_MAX - 1, part.p_offset) <= 0) break;
+    }
+  }
+
+  close(file);
+  return *path;
+}
+
+// Judging a call
+
+// Any other verdict is what the call returns without being made: 0, or an errno's negative.
+#define GO_ON 1
+
+static int read_memory(pid_t thread, uint64_t address, void *into, size_t size) {
+  struct iovec ours = {into, size}, theirs = {(void *)address, size};
+  ssize_t count = process_vm_readv(thread, &ours, 1, &theirs, 1, 0);
+  return count == (ssize_t)size ? GO_ON : count < 0 ? -errno : -EFAULT;
+}
+
+// This goes in small, aligned pieces, since the page after the path's may not be there.
+static int read_path(pid_t thread, uint64_t address, char path[PATH_MAX]) {
+  for (size_t at = 0, size; at < PATH_MAX; at += size) {
+    size = 256 - (address + at) % 256;
+    if (size > PATH_MAX - at) size = PATH_MAX - at;
+    int verdict = read_memory(thread, address + at, path + at, size);
+    if (verdict != GO_ON || memchr(path + at, 0, size)) return verdict;
+  }
+
+  return -ENAMETOOLONG;
+}
+
+// Leaves the path empty unless it's the address of a socket that has a file.
+static int read_address(pid_t thread, uint64_t address, socklen_t size, char path[PATH_MAX]) {
+  struct sockaddr_un given = {0};
+  int verdict = size > sizeof given ? GO_ON : read_memory(thread, address, &given, size);
+  if (given.sun_family == AF_UNIX) sprintf(path, "%.*s", (int)sizeof given.sun_path, given.sun_path);
+  return verdict;
+}
+
+// Leaves the path empty if the call is about a file that's already open.
+static int read_lookup(Kind kind, PathArgument which, const uint64_t *arguments, Lookup *lookup) {
+  struct open_how how = {.flags = arguments[which.flags]};
+  int verdict = kind == OPEN_HOW ? read_memory(lookup->thread, how.flags, &how, sizeof how) : GO_ON;
+  bool is_new = opens(kind) && (how.flags & O_CREAT) && (how.flags & O_EXCL);
+  lookup->folder = which.folder ? (int)arguments[which.folder] : AT_FDCWD;
+  lookup->follows = !is_new && (which.last_link == FOLLOWS) != !!(how.flags & which.unless);
+  lookup->in_folder = how.resolve & RESOLVE_IN_ROOT;
+  *lookup->path = 0;
+
+  uint64_t address = arguments[which.path];
+  if (verdict != GO_ON || !address) return verdict;
+  if (kind == ADDRESS) return read_address(lookup->thread, address, arguments[3], lookup->path);
+  verdict = read_path(lookup->thread, address, lookup->path);
+
+  // A program that's run by its descriptor has an interpreter all the same.
+  if (kind == RUN && !*lookup->path) sprintf(lookup->path, "/proc/self/fd/%d", lookup->folder);
+  return verdict;
+}
+
+static int judge_path(
+    const Call *call, PathArgument which, pid_t thread, const uint64_t *arguments) {
+  Lookup lookup = {thread};
+  int verdict = read_lookup(call->kind, which, arguments, &lookup);
+  bool has_path = *lookup.path;
+  for (int depth = 0; verdict == GO_ON && has_path && depth <= MAX_INTERPRETERS; depth++) {
+    Place place = follow(&lookup);
+    if (place.ending == LOST) verdict = -ENOMEM;
+    if (place.ending == IN_HIDDEN || place.ending == AT_HIDDEN) verdict = -ENOENT;
+
+    has_path = call->kind == RUN && read_interpreter(place, lookup.path);
+    lookup.folder = AT_FDCWD;
+    lookup.follows = true;
+    close(place.here);
+  }
+
+  return verdict;
+}
+
+static int judge(const Call *call, pid_t thread, const uint64_t *arguments) {
+  int verdict = judge_path(call, call->from, thread, arguments);
+  if (verdict != GO_ON || call->kind != MOVE) return verdict;
+  return judge_path(call, call->to, thread, arguments);
+}
+
+// Tracing
+
+static void answer_call(int listener) {
+  struct seccomp_notif held = {0};
+  if (ioctl(listener, SECCOMP_IOCTL_NOTIF_RECV, &held) != 0) return;  // It has been interrupted.
+
+  uint64_t arguments[7] = {0};
+  memcpy(arguments + 1, held.data.args, sizeof held.data.args);
+  int verdict = judge(find_call(held.data.nr), held.pid, arguments);
+  struct seccomp_notif_resp answer = {.id = held.id};
+  if (verdict == GO_ON) answer.flags = SECCOMP_USER_NOTIF_FLAG_CONTINUE;
+  else answer.error = verdict;
+  ioctl(listener, SECCOMP_IOCTL_NOTIF_SEND, &answer);
+}
+
+static bool opens_pipe(const Call *call, pid_t thread, const uint64_t *arguments) {
+  Lookup lookup = {thread};
+  if (!opens(call->kind) || read_lookup(call->kind, call->from, arguments, &lookup) != GO_ON) {
+    return false;
+  }
+
+  Place place = follow(&lookup);
+  close(place.here);
+  return S_ISFIFO(place.mode);
+}
+
+// The kernel's own codes for an interrupted call. The first may become EINTR, and the second can't.
+#define ERESTARTSYS 512
+#define ERESTARTNOINTR 513
+
+// A signal interrupts a call that's being held up, so `[ -e file ]` would be false at random. This
+// has it made again, and is all that ptrace is for. The wait for a named pipe is a real one.
+static void restart_call(pid_t thread) {
+  struct user_regs_struct held;
+  if (ptrace(PTRACE_GETREGS, thread, 0, &held) != 0 || (long)held.rax != -ERESTARTSYS) return;
+
+  uint64_t arguments[] = {0, held.rdi, held.rsi, held.rdx, held.r10, held.r8, held.r9};
+  const Call *call = find_call(held.orig_rax);
+  if (!call || opens_pipe(call, thread, arguments)) return;
+  held.rax = -ERESTARTNOINTR;
+  ptrace(PTRACE_SETREGS, thread, 0, &held);
+}
+
+// Returns false once the last of the analysis's processes has ended.
+static bool resume_threads(void) {
+  int status;
+  pid_t thread;
+  while ((thread = waitpid(-1, &status, __WALL | WNOHANG)) > 0) {
+    if (!WIFSTOPPED(status)) continue;
+    int event = status >> 16, signal = WSTOPSIG(status);
+    if (!event) restart_call(thread);
+
+    // Signals are passed on, and a job that has been stopped stays so.
+    bool is_stopped = event == PTRACE_EVENT_STOP && signal != SIGTRAP;
+    ptrace(is_stopped ? PTRACE_LISTEN : PTRACE_CONT, thread, 0, (long)(event ? 0 : signal));
+  }
+
+  return thread == 0;
+}
+
+// `stops` has a signal to read whenever a thread has stopped or ended.
+static void trace(int listener, int stops) {
+  // Staying on the caller's core is several times quicker. Before Linux 6.6 this fails harmlessly.
+  ioctl(listener, SECCOMP_IOCTL_NOTIF_SET_FLAGS, SECCOMP_USER_NOTIF_FD_SYNC_WAKE_UP);
+
+  struct signalfd_siginfo stop;
+  struct pollfd sources[] = {{listener, POLLIN}, {stops, POLLIN}};
+  while (poll(sources, COUNT(sources), -1) > 0) {
+    if (sources[0].revents & POLLIN) answer_call(listener);
+    if (sources[1].revents && read(stops, &stop, sizeof stop) > 0 && !resume_threads()) return;
+  }
+}
+
+// Sends a descriptor through a socket, or receives one if it's -1. Returns it, or -1.
+static int pass_descriptor(int channel, int descriptor) {
+  _Alignas(struct cmsghdr) char control[CMSG_SPACE(sizeof descriptor)] = {0}, byte = 0;
+  struct msghdr message = {
+    .msg_iov = &(struct iovec){&byte, 1}, .msg_iovlen = 1,
+    .msg_control = control, .msg_controllen = sizeof control,
+  };
+
+  struct cmsghdr *header = CMSG_FIRSTHDR(&message);
+  *header = (struct cmsghdr){CMSG_LEN(sizeof descriptor), SOL_SOCKET, SCM_RIGHTS};
+  memcpy(CMSG_DATA(header), &descriptor, sizeof descriptor);
+  if (descriptor >= 0) return sendmsg(channel, &message, MSG_NOSIGNAL) == 1 ? descriptor : -1;
+  if (recvmsg(channel, &message, 0) != 1) return -1;
+  memcpy(&descriptor, CMSG_DATA(header), sizeof descriptor);
+  return descriptor;
+}
+
+// Waits for the filter's listener on `channel`, and answers with 0 or an errno.
+static _Noreturn void become_tracer(pid_t thread, const char *hidden, int channel) {
+  // It mustn't be ended by the analysis's signals, or keep its output open.
+  sigset_t all;
+  sigfillset(&all);
+  sigprocmask(SIG_SETMASK, &all, NULL);
+  signal(SIGCHLD, SIG_DFL);
+  setsid();
+  dup2(channel, 0);
+  syscall(SYS_close_range, 1, ~0U, 0);
+
+  // The folder is kept open, since some disks would otherwise give it a new inode.
+  int listener = pass_descriptor(0, -1), stops = signalfd(-1, &all, 0);
+  long options = PTRACE_O_EXITKILL | PTRACE_O_TRACECLONE | PTRACE_O_TRACEFORK | PTRACE_O_TRACEVFORK;
+  bool is_tracing = listener >= 0 && stops >= 0
+                    && fstat(open_folder(AT_FDCWD, hidden), &hidden_folder) == 0
+                    && ptrace(PTRACE_SEIZE, thread, 0, options) == 0;
+  int error = is_tracing ? 0 : errno;
+  if (write(0, &error, sizeof error) > 0 && is_tracing) trace(listener, stops);
+  _exit(0);
+}
+
+// Drawing the veil
+
+#define LOAD(field) BPF_STMT(BPF_LD | BPF_W | BPF_ABS, offsetof(struct seccomp_data, field))
+#define SKIP_UNLESS(test, value, count) BPF_JUMP(BPF_JMP | test | BPF_K, value, 0, count)
+#define RETURN(action) BPF_STMT(BPF_RET | BPF_K, action)
+
+static struct sock_filter *add_rule(struct sock_filter *end, int number, uint32_t action) {
+  struct sock_filter rule[] = {SKIP_UNLESS(BPF_JEQ, number, 1), RETURN(action)};
+  return mempcpy(end, rule, sizeof rule);
+}
+
+// Returns the descriptor on which the calls are heard of, or -1.
+static int install_filter(void) {
+  // A 32-bit program's calls have other numbers.
+  struct sock_filter first[] = {
+    LOAD(arch), SKIP_UNLESS(BPF_JEQ, AUDIT_ARCH_I386, 1), RETURN(SECCOMP_RET_KILL_PROCESS),
+    LOAD(nr), SKIP_UNLESS(BPF_JGT, LAST_KNOWN_CALL, 1), RETURN(SECCOMP_RET_ERRNO | ENOSYS),
+  };
+
+  // Closing its memory to the tracer, as ssh-agent would, only seems to work.
+  struct sock_filter last[] = {
+    SKIP_UNLESS(BPF_JEQ, SYS_prctl, 5),
+    LOAD(args[0]), SKIP_UNLESS(BPF_JEQ, PR_SET_DUMPABLE, 3),
+    LOAD(args[1]), SKIP_UNLESS(BPF_JEQ, 0, 1), RETURN(SECCOMP_RET_ERRNO | 0),
+    RETURN(SECCOMP_RET_ALLOW),
+  };
+
+  struct sock_filter filter[COUNT(first) + 2 * (COUNT(calls) + COUNT(refused_calls)) + COUNT(last)];
+  struct sock_filter *end = mempcpy(filter, first, sizeof first);
+  for (size_t at = 0; at < COUNT(calls); at++) {
+    end = add_rule(end, calls[at].number, SECCOMP_RET_USER_NOTIF);
+  }
+
+  for (size_t at = 0; at < COUNT(refused_calls); at++) {
+    end = add_rule(end, refused_calls[at], SECCOMP_RET_ERRNO | ENOSYS);
+  }
+
+  memcpy(end, last, sizeof last);
+
+  // Without the last flag, some kernels would slow the analysis down to guard against Spectre.
+  unsigned flags = SECCOMP_FILTER_FLAG_NEW_LISTENER | SECCOMP_FILTER_FLAG_WAIT_KILLABLE_RECV
+                   | SECCOMP_FILTER_FLAG_SPEC_ALLOW;
+  struct sock_fprog program = {COUNT(filter), filter};
+  if (prctl(PR_SET_NO_NEW_PRIVS, 1, 0, 0, 0) != 0) return -1;
+  return syscall(SYS_seccomp, SECCOMP_SET_MODE_FILTER, flags, &program);
+}
+
+// Returns 0 or an errno. The tracer is made a sibling, since the analysis may wait for its children.
+static int start_tracing(const char *hidden) {
+  int ends[2], error = 0;
+  if (socketpair(AF_UNIX, SOCK_STREAM | SOCK_CLOEXEC, 0, ends) != 0) return errno;
+  pid_t thread = gettid(), tracer = syscall(SYS_clone, CLONE_PARENT | SIGCHLD, 0, 0, 0, 0);
+  if (tracer == 0) {
+    close(ends[0]);
+    become_tracer(thread, hidden, ends[1]);
+  }
+
+  // Under Yama, only an ancestor may trace a process without this. Elsewhere it fails harmlessly.
+  if (tracer > 0) prctl(PR_SET_PTRACER, tracer, 0, 0, 0);
+  int listener = tracer > 0 ? install_filter() : -1;
+  if (listener < 0 || pass_descriptor(ends[0], listener) < 0) error = errno;
+  close(listener);
+  close(ends[1]);
+  if (!error && read(ends[0], &error, sizeof error) != sizeof error) error = ESRCH;
+  close(ends[0]);
+  return error;
+}
+
+static char *c_string(Bytes bytes) {
+  return memcpy(stet_allocate(bytes.size + 1), bytes.data, bytes.size);
+}
+
+static StetOutcome veil_draw(Bytes hidden, StetOutcome ok(void)) {
+  char *folder = c_string(hidden);
+  int error = start_tracing(folder);
+  if (error) return stet_fail("seccomp or ptrace failed: %s", strerror(error));
+
+  // The tracer may still be unable to read this process's memory, or its folder in /proc.
+  if (access(folder, F_OK) == 0 || errno != ENOENT) return stet_fail("paths can't be followed");
+  return ok();
+}
+#endif

@@ -1,0 +1,70 @@
+#!/bin/sh
+# On a machine that doesn't allow ptrace, the tool warns and goes on with Landlock alone.
+set -e
+. "$(dirname "$0")/helpers.sh"
+
+${CC:-cc} -x c -o forbid-ptrace - <<'END'
+#include <errno.h>
+#include <linux/filter.h>
+#include <linux/seccomp.h>
+#include <sys/prctl.h>
+#include <sys/syscall.h>
+#include <unistd.h>
+int main(int count, char **words) {
+  struct sock_filter filter[] = {
+    BPF_STMT(BPF_LD | BPF_W | BPF_ABS, 0),
+    BPF_JUMP(BPF_JMP | BPF_JEQ | BPF_K, SYS_ptrace, 0, 1),
+    BPF_STMT(BPF_RET | BPF_K, SECCOMP_RET_ERRNO | EPERM),
+    BPF_STMT(BPF_RET | BPF_K, SECCOMP_RET_ALLOW),
+  };
+  return prctl(PR_SET_NO_NEW_PRIVS, 1, 0, 0, 0)
+    || prctl(PR_SET_SECCOMP, SECCOMP_MODE_FILTER, &(struct sock_fprog){4, filter})
+    || execv(words[1], words + 1);
+}
+END
+printf '#!/bin/sh\nexec "%s" "%s" "$@"\n' "$top/forbid-ptrace" "$PROGRAM" > without-ptrace
+chmod +x without-ptrace
+export PROGRAM="$top/without-ptrace"
+
+begin "the warning comes once, before the first run, and not with --unfenced"
+put answers 4
+study 0 --stdout -- wc answers
+expect_needed answers
+head -n 1 err | grep -q "^only-needed: warning: this machine can't hide the project" || fail "no warning"
+[ "$(grep -c warning out err | paste -sd ' ')" = 'out:0 err:1' ] || fail "it's repeated"
+study 0 --stdout --unfenced -- wc answers
+! grep -v '^run ' err || fail "more than progress was printed"
+
+begin "a withheld file can't be read from the original, even through a link"
+put answers 4
+ln -s survey shortcut
+for folder in survey shortcut; do
+  study 1 --stdout -- cat "$PWD/$folder/answers"
+  expect_text err 'Permission denied'
+done
+
+begin "a change that the fence can't prevent stops the study"
+put answers 4
+run_tool 1 --stdout -- chmod 600 "$PWD/survey/answers"
+expect_text err 'the project changed'
+run_tool 1 --stdout --unfenced -- touch "$PWD/survey/new"
+expect_text err 'the project changed'
+
+begin "so does a change to a folder's own mode or time"
+put private/names Ann
+chmod 700 survey/private
+run_tool 1 --stdout -- chmod 777 "$PWD/survey/private"
+expect_text err 'the project changed'
+grep -qx '  private' err || fail "the folder isn't named"
+run_tool 1 --stdout -- chmod 777 "$PWD/survey"
+grep -qx '  [.]' err || fail "the project's own folder isn't named"
+run_tool 1 --stdout -- touch -d 2020-01-01 "$PWD/survey/private"
+grep -qx '  private' err || fail "the folder isn't named"
+run_tool 0 --stdout -- sh -c "wc private/names || chmod 755 '$PWD/survey/private'"
+[ "$(grep -A1 '^Changed in' out | tail -n 1)" = '  private' ] || fail "a later change isn't named"
+
+# The rest of the fence holds as it does with the veil. These scripts take the lock themselves.
+flock --unlock 9
+for script in fence.sh leftovers.sh; do
+  (cd "$(mktemp -d "$top/script.XXXXXX")" && sh "$tests/$script")
+done
