@@ -67,6 +67,24 @@ expect_needed() {
   [ "$needed" = "$*" ] || fail "expected to need '$*', but got '$needed'"
 }
 
+# Modes don't bind root, so there the tool runs without the capabilities that override them.
+bind_by_modes() {
+  if [ "$(id -u)" = 0 ]; then
+    drop='setpriv --inh-caps=-all --bounding-set=-dac_override,-dac_read_search,-fowner'
+    if ! $drop true; then
+      echo "setpriv can't make modes bind root here" > "$SKIP_FILE"
+      exit 0
+    fi
+
+    printf '#!/bin/sh\nexec %s "%s" "$@"\n' "$drop" "$PROGRAM" > bound-by-modes
+    chmod +x bound-by-modes
+    PROGRAM=$PWD/bound-by-modes
+  fi
+
+  # For anyone else, the folders have to be opened again before they can be removed.
+  trap 'chmod -R u+rwx "$top"' EXIT
+}
+
 # For a script that tries what only the veil gives. The kernel is asked here too, and not the tool.
 skip_without_veil() {
   ${CC:-cc} -x c -o "$top/can-trace" - <<'EOF'

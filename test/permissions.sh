@@ -2,22 +2,7 @@
 # Files that can't be read, and folders that can't be written to.
 set -e
 . "$(dirname "$0")/helpers.sh"
-
-# Modes don't bind root, so there the tool runs without the capabilities that override them.
-if [ "$(id -u)" = 0 ]; then
-  drop='setpriv --inh-caps=-all --bounding-set=-dac_override,-dac_read_search,-fowner'
-  if ! $drop true; then
-    echo "setpriv can't make modes bind root here" > "$SKIP_FILE"
-    exit 0
-  fi
-
-  printf '#!/bin/sh\nexec %s "%s" "$@"\n' "$drop" "$PROGRAM" > bound-by-modes
-  chmod +x bound-by-modes
-  PROGRAM=$PWD/bound-by-modes
-fi
-
-# For anyone else, the folders have to be opened again before they can be removed.
-trap 'chmod -R u+rwx "$top"' EXIT
+bind_by_modes
 
 expect_unreadable() {
   named=$(sed -n '/^Left out as unreadable/,/^$/s/^  //p' out | paste -sd ' ')
