@@ -104,7 +104,8 @@ README.md gives their limits.
 - Each run has no standard input, and a fresh `TMPDIR` and `XDG_CACHE_HOME`. It can write only in its
   own folders, to devices, in /dev/shm and in the `--writable` places.
 - For a fenced run, the project's own folder is missing too, and so is a path such as
-  `/home/ann/survey/../census` that only passes through it.
+  `/home/ann/survey/../census` that only passes through it. A listing of the folder above still has its
+  name, as a folder with no size, time or permissions.
 - Behind the veil, a signal's handler runs but doesn't end a `connect`, and a process that asks to be
   closed to debuggers is told that it is.
 - What a run leaves running is killed after 2 seconds. The run has then failed, with the job as its

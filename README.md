@@ -122,12 +122,16 @@ if an `--ignore` pattern matches no output, old or new, or if nothing is left to
 ## Hiding the original
 
 For a fenced run, the project seems to have been moved away: any path into it or through it gives "No
-such file or directory". This *veil* has a second process check each system call that takes a path.
+such file or directory". Only its name is still listed in the folder above. Elsewhere a run can read and
+list whatever you can, apart from the other runs' folders and places closed because of a leftover. This
+*veil* has a second process check each system call that takes a path.
 - It needs an x86-64 machine that lets you use ptrace and seccomp on your own processes. Some containers
   don't, nor does Yama's `ptrace_scope` of 2 or 3. **Without it, the tool warns before the first run, and
   goes on with Landlock alone.** By an absolute path, a run can then find and measure the project's files,
   follow its links, change modes and times, and read a file that has a hard link in a folder above the
   project. Such a file may be dropped, even if it's sensitive, so try the set with the project moved away.
+  Nor can a run then list a folder above the project or `$TMPDIR`, or read through one that you can't
+  list, so it may fall back on a default.
 - It costs about 10 microseconds a call. An analysis that computes won't notice, but one that only opens
   small files or starts small programs can take two or three times as long.
 - Behind it, an analysis can't use a debugger, `strace`, a 32-bit program or one that you may run but not
@@ -214,13 +218,16 @@ Each run:
 - No file or link is staged that an output pattern matches, or that has been ruled out as a copy.
   The reference is repeated after the last copy has been ruled out.
 - Unless you pass `--unfenced`, the study is given a fence, which starts the analysis only after
-  Landlock has restricted it. Apart from the run's own folder, the fence allows no place that holds the
-  project or lies in it, and no reading in a place that has been closed because of a leftover.
-- Either the tool has asked for its warning to be printed, or that fence has the veil, which is then drawn
-  over the project before the analysis starts.
+  Landlock has restricted it. Apart from the run's own folder, that allows no writing in a place that
+  holds the project or lies in it.
+- Either the fence has the veil, or the tool has asked for its warning to be printed. With the veil, the
+  analysis starts only after that has been given the project to hide, and the other runs' folders and the
+  places with leftovers to close. Without it, Landlock allows no reading in the project or those places
+  with leftovers, nor in a folder that holds one.
 
 **It isn't proved that the set works without the original project.** That rests on the veil, which is
-only tested, against what the same calls give with the project really moved away.
+only tested: against what the same calls give with the project really moved away, and against what the
+same commands show by hand outside it.
 
 Only tested:
 - What the proofs rely on: copying one file, listing a folder, matching patterns, comparing paths,
@@ -237,8 +244,8 @@ Only tested:
 The scripts in test/ skip if the kernel itself says that it has no Landlock, and the veil's skip if it
 allows no ptrace.
 
-Checked at run time: the kernel stops the analysis from reading the original project's files or listing
-its folders, and from writing, adding, moving or removing anything there. It can't stop a change to
-modes, owners, times or attributes, so the project's files and folders are compared with their first
-listing after the reference run and at the end. Such a change is reported, and isn't undone. The kernel
-also reports which leftovers are read in each run.
+Checked at run time: the veil refuses each path that goes into the original project, and the kernel
+stops the analysis from writing, adding, moving or removing anything there. Modes, owners, times and
+attributes can still be changed through a hard link or without the veil, so the project's files and
+folders are compared with their first listing after the reference run and at the end. Such a change is
+reported, and isn't undone. The kernel also reports which leftovers are read in each run.

@@ -207,6 +207,7 @@ fn warn_of_no_veil(reason: Str) {
     "only-needed: warning: this machine can't hide the project completely ({reason}).",
     "By an absolute path, a run can still find and measure the project's files, follow its links,",
     "and read a file that has a hard link beside it. Try the set with the project moved away.",
+    "Nor can a run list a folder above the project, or read through one that you can't list.",
   ]
   io.print_error(lines.printable(warning))
 }

@@ -5,6 +5,7 @@ import glue
 
 pub port Veil {
   // From now on, for this thread and every program that it starts, a path that goes into `hidden`
-  // or through it leads nowhere. It fails if this machine can't do that.
-  draw(hidden: [u8]) fails glue.LibraryError
+  // or through it leads nowhere. Nothing at or below `closed` can be read, listed or moved out,
+  // unless it's in `own`. It fails if this machine can't do that.
+  draw(hidden: [u8], closed: [List<u8>], own: [u8]) fails glue.LibraryError
 }

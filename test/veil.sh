@@ -72,7 +72,7 @@ begin "so does the project's own folder"
 put data/answers 4
 expect_as_if_moved "
   for top in '$PWD/survey' '$PWD/survey/'; do
-    [ -e \$top ]; echo \$?; ls \$top/; stat -L -c %h \$top; (cd \$top); chmod 700 \$top
+    [ -e \$top ]; echo \$?; ls \$top/; stat -L -c %h \$top; (cd \$top); chmod -f 700 \$top; echo \$?
   done"
 
 begin "so does a program whose interpreter or loader is there"
