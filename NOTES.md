@@ -2,7 +2,10 @@
 
 ## Open questions
 
-None.
+- Does rule 15 have to hold against an analysis that sets out to break it? It's taken to be about
+  mistakes. Letting a run read all that's outside meant that the veil, and not Landlock, guards reading,
+  and a program can beat it by changing a path as it's checked. A mount namespace would close that gap
+  and be quicker, on machines that allow one.
 
 ## Rules that must always hold
 

@@ -5,6 +5,7 @@ reference run, and then reruns the analysis in staged copies with files withheld
 first, and then the largest. It lists what has to stay, and what went wrong without each file.
 
 It needs Linux 6.2 or later with Landlock, and a C compiler to build. Keep all of out/ together.
+On some machines it can't hide the project completely, and says so (see "Hiding the original").
 
     stet release -o out/only-needed
     out/only-needed example --output results/ --sensitive private/ --save share -- ./analysis.sh
@@ -130,13 +131,14 @@ list whatever you can, apart from the other runs' folders and places closed beca
   goes on with Landlock alone.** By an absolute path, a run can then find and measure the project's files,
   follow its links, change modes and times, and read a file that has a hard link in a folder above the
   project. Such a file may be dropped, even if it's sensitive, so try the set with the project moved away.
-  Nor can a run then list a folder above the project or `$TMPDIR`, or read through one that you can't
-  list, so it may fall back on a default.
+  Nor can a run then list a folder above the project or above its own, or read through such a folder if
+  you can't list it, so it may fall back on a default.
 - It costs about 10 microseconds a call. An analysis that computes won't notice, but one that only opens
   small files or starts small programs can take two or three times as long.
 - Behind it, an analysis can't use a debugger, `strace`, a 32-bit program or one that you may run but not
   read. Those need `--unfenced`. io_uring, and calls that are newer than Linux 6.12, seem not to exist.
-- It's meant for mistakes. A program that sets out to beat it can, by changing a path as it's checked.
+- It's meant for mistakes. A program that sets out to beat it can, by changing a path as it's checked. It
+  could then find or read the project's files, but not write to them.
 
 ## What it can't tell you
 

@@ -1,5 +1,7 @@
 # Reviews
 
+Bugs 1, 3, 4, 5 and 7 below have since been fixed. Bugs 2 and 6 are still open.
+
 ## 2027-01-08, of 512dc41 (after `--keep`)
 
 I read the code and ran the built tool. These went as described:
