@@ -1,33 +1,25 @@
 # Notes
 
-## Open questions
-
-- Does rule 15 have to hold against an analysis that sets out to break it? It's taken to be about
-  mistakes. Letting a run read all that's outside meant that the veil, and not Landlock, guards reading,
-  and a program can beat it by changing a path as it's checked. A mount namespace would close that gap
-  and be quicker, on machines that allow one.
-
 ## Rules that must always hold
 
 README.md gives their limits.
 
-1. The files that I'm told to share really did reproduce my results, alone, in a fresh folder.
-2. An old copy of a result is never staged, so it can't pass for a new one.
-3. An analysis that quietly falls back on a default doesn't count as reproducing my results.
+1. The files that I'm told to share really did reproduce my results, alone, in a fresh folder. The two
+   saved lists together give exactly that set.
+2. An old copy of a result is never staged, so it can't pass for a new one. That goes for a plain copy
+   whose date differs too.
+3. A run never counts as reproducing my results if it had to be cut short, or if it differs outside what
+   I've excused, as when it quietly falls back on a default.
 4. Every file in the set comes with what really went wrong when just that file was withheld, unless
    I asked to keep it.
-5. Sensitive files are the first to be withheld, and one that proves necessary is flagged by name.
+5. Sensitive files are the first to be withheld, and one that proves necessary is flagged by name. So is
+   its plain or gzipped copy, or its named backup.
 6. My project folder is never changed.
 7. I'm never given a set whose results differ from the nonempty ones in my project, unless I've
    called those stale, or excused the difference with `--varies` or `--ignore`.
-8. A run that had to be cut short never counts as reproducing my results.
-9. The two saved lists together give exactly the set that was tested.
-10. Any difference outside what I've excused still counts.
-11. The report names every output of the reference run that wasn't compared in full.
-12. A plain copy of a result is never staged just because its date differs.
-13. A file that I asked to keep is never left out without my being told.
-14. A sensitive file's plain or gzipped copy, or named backup, is never in the set unflagged.
-15. No fenced run can use anything in my original project, unless I've been warned.
+8. The report names every output of the reference run that wasn't compared in full.
+9. A file that I asked to keep is never left out without my being told.
+10. No fenced run can use anything in my original project by mistake, unless I've been warned.
 
 ## Other rules
 
