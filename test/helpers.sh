@@ -21,6 +21,11 @@ fail() {
   exit 1
 }
 
+skip() {
+  echo "$1" > "$SKIP_FILE"
+  exit 0
+}
+
 # put PATH TEXT writes a line to a file of the project.
 put() {
   mkdir -p "$(dirname "survey/$1")"
@@ -67,48 +72,51 @@ expect_needed() {
   [ "$needed" = "$*" ] || fail "expected to need '$*', but got '$needed'"
 }
 
-# Modes don't bind root, so there the tool runs without the capabilities that override them.
+# build NAME FLAGS compiles programs/NAME.c to ./NAME.
+build() {
+  ${CC:-cc} -o "$@" "$tests/programs/$1.c"
+}
+
+# wrap_program WORDS has the tool started by that command from now on.
+wrap_program() {
+  wrapper=$(mktemp "$top/wrapper.XXXXXX")
+  printf '#!/bin/sh\nexec %s"$@"\n' "$(printf '"%s" ' "$@" "$PROGRAM")" > "$wrapper"
+  chmod +x "$wrapper"
+  export PROGRAM="$wrapper"
+}
+
+# Modes don't bind root, until it gives up the capabilities that override them.
+mode_binder=
+if [ "$(id -u)" = 0 ]; then
+  mode_binder='setpriv --inh-caps=-all --bounding-set=-dac_override,-dac_read_search,-fowner'
+fi
+
+# bound_by_modes COMMAND runs it so that files' modes apply to it, even as root.
+bound_by_modes() {
+  $mode_binder "$@"
+}
+
+# Has the tool run in that way from now on.
 bind_by_modes() {
-  if [ "$(id -u)" = 0 ]; then
-    drop='setpriv --inh-caps=-all --bounding-set=-dac_override,-dac_read_search,-fowner'
-    if ! $drop true; then
-      echo "setpriv can't make modes bind root here" > "$SKIP_FILE"
-      exit 0
-    fi
+  bound_by_modes true || skip "setpriv can't make modes bind root here"
+  wrap_program $mode_binder
 
-    printf '#!/bin/sh\nexec %s "%s" "$@"\n' "$drop" "$PROGRAM" > bound-by-modes
-    chmod +x bound-by-modes
-    PROGRAM=$PWD/bound-by-modes
-  fi
-
-  # For anyone else, the folders have to be opened again before they can be removed.
+  # For anyone but root, the folders have to be opened again before they can be removed.
   trap 'chmod -R u+rwx "$top"' EXIT
 }
 
 # For a script that tries what only the veil gives. The kernel is asked here too, and not the tool.
 skip_without_veil() {
-  ${CC:-cc} -x c -o "$top/can-trace" - <<'EOF'
-#include <sys/ptrace.h>
-int main(void) { return ptrace(PTRACE_TRACEME, 0, 0, 0) != 0; }
-EOF
-  if [ "$(uname -m)" != x86_64 ] || ! "$top/can-trace"; then
-    echo "this machine isn't x86-64, or doesn't allow ptrace" > "$SKIP_FILE"
-    exit 0
-  fi
+  build can-trace
+  [ "$(uname -m)" = x86_64 ] && ./can-trace || skip "this machine isn't x86-64, or doesn't allow ptrace"
 }
 
 # The kernel is asked directly. If the tool were, a slip in its own check would skip every script.
-${CC:-cc} -x c -o landlock-version - <<'EOF'
-#include <stdio.h>
-#include <sys/syscall.h>
-#include <unistd.h>
-int main(void) { printf("%ld\n", syscall(SYS_landlock_create_ruleset, NULL, 0, 1)); }
-EOF
+build landlock-version
 landlock_version=$(./landlock-version)
 if [ "$landlock_version" -lt 3 ]; then
   begin "without Landlock, the tool refuses"
   study 1 --stdout -- true
   expect_text err 'takes Linux 6.2'
-  echo 'this kernel has no Landlock' > "$SKIP_FILE"
-  exit 0
+  skip 'this kernel has no Landlock'
 fi

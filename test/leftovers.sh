@@ -8,6 +8,7 @@ flock --exclusive 9
 
 memory=$(mktemp -d /dev/shm/only-needed-test.XXXXXX)
 trap 'rm -rf "$memory"' EXIT
+build peek
 
 # expect_refusal FILE ARGUMENTS expects the study to stop, and to name that leftover.
 expect_refusal() {
@@ -17,20 +18,6 @@ expect_refusal() {
   expect_text err 'an earlier run may have left'
   grep -qxF "  $leftover" err || fail "$leftover isn't named"
 }
-
-# peek HOW FILE prints the file's first byte. HOW is r or w for how it's opened, and then m to map it.
-${CC:-cc} -x c -o peek - <<'END'
-#include <fcntl.h>
-#include <sys/mman.h>
-#include <unistd.h>
-int main(int count, char **words) {
-  char byte, *from = &byte;
-  int file = open(words[2], words[1][0] == 'w' ? O_RDWR : O_RDONLY);
-  if (words[1][1] == 'm') from = mmap(0, 1, PROT_READ, MAP_SHARED, file, 0);
-  else if (read(file, &byte, 1) != 1) return 1;
-  return from == MAP_FAILED || write(1, from, 1) != 1;
-}
-END
 
 begin "an intermediate file in a writable place is refused, in this study and the next"
 mkdir work

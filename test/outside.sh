@@ -60,7 +60,7 @@ look="cd '$PWD'
 for modes in '755 755' '311 755' '755 311' '311 311'; do
   chmod ${modes% *} home
   chmod ${modes#* } home/ann
-  ${drop:-} sh -c "$look" > survey/seen 2>&1
+  bound_by_modes sh -c "$look" > survey/seen 2>&1
   study 0 -o seen -- sh -c "($look) > seen 2>&1"
 done
 

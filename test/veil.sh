@@ -38,7 +38,7 @@ expect_as_if_moved() {
 }
 
 begin "every call that takes a path, by every way in, ends as it does with the project moved away"
-${CC:-cc} -o probe "$tests/probe.c"
+build probe
 put data/answers 4
 put twin 5
 ln survey/twin twin
@@ -99,44 +99,7 @@ study 0 --stdout -- sh -c "
   done"
 
 begin "there's no warning, and the analysis's signals, jobs and threads work as they do by hand"
-${CC:-cc} -pthread -x c -o busy - <<'END'
-#include <errno.h>
-#include <fcntl.h>
-#include <pthread.h>
-#include <signal.h>
-#include <stdio.h>
-#include <sys/prctl.h>
-#include <sys/stat.h>
-#include <sys/time.h>
-#include <sys/wait.h>
-#include <unistd.h>
-static void tick(int signal) {}
-static void *look(void *path) {
-  long found = 0;
-  for (int count = 0; count < 20000; count++) found += (access("/", F_OK) == 0) + (access(path, F_OK) == 0);
-  return (void *)found;
-}
-int main(int count, char **words) {
-  printf("no child: %d\n", wait(NULL) < 0 && errno == ECHILD);
-  int status, child = fork();
-  if (!child) _exit(raise(SIGSTOP));
-  waitpid(child, &status, WUNTRACED);
-  usleep(50000);
-  printf("stays stopped: %d\n", WIFSTOPPED(status) && !waitpid(child, NULL, WNOHANG));
-  printf("goes on: %d\n", !kill(child, SIGCONT) && wait(&status) == child && !status);
-
-  prctl(PR_SET_DUMPABLE, 0, 0, 0, 0);
-  sigaction(SIGALRM, &(struct sigaction){.sa_handler = tick}, NULL);
-  setitimer(ITIMER_REAL, &(struct itimerval){{0, 1000}, {0, 1000}}, NULL);
-  pthread_t other;
-  void *found;
-  pthread_create(&other, NULL, look, words[1]);
-  printf("%ld ", (long)look(words[1]));
-  pthread_join(other, &found);
-  printf("%ld\n", (long)found);
-  printf("interrupted: %d\n", !mkfifo("pipe", 0600) && open("pipe", O_RDONLY) < 0 && errno == EINTR);
-}
-END
+build busy -pthread
 put answers 4
 expect_as_if_moved "'$PWD/busy' '$PWD/survey/answers'"
 ! grep -v '^run ' err || fail "more than progress was printed"
@@ -144,13 +107,7 @@ study 1 --stdout -- sh -c 'kill -TERM $$'
 expect_text err 'signal 15'
 
 begin "a 32-bit call can't get round it"
-${CC:-cc} -no-pie -x c -o old-call - <<END
-int main(void) {
-  int result;
-  __asm__ volatile("int \$0x80" : "=a"(result) : "a"(33), "b"("$PWD/survey/answers"), "c"(0));
-  return result != 0;
-}
-END
+build old-call -no-pie
 put answers 4
-study 1 --stdout -- "$PWD/old-call"
+study 1 --stdout -- "$PWD/old-call" "$PWD/survey/answers"
 expect_text err 'the reference run failed'
