@@ -5,7 +5,7 @@ set -e
 
 expect_advice() {
   [ ! -s out ] || fail "a set was given"
-  grep -qx '  The analysis left a background job running.' err || fail "the job isn't blamed"
+  expect_line err '  The analysis left a background job running.'
   expect_text err 'wait for its background jobs, and stop its servers'
 }
 
@@ -41,15 +41,12 @@ begin "a file is kept if a run without it leaves a job, even though the outputs 
 put answers '4 from the survey'
 study 0 -o total -- sh -c '
   if [ -e answers ]; then cut -c1 answers > total; else echo 4 > total; sleep 60 & fi'
-diff - out <<'END' || fail "the report is wrong"
+expect_report <<'END'
 Reproduced 1 output in a fresh folder with 1 of 1 file (18 B of 18 B), after 5 runs.
 
 Needed, with what happened when each was withheld:
   answers (18 B)
     The analysis left a background job running.
-
-The outputs, by SHA-256:
-  7de1555df0c2700329e815b93b32c571c3ea54dc967b89e81ab73b9972b72d1d  total
 END
 
 begin "a job that ends in time has its result compared"

@@ -38,7 +38,7 @@ mkdir logs
 put history 'first run'
 ln survey/history logs/run
 study 2 --stdout --writable logs -- sh -c "echo ran >> '$PWD/logs/run'"
-grep -qxF "  $PWD/logs/run" err || fail "it isn't named"
+expect_line err "  $PWD/logs/run"
 
 begin "whatever other name a writable place has for the project's file, that isn't changed"
 put data/answers 4
@@ -98,7 +98,7 @@ for victim in results/count results backup clutter link; do
       mkdir -p results; wc -l < answers > results/count || { $change; false; } 2> /dev/null
     " sh "$PWD/survey/$victim"
     [ "$change" = : ] && { mv out undisturbed; continue; }
-    sed -n '/^Changed in/,/^$/p' out | grep -q "^  $victim" || fail "$victim isn't named"
-    sed '/^Changed in/,/^$/d' out | cmp -s - undisturbed || fail "'$change' on $victim mattered"
+    section 'Changed in' | grep -q "^$victim" || fail "$victim isn't named"
+    without_section 'Changed in' | cmp -s - undisturbed || fail "'$change' on $victim mattered"
   done
 done

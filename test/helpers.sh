@@ -61,15 +61,55 @@ expect_line() {
   grep -qxF -- "$2" "$1" || fail "expected the line '$2' in $1"
 }
 
-# expect_section HEADING LINES checks the lines below the heading that begins so in the report.
+# section HEADING [FILE] prints the lines below each heading that begins so, by default in the report.
+section() {
+  sed -n "/^$1/,/^\$/s/^  //p" "${2:-out}"
+}
+
+# without_section HEADING prints the rest of the report.
+without_section() {
+  sed "/^$1/,/^\$/d" out
+}
+
+# expect_section HEADING LINES [FILE] checks those lines, joined by spaces.
 expect_section() {
-  listed=$(sed -n "/^$1/,/^\$/s/^  //p" out | paste -sd ' ')
+  listed=$(section "$1" "${3:-out}" | paste -sd ' ')
   [ "$listed" = "$2" ] || fail "expected '$2' below '$1', but got '$listed'"
 }
 
 expect_needed() {
-  needed=$(sed -n '/^Needed, /,/^$/s/^  \([^ ].*\) (.*)$/\1/p' out | paste -sd ' ')
+  needed=$(section 'Needed, ' | sed -n 's/^\([^ ].*\) (.*)$/\1/p' | paste -sd ' ')
   [ "$needed" = "$*" ] || fail "expected to need '$*', but got '$needed'"
+}
+
+# The report's headings have to be those on standard input, in that order.
+expect_headings() {
+  [ "$(without_section Reproduced | grep '^[^ ]')" = "$(cat)" ] || fail "the headings are wrong"
+}
+
+# hash_of TEXT prints its SHA-256. In TEXT, \n is a line feed.
+hash_of() {
+  printf %b "$1" | sha256sum | cut -c-64
+}
+
+# expect_report [OUTPUT TEXT] checks that the whole report is what's on standard input, and then the
+# hash of its one output. By default that's a total of 4.
+expect_report() {
+  { cat; printf '\nThe outputs, by SHA-256:\n  %s  %s\n' "$(hash_of "${2:-4\n}")" "${1:-total}"; } \
+    | diff - out || fail "the report is wrong"
+}
+
+# expect_message LINE checks that the tool printed nothing else, so it ran nothing.
+expect_message() {
+  [ ! -s out ] && [ "$(cat err)" = "only-needed: $1" ] || fail "expected just the message '$1'"
+}
+
+expect_only_progress() {
+  ! grep -v '^run ' err || fail "more than progress was printed"
+}
+
+count_runs() {
+  grep -c '^run ' err
 }
 
 # build NAME FLAGS compiles programs/NAME.c to ./NAME.

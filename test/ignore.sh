@@ -8,7 +8,7 @@ put answers '4 from the survey'
 put total.log 'took 3 s'
 study 0 -o 'total*' --ignore '*.log' -- sh -c '[ ! -e total.log ] || exit 8; date +%N > total.log
   [ -e answers ] || exit 7; cut -c1 answers > total'
-diff - out <<'END' || fail "the report is wrong"
+expect_report <<'END'
 Reproduced 1 output in a fresh folder with 1 of 2 files (18 B of 27 B), after 5 runs.
 
 Needed, with what happened when each was withheld:
@@ -20,9 +20,6 @@ Left out as old outputs:
 
 Not compared. Check that no result is here:
   total.log
-
-The outputs, by SHA-256:
-  7de1555df0c2700329e815b93b32c571c3ea54dc967b89e81ab73b9972b72d1d  total
 END
 
 begin "a file that only the log needs is dropped, and standard output is never ignored"
@@ -81,7 +78,7 @@ expect_text err "--ignore 'tot*'"
 for pattern in '*.lgo' answers stdout; do
   study 1 --stdout -o total --ignore "$pattern" -- sh -c "$count"
   expect_text err "--ignore '$pattern' matches no output"
-  [ "$(grep -c '^run ' err)" = 1 ] || fail "it didn't stop after one run"
+  [ "$(count_runs)" = 1 ] || fail "it didn't stop after one run"
 done
 study 1 -o total -o run.log --ignore '*.log' -- sh -c "$count"
 expect_text err "--output 'run.log'"

@@ -5,12 +5,6 @@ set -e
 
 total='[ -e answers ] || exit 7; cut -c1 answers > total'
 
-# The whole report has to be what's on standard input, and then the hash of a total of 4.
-expect_report() {
-  { cat; printf '\nThe outputs, by SHA-256:\n  %s  total\n' "$(echo 4 | sha256sum | cut -c-64)"; } \
-    | diff - out || fail "the report is wrong"
-}
-
 begin "files that the analysis never reads are counted and listed, and cost no runs"
 put answers '4 from the survey'
 put LICENSE 'CC BY'
@@ -158,8 +152,7 @@ mkdir -p survey/docs/empty
 mkfifo survey/pipe
 for pattern in LICENCE docs/ pipe; do
   study 2 -o total --keep README.md --keep $pattern -- sh -c "$total"
-  refusal="only-needed: --keep '$pattern' covers no readable file or link in the project."
-  [ "$(cat out err)" = "$refusal" ] || fail "it isn't refused by name, at once"
+  expect_message "--keep '$pattern' covers no readable file or link in the project."
 done
 
 begin "old outputs, their copies and pipes are still left out, and every one is named"
@@ -295,5 +288,4 @@ begin "a sensitive pattern that only matches a backup is refused"
 put answers '4 from the survey'
 put responses.csv.bak 17,41
 study 2 -o total -s responses.csv -- sh -c "$total"
-[ "$(cat out err)" = "only-needed: --sensitive 'responses.csv' matches nothing in the project." ] \
-  || fail "it isn't refused by name, at once"
+expect_message "--sensitive 'responses.csv' matches nothing in the project."

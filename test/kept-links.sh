@@ -9,13 +9,16 @@ put legal/MIT 'Permission is granted'
 put total 4
 ln -s legal/MIT survey/LICENSE
 study 0 -o total --keep LICENSE --keep total --save share -- sh -c 'cut -c1 answers > total'
-[ "$(sed -n '/^NOT KEPT/,/^Left out/p' out)" = 'NOT KEPT, though --keep covers them:
-  total (an old output)
-
+expect_section 'NOT KEPT' 'total (an old output)'
+expect_section 'Kept links' 'LICENSE -> legal/MIT'
+expect_headings <<'END'
+Needed, with what happened when each was withheld:
+Kept as asked, and never withheld:
+NOT KEPT, though --keep covers them:
 Kept links that lead to something missing from the set:
-  LICENSE -> legal/MIT
-
-Left out as old outputs:' ] || fail "the report is wrong"
+Left out as old outputs:
+The outputs, by SHA-256:
+END
 [ ! -e share/files/legal ] || fail "the target was brought in"
 
 begin "however it's spelled, a link is named just if the saved one shows less than the original"
@@ -48,7 +51,7 @@ for link in $(cd survey && find kept-hop links loop -type l | LC_ALL=C sort); do
   original=$(cd survey && shown "$link") && saved=$(cd share/files && shown "$link") \
     && [ "$saved" = "$original" ] || echo "$link -> $(readlink "share/files/$link")"
 done > expected
-sed -n '/^Kept links that/,/^$/s/^  //p' out | diff expected - > err || fail "the wrong ones are named"
+section 'Kept links that' | diff expected - > err || fail "the wrong ones are named"
 
 begin "a link that leads outside, or that's needed, isn't named there"
 put answers 4

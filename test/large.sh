@@ -12,7 +12,7 @@ head -c 100000000 /dev/zero > survey/video
 study 0 --stdout -- cksum 7/part03 42/part77
 expect_needed 42/part77 7/part03
 # That allows for a disk that doesn't record reads, where the search has no hints.
-[ "$(grep -c '^run ' err)" -le 100 ] || fail "it took too many runs"
+[ "$(count_runs)" -le 100 ] || fail "it took too many runs"
 study 0 --stdout --keep 'part*' --save share -- cksum 7/part03 42/part77
 expect_text out 'with 5,000 of 5,001 files'
 expect_text out 'after 4 runs.'

@@ -16,7 +16,7 @@ expect_refusal() {
   shift
   study 1 "$@"
   expect_text err 'an earlier run may have left'
-  grep -qxF "  $leftover" err || fail "$leftover isn't named"
+  expect_line err "  $leftover"
 }
 
 begin "an intermediate file in a writable place is refused, in this study and the next"
@@ -68,7 +68,7 @@ study 0 --stdout --writable work -- sh -ec "
   echo ran >> '$PWD/work/log'; echo ran > '$PWD/work/latest'; echo ran 1<> '$PWD/work/status'
   wc answers"
 expect_needed answers
-[ "$(wc -l < work/log)" = "$(grep -c '^run ' err)" ] || fail "a run is missing from the log"
+[ "$(wc -l < work/log)" = "$(count_runs)" ] || fail "a run is missing from the log"
 
 begin "a log that has nothing added to it doesn't stop the study"
 mkdir work
@@ -82,7 +82,7 @@ mkdir work
 echo other > work/other
 put raw 4
 study 0 --stdout --writable work -- sh -c "grep -q 4 raw && touch '$PWD/work/ok'; ls '$PWD/work/ok'"
-named=$(sed -n '/^Changed outside/,/^$/s/^  //p' out | grep -v ^/dev/shm/)
+named=$(section 'Changed outside' | grep -v ^/dev/shm/)
 [ "$named" = "$PWD/work/ok" ] || fail "expected just the marker to be named"
 
 begin "a run can read back what it has made itself, beside other programs' files"

@@ -10,7 +10,7 @@ weigh='echo "weight $(cat weight || echo 1)"'
 for option in --unfenced --save=share; do
   study 3 --stdout -s private $option -- sh -c "chmod 600 weight; $weigh"
   expect_needed private/weight weight
-  [ "$(grep -A1 '^Links that were given' out | tail -n 1)" = '  weight' ] || fail "it isn't named"
+  expect_section 'Links that were given' weight
 done
 rm -r survey
 [ "$(cd share/files && sh -c "$weigh")" = 'weight 7' ] || fail "the saved files don't reproduce"
@@ -20,7 +20,7 @@ echo 7 > census
 ln -s ../census survey/weight
 study 0 --stdout -- sh -c "$weigh"
 expect_needed weight
-! grep -v '^run ' err || fail "more than progress was printed"
+expect_only_progress
 
 begin "one that goes out by way of the original works without it"
 mkdir vault
@@ -65,7 +65,7 @@ begin "an output that can't be compared stops the study, even if others can be"
 put answers 4
 study 1 -o results/ -- sh -c '
   mkdir results; wc answers > $TMPDIR/count; ln -s $TMPDIR/count results; echo ok > results/log'
-grep -qx '  results/count' err || fail "it isn't named"
+expect_line err '  results/count'
 
 begin "wherever an analysis puts a result, its data is kept or there's no list"
 put answers 4
@@ -126,6 +126,5 @@ for given in absolute relative folder folder/ copy; do
     mkdir ${given%/}; wc other > ${given%/}/count"
   expect_needed other
   study 3 --stdout -s ${given%/} -- wc absolute copy other relative
-  flagged=$(sed -n '/^SENSITIVE/,/^$/s/^  //p' out | paste -sd ' ')
-  [ "$flagged" = 'absolute copy relative' ] || fail "-s $given flagged $flagged"
+  expect_section SENSITIVE 'absolute copy relative'
 done

@@ -13,7 +13,7 @@ expect_needed answers
 head -n 1 err | grep -q "^only-needed: warning: this machine can't hide the project" || fail "no warning"
 [ "$(grep -c warning out err | paste -sd ' ')" = 'out:0 err:1' ] || fail "it's repeated"
 study 0 --stdout --unfenced -- wc answers
-! grep -v '^run ' err || fail "more than progress was printed"
+expect_only_progress
 
 begin "a withheld file can't be read from the original, even through a link"
 put answers 4
@@ -35,13 +35,13 @@ put private/names Ann
 chmod 700 survey/private
 run_tool 1 --stdout -- chmod 777 "$PWD/survey/private"
 expect_text err 'the project changed'
-grep -qx '  private' err || fail "the folder isn't named"
+expect_line err '  private'
 run_tool 1 --stdout -- chmod 777 "$PWD/survey"
-grep -qx '  [.]' err || fail "the project's own folder isn't named"
+expect_line err '  .'
 run_tool 1 --stdout -- touch -d 2020-01-01 "$PWD/survey/private"
-grep -qx '  private' err || fail "the folder isn't named"
+expect_line err '  private'
 run_tool 0 --stdout -- sh -c "wc private/names || chmod 755 '$PWD/survey/private'"
-[ "$(grep -A1 '^Changed in' out | tail -n 1)" = '  private' ] || fail "a later change isn't named"
+expect_section 'Changed in' private
 
 # The rest of the fence holds as it does with the veil. These scripts take the lock themselves.
 flock --unlock 9

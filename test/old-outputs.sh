@@ -14,7 +14,7 @@ study 1 -o results/ --save share -- sh -c "$multiply" sh config
 [ ! -s out ] && [ ! -e share ] || fail "a set was given"
 expect_line err '  results/config-used, line 1: "2\n" became "1\n"'
 expect_line err '  results/total, line 1: "8\n" became "4\n"'
-[ "$(grep -A1 'name it with --input' err | tail -n 1)" = '  config' ] || fail "the copy isn't named"
+expect_section 'Left out as copies.*name it with --input' config err
 expect_text err --stale
 study 0 -o results/ --input config -- sh -c "$multiply" sh config
 expect_needed answers config
@@ -58,8 +58,7 @@ do
     expect_needed answers
     unmatched=results/deep/$name
     if [ "$name $holds" = 'total 4\n' ]; then unmatched=; fi
-    [ "$(sed -n '/^Old outputs that/,/^$/s/^  //p' out)" = "$unmatched" ] \
-      || fail "expected '$unmatched' to be unmatched, after $keeping"
+    expect_section 'Old outputs that' "$unmatched"
   done <<'END'
 total|4\n|
 total||
@@ -79,7 +78,7 @@ count='[ -e answers ] || exit 7; cut -c1 answers > total'
 study 1 -o total -- sh -c "$count"
 expect_text err --stale
 study 0 -o 'total*' --stale total -- sh -c "$count"
-diff - out <<'END' || fail "the report is wrong"
+expect_report <<'END'
 Reproduced 1 output in a fresh folder with 1 of 3 files (18 B of 20 B), after 5 runs.
 
 Needed, with what happened when each was withheld:
@@ -93,9 +92,6 @@ Old outputs that the reference run didn't match. Check why:
 Left out as old outputs:
   total
   total.keep
-
-The outputs, by SHA-256:
-  7de1555df0c2700329e815b93b32c571c3ea54dc967b89e81ab73b9972b72d1d  total
 END
 
 begin "--stale only excuses what it names"
@@ -104,7 +100,8 @@ put results/total 3
 put results/by-region north,1
 count='cut -c1 answers > results/total'
 study 1 -o results/ --stale results/total -- sh -c "$count"
-[ "$(grep '^  ' err)" = "  results/by-region wasn't written" ] || fail "the wrong ones are named"
+expect_section 'only-needed: ' "results/by-region wasn't written" err
+expect_section 'Left out as copies' '' err
 study 0 -o results/ --stale results/total --stale 'by-*' -- sh -c "$count"
 study 2 -o results/ --stale answers -- sh -c "$count"
 expect_text err "--stale 'answers'"
@@ -115,7 +112,8 @@ for number in $(seq 12); do
   put "settings/$number" "$number"
 done
 study 1 -o results/ -- touch results/done
-[ "$(grep -c '^  results/' err) $(grep -c '^  settings/' err)" = '12 12' ] || fail "some are missing"
+[ "$(section 'only-needed: ' err | grep -c ^results/)" = 12 ] || fail "some outputs are missing"
+[ "$(section 'Left out as copies' err | grep -c ^settings/)" = 12 ] || fail "some copies are missing"
 
 begin "an analysis that doesn't repeat is blamed for that, and not for its old output"
 put total 3

@@ -6,7 +6,7 @@ skip_without_veil
 bind_by_modes
 
 expect_weight() {
-  expect_line out "  $(echo "weight $1" | sha256sum | cut -c-64)  total"
+  expect_line out "  $(hash_of "weight $1\n")  total"
 }
 
 begin "a wildcard works in the folder above the project"
@@ -26,15 +26,12 @@ expect_weight 3
 begin "the root can be listed"
 put answers '4 from the survey'
 study 0 -o total -- sh -c 'ls / > /dev/null || exit 9; [ -e answers ] || exit 7; cut -c1 answers > total'
-diff - out <<'END' || fail "the report is wrong"
+expect_report <<'END'
 Reproduced 1 output in a fresh folder with 1 of 1 file (18 B of 18 B), after 5 runs.
 
 Needed, with what happened when each was withheld:
   answers (18 B)
     The analysis exited with code 7.
-
-The outputs, by SHA-256:
-  7de1555df0c2700329e815b93b32c571c3ea54dc967b89e81ab73b9972b72d1d  total
 END
 
 begin "whatever the modes above it, all that's around the project looks as it does by hand"
@@ -90,7 +87,7 @@ study 0 --stdout -- sh -c '
   echo 4
   for top in ../.. "$PWD/../.." /proc/self/cwd/../..; do
     ! ls "$top" && ! ls "$top/reference" && ! cat "$top/reference/$1" || exit
-  done' sh "$(echo 4 | sha256sum | cut -c-64)"
+  done' sh "$(hash_of '4\n')"
 
 begin "nor can a place that's been closed, by any way, though it can still be written to"
 mkdir -p work/deep

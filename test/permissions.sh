@@ -4,11 +4,6 @@ set -e
 . "$(dirname "$0")/helpers.sh"
 bind_by_modes
 
-expect_unreadable() {
-  named=$(sed -n '/^Left out as unreadable/,/^$/s/^  //p' out | paste -sd ' ')
-  [ "$named" = "$*" ] || fail "expected '$*' to be unreadable, but got '$named'"
-}
-
 begin "what can't be read is named, and isn't staged"
 put answers 4
 put locked 1
@@ -16,7 +11,7 @@ put vault/names Ann
 chmod 000 survey/locked survey/vault
 study 0 --stdout -- sh -ec '[ ! -e locked ]; [ ! -e vault ]; wc answers'
 expect_needed answers
-expect_unreadable locked vault
+expect_section 'Left out as unreadable' 'locked vault'
 study 1 --stdout -- cat locked
 expect_text err 'the reference run failed'
 
@@ -27,7 +22,7 @@ put shelf/box/phones 555
 chmod 444 survey/shelf
 study 0 --stdout -- wc answers
 expect_needed answers
-expect_unreadable shelf/box shelf/names
+expect_section 'Left out as unreadable' 'shelf/box shelf/names'
 
 begin "a link into a folder that can't be read doesn't stop the study"
 put answers 4
@@ -68,8 +63,7 @@ put results/total 3
 : > survey/results/.gitkeep
 chmod 000 survey/results/vault survey/results/total survey/results/.gitkeep
 study 1 -o results -- sh -c 'wc answers > results/total'
-[ "$(sed -n "s/^  \(.*\) can't be compared$/\1/p" err | paste -sd ' ')" = 'results/total results/vault' ] \
-  || fail "the wrong ones are named"
+expect_section 'only-needed: ' "results/total can't be compared results/vault can't be compared" err
 study 0 -o results --stale total --stale vault/ -- sh -c 'wc answers > results/total'
 
 begin "an ignored output needn't be readable, old or new"
@@ -87,12 +81,12 @@ put README.md 'Run it with sh.'
 put locked.md 1
 put docs/codebook 'score: 1 to 5'
 put wave/docs/codebook 'score: 1 to 7'
-vaults=$(seq -f vault%02g 11)
+vaults=$(seq -s ' ' -f vault%02g 11)
 for vault in $vaults; do put $vault/notes.md 2; done
 chmod 000 survey/locked.md survey/wave/docs survey/vault*
 study 0 --stdout --keep '*.md' --keep docs/ -- wc answers
 expect_section 'NOT KEPT' 'locked.md (unreadable, or not a file) wave/docs (unreadable, or not a file)'
-expect_unreadable locked.md $vaults wave/docs
+expect_section 'Left out as unreadable' "locked.md $vaults wave/docs"
 study 0 --stdout -- wc answers
 expect_line out '  and 3 more'
 study 2 --stdout --keep locked.md -- wc answers
@@ -102,4 +96,4 @@ begin "nothing is run if the result couldn't be saved"
 mkdir shelf
 chmod 555 shelf
 study 1 --stdout --save shelf/share -- true
-! grep -q '^run ' err || fail "the analysis was run"
+[ "$(count_runs)" = 0 ] || fail "the analysis was run"

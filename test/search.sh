@@ -29,7 +29,7 @@ put private/rows 'Ann'
 put public/rows 'respondent 1'
 study 0 --stdout -s private -- sh -c 'if [ -d private ]; then wc -l < private/rows; else wc -l < public/rows; fi'
 expect_needed public/rows
-[ "$(grep -A2 '^Sensitive, and not' out | tail -n +2)" = '  private/' ] || fail "it's not listed whole"
+expect_section 'Sensitive, and not' private/
 
 begin "sensitive files are withheld first and together, and then the largest"
 mkdir logs
@@ -85,7 +85,7 @@ for target in store/t "$PWD/survey/store/t" ../survey/store/t; do
   study 0 -o total --stale total -- sh -ec '
     [ ! -e store/t ]; [ ! -e backup ]; sed "s/^/total /" answers > total'
   expect_needed answers
-  [ "$(grep -A1 '^Old outputs that' out | tail -n 1)" = '  total' ] || fail "it's not called stale"
+  expect_section 'Old outputs that' total
 done
 
 begin "nor is what's in a linked output folder, unless it's named as an input"
@@ -196,7 +196,7 @@ ln -s loop survey/loop
 mkfifo survey/pipe
 study 0 --stdout -- cat latest census
 expect_needed census latest waves/2026
-[ "$(grep -A2 '^Links that' out | tail -n +2)" = '  census' ] || fail "the wrong links are flagged"
+expect_section 'Links that' census
 
 begin "a run that hangs is stopped, with all that it started"
 put ready ''

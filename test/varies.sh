@@ -9,7 +9,7 @@ printf 'at 2026-3-1 9:5:0.1\nat 2026-3-1 9:5:2.7\ntotal 4\n' > survey/total
 study 0 -o total --varies 'at ####-##-## #:#:#.#' -- sh -c '{
   echo "at 2027-01-08 09:30:00.000000000"; date "+at %F %T.%N"
   echo "total $(cut -c1 answers 2>/dev/null || echo 0)"; } > total'
-diff - out <<'END' || fail "the report is wrong"
+expect_report total '\n\ntotal 4\n' <<'END'
 Reproduced 1 output in a fresh folder with 1 of 2 files (18 B of 66 B), after 5 runs.
 
 Needed, with what happened when each was withheld:
@@ -22,9 +22,6 @@ Left out as old outputs:
 
 Not compared. Check that no result is here:
   total, 2 matches, the longest "at 2027-01-08 09:30:00.000000000"
-
-The outputs, by SHA-256:
-  b4dd3ffc19a9a468a8af8e32f4ecb259dd63a2e1ac4bf390723d2a59db057592  total
 END
 
 begin "an old output's figure counts, even on its date's line, and wherever it's kept"
@@ -52,7 +49,7 @@ begin "a date that goes missing from standard output is a difference"
 put stamp '2027-01-08 noon'
 study 0 --stdout --varies 'Generated #-#-#' -- sh -c '
   if [ -e stamp ]; then echo "Generated $(cut -c1-10 stamp)"; else echo; fi; echo total 4'
-diff - out <<'END' || fail "the report is wrong"
+expect_report /dev/stdout '\ntotal 4\n' <<'END'
 Reproduced 1 output in a fresh folder with 1 of 1 file (16 B of 16 B), after 5 runs.
 
 Needed, with what happened when each was withheld:
@@ -62,9 +59,6 @@ Needed, with what happened when each was withheld:
 
 Not compared. Check that no result is here:
   /dev/stdout, 1 match, the longest "Generated 2027-01-08"
-
-The outputs, by SHA-256:
-  cabb4b1b57a656ed564a8af502ba1aa96cf40e5b8c9a504204ea35fc5256929a  /dev/stdout
 END
 
 begin "neither an output nor a template has to be text"
@@ -79,7 +73,7 @@ begin "a template has to be sound, and to match in what the reference run writes
 put answers '4 from the survey'
 count='[ -e answers ] || exit 7; echo "Generated 2027-01-08, total $(cut -c1 answers)" > total'
 study 2 -o total --varies '#*' -- sh -c "$count"
-[ "$(cat err)" = "only-needed: --varies '#*' has no ordinary character." ] || fail "wrong message"
+expect_message "--varies '#*' has no ordinary character."
 study 1 -o total --varies 'Generated #-#-#' --varies 'Printed #-#-#' -- sh -c "$count"
 expect_text err "--varies 'Printed #-#-#'"
 put total 'Printed 2026-3-1'
@@ -93,7 +87,7 @@ put total 'Generated 2026-12-01, total 4'
 fall_back='if [ -e answers ]; then echo "Generated 2027-01-08, total $(cut -c1 answers)" > total
   else cp march total 2>/dev/null || exit 7; fi'
 study 0 -o total --varies 'Generated #-#-#' -- sh -c "$fall_back"
-diff - out <<'END' || fail "the report is wrong"
+expect_report total ', total 4\n' <<'END'
 Reproduced 1 output in a fresh folder with 1 of 3 files (48 B of 106 B), after 5 runs.
 
 Needed, with what happened when each was withheld:
@@ -108,9 +102,6 @@ Left out as copies of outputs. If one is an input, name it with --input:
 
 Not compared. Check that no result is here:
   total, 1 match, the longest "Generated 2027-01-08"
-
-The outputs, by SHA-256:
-  52bb7cc36dba3174b987b5312ec39c1dc4b3031d8d667625c111001ada714115  total
 END
 
 begin "nor can one of a new output, even behind a link, unless it's named as an input"

@@ -102,7 +102,7 @@ begin "there's no warning, and the analysis's signals, jobs and threads work as 
 build busy -pthread
 put answers 4
 expect_as_if_moved "'$PWD/busy' '$PWD/survey/answers'"
-! grep -v '^run ' err || fail "more than progress was printed"
+expect_only_progress
 study 1 --stdout -- sh -c 'kill -TERM $$'
 expect_text err 'signal 15'
 
