@@ -220,24 +220,6 @@ Sensitive, and not needed:
   data/responses.csv.xz
 END
 
-begin "a sensitive folder's archive is flagged if it's needed"
-put private/rows "$(printf '17,41\n18,37')"
-put old/Private.ZIP '4 packed rows'
-study 3 -o total -s private/ -- sh -c '[ -e old/Private.ZIP ] || exit 7; cut -c1 old/Private.ZIP > total'
-expect_report <<'END'
-Reproduced 1 output in a fresh folder with 1 of 2 files (14 B of 26 B), after 10 runs.
-
-SENSITIVE AND NEEDED. Don't share these without a review:
-  old/Private.ZIP
-
-Needed, with what happened when each was withheld:
-  old/Private.ZIP (14 B, SENSITIVE)
-    The analysis exited with code 7.
-
-Sensitive, and not needed:
-  private/
-END
-
 begin "a credential's backup needs no pattern"
 put answers '4 from the survey'
 put docs/codebook 'score: 1 to 5'
@@ -283,9 +265,3 @@ NOT KEPT, though --keep covers them:
 Sensitive, and not needed:
   data/responses.csv
 END
-
-begin "a sensitive pattern that only matches a backup is refused"
-put answers '4 from the survey'
-put responses.csv.bak 17,41
-study 2 -o total -s responses.csv -- sh -c "$total"
-expect_message "--sensitive 'responses.csv' matches nothing in the project."

@@ -26,14 +26,3 @@ put unused 3
 study 0 -o total --save share -- sh -c 'cat "$1/a b" two* > total' sh "$latin1"
 rm survey/unused
 diff -r survey share/files || fail "the wrong files were saved"
-
-begin "tar reads the list as exactly the needed files, whatever their names begin and end with"
-for code in $(seq 1 46) 92 127 160; do
-  byte=$(printf "\\$(printf %o "$code")x")
-  : > "survey/${byte%x}-v${byte%x}"
-done
-study 0 --stdout --save share -- ls -A
-mkdir unpacked
-tar -C survey -cf archive -T "$PWD/share/files.txt" || fail "tar refused the list"
-tar -C unpacked -xf archive
-diff -r survey unpacked || fail "tar took the wrong files"

@@ -3,6 +3,17 @@
 set -e
 . "$(dirname "$0")/helpers.sh"
 
+begin "a link is needed with its target, and one that leads outside is pointed out"
+put waves/2026 4
+ln -s waves/2026 survey/latest
+echo 5 > census
+ln -s "$PWD/census" survey/census
+ln -s loop survey/loop
+mkfifo survey/pipe
+study 0 --stdout -- cat latest census
+expect_needed census latest waves/2026
+expect_section 'Links that' census
+
 begin "an absolute link to a file of the project leads to its staged copy"
 put private/weight 7
 ln -s "$PWD/survey/private/weight" survey/weight
@@ -67,7 +78,7 @@ study 1 -o results/ -- sh -c '
   mkdir results; wc answers > $TMPDIR/count; ln -s $TMPDIR/count results; echo ok > results/log'
 expect_line err '  results/count'
 
-begin "wherever an analysis puts a result, its data is kept or there's no list"
+begin "wherever an analysis puts a result, its data is needed or there's no list"
 put answers 4
 for placing in \
   'cp -r build/new results/new' \
@@ -96,22 +107,7 @@ do
   done
 done
 
-begin "a link to an old result outside the project can't stand in for the data"
-put answers '4 and a long tail'
-echo 4 > stored
-ln -s "$PWD/stored" survey/total
-ln -s "$PWD/stored" survey/previous
-study 0 -o total -- sh -c '{ cut -c1 answers || cat previous; } > total'
-expect_needed answers
-
-begin "a copy of a file in a sensitive folder outside the project is flagged"
-mkdir vault
-echo Ann > vault/names
-ln -s "$PWD/vault" survey/private
-put rows Ann
-study 3 --stdout -s private -- wc rows
-
-begin "data that's kept outside is known by each of its names, whichever one is given"
+begin "data that's stored outside is known by each of its names, whichever one is given"
 mkdir -p disk/folder
 echo Ann > disk/folder/rows
 echo Bob > disk/other

@@ -35,3 +35,14 @@ ln -s data/cache survey/cache
 study 0 --stdout -s names --save share -- sh -c 'find . ! -name names | LC_ALL=C sort'
 pack_and_unpack
 [ -z "$(find unpacked -name names)" ] || fail "a withheld file was packed"
+
+begin "tar reads the list as exactly the needed files, whatever their names begin and end with"
+for code in $(seq 1 46) 92 127 160; do
+  byte=$(printf "\\$(printf %o "$code")x")
+  : > "survey/${byte%x}-v${byte%x}"
+done
+study 0 --stdout --save share -- ls -A
+mkdir unpacked
+tar -C survey -cf archive -T "$PWD/share/files.txt" || fail "tar refused the list"
+tar -C unpacked -xf archive
+diff -r survey unpacked || fail "tar took the wrong files"

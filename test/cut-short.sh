@@ -1,5 +1,5 @@
 #!/bin/sh
-# A run that had to be cut short never counts as reproducing.
+# A run that had to be cut short, for a job, a time limit or a signal, never counts as reproducing.
 set -e
 . "$(dirname "$0")/helpers.sh"
 
@@ -37,7 +37,7 @@ for backup in 'no copy' 4; do
   expect_advice
 done
 
-begin "a file is kept if a run without it leaves a job, even though the outputs match"
+begin "a file is needed if a run without it leaves a job, even though the outputs match"
 put answers '4 from the survey'
 study 0 -o total -- sh -c '
   if [ -e answers ]; then cut -c1 answers > total; else echo 4 > total; sleep 60 & fi'
@@ -67,3 +67,21 @@ expect_text err 'The analysis exited with code 7.'
 begin "nor does a run count if its time limit comes while its job is waited for"
 study 1 --stdout --timeout 1s -- sh -c 'sleep 60 > /dev/null 2>&1 &'
 expect_text err 'still running after 1s'
+
+begin "a run that hangs is stopped, with all that it started"
+put ready ''
+study 0 --stdout --timeout 4s -- sh -c '[ -e ready ] || { setsid sleep 60 & echo "sleeper $!" >&2; wait; }'
+expect_text out 'still running after 4s'
+! kill -0 "$(sed -n 's/.*sleeper //p' out)" 2> /dev/null || fail "a process was left running"
+
+begin "a signal stops the analysis, and the staged files are removed"
+put names Ann
+"$PROGRAM" survey --stdout -- sh -c 'touch started; sleep 60' > out 2> err &
+until [ -n "$(find scratch -name started)" ]; do
+  kill -0 $! || fail "the tool ended early"
+  sleep 0.05
+done
+kill $!
+code=0
+wait $! 2> /dev/null || code=$?
+[ "$code" = 143 ] && [ -z "$(ls -A scratch)" ] || fail "it ended with $code, or left files behind"
