@@ -114,3 +114,38 @@ study 1 -o site.svg -- cp logo.svg site.svg
 expect_text err 'name it with --input'
 study 0 -o site.svg --input logo.svg -- cp logo.svg site.svg
 expect_needed logo.svg
+
+begin "an input that's named is staged, though an old output has its bytes"
+put logo.svg '<svg/>'
+put site.svg '<svg/>'
+study 0 -o site.svg --input logo.svg -- sh -c '[ -e logo.svg ] || exit 7; cp logo.svg site.svg'
+expect_report site.svg '<svg/>\n' <<'END'
+Reproduced 1 output in a fresh folder with 1 of 2 files (7 B of 14 B), after 5 runs.
+
+Needed, with what happened when each was withheld:
+  logo.svg (7 B)
+    The analysis exited with code 7.
+
+Left out as old outputs:
+  site.svg
+END
+
+begin "an old output's backup is left out by its name, and is listed as a copy"
+put answers '4 from the survey'
+put total 4
+put total.bak 3
+study 0 -o total -- sh -c '
+  [ ! -e total.bak ] || exit 8; [ -e answers ] || exit 7; cut -c1 answers > total'
+expect_report <<'END'
+Reproduced 1 output in a fresh folder with 1 of 3 files (18 B of 22 B), after 5 runs.
+
+Needed, with what happened when each was withheld:
+  answers (18 B)
+    The analysis exited with code 7.
+
+Left out as old outputs:
+  total
+
+Left out as copies of outputs. If one is an input, name it with --input:
+  total.bak
+END

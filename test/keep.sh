@@ -155,6 +155,12 @@ for pattern in LICENCE docs/ pipe; do
   expect_message "--keep '$pattern' covers no readable file or link in the project."
 done
 
+begin "a pattern that begins with ! is refused"
+put answers '4 from the survey'
+put notes lunch
+study 2 -o total --keep '!notes' -- sh -c 'cut -c1 answers > total'
+expect_message "'!notes' isn't a valid pattern."
+
 begin "old outputs, their copies and pipes are still left out, and every one is named"
 put answers '4 from the survey'
 put docs/codebook 'score: 1 to 5'

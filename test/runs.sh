@@ -17,6 +17,12 @@ begin "nor do results that depend on just the folder's name"
 study 1 --stdout -- sh -c 'basename "$PWD"'
 expect_text err "a second run didn't reproduce the reference"
 
+begin "nor does an output file that holds the folder's path"
+put answers '4 from the survey'
+study 1 -o total -- sh -c 'pwd > total'
+[ ! -s out ] || fail "a set was given"
+expect_text err "a second run didn't reproduce the reference"
+
 begin "no folder that an analysis finds beside its own is there in the next run"
 mkdir logs
 study 0 --stdout --writable logs -- sh -c "ls -d ../*/ >> '$PWD/logs/seen'"

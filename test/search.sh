@@ -60,3 +60,47 @@ put full '4 and much else'
 put extract 4
 study 0 --stdout --input extract -- sh -c 'cut -c1 full || cut -c1 extract'
 expect_needed extract
+
+begin "a sensitive file's folder is reported as needed, and the file as not"
+put data/names.sav Ann
+study 0 -o total -s '*.sav' -- sh -c '[ -d data ] || exit 7; echo 4 > total'
+expect_report <<'END'
+Reproduced 1 output in a fresh folder with 0 of 1 file (0 B of 4 B), after 6 runs.
+
+Needed, with what happened when each was withheld:
+  data/ (folder)
+    The analysis exited with code 7.
+
+Sensitive, and not needed:
+  data/names.sav
+END
+
+begin "of two files that an analysis would read in turn, the one that isn't sensitive stays"
+put names '4 Ann'
+put public '4 respondent 1'
+study 0 -o total -s names -- sh -c '
+  for f in names public; do [ ! -e $f ] || exec cut -c1 $f > total; done; exit 7'
+expect_report <<'END'
+Reproduced 1 output in a fresh folder with 1 of 2 files (15 B of 21 B), after 6 runs.
+
+Needed, with what happened when each was withheld:
+  public (15 B)
+    The analysis exited with code 7.
+
+Sensitive, and not needed:
+  names
+END
+
+begin "a fallback that writes another output is evidence too"
+put answers '4 from the survey'
+study 0 -o 'total*' -- sh -c '
+  if [ -e answers ]; then cut -c1 answers > total; else echo 0 > total.default; fi'
+expect_report <<'END'
+Reproduced 1 output in a fresh folder with 1 of 1 file (18 B of 18 B), after 5 runs.
+
+Needed, with what happened when each was withheld:
+  answers (18 B)
+    The analysis reported success, but its outputs changed.
+      total wasn't written
+      total.default is new
+END

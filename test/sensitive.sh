@@ -44,3 +44,21 @@ put answers '4 from the survey'
 put responses.csv.bak 17,41
 study 2 -o total -s responses.csv -- sh -c '[ -e answers ] || exit 7; cut -c1 answers > total'
 expect_message "--sensitive 'responses.csv' matches nothing in the project."
+
+begin "a needed plain copy is flagged, and its original isn't needed"
+put names '4 Ann'
+put rows '4 Ann'
+study 3 -o total -s names -- sh -c '[ -e rows ] || exit 7; echo 4 > total'
+expect_report <<'END'
+Reproduced 1 output in a fresh folder with 1 of 2 files (6 B of 12 B), after 7 runs.
+
+SENSITIVE AND NEEDED. Don't share these without a review:
+  rows
+
+Needed, with what happened when each was withheld:
+  rows (6 B, SENSITIVE)
+    The analysis exited with code 7.
+
+Sensitive, and not needed:
+  names
+END
