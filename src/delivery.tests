@@ -9,7 +9,7 @@ with Fs, Disk, FileInfo, FileControl = FakeDisk.new()
 fn save_all(project: Project) {
   findings = Findings {
     needed: project.entries.map(entry => Needed { entry, evidence: :differed([]) }),
-    candidates: Candidates.among(project.entries, Patterns.parse([])),
+    candidates: Candidates.among(project.entries, Patterns.empty()),
     sensitive: Set(),
     outputs: [],
     run_count: 3,

@@ -1,6 +1,9 @@
-// Helpers for the tests that use a fake disk.
+// Helpers that several modules' tests share. Those that write files need a fake disk.
 import file_details
 import io
+import ./analysis { Analysis }
+import ./patterns { Patterns }
+import ./plan { Plan }
 import ./project { Project }
 import ./templates { Templates }
 import ./tree
@@ -20,6 +23,17 @@ pub fn write_link(top: Path, path: Str, target: Str) {
 pub fn project_with(files: [(Str, Str)]) -> Project {
   write_files("survey", files)
   Project.open("survey")
+}
+
+// What `--stdout --unfenced -- make` asks for.
+pub fn plain_plan() -> Plan {
+  Plan {
+    analysis: Analysis { command: ["make"], compares_stdout: true },
+    outputs: Patterns.empty(),
+    inputs: Patterns.empty(),
+    stale: Patterns.empty(),
+    sensitive: Set(),
+  }
 }
 
 pub fn dated_templates() -> Templates { Templates.parse(["@#", "<*>"]) }

@@ -1,4 +1,4 @@
-import ./analysis { Analysis }
+import ./fixtures { plain_plan }
 import ./patterns { Patterns }
 
 test "covered files and links are pinned with their folders, unless they're sensitive" {
@@ -14,10 +14,7 @@ test "covered files and links are pinned with their folders, unless they're sens
     Entry { path: "wave/draft" },
   ]
   plan = Plan {
-    analysis: Analysis { command: ["make"] },
-    outputs: Patterns.empty(),
-    inputs: Patterns.empty(),
-    stale: Patterns.empty(),
+    ..plain_plan(),
     keep: Patterns.parse(["docs/"]),
     sensitive: Set.of(["wave/docs/private/names"]),
   }

@@ -2,8 +2,7 @@
 // try real ones.
 import exec { FakeExec, FakeStreams, Script, Scripts }
 import system { FakeDisk }
-import ./fixtures { project_with }
-import ./analysis { Analysis }
+import ./fixtures { plain_plan, project_with }
 import ./patterns { Patterns }
 
 with Fs, Disk, FileInfo, FileControl = FakeDisk.new()
@@ -15,14 +14,7 @@ fn prints(text: Str) -> Script { Script { steps: [:stdout(text)] } }
 fn study_with(runs: [Script], outputs: [Text] = []) -> Findings {
   for script in runs { Exec.register_once("make", script) }
   io.make_folders("scratch")
-  plan = Plan {
-    analysis: Analysis { command: ["make"], compares_stdout: true },
-    outputs: Patterns.parse(outputs),
-    inputs: Patterns.parse([]),
-    stale: Patterns.parse([]),
-    sensitive: Set.of(["names"]),
-  }
-
+  plan = Plan { ..plain_plan(), outputs: Patterns.parse(outputs), sensitive: Set.of(["names"]) }
   conduct(project_with([("names", "Ann")]), plan, "scratch")
 }
 
@@ -50,15 +42,7 @@ test "a full disk isn't blamed on the analysis" {
   project = project_with([("names", "Ann")])
   io.make_folders("scratch")
   Fs.free_bytes = 0
-  plan = Plan {
-    analysis: Analysis { command: ["make"] },
-    outputs: Patterns.parse([]),
-    inputs: Patterns.parse([]),
-    stale: Patterns.parse([]),
-    sensitive: Set(),
-  }
-
-  expect conduct(project, plan, "scratch") fails io.Error { reason: :full, .. }
+  expect conduct(project, plain_plan(), "scratch") fails io.Error { reason: :full, .. }
 }
 
 test "what goes by an output's name, packed or backed up, is left out, and nothing else is" {
@@ -73,13 +57,7 @@ test "what goes by an output's name, packed or backed up, is left out, and nothi
 
   name = "{stem}{ending}"
   project = project_with([("results/deep/total", "1"), ("data/clean", "2"), (name, "3")])
-  plan = Plan {
-    analysis: Analysis { command: ["make"] },
-    outputs: Patterns.parse(["results/", "clean"]),
-    inputs: Patterns.parse([]),
-    stale: Patterns.parse([]),
-    sensitive: Set(),
-  }
+  plan = Plan { ..plain_plan(), outputs: Patterns.parse(["results/", "clean"]) }
 
   // The reference run fails, which leaves its folder to look at.
   Exec.register("make", Script { code: 1 })
