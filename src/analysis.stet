@@ -9,7 +9,7 @@ import ./problem { Problem }
 // can't hang the study.
 const leftover_grace = 2s
 
-const kept_error_lines = 3
+const quoted_error_lines = 3
 
 pub type CommandLine = List<Text> where it.size > 0
 
@@ -79,5 +79,5 @@ fn start_in(folder: RunFolder) -> exec.Start {
 fn last_lines(errors: [u8], stage: Str) -> List<Text> {
   text = errors.utf8_lossy().replace("{stage}/", "").replace("\t", " ")
   lines = text.lines().filter(line => not line.is_blank())
-  lines.last_items(kept_error_lines).map(line => Text(line))
+  lines.last_items(quoted_error_lines).map(line => Text(line))
 }

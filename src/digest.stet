@@ -18,18 +18,18 @@ pub fn Digest.max_file_size(self) -> Int { @size + @match_count * max_match_byte
 pub data Excused { templates: List<Int> = [], longest: List<u8> = [] }
 
 pub fn scan(file: io.File, varies: Templates) -> (Digest, Excused) {
-  var kept = Sha256.new(), layout = Sha256.new(), excused = Excused {}, match_count = 0, at = 0
+  var compared = Sha256.new(), layout = Sha256.new(), excused = Excused {}, match_count = 0, at = 0
   loop {
     window = read_window(file, at)
     if window.is_empty() { break }
     for piece in varies.split(window, chunk_bytes) {
-      kept.add(piece.plain)
+      compared.add(piece.plain)
       at += piece.plain.size
 
       found = piece.excused else continue
       at += found.text.size
       match_count += 1
-      layout.add(u64(kept.size()).le_bytes())
+      layout.add(u64(compared.size()).le_bytes())
       layout.add(u64(found.template).le_bytes())
       excused.templates.push_unique(found.template)
       if found.text.size > excused.longest.size { excused.longest = found.text }
@@ -37,8 +37,8 @@ pub fn scan(file: io.File, varies: Templates) -> (Digest, Excused) {
   }
 
   digest = Digest {
-    size: kept.size(),
-    sha256: codec.hex(kept.digest()),
+    size: compared.size(),
+    sha256: codec.hex(compared.digest()),
     match_count,
     layout: if match_count > 0 { layout.digest() } else { none },
   }

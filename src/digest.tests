@@ -21,7 +21,7 @@ test "a match that's missing, extra, moved or another template's is a difference
   expect digest_of("@1<>") != digest_of("<>@1")
 }
 
-test "the longest match is kept, or the first of equals" {
+test "the longest match is quoted, or the first of equals" {
   expect scan_text("<> @12 <a> @3").1 == Excused { templates: [1, 0], longest: "@12".bytes }
 }
 

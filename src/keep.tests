@@ -1,7 +1,7 @@
 import ./fixtures { plain_plan }
 import ./patterns { Patterns }
 
-test "covered files and links are pinned with their folders, unless they're sensitive" {
+test "covered files and links are kept with their folders, unless they're sensitive" {
   candidates = [
     Entry { path: "answers" },
     Entry { path: "wave", kind: :folder },
@@ -19,8 +19,8 @@ test "covered files and links are pinned with their folders, unless they're sens
     sensitive: Set.of(["wave/docs/private/names"]),
   }
 
-  Split { pinned, searched } = split(candidates, plan)
-  expect pinned.map(entry => entry.path)
+  Split { kept, searched } = split(candidates, plan)
+  expect kept.map(entry => entry.path)
     == ["wave", "wave/docs", "wave/docs/codebook", "wave/docs/latest"]
   expect searched.map(entry => entry.path)
     == ["answers", "wave/docs/empty", "wave/docs/private", "wave/docs/private/names", "wave/draft"]

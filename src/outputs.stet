@@ -99,16 +99,16 @@ fn output_names(entry: Entry, links: Links, patterns: Patterns, ignore: Patterns
 }
 
 // Copies the outputs into `folder`, so that they outlive their run.
-pub fn keep(take outputs: Outputs, folder: Path) -> Outputs {
+pub fn preserve(take outputs: Outputs, folder: Path) -> Outputs {
   claim if succeeds {
     are_same(old outputs, result) and result.size == (old outputs).size
   }
 
   io.make_folders(folder, durable: false)
   for _, edit output in outputs {
-    kept: Path = "{folder}/{output.fingerprint.sha256}"
-    if not io.exists(kept) { io.copy_file(output.file, kept, durable: false) }
-    output.file = kept
+    preserved: Path = "{folder}/{output.fingerprint.sha256}"
+    if not io.exists(preserved) { io.copy_file(output.file, preserved, durable: false) }
+    output.file = preserved
   }
 
   outputs

@@ -27,8 +27,8 @@ test "altered, missing and unexpected outputs are differences, and other files a
   ]
 }
 
-test "kept outputs can be compared once their run is gone" {
-  expected = keep(outputs_of("one", [("a.csv", "1"), ("b.csv", "1")]), "reference")
+test "preserved outputs can be compared once their run is gone" {
+  expected = preserve(outputs_of("one", [("a.csv", "1"), ("b.csv", "1")]), "reference")
   io.remove_tree("one")
   expect compare(expected, outputs_of("two", [("a.csv", "1"), ("b.csv", "2")]), Templates.empty())
     == [Difference { output: "b.csv", change: :altered(:at_line(1, "1", "2")) }]

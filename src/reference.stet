@@ -77,7 +77,7 @@ pub fn establish(edit workshop: Workshop, project: Project, plan: Plan) -> Refer
 
   reference = Reference {
     candidates,
-    outputs: outputs.keep(first.outputs, "{workshop.scratch}/reference"),
+    outputs: outputs.preserve(first.outputs, "{workshop.scratch}/reference"),
     ignored: first.ignored.map(one => one.entry.path),
     varies: plan.varies,
     unlike_old_outputs: old_results.unmatched(first.outputs, plan.ignore),

@@ -12,13 +12,13 @@ import ./tree { Entry }
 // never abridged.
 pub fn write(findings: Findings, entries: [Entry]) -> Text {
   needed = study.without_implied_folders(findings.needed)
-  pinned = findings.pinned.filter(is_file).sorted_by(entry => entry.path[..])
+  kept = findings.kept.filter(is_file).sorted_by(entry => entry.path[..])
   (outside, redirected) = (findings.outside_links, findings.redirected_links)
   compared = findings.outputs.map(output => "{output.digest.sha256}  {output.name}")
   report = [summary(findings, entries)]
     + section("SENSITIVE AND NEEDED. Don't share these without a review:", flagged_names(needed))
     + section("Needed, with what happened when each was withheld:", needed.flat_map(justify))
-    + section("Kept as asked, and never withheld:", pinned.map(entry => label(entry)))
+    + section("Kept as asked, and never withheld:", kept.map(entry => label(entry)))
     + section("NOT KEPT, though --keep covers them:", not_kept(findings, entries))
     + section("Kept links that lead to something missing from the set:", broken_links(findings))
     + section("Links that are needed but lead to nothing in the project:", outside)
@@ -40,10 +40,10 @@ pub fn write(findings: Findings, entries: [Entry]) -> Text {
 
 fn summary(findings: Findings, entries: [Entry]) -> Text {
   all = entries.filter(is_file)
-  kept = findings.files()
+  in_set = findings.files()
   "Reproduced {findings.outputs.size.with_noun("output", "outputs")} in a fresh folder "
-    + "with {kept.size.with_commas()} of {all.size.with_noun("file", "files")} "
-    + "({total_size(kept)} of {total_size(all)}), after {findings.run_count} runs."
+    + "with {in_set.size.with_commas()} of {all.size.with_noun("file", "files")} "
+    + "({total_size(in_set)} of {total_size(all)}), after {findings.run_count} runs."
 }
 
 fn flagged_names(needed: [Needed]) -> List<Text> {
@@ -71,14 +71,14 @@ fn not_kept(findings: Findings, entries: [Entry]) -> List<Text> {
 
   in_set = Set.of(findings.files().map(entry => entry.path))
   missed =
-    entries.filter(entry => is_asked_for(entry, findings.keep) and not in_set.has(entry.path))
+    entries.filter(entry => was_asked_to_keep(entry, findings.keep) and not in_set.has(entry.path))
   missed
     .sorted_by(entry => entry.path[..])
     .map(entry => explain_absence(entry, findings.candidates))
 }
 
 // What can't be read may be a folder, so it's taken for one, which more patterns match.
-fn is_asked_for(entry: Entry, keep: Patterns) -> Bool {
+fn was_asked_to_keep(entry: Entry, keep: Patterns) -> Bool {
   match entry.kind {
     :file | :link => keep.cover(entry)
     :unusable => keep.cover(Entry { ..entry, kind: :folder })

@@ -10,37 +10,37 @@ pub port Trials {
 }
 
 // A path that has to stay, and what happened when it alone was withheld from the final set.
-pub data Kept { path: Text, evidence: Evidence }
+pub data NeededPath { path: Text, evidence: Evidence }
 
 // Withholds the groups in order, so where either of two paths would do, the earlier one goes.
-pub fn minimize(candidates: [Text], groups: [List<Text>]) -> List<Kept> {
+pub fn minimize(candidates: [Text], groups: [List<Text>]) -> List<NeededPath> {
   // The last run had exactly the paths that are returned, and it reproduced the reference.
   claim if succeeds {
-    last Trials.run(staged) returned :reproduced and staged == result.map(kept => kept.path)
+    last Trials.run(staged) returned :reproduced and staged == result.map(each => each.path)
   }
 
   // Each path's evidence comes from a run of the final set without that one path.
   claim if succeeds {
-    every kept in result { is_justified(kept, result.map(each => each.path)) }
+    every one in result { is_justified(one, result.map(each => each.path)) }
   }
 
   var paths = withhold_groups(candidates, groups)
   loop {
-    kept = withhold_each(paths)
-    if kept.size == paths.size {
+    needed = withhold_each(paths)
+    if needed.size == paths.size {
       if attempt(paths) is some(evidence) { fail Problem.unconfirmed(evidence) }
-      return kept
+      return needed
     }
 
     // Dropping one path can free another, as when a manifest names it, so the evidence is stale.
-    paths = kept.map(each => each.path)
+    paths = needed.map(each => each.path)
   }
 }
 
-spec fn is_justified(kept: Kept, paths: [Text]) -> Bool {
+spec fn is_justified(needed: NeededPath, paths: [Text]) -> Bool {
   any Trials.run(staged) returned :refuted(evidence) {
-    evidence == kept.evidence
-      and staged == paths.filter(path => not tree.is_within(path, kept.path))
+    evidence == needed.evidence
+      and staged == paths.filter(path => not tree.is_within(path, needed.path))
   }
 }
 
@@ -63,29 +63,29 @@ fn withhold_groups(candidates: [Text], groups: [List<Text>]) -> List<Text> {
 }
 
 // Withholds the paths one at a time, and returns those that were missed.
-fn withhold_each(paths: [Text]) -> List<Kept> {
+fn withhold_each(paths: [Text]) -> List<NeededPath> {
   claim if succeeds and result.size == paths.size {
     result.map(each => each.path) == paths and every each in result { is_justified(each, paths) }
   }
 
-  var remaining = copy paths, kept = List<Kept>()
+  var remaining = copy paths, needed = List<NeededPath>()
   for at, withheld in paths {
-    invariant if kept.size == at {
+    invariant if needed.size == at {
       remaining == paths
-        and kept.map(each => each.path) == paths[..at]
-        and every each in kept { is_justified(each, paths) }
+        and needed.map(each => each.path) == paths[..at]
+        and every each in needed { is_justified(each, paths) }
     }
 
     if not remaining.has(withheld) { continue }  // It went with its folder.
     rest = remaining.filter(path => not tree.is_within(path, withheld))
     if attempt(rest) is some(evidence) {
-      kept.push(Kept { path: withheld, evidence })
+      needed.push(NeededPath { path: withheld, evidence })
     } else {
       remaining = rest
     }
   }
 
-  kept
+  needed
 }
 
 // Returns none if these paths reproduce the reference.

@@ -14,8 +14,8 @@ fn failure_with(staged: [Text]) -> Evidence {
   :failed(Failure { ending: :exited(1), last_errors: staged })
 }
 
-fn kept_paths(groups: [List<Text>]) -> List<Text> {
-  minimize(groups.flat_map(group => group), groups).map(kept => kept.path)
+fn needed_paths(groups: [List<Text>]) -> List<Text> {
+  minimize(groups.flat_map(group => group), groups).map(one => one.path)
 }
 
 fn needs_nothing(_staged: [Text]) -> Bool { true }
@@ -25,17 +25,17 @@ fn follows_manifest(staged: [Text]) -> Bool { staged.has("listed") or not staged
 
 test "of two files that would do, the earlier goes"
     with Trials = FakeTrials { works: needs_either } {
-  expect kept_paths([["private"], ["public"]]) == ["public"]
-  expect kept_paths([["public", "private"]]) == ["private"]
+  expect needed_paths([["private"], ["public"]]) == ["public"]
+  expect needed_paths([["public", "private"]]) == ["private"]
 }
 
 test "clutter is dropped by the group" with Trials = FakeTrials { works: needs_two } {
-  expect kept_paths([List.filled_by(1000, number => "{number}")]) == ["17", "700"]
+  expect needed_paths([List.filled_by(1000, number => "{number}")]) == ["17", "700"]
   expect Trials.run.calls.size <= 42
 }
 
 test "a file goes once nothing asks for it" with Trials = FakeTrials { works: follows_manifest } {
-  expect kept_paths([["listed"], ["manifest"]]) == []
+  expect needed_paths([["listed"], ["manifest"]]) == []
 }
 
 test "a group that has already gone costs no run"
@@ -49,13 +49,13 @@ fn needs_data(staged: [Text]) -> Bool { staged.has("data/a") }
 test "a file's evidence is from a run that still had its folder"
     with Trials = FakeTrials { works: needs_data } {
   expect minimize(["data", "data/a", "old", "old/b"], []) == [
-    Kept { path: "data", evidence: failure_with([]) },
-    Kept { path: "data/a", evidence: failure_with(["data"]) },
+    NeededPath { path: "data", evidence: failure_with([]) },
+    NeededPath { path: "data/a", evidence: failure_with(["data"]) },
   ]
 }
 
 test "even an empty set is tested" with Trials = FakeTrials { works: needs_nothing } {
-  expect kept_paths([]) == []
+  expect needed_paths([]) == []
   expect Trials.run.calls.size == 1
 }
 
@@ -80,10 +80,10 @@ fn works_by_table(staged: [Text], outcomes: u32) -> Bool {
 test "whatever the analysis does, the set works and has nothing to spare" (outcomes: u32) {
   split = each(1..5)
   with Trials = FakeTrials { works: works_by_table(_, outcomes) } {
-    kept = minimize(names, [names[..split], names[split..]])
-    paths = kept.map(one => one.path)
+    needed = minimize(names, [names[..split], names[split..]])
+    paths = needed.map(one => one.path)
     expect works_by_table(paths, outcomes)
-    for one in kept {
+    for one in needed {
       rest = paths.filter(path => path != one.path)
       expect not works_by_table(rest, outcomes)
       expect one.evidence == failure_with(rest)

@@ -18,22 +18,22 @@ pub fn Source.new(project: Project) -> Source {
 
 // Stages the candidates that `paths` names, and the folders that they're in.
 pub fn stage(from: Source, candidates: Candidates, paths: [Text], into: io.Folder) {
-  // Whatever is asked for, no old output is staged.
+  // Whatever is chosen, no old output is staged.
   claim before copy_entry(_, entry, _) {
     not is_old_output(entry, candidates.outputs, candidates.copies)
   }
 
-  // Nothing is staged that wasn't asked for, and nothing that was is left out.
+  // Nothing is staged that wasn't chosen, and nothing that was is left out.
   claim before copy_entry(source, entry, target) {
     candidates.entries.has(entry)
-      and is_asked_for(entry.path, paths)
+      and is_chosen(entry.path, paths)
       and identical(source, from)
       and target == into
   }
 
   claim if succeeds {
     every entry in candidates.entries {
-      if is_asked_for(entry.path, paths) { copy_entry(entry: entry) returned _ }
+      if is_chosen(entry.path, paths) { copy_entry(entry: entry) returned _ }
     }
   }
 
@@ -45,7 +45,7 @@ pub fn stage(from: Source, candidates: Candidates, paths: [Text], into: io.Folde
   }
 }
 
-spec fn is_asked_for(path: Text, paths: [Text]) -> Bool {
+spec fn is_chosen(path: Text, paths: [Text]) -> Bool {
   paths.has(path) or tree.leads_to_any(path, paths)
 }
 

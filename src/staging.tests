@@ -18,8 +18,9 @@ fn staged(project: Project, paths: [Text]) -> List<Text> {
 }
 
 test "just the paths and their folders are staged, and never an old output" {
-  project = project_with([("a/b/kept", "1"), ("a/other", "2"), ("c/d", "3"), ("results/old", "4")])
-  expect staged(project, ["a/b/kept", "results/old"]) == ["a", "a/b", "a/b/kept", "results"]
+  project =
+    project_with([("a/b/chosen", "1"), ("a/other", "2"), ("c/d", "3"), ("results/old", "4")])
+  expect staged(project, ["a/b/chosen", "results/old"]) == ["a", "a/b", "a/b/chosen", "results"]
   expect project.changes() == []
 }
 
@@ -27,16 +28,17 @@ test "just the paths and their folders are staged, and never an old output" {
 const files: List<Str> = ["a/b/c", "a/b/cd", "a/bc", "ab", "results/old", "results.R"]
 const folders: List<Str> = ["a", "a/b", "results"]
 
-test "whatever is asked for, the folder holds that and no more" {
+test "whatever is chosen, the folder holds that and no more" {
   project = project_with(files.map(path => (path, path)))
   everything = (files + folders).sorted()
   choice = each(0..1 << everything.size)
-  asked = everything.filter(path => ((choice >> (everything.find(path) else 0)) & 1) == 1)
+  chosen = everything.filter(path => ((choice >> (everything.find(path) else 0)) & 1) == 1)
   expected = everything.filter(path => {
-    path != "results/old" and asked.any(one => "{one}/".starts_with("{path}/"))
+    path != "results/old" and chosen.any(one => "{one}/".starts_with("{path}/"))
   })
 
-  expect staged(project, asked.map(path => Text(path))).sorted() == expected.map(path => Text(path))
+  expect staged(project, chosen.map(path => Text(path))).sorted()
+    == expected.map(path => Text(path))
   for path in expected {
     if files.has(path) {
       expect io.Folder.open_to_read("stage").read_text(path) == path

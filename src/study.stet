@@ -13,7 +13,7 @@ import ./plan { Plan }
 import ./problem { Problem }
 import ./project { Project }
 import ./reference { Reference, is_verdict_on_a_run, is_verdict_on_last_run }
-import ./search { Kept, Trials }
+import ./search { NeededPath, Trials }
 import ./staging
 import ./tree { Entry }
 import ./workshop { Workshop }
@@ -24,12 +24,12 @@ pub data Needed { entry: Entry, evidence: Evidence, is_sensitive: Bool = false }
 // An output of the reference run that was compared.
 pub data Reproduced { name: Text, digest: Digest, longest_match: List<u8> = [] }
 
-// The final set is what's `needed`, and what --keep has `pinned`. Of its links, `outside_links`
-// have no target among the project's files, and `redirected_links` were tested with another target
-// than the original has.
+// The final set is what's `needed`, and what the user asked to have `kept`. Of its links,
+// `outside_links` have no target among the project's files, and `redirected_links` were tested with
+// another target than the original has.
 pub data Findings {
   needed: List<Needed>,
-  pinned: List<Entry> = [],
+  kept: List<Entry> = [],
   candidates: Candidates,
   keep: Patterns = Patterns.empty(),
   sensitive: Set<Text>,
@@ -46,7 +46,7 @@ pub data Findings {
 
 // The whole of the final set.
 pub fn Findings.paths(self) -> List<Text> {
-  @needed.map(one => one.entry.path) + @pinned.map(entry => entry.path)
+  @needed.map(one => one.entry.path) + @kept.map(entry => entry.path)
 }
 
 // The final set's files and links, in the project's order.
@@ -73,7 +73,7 @@ pub fn conduct(project: Project, plan: Plan, scratch: Path) -> Findings {
   // Each needed file's evidence is what went wrong in a run of that set without it.
   claim if succeeds {
     any reference.establish returned established {
-      are_justified(result.needed, result.pinned.map(entry => entry.path), established)
+      are_justified(result.needed, result.kept.map(entry => entry.path), established)
     }
   }
 
@@ -84,7 +84,7 @@ pub fn conduct(project: Project, plan: Plan, scratch: Path) -> Findings {
 
   // The rest of the set is what the user asked to keep, and none of those files is sensitive.
   claim if succeeds {
-    keep.is_pinned_as_asked(result.pinned, result.candidates.entries, plan)
+    keep.is_kept_as_asked(result.kept, result.candidates.entries, plan)
       and identical(result.keep, plan.keep)
   }
 
@@ -110,24 +110,27 @@ pub fn conduct(project: Project, plan: Plan, scratch: Path) -> Findings {
   var workshop = Workshop(project, plan, scratch)
   expected = reference.establish(edit workshop, project, plan)
   candidates = expected.candidates
-  keep.Split { pinned, searched } = keep.split(candidates.entries, plan)
+  keep.Split { kept, searched } = keep.split(candidates.entries, plan)
   groups = order.groups(searched, plan.sensitive, expected.used)
 
-  var trials = StagedTrials { workshop, expected, pinned: pinned.map(entry => entry.path) }
-  kept = with Trials = edit trials { search.minimize(searched.map(entry => entry.path), groups) }
-  needed = describe(project, kept, plan.sensitive)
+  var trials = StagedTrials { workshop, expected, kept: kept.map(entry => entry.path) }
+  needed_paths = with Trials = edit trials {
+    search.minimize(searched.map(entry => entry.path), groups)
+  }
+
+  needed = describe(project, needed_paths, plan.sensitive)
 
   // These restate the search's claims, which are about its answers, in terms of real runs.
-  prove needed.map(one => one.entry.path) == kept.map(one => one.path)
-  prove is_verdict_on_last_run(none, needed.map(one => one.entry.path) + trials.pinned, expected)
-  prove are_justified(needed, pinned.map(entry => entry.path), expected)
+  prove needed.map(one => one.entry.path) == needed_paths.map(one => one.path)
+  prove is_verdict_on_last_run(none, needed.map(one => one.entry.path) + trials.kept, expected)
+  prove are_justified(needed, kept.map(entry => entry.path), expected)
 
-  final_set = candidates.named(needed.map(one => one.entry.path) + trials.pinned)
+  final_set = candidates.named(needed.map(one => one.entry.path) + trials.kept)
   links = final_set.filter(entry => entry.kind is :link).map(entry => entry.path)
 
   Findings {
     needed,
-    pinned,
+    kept,
     candidates,
     keep: plan.keep,
     sensitive: plan.sensitive,
@@ -135,7 +138,7 @@ pub fn conduct(project: Project, plan: Plan, scratch: Path) -> Findings {
       Reproduced { name, digest: output.digest, longest_match: output.excused.longest }
     }),
     run_count: trials.workshop.run_count,
-    broken_links: keep.broken_links(project, pinned, final_set.map(entry => entry.path)),
+    broken_links: keep.broken_links(project, kept, final_set.map(entry => entry.path)),
     outside_links: links.filter(link => project.links.destination_outside(link) is not none),
     redirected_links: links.filter(link => project.links.is_redirected(link)),
     ignored: expected.ignored,
@@ -145,29 +148,29 @@ pub fn conduct(project: Project, plan: Plan, scratch: Path) -> Findings {
   }
 }
 
-spec fn are_justified(needed: [Needed], pinned: [Text], expected: Reference) -> Bool {
+spec fn are_justified(needed: [Needed], kept: [Text], expected: Reference) -> Bool {
   paths = needed.map(one => one.entry.path)
   every one in needed {
     rest = paths.filter(path => not tree.is_within(path, one.entry.path))
-    is_verdict_on_a_run(one.evidence, rest + pinned, expected)
+    is_verdict_on_a_run(one.evidence, rest + kept, expected)
   }
 }
 
-// The search never sees the `pinned` paths. They're added to each of its runs.
-type StagedTrials { workshop: Workshop, expected: Reference, pinned: List<Text> }
+// The search never sees the `kept` paths. They're added to each of its runs.
+type StagedTrials { workshop: Workshop, expected: Reference, kept: List<Text> }
 
 StagedTrials is Trials {
   fn run(edit self, staged: [Text]) -> Trials.run {
     // The search's claims are about these answers, so this joins them to the runs.
-    claim if result is :reproduced { is_verdict_on_last_run(none, staged + @pinned, @expected) }
+    claim if result is :reproduced { is_verdict_on_last_run(none, staged + @kept, @expected) }
     claim if result is :refuted(evidence) {
-      is_verdict_on_last_run(evidence, staged + @pinned, @expected)
+      is_verdict_on_last_run(evidence, staged + @kept, @expected)
     }
 
-    // Every run has the same pinned paths, and the same results to match.
-    claim identical(@pinned, old @pinned) and identical(@expected, old @expected)
+    // Every run has the same kept paths, and the same results to match.
+    claim identical(@kept, old @kept) and identical(@expected, old @expected)
 
-    evidence = @expected.test(edit @workshop, staged + @pinned) catch e {
+    evidence = @expected.test(edit @workshop, staged + @kept) catch e {
       return match e {
         Problem(problem) => :broke(problem)
         io.Error(cause) => :broke(:file(cause))
@@ -178,17 +181,17 @@ StagedTrials is Trials {
   }
 }
 
-fn describe(project: Project, kept: [Kept], sensitive: Set<Text>) -> List<Needed> {
-  // Everything that was kept is listed with its own evidence, and is flagged if it's sensitive.
+fn describe(project: Project, needed_paths: [NeededPath], sensitive: Set<Text>) -> List<Needed> {
+  // Each needed path is listed with its own evidence, and is flagged if it's sensitive.
   claim if succeeds {
-    result.size == kept.size and every at, needed in result {
-      needed.entry.path == kept[at].path
-        and needed.evidence == kept[at].evidence
+    result.size == needed_paths.size and every at, needed in result {
+      needed.entry.path == needed_paths[at].path
+        and needed.evidence == needed_paths[at].evidence
         and needed.is_sensitive == sensitive.has(needed.entry.path)
     }
   }
 
-  kept.map(one => {
+  needed_paths.map(one => {
     entry = project.entries.first_where(listed => listed.path == one.path)
       else panic("only the project's entries are tried")
     Needed { entry, evidence: one.evidence, is_sensitive: sensitive.has(one.path) }

@@ -18,7 +18,7 @@ fn study_with(runs: [Script], outputs: [Text] = []) -> Findings {
   conduct(project_with([("names", "Ann")]), plan, "scratch")
 }
 
-test "a sensitive file is kept and flagged if a run without it quietly differs" {
+test "a sensitive file is needed and flagged if a run without it quietly differs" {
   findings = study_with(["4", "4", "0", "0", "4"].map(prints))
   expect findings.run_count == 5
   expect findings.needed.map(needed => (needed.entry.path, needed.is_sensitive))
