@@ -7,7 +7,7 @@ import ./problem { Problem }
 
 // What a run leaves in the background gets this long to finish. Then it's killed, so that a server
 // can't hang the study.
-const leftover_grace = 2s
+const background_job_grace = 2s
 
 const quoted_error_lines = 3
 
@@ -67,7 +67,7 @@ fn start_in(folder: RunFolder) -> exec.Start {
   temporary = io.real_path(folder.temporary())
   exec.Start {
     folder: folder.stage().any_links(),
-    group: :tree(leftover_grace),
+    group: :tree(background_job_grace),
     env: [
       exec.Variable { name: "TMPDIR", value: temporary },
       exec.Variable { name: "XDG_CACHE_HOME", value: temporary },

@@ -17,7 +17,7 @@ pub type Watch { reads: FileWatch = FileWatch {}, openings: FileWatch = FileWatc
 // Starts watching the shared places that can be read, apart from the run's `own` folder.
 pub fn Watch.start(fence: Fence?, own: Str) -> Watch {
   places = fence else return Watch {}
-  files = entries_in(places.unsealed(), [places.project, own]).filter(entry => entry.size > 0)
+  files = entries_in(places.open_places(), [places.project, own]).filter(entry => entry.size > 0)
   if files.is_empty() { return Watch {} }
   Watch {
     reads: FileWatch.start(files, :reading),
@@ -82,7 +82,7 @@ fn entries_in(places: [Text], skipped: [Text]) -> List<Entry> {
       if found.event is :found(_) and found.relative_path.is_empty() { return :enter }
       if found.event is :found(_) and describe(found, path) is some(entry) { entries[path] = entry }
 
-      // Other programs change these places too, and other users' folders are closed.
+      // Other programs change these places too, and other users' folders can't be read.
       if found.event is :failed(reason) and reason is not :denied | :missing | :busy { fail reason }
       :enter
     }) catch io.Error { reason: :denied, .. } {}

@@ -40,7 +40,7 @@ pub data Collected {
 pub data Ignored { entry: Entry, file: Path? }
 
 // A link counts as the file or the folder that it leads to, but only inside the run's folder.
-// Otherwise a link to an old result would pass for a new one.
+// Otherwise a link to an old output would pass for a new one.
 pub fn collect(
   top: Path,
   entries: [Entry],

@@ -5,7 +5,7 @@ import ./compressed
 import ./digest { Digest }
 import ./evidence { Evidence }
 import ./fingerprint { Fingerprint }
-import ./old_results { OldResults, are_reproduced }
+import ./old_outputs as old_outputs { OldOutputs, are_reproduced }
 import ./outputs { Outputs }
 import ./patterns { Patterns }
 import ./plan { Plan }
@@ -52,7 +52,7 @@ pub fn establish(edit workshop: Workshop, project: Project, plan: Plan) -> Refer
 
   // They're the results that the user already has, unless those are empty, stale or ignored.
   claim if succeeds {
-    any OldResults.find(searched, asked) returned found {
+    any OldOutputs.find(searched, asked) returned found {
       identical(searched, project)
         and identical(asked, plan)
         and are_reproduced(found, result.outputs, plan)
@@ -62,16 +62,16 @@ pub fn establish(edit workshop: Workshop, project: Project, plan: Plan) -> Refer
   var candidates = Candidates.among(project.entries, plan.outputs)
   linked = behind_output_links(project, plan)
   candidates.rule_out_copies(linked.map(entry => entry.path))
-  old_files = old_outputs(project, candidates) + linked
-  old_results = OldResults.find(project, plan)
-  old_results.check_stale(plan.stale)
-  old_originals = Originals.in_project(project, old_files, old_results, plan)
+  old_files = old_output_files(project, candidates) + linked
+  old_outputs = OldOutputs.find(project, plan)
+  old_outputs.check_stale(plan.stale)
+  old_originals = Originals.in_project(project, old_files, old_outputs, plan)
   candidates.rule_out_copies(copies_among(candidates, old_originals, project, plan))
 
-  first = first_run(edit workshop, project, edit candidates, plan, old_results)
+  first = first_run(edit workshop, project, edit candidates, plan, old_outputs)
 
   // The project has just been seen to be unchanged, which it may not be after the next run.
-  objections = old_results.objections_to(first.outputs, plan)
+  objections = old_outputs.objections_to(first.outputs, plan)
   late_copies = copies_among(candidates, Originals.from_run(first), project, plan)
   candidates.rule_out_copies(late_copies)
 
@@ -80,7 +80,7 @@ pub fn establish(edit workshop: Workshop, project: Project, plan: Plan) -> Refer
     outputs: outputs.preserve(first.outputs, "{workshop.scratch}/reference"),
     ignored: first.ignored.map(one => one.entry.path),
     varies: plan.varies,
-    unlike_old_outputs: old_results.unmatched(first.outputs, plan.ignore),
+    unlike_old_outputs: old_outputs.unmatched(first.outputs, plan.ignore),
     used: staging.used_paths(first.entries),
     timeout: plan.timeout else default_timeout(first.duration),
   }
@@ -107,15 +107,15 @@ fn first_run(
   project: Project,
   edit candidates: Candidates,
   plan: Plan,
-  old_results: OldResults,
+  old_outputs: OldOutputs,
 ) -> Finished {
   claim if succeeds { not result.outputs.is_empty() }
   claim identical(candidates.outputs, old candidates.outputs)
 
-  run_with_all(edit workshop, project, candidates, plan, old_results) catch Problem(stopped_by) {
+  run_with_all(edit workshop, project, candidates, plan, old_outputs) catch Problem(stopped_by) {
     if not deserves_retry(stopped_by) { fail stopped_by }
     if not candidates.rule_out_output_folders() { fail stopped_by }
-    run_with_all(edit workshop, project, candidates, plan, old_results) catch Problem(again) {
+    run_with_all(edit workshop, project, candidates, plan, old_outputs) catch Problem(again) {
       fail if deserves_retry(again) { stopped_by } else { again }
     }
   }
@@ -136,7 +136,7 @@ fn run_with_all(
   project: Project,
   candidates: Candidates,
   plan: Plan,
-  old_results: OldResults,
+  old_outputs: OldOutputs,
 ) -> Finished {
   run = workshop.run(candidates, candidates.paths(), plan.timeout else forever)
 
@@ -155,20 +155,20 @@ fn run_with_all(
     fail Problem.uncomparable(finished.uncomparable.keys())
   }
 
-  check_options(plan, finished, old_results, candidates.copies.keys())
+  check_options(plan, finished, old_outputs, candidates.copies.keys())
   finished
 }
 
 // An option that has no effect on the reference run is probably a typo.
-fn check_options(plan: Plan, finished: Finished, old_results: OldResults, copies: [Text]) {
+fn check_options(plan: Plan, finished: Finished, old_outputs: OldOutputs, copies: [Text]) {
   claim if succeeds { not finished.outputs.is_empty() }
 
   ignored = finished.ignored.map(one => one.entry)
-  unused_ignore = plan.ignore.first_unused(ignored + old_results.entries())
+  unused_ignore = plan.ignore.first_unused(ignored + old_outputs.entries())
 
   // With a mistyped pattern, the real outputs would be staged and never compared.
   for pattern in plan.outputs.unused(finished.outputs.map((path, _) => Entry { path }) + ignored) {
-    if not old_results.are_only_ignored(Patterns.parse([pattern]), plan.ignore) {
+    if not old_outputs.are_only_ignored(Patterns.parse([pattern]), plan.ignore) {
       fail Problem.no_output(pattern, unused_ignore, copies)
     }
   }
@@ -182,11 +182,11 @@ fn check_options(plan: Plan, finished: Finished, old_results: OldResults, copies
   if plan.varies.first_unused(used) is some(template) { fail Problem.nothing_varies(template) }
 }
 
-fn old_outputs(project: Project, candidates: Candidates) -> List<Entry> {
+fn old_output_files(project: Project, candidates: Candidates) -> List<Entry> {
   project.entries.filter(entry => entry.kind is not :folder and candidates.outputs.cover(entry))
 }
 
-// If an old output is a link, the old result is in what it leads to, however out of date it is.
+// If an old output is a link, what it leads to is a copy, however out of date it is.
 fn behind_output_links(project: Project, plan: Plan) -> List<Entry> {
   project.behind_links(entry => plan.outputs.cover(entry)).filter(entry => {
     entry.kind is :file | :link and not plan.outputs.cover(entry) and not plan.inputs.cover(entry)
@@ -199,10 +199,10 @@ data Originals { names: List<Text>, contents: List<Fingerprint>, results: List<D
 fn Originals.in_project(
   project: Project,
   old_files: [Entry],
-  old_results: OldResults,
+  old_outputs: OldOutputs,
   plan: Plan,
 ) -> Originals {
-  ignored = old_results.ignored_digests(plan.ignore)
+  ignored = old_outputs.ignored_digests(plan.ignore)
   Originals {
     names: old_files.map(entry => entry.path),
     contents: project.fingerprints(old_files),
@@ -253,7 +253,7 @@ pub fn Reference.test(self, edit workshop: Workshop, paths: [Text]) -> Evidence?
   loop {
     run = workshop.run(@candidates, paths, @timeout)
     if run.leftovers_read.is_empty() { return @judge(run.outcome) }
-    @shut_out(edit workshop, run.leftovers_read)
+    @close_places_of(edit workshop, run.leftovers_read)
   }
 }
 
@@ -289,10 +289,10 @@ spec fn is_verdict_on(verdict: Evidence?, outcome: Outcome, expected: Outputs) -
 }
 
 // The analysis may be able to do without the leftovers, or another program may have been the one
-// that read them. So their places are sealed. The whole project has to reproduce the reference
-// after that, or a withheld file would be blamed for what the seal has broken.
-fn Reference.shut_out(self, edit workshop: Workshop, leftovers: [Text]) {
-  workshop.seal(leftovers)
+// that read them. So their places are closed. The whole project has to reproduce the reference
+// after that, or a withheld file would be blamed for what closing them has broken.
+fn Reference.close_places_of(self, edit workshop: Workshop, leftovers: [Text]) {
+  workshop.close_places_of(leftovers)
   control = workshop.run(@candidates, @candidates.paths(), @timeout)
   if @judge(control.outcome) is some(evidence) { fail Problem.needs_leftovers(leftovers, evidence) }
 }

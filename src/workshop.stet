@@ -156,8 +156,8 @@ fn Workshop.run_staged(
 }
 
 // From now on a run can write in the places that hold these files, but can't read there.
-pub fn Workshop.seal(edit self, files: [Text]) {
-  if edit @analysis.fence is some(fence) { fence.seal(files) }
+pub fn Workshop.close_places_of(edit self, files: [Text]) {
+  if edit @analysis.fence is some(fence) { fence.close_places_of(files) }
 }
 
 fn Workshop.latest_folder(self) -> RunFolder {

@@ -58,7 +58,7 @@ put saved 4
 study 0 -o total.gz -- sh -c '{ cut -c1 answers || cat saved; } | gzip -n > total.gz'
 expect_needed answers
 
-begin "an old result that's gzipped in parts can't stand in for the data"
+begin "an old output that's gzipped in parts can't stand in for the data"
 put answers "$(seq 1000)"
 put total "$(seq 981 1000)"
 (seq 981 990 | gzip; seq 991 1000 | gzip) > survey/last.gz
@@ -82,7 +82,7 @@ tar -C survey -czf survey/results.tar.gz results
 study 0 -o results/ -- sh -c 'mkdir -p results; wc -l < answers > results/count || tar -xf results.tar.gz'
 expect_needed answers
 
-begin "a link to an old result outside the project can't stand in for the data"
+begin "a link to an old output outside the project can't stand in for the data"
 put answers '4 and a long tail'
 echo 4 > stored
 ln -s "$PWD/stored" survey/total

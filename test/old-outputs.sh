@@ -26,7 +26,7 @@ put results/total 8
 study 1 -o results/ -- sh -c "$multiply" sh "$PWD/survey/config"
 expect_line err '  results/total, line 1: "8\n" became "4\n"'
 
-begin "wherever an old result is kept, it has to be matched unless it's empty or called stale"
+begin "wherever an old output is stored, it has to be matched unless it's empty or called stale"
 for keeping in \
   'mv store results' \
   'ln -s store results' \
@@ -120,7 +120,7 @@ put total 3
 study 1 -o total -- sh -c 'pwd > total'
 expect_text err "a second run didn't reproduce the reference"
 
-begin "an old result on another disk has to be matched too"
+begin "an old output on another disk has to be matched too"
 put answers '4 from the survey'
 mkdir disk
 echo 8 > disk/total

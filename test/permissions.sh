@@ -56,7 +56,7 @@ put answers 4
 study 1 --stdout -o total -- sh -c 'wc answers > total; chmod 000 total'
 expect_text err 'total'
 
-begin "an old result that can't be read has to be called stale, unless it's empty"
+begin "an old output that can't be read has to be called stale, unless it's empty"
 put answers 4
 put results/vault/total 3
 put results/total 3

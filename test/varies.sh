@@ -24,7 +24,7 @@ Not compared. Check that no result is here:
   total, 2 matches, the longest "at 2027-01-08 09:30:00.000000000"
 END
 
-begin "an old output's figure counts, even on its date's line, and wherever it's kept"
+begin "an old output's figure counts, even on its date's line, and wherever it's stored"
 put answers '4 from the survey'
 count='mkdir -p results; echo "Generated Friday; total $(cut -c1 answers); end" > results/total'
 for place in survey/results survey/store disk; do
@@ -117,7 +117,7 @@ expect_needed answers
 study 0 -o total --varies 'Generated #-#-#' --input march -- cp march total
 expect_needed march
 
-begin "a dated copy of a stale output is in no run, wherever that output is kept"
+begin "a dated copy of a stale output is in no run, wherever that output is stored"
 put answers '4 from the survey'
 put march 'day 3, total 3'
 for keeping in \

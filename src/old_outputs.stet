@@ -1,4 +1,4 @@
-// The results that are already in the project. They may just be out of date, but they're also the
+// The outputs that are already in the project. They may just be out of date, but they're also the
 // only sign that the reference run itself fell back on a default.
 import io
 import ./digest { Digest }
@@ -13,16 +13,16 @@ import ./tree { Entry }
 
 // `names` has every old output, even one that's ignored or holds no result, such as a link to
 // nowhere. What's `unread` may hold some, and is taken for a folder, which more patterns match.
-pub data OldResults { names: Set<Text>, files: Outputs, unread: List<Entry> = [] }
+pub data OldOutputs { names: Set<Text>, files: Outputs, unread: List<Entry> = [] }
 
-pub fn OldResults.find(project: Project, plan: Plan) -> OldResults {
+pub fn OldOutputs.find(project: Project, plan: Plan) -> OldOutputs {
   Plan { outputs: patterns, ignore, varies, .. } = plan
   matched = project.entries.filter(entry => entry.kind is not :folder and patterns.cover(entry))
   collected = outputs.collect(project.path, project.entries, patterns, ignore, varies)
   names = Set.of(matched.map(entry => entry.path) + collected.outputs.keys())
-  var found = OldResults { names, files: collected.outputs }
+  var found = OldOutputs { names, files: collected.outputs }
 
-  // A run's outputs have to be in its folder, but the user may keep theirs on another disk.
+  // A run's outputs have to be in its folder, but the user may have theirs on another disk.
   for name in collected.uncomparable.keys() + collected.ignored.map(one => one.entry.path) {
     match contents_of(project, name, varies) {
       :folder(held) => for inner in held { found.add(inner, contents_of(project, inner, varies)) }
@@ -34,7 +34,7 @@ pub fn OldResults.find(project: Project, plan: Plan) -> OldResults {
   found
 }
 
-fn OldResults.add(edit self, name: Str, contents: Contents) {
+fn OldOutputs.add(edit self, name: Str, contents: Contents) {
   @names.add(name)
   match contents {
     :file(output) => @files[name] = output
@@ -75,15 +75,15 @@ fn follow(project: Project, name: Str, varies: Templates) -> Contents {
   }
 }
 
-pub fn OldResults.entries(self) -> List<Entry> { @names.map(path => Entry { path }) + @unread }
+pub fn OldOutputs.entries(self) -> List<Entry> { @names.map(path => Entry { path }) + @unread }
 
 // A pattern that has no effect is probably a typo.
-pub fn OldResults.check_stale(self, stale: Patterns) {
+pub fn OldOutputs.check_stale(self, stale: Patterns) {
   if stale.first_unused(@entries()) is some(pattern) { fail Problem.nothing_stale(pattern) }
 }
 
 // Whether `patterns` match one that's ignored, and no other that holds anything.
-pub fn OldResults.are_only_ignored(self, patterns: Patterns, ignore: Patterns) -> Bool {
+pub fn OldOutputs.are_only_ignored(self, patterns: Patterns, ignore: Patterns) -> Bool {
   nonempty =
     @files.filter((_, output) => output.fingerprint.size > 0).map((path, _) => Entry { path })
   @entries().any(entry => patterns.cover(entry) and ignore.cover(entry))
@@ -91,7 +91,7 @@ pub fn OldResults.are_only_ignored(self, patterns: Patterns, ignore: Patterns) -
 }
 
 // Returns the digests that only ignored ones have.
-pub fn OldResults.ignored_digests(self, ignore: Patterns) -> Set<Digest> {
+pub fn OldOutputs.ignored_digests(self, ignore: Patterns) -> Set<Digest> {
   compared = @files.filter((path, _) => not ignore.cover(Entry { path }))
   digests_of(@files).difference(digests_of(compared))
 }
@@ -99,12 +99,12 @@ pub fn OldResults.ignored_digests(self, ignore: Patterns) -> Set<Digest> {
 fn digests_of(files: Outputs) -> Set<Digest> { Set.of(files.map((_, output) => output.digest)) }
 
 // Returns those that aren't ignored, and that a run didn't write, or wrote differently.
-pub fn OldResults.unmatched(self, fresh: Outputs, ignore: Patterns) -> List<Text> {
+pub fn OldOutputs.unmatched(self, fresh: Outputs, ignore: Patterns) -> List<Text> {
   unlike = @files.filter((name, output) => fresh.get(name)?.digest != output.digest).keys()
   unlike.filter(path => not ignore.cover(Entry { path }))
 }
 
-pub spec fn are_reproduced(found: OldResults, fresh: Outputs, plan: Plan) -> Bool {
+pub spec fn are_reproduced(found: OldOutputs, fresh: Outputs, plan: Plan) -> Bool {
   (every entry in found.unread { plan.stale.cover(entry) or plan.ignore.cover(entry) })
     and every path, output in found.files {
       fresh.get(path)?.digest == output.digest
@@ -114,8 +114,8 @@ pub spec fn are_reproduced(found: OldResults, fresh: Outputs, plan: Plan) -> Boo
     }
 }
 
-// Returns how a run differs from the old results that it has to match.
-pub fn OldResults.objections_to(self, fresh: Outputs, plan: Plan) -> List<Difference> {
+// Returns how a run differs from the old outputs that it has to match.
+pub fn OldOutputs.objections_to(self, fresh: Outputs, plan: Plan) -> List<Difference> {
   claim if succeeds { result.is_empty() == are_reproduced(self, fresh, plan) }
 
   var differences = List<Difference>()
