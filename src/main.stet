@@ -9,7 +9,7 @@ import ./delivery
 import ./fence { Fence }
 import ./leftovers
 import ./lines
-import ./patterns { Patterns }
+import ./patterns { Name, Patterns }
 import ./plan { Plan }
 import ./problem { Problem }
 import ./project { Project }
@@ -154,14 +154,14 @@ fn run(options: Options) -> u8 {
 
 // If a real input were left out all the same, the reference run might fall back on a default.
 fn check_inputs(inputs: Patterns, outputs: Patterns, original: Project) {
-  files =
-    Candidates.among(original.entries, outputs).entries.filter(entry => entry.kind is not :folder)
+  candidates = Candidates.among(original.entries, outputs)
+  files = candidates.entries.filter(entry => entry.kind is not :folder).map(Name.of)
   if inputs.first_unused(files) is some(pattern) { fail Problem.no_input(pattern) }
 }
 
 // A typo would otherwise leave a file out with no warning.
 fn check_keep(keep: Patterns, original: Project) {
-  files = original.entries.filter(entry => entry.kind is :file | :link)
+  files = original.entries.filter(entry => entry.kind is :file | :link).map(Name.of)
   if keep.first_unused(files) is some(pattern) { fail Problem.nothing_to_keep(pattern) }
 }
 

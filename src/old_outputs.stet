@@ -4,44 +4,44 @@ import io
 import ./digest { Digest }
 import ./evidence { Difference }
 import ./outputs { Output, Outputs }
-import ./patterns { Patterns }
+import ./patterns { Name, Patterns }
 import ./plan { Plan }
 import ./problem { Problem }
 import ./project { Project }
 import ./templates { Templates }
-import ./tree { Entry }
+import ./tree
 
-// `names` has every old output, even one that's ignored or holds no result, such as a link to
-// nowhere. What's `unread` may hold some, and is taken for a folder, which more patterns match.
-pub data OldOutputs { names: Set<Text>, files: Outputs, unread: List<Entry> = [] }
+// `paths` has every old output, even one that's ignored or holds no result, such as a link to
+// nowhere. What's `unread` may hold some.
+pub data OldOutputs { paths: Set<Text>, files: Outputs, unread: List<Name> = [] }
 
 pub fn OldOutputs.find(project: Project, plan: Plan) -> OldOutputs {
   Plan { outputs: patterns, ignore, varies, .. } = plan
   matched = project.entries.filter(entry => entry.kind is not :folder and patterns.cover(entry))
   collected = outputs.collect(project.path, project.entries, patterns, ignore, varies)
-  names = Set.of(matched.map(entry => entry.path) + collected.outputs.keys())
-  var found = OldOutputs { names, files: collected.outputs }
+  paths = Set.of(matched.map(entry => entry.path) + collected.outputs.keys())
+  var found = OldOutputs { paths, files: collected.outputs }
 
   // A run's outputs have to be in its folder, but the user may have theirs on another disk.
-  for name in collected.uncomparable.keys() + collected.ignored.map(one => one.entry.path) {
-    match contents_of(project, name, varies) {
+  for path in collected.uncomparable.keys() + collected.ignored.map(one => one.name.path) {
+    match contents_of(project, path, varies) {
       :folder(held) => for inner in held { found.add(inner, contents_of(project, inner, varies)) }
-      :file(_) if not patterns.cover(Entry { path: name }) => {}  // Only a folder would match.
-      contents => found.add(name, contents)
+      :file(_) if not patterns.cover_name(Name.file(path)) => {}  // Only a folder would match.
+      contents => found.add(path, contents)
     }
   }
 
   found
 }
 
-fn OldOutputs.add(edit self, name: Str, contents: Contents) {
-  @names.add(name)
+fn OldOutputs.add(edit self, path: Str, contents: Contents) {
+  @paths.add(path)
   match contents {
-    :file(output) => @files[name] = output
+    :file(output) => @files[path] = output
     :nothing => {}
 
     // A linked folder inside another isn't entered, since it could lead round in a circle.
-    :folder(_) | :unknown => @unread.push(Entry { path: name, kind: :folder })
+    :folder(_) | :unknown => @unread.push(Name.unknown(path))
   }
 }
 
@@ -75,24 +75,24 @@ fn follow(project: Project, name: Str, varies: Templates) -> Contents {
   }
 }
 
-pub fn OldOutputs.entries(self) -> List<Entry> { @names.map(path => Entry { path }) + @unread }
+pub fn OldOutputs.names(self) -> List<Name> { @paths.map(path => Name.file(path)) + @unread }
 
 // A pattern that has no effect is probably a typo.
 pub fn OldOutputs.check_stale(self, stale: Patterns) {
-  if stale.first_unused(@entries()) is some(pattern) { fail Problem.nothing_stale(pattern) }
+  if stale.first_unused(@names()) is some(pattern) { fail Problem.nothing_stale(pattern) }
 }
 
 // Whether `patterns` match one that's ignored, and no other that holds anything.
 pub fn OldOutputs.are_only_ignored(self, patterns: Patterns, ignore: Patterns) -> Bool {
   nonempty =
-    @files.filter((_, output) => output.fingerprint.size > 0).map((path, _) => Entry { path })
-  @entries().any(entry => patterns.cover(entry) and ignore.cover(entry))
-    and (nonempty + @unread).all(entry => not patterns.cover(entry) or ignore.cover(entry))
+    @files.filter((_, output) => output.fingerprint.size > 0).map((path, _) => Name.file(path))
+  @names().any(name => patterns.cover_name(name) and ignore.cover_name(name))
+    and (nonempty + @unread).all(name => not patterns.cover_name(name) or ignore.cover_name(name))
 }
 
 // Returns the digests that only ignored ones have.
 pub fn OldOutputs.ignored_digests(self, ignore: Patterns) -> Set<Digest> {
-  compared = @files.filter((path, _) => not ignore.cover(Entry { path }))
+  compared = @files.filter((path, _) => not ignore.cover_name(Name.file(path)))
   digests_of(@files).difference(digests_of(compared))
 }
 
@@ -100,17 +100,17 @@ fn digests_of(files: Outputs) -> Set<Digest> { Set.of(files.map((_, output) => o
 
 // Returns those that aren't ignored, and that a run didn't write, or wrote differently.
 pub fn OldOutputs.unmatched(self, fresh: Outputs, ignore: Patterns) -> List<Text> {
-  unlike = @files.filter((name, output) => fresh.get(name)?.digest != output.digest).keys()
-  unlike.filter(path => not ignore.cover(Entry { path }))
+  unlike = @files.filter((path, output) => fresh.get(path)?.digest != output.digest).keys()
+  unlike.filter(path => not ignore.cover_name(Name.file(path)))
 }
 
 pub spec fn are_reproduced(found: OldOutputs, fresh: Outputs, plan: Plan) -> Bool {
-  (every entry in found.unread { plan.stale.cover(entry) or plan.ignore.cover(entry) })
+  (every name in found.unread { plan.stale.cover_name(name) or plan.ignore.cover_name(name) })
     and every path, output in found.files {
       fresh.get(path)?.digest == output.digest
         or output.fingerprint.size == 0
-        or plan.stale.cover(Entry { path })
-        or plan.ignore.cover(Entry { path })
+        or plan.stale.cover_name(Name.file(path))
+        or plan.ignore.cover_name(Name.file(path))
     }
 }
 
@@ -120,21 +120,21 @@ pub fn OldOutputs.objections_to(self, fresh: Outputs, plan: Plan) -> List<Differ
 
   var differences = List<Difference>()
   for path, output in @files {
-    if output.fingerprint.size == 0 or is_let_off(Entry { path }, plan) { continue }
+    if output.fingerprint.size == 0 or is_let_off(Name.file(path), plan) { continue }
     if outputs.change_in(output, fresh.get(path), plan.varies) is some(change) {
       differences.push(Difference { output: path, change })
     }
   }
 
-  for entry in @unread {
-    if not is_let_off(entry, plan) {
-      differences.push(Difference { output: entry.path, change: :uncomparable })
+  for name in @unread {
+    if not is_let_off(name, plan) {
+      differences.push(Difference { output: name.path, change: :uncomparable })
     }
   }
 
   differences
 }
 
-fn is_let_off(entry: Entry, plan: Plan) -> Bool {
-  plan.stale.cover(entry) or plan.ignore.cover(entry)
+fn is_let_off(name: Name, plan: Plan) -> Bool {
+  plan.stale.cover_name(name) or plan.ignore.cover_name(name)
 }

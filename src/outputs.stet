@@ -5,7 +5,7 @@ import ./evidence { Change, Difference }
 import ./fingerprint { Fingerprint }
 import ./links { Links }
 import ./mismatch
-import ./patterns { Patterns }
+import ./patterns { Name, Patterns }
 import ./templates { Templates }
 import ./tree { Entry, Kind }
 
@@ -32,15 +32,14 @@ pub fn Output.at(file: Path, varies: Templates) -> Output {
 // What's `uncomparable` has an output's name, but isn't a readable file in the run's folder.
 pub data Collected {
   outputs: Outputs = Map(),
-  ignored: List<Ignored> = [],
+  ignored: List<Located> = [],
   uncomparable: Set<Text> = Set(),
 }
 
-// An output that isn't to be compared. It has no `file` if it couldn't have been.
-pub data Ignored { entry: Entry, file: Path? }
+// An output's name, and the readable file in the run's folder that it stands for, if there is one.
+pub data Located { name: Name, file: Path? }
 
-// A link counts as the file or the folder that it leads to, but only inside the run's folder.
-// Otherwise a link to an old output would pass for a new one.
+// Reads the outputs among the `entries` of the folder `top`, apart from those that are ignored.
 pub fn collect(
   top: Path,
   entries: [Entry],
@@ -50,52 +49,68 @@ pub fn collect(
 ) -> Collected {
   // An output is only set aside if the user's patterns name it.
   claim if succeeds {
-    every one in result.ignored { ignore.cover(one.entry) }
+    every one in result.ignored { ignore.cover_name(one.name) }
   }
 
-  links = Links.among(entries, top)
-  kinds = Map.of(entries, entry => (entry.path, entry.kind))
   var collected = Collected {}
-  for entry in entries {
-    if entry.kind is :folder { continue }
-    real: Text? = if entry.kind is :link {
-      links.destination_inside(entry.path)
+  for one in locate(top, entries, patterns, ignore) {
+    if ignore.cover_name(one.name) {
+      collected.ignored.push(one)
+    } else if one.file is some(file) {
+      collected.outputs[one.name.path] = Output.at(file, varies)
     } else {
-      entry.path
-    }
-
-    kind: Kind = if real is some(path) { kinds.get(path) else :unusable } else { :unusable }
-
-    // A link that can't be followed may be one to a folder, which more patterns match.
-    seeming = Entry { ..entry, kind: if kind is :file { :file } else { :folder } }
-    for name in output_names(seeming, links, patterns, ignore) {
-      if kind is :folder and name == entry.path { continue }
-      named = Entry { path: name, kind: seeming.kind }
-      file: Path? = if kind is :file and real is some(path) {
-        some(top.inside(path) else panic("it was listed there"))
-      } else {
-        none
-      }
-
-      if ignore.cover(named) {
-        collected.ignored.push(Ignored { entry: named, file })
-      } else if file is some(readable) {
-        collected.outputs[name] = Output.at(readable, varies)
-      } else {
-        collected.uncomparable.add(name)
-      }
+      collected.uncomparable.add(one.name.path)
     }
   }
 
   collected
 }
 
+fn locate(top: Path, entries: [Entry], patterns: Patterns, ignore: Patterns) -> List<Located> {
+  links = Links.among(entries, top)
+  kinds = Map.of(entries, entry => (entry.path, entry.kind))
+  var located = List<Located>()
+  for entry in entries {
+    if entry.kind is :folder { continue }
+    target = target_of(entry, links, kinds)
+    for name in output_names(
+      Name { path: entry.path, kind: target.kind },
+      links,
+      patterns,
+      ignore,
+    ) {
+      // A link to a folder is no output itself. It gives names to the files in there.
+      if target.kind is :folder and name.path == entry.path { continue }
+      located.push(Located { name, file: file_at(target, top) })
+    }
+  }
+
+  located
+}
+
+// A link counts as the file or the folder that it leads to, but only inside the run's folder.
+// Otherwise a link to an old output would pass for a new one.
+fn target_of(entry: Entry, links: Links, kinds: Map<Text, Kind>) -> Name {
+  path: Text? = if entry.kind is :link { links.destination_inside(entry.path) } else { entry.path }
+  inside = path else return Name.unknown(entry.path)
+  match kinds.get(inside) {
+    some(:file) => Name.file(inside)
+    some(:folder) => Name.folder(inside)
+    else => Name.unknown(inside)
+  }
+}
+
+fn file_at(target: Name, top: Path) -> Path? {
+  if target.kind is not :file { return none }
+  some(top.inside(target.path) else panic("it was listed there"))
+}
+
 // These go through one link at most, so a linked folder inside another is uncomparable. A file
 // that's ignored under its own name is still compared under any other.
-fn output_names(entry: Entry, links: Links, patterns: Patterns, ignore: Patterns) -> List<Text> {
-  if patterns.cover(entry) and not ignore.cover(entry) { return [entry.path] }
-  names = [entry.path] + links.other_names(entry.path).map(((_, name)) => name)
-  names.filter(name => patterns.cover(Entry { ..entry, path: name }))
+fn output_names(own: Name, links: Links, patterns: Patterns, ignore: Patterns) -> List<Name> {
+  if patterns.cover_name(own) and not ignore.cover_name(own) { return [own] }
+  names = [own] + links.other_names(own.path).map(((_, path)) => Name { path, kind: own.kind })
+  names.filter(name => patterns.cover_name(name))
 }
 
 // Copies the outputs into `folder`, so that they outlive their run.

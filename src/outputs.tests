@@ -51,5 +51,5 @@ test "an ignored output may change, go missing, appear or lead nowhere" {
   second = outputs_of("two", [("a.csv", "1"), ("time-1.csv", "4"), ("time-3.csv", "")])
   expect compare(first.outputs, second, Templates.empty()) == []
   expect first.outputs.keys() == ["a.csv"] and first.uncomparable.is_empty()
-  expect first.ignored.map(one => one.entry.path) == ["time-1.csv", "time-2.csv", "time-link.csv"]
+  expect first.ignored.map(one => one.name.path) == ["time-1.csv", "time-2.csv", "time-link.csv"]
 }

@@ -5,6 +5,7 @@ import ./compressed { GzipTrailer }
 import ./digest { Digest }
 import ./fingerprint { Fingerprint }
 import ./links { Links }
+import ./patterns { Name }
 import ./templates { Templates }
 import ./tree { Entry }
 
@@ -47,22 +48,22 @@ pub fn Project.hard_links_among(self, others: [Entry]) -> List<Text> {
 // Returns the entries that a link gives another name, one that `is_marked`. That includes all
 // that's in a linked folder, and whatever the links in there lead to. What's outside the project
 // has no entry, so each link that leads to it stands for it.
-pub fn Project.behind_links(self, is_marked: fn(Entry) -> Bool) -> List<Entry> {
+pub fn Project.behind_links(self, is_marked: fn(Name) -> Bool) -> List<Entry> {
   var found = @paths_behind_links(is_marked)
   marked_links = @entries.filter(entry => {
-    entry.kind is :link and (found.has(entry.path) or is_marked(Entry { ..entry, kind: :folder }))
+    entry.kind is :link and (found.has(entry.path) or is_marked(Name.unknown(entry.path)))
   })
 
   found.extend(@links.sharing_outside_with(marked_links.map(entry => entry.path)))
   @entries.filter(entry => found.has(entry.path))
 }
 
-fn Project.paths_behind_links(self, is_marked: fn(Entry) -> Bool) -> Set<Text> {
+fn Project.paths_behind_links(self, is_marked: fn(Name) -> Bool) -> Set<Text> {
   var found = Set<Text>()
   loop {
     behind = @entries.filter(entry => {
       @links.other_names(entry.path)
-        .any(((link, name)) => found.has(link) or is_marked(Entry { ..entry, path: name }))
+        .any(((link, path)) => found.has(link) or is_marked(Name { ..Name.of(entry), path }))
     })
 
     if behind.size == found.size { return found }

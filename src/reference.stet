@@ -7,7 +7,7 @@ import ./evidence { Evidence }
 import ./fingerprint { Fingerprint }
 import ./old_outputs as old_outputs { OldOutputs, are_reproduced }
 import ./outputs { Outputs }
-import ./patterns { Patterns }
+import ./patterns { Name, Patterns }
 import ./plan { Plan }
 import ./problem { Problem }
 import ./project { Project }
@@ -35,7 +35,7 @@ pub fn establish(edit workshop: Workshop, project: Project, plan: Plan) -> Refer
     any Workshop.run returned run {
       run.outcome is :finished(finished)
         and outputs.are_same(finished.outputs, result.outputs)
-        and result.ignored == finished.ignored.map(one => one.entry.path)
+        and result.ignored == finished.ignored.map(one => one.name.path)
     }
   }
 
@@ -78,7 +78,7 @@ pub fn establish(edit workshop: Workshop, project: Project, plan: Plan) -> Refer
   reference = Reference {
     candidates,
     outputs: outputs.preserve(first.outputs, "{workshop.scratch}/reference"),
-    ignored: first.ignored.map(one => one.entry.path),
+    ignored: first.ignored.map(one => one.name.path),
     varies: plan.varies,
     unlike_old_outputs: old_outputs.unmatched(first.outputs, plan.ignore),
     used: staging.used_paths(first.entries),
@@ -163,11 +163,11 @@ fn run_with_all(
 fn check_options(plan: Plan, finished: Finished, old_outputs: OldOutputs, copies: [Text]) {
   claim if succeeds { not finished.outputs.is_empty() }
 
-  ignored = finished.ignored.map(one => one.entry)
-  unused_ignore = plan.ignore.first_unused(ignored + old_outputs.entries())
+  ignored = finished.ignored.map(one => one.name)
+  unused_ignore = plan.ignore.first_unused(ignored + old_outputs.names())
 
   // With a mistyped pattern, the real outputs would be staged and never compared.
-  for pattern in plan.outputs.unused(finished.outputs.map((path, _) => Entry { path }) + ignored) {
+  for pattern in plan.outputs.unused(finished.outputs.map((path, _) => Name.file(path)) + ignored) {
     if not old_outputs.are_only_ignored(Patterns.parse([pattern]), plan.ignore) {
       fail Problem.no_output(pattern, unused_ignore, copies)
     }
@@ -188,7 +188,7 @@ fn old_output_files(project: Project, candidates: Candidates) -> List<Entry> {
 
 // If an old output is a link, what it leads to is a copy, however out of date it is.
 fn behind_output_links(project: Project, plan: Plan) -> List<Entry> {
-  project.behind_links(entry => plan.outputs.cover(entry)).filter(entry => {
+  project.behind_links(name => plan.outputs.cover_name(name)).filter(entry => {
     entry.kind is :file | :link and not plan.outputs.cover(entry) and not plan.inputs.cover(entry)
   })
 }
@@ -212,7 +212,7 @@ fn Originals.in_project(
 
 fn Originals.from_run(finished: Finished) -> Originals {
   Originals {
-    names: finished.outputs.keys() + finished.ignored.map(one => one.entry.path),
+    names: finished.outputs.keys() + finished.ignored.map(one => one.name.path),
     contents: finished.outputs.map((_, output) => output.fingerprint)
       + finished.ignored.filter_map(one => some(Fingerprint.of(io.open(try one.file)))),
     results: finished.outputs.map((_, output) => output.digest),
@@ -230,8 +230,8 @@ fn copies_among(
 ) -> List<Text> {
   suspects =
     candidates.entries.filter(entry => entry.kind is not :folder and not plan.inputs.cover(entry))
-  output_folders = tree.with_folders(originals.names)
-    .filter(path => plan.outputs.cover(Entry { path, kind: :folder }))
+  output_folders =
+    tree.with_folders(originals.names).filter(path => plan.outputs.cover_name(Name.folder(path)))
   compressed_names = compressed.names_for(originals.names + output_folders.keys())
   named = suspects.filter(entry => compressed_names.has(entry.path))
   others = suspects.filter(entry => not compressed_names.has(entry.path))

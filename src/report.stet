@@ -3,7 +3,7 @@ import printf
 import ./candidates { Candidates }
 import ./evidence { quoted }
 import ./lines { abridged, indented, section }
-import ./patterns { Patterns }
+import ./patterns { Name, Patterns }
 import ./problem { copies_heading }
 import ./study { Findings, Needed, Reproduced }
 import ./tree { Entry }
@@ -77,11 +77,10 @@ fn not_kept(findings: Findings, entries: [Entry]) -> List<Text> {
     .map(entry => explain_absence(entry, findings.candidates))
 }
 
-// What can't be read may be a folder, so it's taken for one, which more patterns match.
 fn was_asked_to_keep(entry: Entry, keep: Patterns) -> Bool {
   match entry.kind {
     :file | :link => keep.cover(entry)
-    :unusable => keep.cover(Entry { ..entry, kind: :folder })
+    :unusable => keep.cover_name(Name.unknown(entry.path))
     :folder => false
   }
 }

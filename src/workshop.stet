@@ -7,7 +7,7 @@ import ./analysis { Analysis, RunFolder }
 import ./candidates { Candidates }
 import ./evidence { Failure }
 import ./leftovers { Watch }
-import ./outputs { Ignored, Output, Outputs }
+import ./outputs { Located, Output, Outputs }
 import ./patterns { Patterns }
 import ./plan { Plan }
 import ./project { Project }
@@ -30,7 +30,7 @@ pub type Workshop {
 // `entries` is all that the folder held afterward.
 pub data Finished {
   outputs: Outputs,
-  ignored: List<Ignored>,
+  ignored: List<Located>,
   uncomparable: Set<Text>,
   entries: List<Entry>,
   duration: Duration,
