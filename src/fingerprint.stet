@@ -2,7 +2,7 @@ import codec
 import crc
 import io
 import sha256 { Sha256 }
-import ./compressed { GzipTrailer }
+import ./gzip_trailer { GzipTrailer, max_gzip_ratio }
 
 // Stands for a file's contents. `crc32` is there to recognize them in a gzip file, and `packed`
 // stands for what they hold if they're one themselves.
@@ -21,4 +21,14 @@ pub fn Fingerprint.of(file: io.File) -> Fingerprint {
     crc32,
     packed: GzipTrailer.in_file(file),
   }
+}
+
+// The trailer that these contents would have if they were gzipped.
+pub fn Fingerprint.trailer_if_gzipped(self) -> GzipTrailer {
+  GzipTrailer { crc32: @crc32, size: u32.wrap(@size) }
+}
+
+// The most bytes that a copy of these contents can hold, once it's unpacked.
+pub fn Fingerprint.max_unpacked_size(self) -> Size {
+  Size(if @packed is none { @size } else { @size * max_gzip_ratio })
 }

@@ -1,9 +1,9 @@
 // The user's original folder. It's only ever opened to read.
 import io
 import ./changes
-import ./compressed { GzipTrailer }
 import ./digest { Digest }
 import ./fingerprint { Fingerprint }
+import ./gzip_trailer { GzipTrailer }
 import ./links { Links }
 import ./patterns { Name }
 import ./templates { Templates }
@@ -113,11 +113,11 @@ fn Project.contents_of(self, entry: Entry) -> io.File? {
 // gzipped. An empty file is no copy of anything.
 pub fn Project.copies_of(self, originals: [Fingerprint], entries: [Entry]) -> List<Text> {
   wanted = Set.of(originals.filter(original => original.size > 0))
-  largest = wanted.map(original => compressed.max_unpacked_size(original)).max() else return []
+  largest = wanted.map(original => original.max_unpacked_size()).max() else return []
 
   // Only a file whose size gives it a chance is read in full.
   packed = Set.of(wanted.filter_map(original => original.packed).filter(held => held.size > 0))
-  trailers = packed.union(Set.of(wanted.map(original => GzipTrailer.for_contents(original))))
+  trailers = packed.union(Set.of(wanted.map(original => original.trailer_if_gzipped())))
   sizes = Set.of(trailers.map(trailer => trailer.size))
   entries.filter_map(entry => {
     file = try @contents_of(entry)
@@ -128,7 +128,7 @@ pub fn Project.copies_of(self, originals: [Fingerprint], entries: [Entry]) -> Li
     if not sizes.has(u32.wrap(file.size())) { return none }
 
     contents = Fingerprint.of(file)
-    is_copy = wanted.has(contents) or packed.has(GzipTrailer.for_contents(contents))
+    is_copy = wanted.has(contents) or packed.has(contents.trailer_if_gzipped())
     if is_copy { entry.path } else { none }
   })
 }

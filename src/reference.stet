@@ -1,7 +1,7 @@
 // Establishes the results that every later run has to match.
 import io
+import ./backup_names
 import ./candidates { Candidates }
-import ./compressed
 import ./digest { Digest }
 import ./evidence { Evidence }
 import ./fingerprint { Fingerprint }
@@ -232,9 +232,9 @@ fn copies_among(
     candidates.entries.filter(entry => entry.kind is not :folder and not plan.inputs.cover(entry))
   output_folders =
     tree.with_folders(originals.names).filter(path => plan.outputs.cover_name(Name.folder(path)))
-  compressed_names = compressed.names_for(originals.names + output_folders.keys())
-  named = suspects.filter(entry => compressed_names.has(entry.path))
-  others = suspects.filter(entry => not compressed_names.has(entry.path))
+  backups = backup_names.of(originals.names + output_folders.keys())
+  named = suspects.filter(entry => backups.has(entry.path))
+  others = suspects.filter(entry => not backups.has(entry.path))
 
   var alike = Set.of(project.copies_of(originals.contents, others))
   alike.extend(project.dated_copies_of(originals.results, others, plan.varies))

@@ -1,6 +1,6 @@
 // Works out which of the project's entries are sensitive.
 import unicode
-import ./compressed
+import ./backup_names
 import ./patterns { Name, Patterns }
 import ./problem { Problem }
 import ./project { Project }
@@ -12,7 +12,7 @@ const always_sensitive: List<Text> = [
   "id_ed25519",
 ]
 
-const folded_suffixes = compressed.suffixes.map(suffix => suffix.lower_ascii())
+const folded_endings = backup_names.endings.map(ending => ending.lower_ascii())
 
 // Returns what the patterns match, its backups, and the same data under other names. A pattern that
 // matches nothing is refused, since a typo would otherwise let a file out with no warning.
@@ -49,8 +49,8 @@ fn matches(patterns: Patterns, name: Name) -> Bool {
 fn is_backup(patterns: Patterns, name: Name) -> Bool {
   if name.kind is :folder { return false }
   path = folded(name.path)
-  folded_suffixes.any(suffix => {
-    stem = path.strip_suffix(suffix) else return false
+  folded_endings.any(ending => {
+    stem = path.strip_suffix(ending) else return false
     stem != "" and not stem.ends_with("/") and patterns.cover_name(Name.unknown(stem))
   })
 }

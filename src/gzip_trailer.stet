@@ -1,29 +1,18 @@
-// Recognizes a compressed copy of a file, if possible without unpacking it.
+// Finds out what a gzip file holds, if possible without unpacking it.
 import crc
 import gzip
 import io
 import ./digest { chunk_bytes, read_up_to }
-import ./fingerprint { Fingerprint }
-
-const compressions: List<Text> = [".gz", ".bz2", ".xz", ".zst", ".lz4", ".br", ".Z", ".zip", ".7z"]
-const archives: List<Text> = [".tar", ".tgz"] + compressions.map(ending => ".tar{ending}")
-const backups: List<Text> = [".bak", ".old", ".orig", "~"]
-pub const suffixes = compressions + archives + backups
 
 const gzip_start: List<u8> = [0x1f, 0x8b, 0x08]
 const gzip_trailer_bytes = 8
 
 // The format can't pack more bytes than this into one.
-const max_gzip_ratio = 1032
+pub const max_gzip_ratio = 1032
 
 // A gzip file ends with the checksum of what it holds, and the low 32 bits of its size. One that
 // has been appended to has several parts, each with a trailer of its own.
 pub data GzipTrailer { crc32: u32, size: u32 }
-
-// The trailer that these contents would have if they were gzipped.
-pub fn GzipTrailer.for_contents(contents: Fingerprint) -> GzipTrailer {
-  GzipTrailer { crc32: contents.crc32, size: u32.wrap(contents.size) }
-}
 
 // The trailer that a gzip file would have if it were in one part. Returns none if it's no gzip
 // file, or is found to hold more than `max_bytes`.
@@ -69,14 +58,4 @@ fn unpack(file: io.File, max_bytes: Size) -> GzipTrailer? {
   }
 
   trailer
-}
-
-// The most bytes that a copy of these contents can hold, once it's unpacked.
-pub fn max_unpacked_size(contents: Fingerprint) -> Size {
-  Size(if contents.packed is none { contents.size } else { contents.size * max_gzip_ratio })
-}
-
-// The names that copies of these files or folders would be given by gzip, tar or an editor.
-pub fn names_for(paths: [Text]) -> Set<Text> {
-  Set.of(paths.flat_map(path => suffixes.map(suffix => path + suffix)))
 }
