@@ -2,9 +2,11 @@
 import ./patterns { Patterns }
 import ./tree { Entry }
 
-// `copies` are the files that hold an output under another name.
+// `old_outputs` are the paths that the `outputs` patterns have ruled out, and `copies` are the
+// files that hold an output under another name.
 pub type Candidates {
   pub readonly outputs: Patterns,
+  pub readonly old_outputs: Set<Text>,
   pub readonly copies: Set<Text>,
   pub readonly entries: List<Entry>,
 }
@@ -21,13 +23,16 @@ pub fn Candidates.among(entries: [Entry], outputs: Patterns) -> Candidates {
     if entry.kind is not :unusable and not outputs.cover(entry) { result.entries.has(entry) }
   }
 
-  usable = entries.filter(entry => match entry.kind {
-    :file | :link => not outputs.cover(entry)
-    :folder => true
-    :unusable => false
-  })
+  var old_outputs = Set<Text>(), usable = List<Entry>()
+  for entry in entries {
+    if entry.kind is not :folder and outputs.cover(entry) {
+      old_outputs.add(entry.path)
+    } else if entry.kind is not :unusable {
+      usable.push(entry)
+    }
+  }
 
-  Candidates { outputs, copies: Set(), entries: usable }
+  Candidates { outputs, old_outputs, copies: Set(), entries: usable }
 }
 
 pub fn Candidates.paths(self) -> List<Text> { @entries.map(entry => entry.path) }
@@ -49,8 +54,8 @@ pub fn Candidates.rule_out_copies(edit self, paths: [Text]) {
 
 // Returns false if there were none.
 pub fn Candidates.rule_out_output_folders(edit self) -> Bool {
-  others = @entries.filter(entry => not @outputs.cover(entry))
-  had_any = others.size < @entries.size
-  @entries = others
-  had_any
+  folders = @entries.filter(entry => @outputs.cover(entry)).map(entry => entry.path)
+  @old_outputs.extend(folders)
+  @entries.retain(entry => not @old_outputs.has(entry.path))
+  not folders.is_empty()
 }

@@ -13,6 +13,15 @@ fn sample() -> Candidates {
 
 test "old outputs are left out, but not their folder" {
   expect sample().paths() == ["backup.csv", "results", "run.R"]
+  expect sample().old_outputs == Set.of(["results/latest", "results/table.csv"])
+}
+
+test "their folder is an old output too once it has been ruled out" {
+  var candidates = sample()
+  expect candidates.rule_out_output_folders()
+  expect candidates.paths() == ["backup.csv", "run.R"]
+  expect candidates.old_outputs == Set.of(["results", "results/latest", "results/table.csv"])
+  expect not candidates.rule_out_output_folders()
 }
 
 test "a copy under another name can be ruled out" {

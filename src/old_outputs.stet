@@ -15,11 +15,11 @@ import ./tree
 // nowhere. What's `unread` may hold some.
 pub data OldOutputs { paths: Set<Text>, files: Outputs, unread: List<Name> = [] }
 
-pub fn OldOutputs.find(project: Project, plan: Plan) -> OldOutputs {
+// `matched` has those that go by their own paths. Links may give the patterns more to match.
+pub fn OldOutputs.find(project: Project, plan: Plan, matched: Set<Text>) -> OldOutputs {
   Plan { outputs: patterns, ignore, varies, .. } = plan
-  matched = project.entries.filter(entry => entry.kind is not :folder and patterns.cover(entry))
   collected = outputs.collect(project.path, project.entries, patterns, ignore, varies)
-  paths = Set.of(matched.map(entry => entry.path) + collected.outputs.keys())
+  paths = matched.union(Set.of(collected.outputs.keys()))
   var found = OldOutputs { paths, files: collected.outputs }
 
   // A run's outputs have to be in its folder, but the user may have theirs on another disk.

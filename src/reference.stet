@@ -52,7 +52,7 @@ pub fn establish(edit workshop: Workshop, project: Project, plan: Plan) -> Refer
 
   // They're the results that the user already has, unless those are empty, stale or ignored.
   claim if succeeds {
-    any OldOutputs.find(searched, asked) returned found {
+    any OldOutputs.find(searched, asked, _) returned found {
       identical(searched, project)
         and identical(asked, plan)
         and are_reproduced(found, result.outputs, plan)
@@ -62,8 +62,8 @@ pub fn establish(edit workshop: Workshop, project: Project, plan: Plan) -> Refer
   var candidates = Candidates.among(project.entries, plan.outputs)
   linked = behind_output_links(project, plan)
   candidates.rule_out_copies(linked.map(entry => entry.path))
-  old_files = old_output_files(project, candidates) + linked
-  old_outputs = OldOutputs.find(project, plan)
+  old_files = project.entries.filter(entry => candidates.old_outputs.has(entry.path)) + linked
+  old_outputs = OldOutputs.find(project, plan, candidates.old_outputs)
   old_outputs.check_stale(plan.stale)
   old_originals = Originals.in_project(project, old_files, old_outputs, plan)
   candidates.rule_out_copies(copies_among(candidates, old_originals, project, plan))
@@ -180,10 +180,6 @@ fn check_options(plan: Plan, finished: Finished, old_outputs: OldOutputs, copies
 
   used = finished.outputs.map((_, output) => output.excused.templates).flatten()
   if plan.varies.first_unused(used) is some(template) { fail Problem.nothing_varies(template) }
-}
-
-fn old_output_files(project: Project, candidates: Candidates) -> List<Entry> {
-  project.entries.filter(entry => entry.kind is not :folder and candidates.outputs.cover(entry))
 }
 
 // If an old output is a link, what it leads to is a copy, however out of date it is.

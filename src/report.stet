@@ -88,7 +88,7 @@ fn was_asked_to_keep(entry: Entry, keep: Patterns) -> Bool {
 fn explain_absence(entry: Entry, candidates: Candidates) -> Text {
   reason = match entry.kind {
     :unusable => "unreadable, or not a file"
-    _ if candidates.outputs.cover(entry) => "an old output"
+    _ if candidates.old_outputs.has(entry.path) => "an old output"
     _ if candidates.copies.has(entry.path) => "a copy of an output"
     else => "sensitive, and not needed"
   }
@@ -101,17 +101,16 @@ fn broken_links(findings: Findings) -> List<Text> {
 }
 
 fn left_out(findings: Findings, entries: [Entry]) -> List<Text> {
-  copies = findings.candidates.copies
-  accounted_for = Set.of(findings.candidates.paths()).union(copies)
-  old_outputs =
-    entries.filter(entry => entry.kind is not :unusable and not accounted_for.has(entry.path))
+  Candidates { old_outputs, copies, .. } = findings.candidates
+  usable_old_outputs =
+    entries.filter(entry => entry.kind is not :unusable and old_outputs.has(entry.path))
 
   // A folder that can't be read may hide a file that --keep would have covered.
   unusable = entries.filter(entry => entry.kind is :unusable).map(name_of)
   shown_unusable = if findings.keep.is_empty() { abridged(unusable) } else { unusable }
 
   section("Sensitive, and not needed:", abridged(spared(findings).map(name_of)))
-    + section("Left out as old outputs:", abridged(old_outputs.map(name_of)))
+    + section("Left out as old outputs:", abridged(usable_old_outputs.map(name_of)))
     + section(copies_heading, abridged(copies.keys()))
     + section("Left out as unreadable, or not a file:", shown_unusable)
 }
