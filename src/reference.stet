@@ -1,10 +1,7 @@
 // Establishes the results that every later run has to match.
-import io
-import ./backup_names
 import ./candidates { Candidates }
-import ./digest { Digest }
+import ./copies
 import ./evidence { Evidence }
-import ./fingerprint { Fingerprint }
 import ./old_outputs as old_outputs { OldOutputs, are_reproduced }
 import ./outputs { Outputs }
 import ./patterns { Name, Patterns }
@@ -13,7 +10,6 @@ import ./problem { Problem }
 import ./project { Project }
 import ./staging
 import ./templates { Templates }
-import ./tree { Entry }
 import ./workshop { Finished, Outcome, Workshop }
 
 // `used` is what the reference run seemed to read or make, and `timeout` limits each later run.
@@ -60,19 +56,15 @@ pub fn establish(edit workshop: Workshop, project: Project, plan: Plan) -> Refer
   }
 
   var candidates = Candidates.among(project.entries, plan.outputs)
-  linked = behind_output_links(project, plan)
-  candidates.rule_out_copies(linked.map(entry => entry.path))
-  old_files = project.entries.filter(entry => candidates.old_outputs.has(entry.path)) + linked
   old_outputs = OldOutputs.find(project, plan, candidates.old_outputs)
   old_outputs.check_stale(plan.stale)
-  old_originals = Originals.in_project(project, old_files, old_outputs, plan)
-  candidates.rule_out_copies(copies_among(candidates, old_originals, project, plan))
+  candidates.rule_out_copies(copies.of_old_outputs(old_outputs, candidates, project, plan))
 
   first = first_run(edit workshop, project, edit candidates, plan, old_outputs)
 
   // The project has just been seen to be unchanged, which it may not be after the next run.
   objections = old_outputs.objections_to(first.outputs, plan)
-  late_copies = copies_among(candidates, Originals.from_run(first), project, plan)
+  late_copies = copies.of_fresh_outputs(first, candidates, project, plan)
   candidates.rule_out_copies(late_copies)
 
   reference = Reference {
@@ -160,7 +152,7 @@ fn run_with_all(
 }
 
 // An option that has no effect on the reference run is probably a typo.
-fn check_options(plan: Plan, finished: Finished, old_outputs: OldOutputs, copies: [Text]) {
+fn check_options(plan: Plan, finished: Finished, old_outputs: OldOutputs, left_out: [Text]) {
   claim if succeeds { not finished.outputs.is_empty() }
 
   ignored = finished.ignored.map(one => one.name)
@@ -169,7 +161,7 @@ fn check_options(plan: Plan, finished: Finished, old_outputs: OldOutputs, copies
   // With a mistyped pattern, the real outputs would be staged and never compared.
   for pattern in plan.outputs.unused(finished.outputs.map((path, _) => Name.file(path)) + ignored) {
     if not old_outputs.are_only_ignored(Patterns.parse([pattern]), plan.ignore) {
-      fail Problem.no_output(pattern, unused_ignore, copies)
+      fail Problem.no_output(pattern, unused_ignore, left_out)
     }
   }
 
@@ -180,61 +172,6 @@ fn check_options(plan: Plan, finished: Finished, old_outputs: OldOutputs, copies
 
   used = finished.outputs.map((_, output) => output.excused.templates).flatten()
   if plan.varies.first_unused(used) is some(template) { fail Problem.nothing_varies(template) }
-}
-
-// If an old output is a link, what it leads to is a copy, however out of date it is.
-fn behind_output_links(project: Project, plan: Plan) -> List<Entry> {
-  project.behind_links(name => plan.outputs.cover_name(name)).filter(entry => {
-    entry.kind is :file | :link and not plan.outputs.cover(entry) and not plan.inputs.cover(entry)
-  })
-}
-
-// What the copies of some outputs are recognized by. Only those that are compared have `results`.
-data Originals { names: List<Text>, contents: List<Fingerprint>, results: List<Digest> }
-
-fn Originals.in_project(
-  project: Project,
-  old_files: [Entry],
-  old_outputs: OldOutputs,
-  plan: Plan,
-) -> Originals {
-  ignored = old_outputs.ignored_digests(plan.ignore)
-  Originals {
-    names: old_files.map(entry => entry.path),
-    contents: project.fingerprints(old_files),
-    results: project.dated_digests(old_files, plan.varies).filter(one => not ignored.has(one)),
-  }
-}
-
-fn Originals.from_run(finished: Finished) -> Originals {
-  Originals {
-    names: finished.outputs.keys() + finished.ignored.map(one => one.name.path),
-    contents: finished.outputs.map((_, output) => output.fingerprint)
-      + finished.ignored.filter_map(one => some(Fingerprint.of(io.open(try one.file)))),
-    results: finished.outputs.map((_, output) => output.digest),
-  }
-}
-
-// Returns the candidates that have one of these contents or results, or that go by one of these
-// names with an ending such as .xz, or by its output folder's. The name gives away even a copy
-// that's out of date.
-fn copies_among(
-  candidates: Candidates,
-  originals: Originals,
-  project: Project,
-  plan: Plan,
-) -> List<Text> {
-  suspects =
-    candidates.entries.filter(entry => entry.kind is not :folder and not plan.inputs.cover(entry))
-  output_folders =
-    tree.with_folders(originals.names).filter(path => plan.outputs.cover_name(Name.folder(path)))
-  backups = backup_names.of(originals.names + output_folders.keys())
-  named = suspects.filter(entry => backups.has(entry.path))
-  others = suspects.filter(entry => not backups.has(entry.path))
-
-  var alike = Set.of(project.copies_of(originals.contents, others))
-  alike.extend(project.dated_copies_of(originals.results, others, plan.varies))
-  (named + others.filter(entry => alike.has(entry.path))).map(entry => entry.path)
 }
 
 // An analysis may wait forever for a file that's withheld.

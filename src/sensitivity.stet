@@ -1,6 +1,7 @@
 // Works out which of the project's entries are sensitive.
 import unicode
 import ./backup_names
+import ./copies
 import ./patterns { Name, Patterns }
 import ./problem { Problem }
 import ./project { Project }
@@ -27,7 +28,7 @@ pub fn find(project: Project, texts: [Text]) -> Set<Text> {
   backups = Set.of(names.filter(name => is_backup(patterns, name)).map(name => name.path))
   named =
     project.entries.filter(entry => matches(patterns, Name.of(entry)) or backups.has(entry.path))
-  linked = project.behind_links(name => {
+  linked = copies.behind_links(project, name => {
     // A backup may be a link to a folder.
     matches(patterns, name) or is_backup(patterns, name) or tree.is_within_any(name.path, backups)
   })
@@ -35,7 +36,7 @@ pub fn find(project: Project, texts: [Text]) -> Set<Text> {
   marked = named + linked
   var paths = Set.of(marked.map(entry => entry.path))
   others = project.entries.filter(entry => not paths.has(entry.path))
-  paths.extend(project.copies_of(project.fingerprints(marked), others))
+  paths.extend(copies.of_files(marked, others, project))
   paths
 }
 
