@@ -13,6 +13,7 @@ import ./plan { Plan }
 import ./problem { Problem }
 import ./project { Project }
 import ./reference { Reference, is_verdict_on_a_run, is_verdict_on_last_run }
+import ./reference_run
 import ./search { NeededPath, Trials }
 import ./staging
 import ./tree { Entry }
@@ -64,7 +65,7 @@ pub fn without_implied_folders(needed: [Needed]) -> List<Needed> {
 pub fn conduct(project: Project, plan: Plan, scratch: Path) -> Findings {
   // The last run was of just the final set, and it reproduced the reference.
   claim if succeeds {
-    any reference.establish returned established {
+    any reference_run.establish returned established {
       is_verdict_on_last_run(none, result.paths(), established)
         and identical(result.candidates, established.candidates)
     }
@@ -72,7 +73,7 @@ pub fn conduct(project: Project, plan: Plan, scratch: Path) -> Findings {
 
   // Each needed file's evidence is what went wrong in a run of that set without it.
   claim if succeeds {
-    any reference.establish returned established {
+    any reference_run.establish returned established {
       are_justified(result.needed, result.kept.map(entry => entry.path), established)
     }
   }
@@ -94,7 +95,7 @@ pub fn conduct(project: Project, plan: Plan, scratch: Path) -> Findings {
 
   // The findings have each of the reference's outputs that was ignored, and each one's matches.
   claim if succeeds {
-    any reference.establish returned established {
+    any reference_run.establish returned established {
       result.ignored == established.ignored and every name, output in established.outputs {
         any listed in result.outputs { listed.name == name and listed.digest == output.digest }
       }
@@ -108,7 +109,7 @@ pub fn conduct(project: Project, plan: Plan, scratch: Path) -> Findings {
 
   outside = leftovers.list(plan.analysis.fence)
   var workshop = Workshop(project, plan, scratch)
-  expected = reference.establish(edit workshop, project, plan)
+  expected = reference_run.establish(edit workshop, project, plan)
   candidates = expected.candidates
   keep.Split { kept, searched } = keep.split(candidates.entries, plan)
   groups = order.groups(searched, plan.sensitive, expected.used)
