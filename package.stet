@@ -2,7 +2,9 @@ stet 55 sha384:26ddffcae810c9e652173bd82c143449b901fbec22662ef3d37be99e9c436ea6b
 
 // All that this program may access. If its code needs more, stet check says what to add.
 limits src/main.stet
-  // The fence lists the folders above the project.
+  // The project's links may lead anywhere, and what they lead to is read, to check old outputs and
+  // to recognize copies. /dev/shm and the --writable places are listed and watched for leftovers.
+  // The fence lists /dev, and without the veil, the folders above the project.
   may read anything
   may edit $TMPDIR, /tmp, $--save
   may run anything

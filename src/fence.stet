@@ -44,8 +44,8 @@ pub const shared_memory = "/dev/shm"
 
 pub fn is_available() -> Bool { Landlock.version() >= needed_landlock_version }
 
-// Has another copy of this program enter the fence, and returns why it couldn't.
-pub fn Fence.try_entering(self) -> Text? {
+// Has another copy of this program enter the fence. Returns what stopped it, or none if it got in.
+pub fn Fence.find_obstacle(self) -> Text? {
   words = @around(@scratch, [])
   start = exec.Start { group: :tree(tracer_grace) }
   ran = exec.run(exec.any_program(words[0], words[1..]), start) catch exec.RunError(e) { e.result }

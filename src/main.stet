@@ -197,9 +197,12 @@ fn fence_for(options: Options, original: Project, scratch: Path) -> Fence? {
   hard_links = original.hard_links_among(leftovers.list(places))
   if not hard_links.is_empty() { fail Problem.writable_hard_links(hard_links) }
 
-  reason = places.try_entering() else return places
-  warn_of_no_veil(reason)
-  Fence { ..places, has_veil: false }
+  if places.find_obstacle() is some(reason) {
+    warn_of_no_veil(reason)
+    return Fence { ..places, has_veil: false }
+  }
+
+  places
 }
 
 fn warn_of_no_veil(reason: Str) {
