@@ -10,10 +10,10 @@ pub type Candidates {
   pub readonly copies: Set<Text>,
   pub readonly entries: List<Entry>,
 }
-  claim every entry in @entries { not is_old_output(entry, @outputs, @copies) }
+  claim every entry in @entries { not is_output_or_copy(entry, @outputs, @copies) }
 
-// An output's folder isn't one, since many programs expect to find it there, empty or not.
-pub spec fn is_old_output(entry: Entry, outputs: Patterns, copies: Set<Text>) -> Bool {
+// An output's folder is neither, since many programs expect to find it there, empty or not.
+pub spec fn is_output_or_copy(entry: Entry, outputs: Patterns, copies: Set<Text>) -> Bool {
   (entry.kind is not :folder and outputs.cover(entry)) or copies.has(entry.path)
 }
 

@@ -3,7 +3,7 @@ import file_details
 import io
 import system
 import unix { FileControl }
-import ./candidates { Candidates, is_old_output }
+import ./candidates { Candidates, is_output_or_copy }
 import ./links { Links }
 import ./problem { Problem }
 import ./project { Project }
@@ -20,7 +20,7 @@ pub fn Source.new(project: Project) -> Source {
 pub fn stage(from: Source, candidates: Candidates, paths: [Text], into: io.Folder) {
   // Whatever is chosen, no old output is staged.
   claim before copy_entry(_, entry, _) {
-    not is_old_output(entry, candidates.outputs, candidates.copies)
+    not is_output_or_copy(entry, candidates.outputs, candidates.copies)
   }
 
   // Nothing is staged that wasn't chosen, and nothing that was is left out.

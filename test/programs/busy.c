@@ -1,5 +1,5 @@
-// busy PATH stops and resumes a child, looks for PATH from two threads while signals arrive, and waits
-// at a named pipe. It prints how each of those went.
+// busy PATH stops and resumes a child, looks for PATH from two threads while signals arrive, and
+// waits at a named pipe. It prints how each of those went.
 #include <errno.h>
 #include <fcntl.h>
 #include <pthread.h>
@@ -40,5 +40,6 @@ int main(int count, char **words) {
   printf("%ld ", (long)look(words[1]));
   pthread_join(other, &found);
   printf("%ld\n", (long)found);
-  printf("interrupted: %d\n", !mkfifo("pipe", 0600) && open("pipe", O_RDONLY) < 0 && errno == EINTR);
+  printf("interrupted: %d\n",
+         !mkfifo("pipe", 0600) && open("pipe", O_RDONLY) < 0 && errno == EINTR);
 }

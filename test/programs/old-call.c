@@ -1,5 +1,5 @@
-// old-call PATH exits with 0 if a 32-bit system call finds PATH. It has to be built with -no-pie, so
-// that `path` has a 32-bit address.
+// old-call PATH exits with 0 if a 32-bit system call finds PATH. It has to be built with -no-pie,
+// so that `path` has a 32-bit address.
 #include <limits.h>
 #include <stdio.h>
 

@@ -1,4 +1,5 @@
-// peek HOW FILE prints the file's first byte. HOW is r or w for how it's opened, and then m to map it.
+// peek HOW FILE prints the file's first byte. HOW is r or w for how it's opened, and then m to
+// map it.
 #include <fcntl.h>
 #include <sys/mman.h>
 #include <unistd.h>
